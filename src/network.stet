@@ -1,0 +1,93 @@
+// Events with limits on the days between them, and the earliest and latest day that each can have.
+//
+// If two schedules both satisfy a network, so does the one that takes the earlier day of the two
+// for each event, and likewise the later. That holds whatever gaps the events' choices have. So
+// there's one earliest schedule and one latest, and pushing dates along the limits finds them with
+// no backtracking.
+import ./choices { Choices }
+import ./days { Day }
+
+// The target's day is at least `gap` days after the source's. An expiry has a negative gap: "at
+// most 10 days before arrival" is "at least -10 days after arrival".
+pub data Limit { source: Size, target: Size, gap: Int }
+
+pub data Network { events: List<Choices>, limits: List<Limit> }
+
+// One move of the search: a limit moved its target to a later day.
+pub data Push { limit: Size, source_day: Day, target_day: Day? }  // It's none if no day was left.
+
+pub spec fn Network.is_met_by(self, schedule: [Day]) -> Bool {
+  schedule.size == @events.size
+    and (every event in 0..schedule.size { @events[event].allows(schedule[event]) })
+    and (every limit in @limits { is_kept(limit, schedule) })
+}
+
+pub spec fn is_kept(limit: Limit, schedule: [Day]) -> Bool {
+  limit.source < schedule.size
+    and limit.target < schedule.size
+    and schedule[limit.target] - schedule[limit.source] >= limit.gap
+}
+
+pub spec fn is_nowhere_later(a: [Day], b: [Day]) -> Bool {
+  a.size <= b.size and every event in 0..a.size { a[event] <= b[event] }
+}
+
+// Returns the schedule that has every event on its earliest possible day, or none if there's no
+// schedule. It adds the moves that led there to `pushes`.
+pub fn Network.earliest_with_trace(self, edit pushes: List<Push>) -> List<Day>? {
+  claim if result is some(found) { @is_met_by(found) }
+  claim every other: List<Day> {
+    if @is_met_by(other) { result is some(found) and is_nowhere_later(found, other) }
+  }
+
+  var schedule = List<Day>()
+  for event in @events { schedule.push(try event.first_from(days.first_day)) }
+
+  loop {
+    var has_moved = false
+    for index, limit in @limits {
+      source_day = schedule[limit.source]
+      if schedule[limit.target] >= source_day + limit.gap { continue }
+      target_day = @events[limit.target].first_from(source_day + limit.gap)
+      pushes.push(Push { limit: index, source_day, target_day })
+      schedule[limit.target] = try target_day
+      has_moved = true
+    }
+
+    if not has_moved { return schedule }
+  }
+}
+
+pub fn Network.earliest(self) -> List<Day>? {
+  claim if result is some(found) { @is_met_by(found) }
+  claim every other: List<Day> {
+    if @is_met_by(other) { result is some(found) and is_nowhere_later(found, other) }
+  }
+
+  var pushes = List<Push>()
+  @earliest_with_trace(edit pushes)
+}
+
+// Returns the schedule that has every event on its latest possible day, or none if there's no
+// schedule.
+pub fn Network.latest(self) -> List<Day>? {
+  claim if result is some(found) { @is_met_by(found) }
+  claim every other: List<Day> {
+    if @is_met_by(other) { result is some(found) and is_nowhere_later(other, found) }
+  }
+
+  var schedule = List<Day>()
+  for event in @events { schedule.push(try event.last_until(days.last_day)) }
+
+  loop {
+    var has_moved = false
+    for limit in reverse @limits {
+      bound = schedule[limit.target] - limit.gap
+      if schedule[limit.source] <= bound { continue }
+      schedule[limit.source] = try @events[limit.source].last_until(bound)
+      has_moved = true
+    }
+
+    if not has_moved { return schedule }
+  }
+}
