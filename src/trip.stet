@@ -1,0 +1,122 @@
+// The itinerary, the pets and what they've had done, as read from the agent's trip file.
+import ./days { Day, Span, Weekday }
+import ./rules { Provider, Rule, Rulebook, Step, Visit }
+import ./source { File, Line, Mistake, Place }
+
+// Each date is local, and `rules` is what the country requires for this kind of visit.
+pub data Flight { leaves: Day, arrives: Day, visit: Visit, country: Text, rules: List<Rule> }
+
+pub data Record { step: Text, day: Day }
+pub data Pet { name: Text, born: Day, records: List<Record> = [] }
+pub data Closure { weekdays: List<Weekday> = [], spans: List<Span> = [] }
+
+pub data Trip {
+  today: Day,
+  steps: Map<Text, Step>,
+  flights: List<Flight> = [],
+  pets: List<Pet> = [],
+  closures: Map<Provider, Closure> = Map(),
+}
+
+pub fn parse(file: File, book: Rulebook, today: Day) -> Trip {
+  var trip = Trip { today, steps: book.steps }
+  for line in file.lines() {
+    place = line.place
+    match line.text.words().list() {
+      ["leave", ..] => trip.add_flight(line, book)
+      ["pet", ..] => trip.add_pet(line)
+      ["done", step, date] => trip.add_record(step, parse_day(date, place), place)
+      ["done", ..] => fail place.mistake("expected `done STEP DATE`")
+      ["closed", ..] => trip.add_closure(line)
+      else => fail place.mistake("expected `leave`, `pet`, `done` or `closed`")
+    }
+  }
+
+  last = trip.flights.last() else fail Mistake { message: "{file.name}: the trip has no flights" }
+  if last.visit is :transit {
+    fail Mistake { message: "{file.name}: the trip ends in transit" }
+  }
+
+  if trip.pets.is_empty() {
+    fail Mistake { message: "{file.name}: the trip has no pets" }
+  }
+
+  trip
+}
+
+fn parse_day(text: Str, place: Place) -> Day {
+  days.parse(text) else fail place.mistake("`{text}` isn't a date such as 2027-03-01")
+}
+
+fn Trip.add_flight(edit self, line: Line, book: Rulebook) {
+  place = line.place
+  usage = "expected `leave DATE arrive DATE enter|transit COUNTRY`"
+  ["leave", leave_date, "arrive", arrive_date, kind, country] =
+    line.text.words_n(6) else fail place.mistake(usage)
+  visit = Visit.from_name(kind) else fail place.mistake(usage)
+  leaves = parse_day(leave_date, place)
+  arrives = parse_day(arrive_date, place)
+
+  // A flight across the date line can land on the day before it took off.
+  if arrives < leaves - 1 { fail place.mistake("the flight arrives before it leaves") }
+
+  if @flights.last() is some(previous) {
+    if leaves < previous.arrives {
+      fail place.mistake("the flight leaves before the previous one arrives")
+    }
+  } else if leaves < @today {
+    fail place.mistake("the flight has already left; list only the flights that are still to come")
+  }
+
+  required = book.rules_for(visit, country)
+    else fail place.mistake("the rules have no `{kind} {country}` section")
+  @flights.push(Flight { leaves, arrives, visit, country, rules: required })
+}
+
+fn Trip.add_pet(edit self, line: Line) {
+  place = line.place
+  (name, some(date)) = line.text.trim_prefix("pet ").cut_last_text(" born ")
+    else fail place.mistake("expected `pet NAME born DATE`")
+  born = parse_day(date, place)
+  if born > @today { fail place.mistake("{date} is in the future") }
+  if @pets.any(pet => pet.name == name) { fail place.mistake("two pets are named {name}") }
+  @pets.push(Pet { name, born })
+}
+
+fn Trip.add_record(edit self, step: Str, day: Day, place: Place) {
+  if not @steps.has(step) { fail place.mistake("no step is named `{step}`") }
+  if day > @today {
+    fail place.mistake("a step can't have been done in the future")
+  }
+
+  edit pet = @pets.last() else fail place.mistake("`done` has to follow a `pet` line")
+  if day < pet.born { fail place.mistake("{pet.name} wasn't born yet") }
+  pet.records.push_unique(Record { step, day })
+}
+
+fn Trip.add_closure(edit self, line: Line) {
+  place = line.place
+  usage = "expected `closed vet|authority|owner`, and then weekdays, dates or `DATE to DATE`"
+  words = line.text.words().list()
+  ["closed", who, _, ..] = words else fail place.mistake(usage)
+  provider = Provider.from_name(who) else fail place.mistake(usage)
+  edit closure = @closures.get_or_insert(provider, Closure {})
+
+  if words[2..] is [first, "to", last] {
+    span = Span { first: parse_day(first, place), last: parse_day(last, place) }
+    if span.last < span.first { fail place.mistake("{last} is before {first}") }
+    closure.spans.push(span)
+    return
+  }
+
+  for word in words[2..] {
+    if Weekday.from_name(word.lower_ascii()) is some(weekday) {
+      closure.weekdays.push_unique(weekday)
+    } else {
+      day = days.parse(word) else fail place.mistake(usage)
+      closure.spans.push(Span { first: day, last: day })
+    }
+  }
+
+  if closure.weekdays.size == Weekday.all.size { fail place.mistake("the {who} is never open") }
+}
