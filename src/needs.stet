@@ -1,0 +1,172 @@
+// Expands the requirements of the itinerary's countries into tasks, and constraints on their days.
+// These are the same for every pet.
+import graph
+import ./choices { Choices }
+import ./days
+import ./itinerary { Journey }
+import ./network { Limit, Network }
+import ./rules { Point, Rule, Step }
+import ./source { Mistake }
+import ./trip { Closure, Pet, Trip }
+
+// One doing of a step. `flights` go to the countries that ask for it, and `after` has the tasks
+// that must come before it.
+pub data Task { step: Step, flights: List<Size> = [], after: List<Size> = [] }
+
+pub type Event = task(Size) | birth | takeoff(Size) | landing(Size)
+
+// Why a constraint exists. Whatever its rules say, a country's steps have to be done by the time
+// that the pet sets off for it.
+pub type Cause = wait(Rule) | expiry(Rule) | setting_off
+
+// The target is at least `gap` days after the source, for the country that `flight` goes to.
+pub data Constraint { source: Event, target: Event, gap: Int, flight: Size, cause: Cause }
+
+pub type Needs {
+  pub readonly tasks: List<Task>,  // Each comes after the tasks that it has to follow.
+  pub readonly journeys: List<Journey>,
+  pub readonly constraints: List<Constraint>,
+}
+
+// A step's name, and its flight if it's done for each border.
+type TaskKey = (Text, Size?)
+
+fn task_key(trip: Trip, point: Point, flight: Size) -> TaskKey? {
+  :step(name) = point else return none
+  (name, if step_named(trip, name).is_per_border { flight } else { none })
+}
+
+fn step_named(trip: Trip, name: Str) -> Step {
+  trip.steps.get(name) else panic("a rule only names steps that were declared")
+}
+
+fn keys_in_order(trip: Trip) -> List<TaskKey> {
+  var keys = Set<TaskKey>(), edges = List<(TaskKey, TaskKey)>()
+  for index, flight in trip.flights {
+    for rule in flight.rules {
+      named = [rule.earlier, rule.later].filter_map(point => task_key(trip, point, index))
+      keys.extend(named)
+      if named is [earlier, later] { edges.push((later, earlier)) }
+    }
+  }
+
+  match graph.dependency_order(keys.keys(), edges) {
+    :sorted(ordered) => ordered
+    :cycle(circle) => {
+      names = circle.map(key => key.0).join(", ")
+      fail Mistake {
+        message: "the rules put these steps in a circle, so none can be first: {names}",
+      }
+    }
+  }
+}
+
+pub fn expand(trip: Trip) -> Needs {
+  keys = keys_in_order(trip)
+  var needs = Needs {
+    tasks: keys.map(key => Task { step: step_named(trip, key.0) }),
+    journeys: itinerary.journeys(trip.flights),
+    constraints: [],
+  }
+
+  for journey in copy needs.journeys {
+    for flight in journey.first_flight..=journey.last_flight {
+      for rule in trip.flights[flight].rules {
+        earlier = event_at(trip, keys, rule.earlier, journey, flight)
+        later = event_at(trip, keys, rule.later, journey, flight)
+        needs.add_rule(rule, earlier, later, flight)
+        for event in [earlier, later] {
+          if event is :task(task) { needs.require_task(task, journey, flight) }
+        }
+      }
+    }
+  }
+
+  needs
+}
+
+fn event_at(trip: Trip, keys: [TaskKey], point: Point, journey: Journey, flight: Size) -> Event {
+  match point {
+    :step(_) => {
+      key = task_key(trip, point, flight)
+      :task(keys.find_where(it => it == key) else panic("each step in a rule has a task"))
+    }
+    :birth => :birth
+    :departure => :takeoff(journey.first_flight)
+    :arrival => :landing(flight)
+    :exit => if flight + 1 < trip.flights.size { :takeoff(flight + 1) } else { :landing(flight) }
+  }
+}
+
+fn Needs.add_rule(edit self, rule: Rule, earlier: Event, later: Event, flight: Size) {
+  @constraints.push(Constraint {
+    source: earlier,
+    target: later,
+    gap: rule.min_days,
+    flight,
+    cause: :wait(rule),
+  })
+
+  if rule.max_days is some(max_days) {
+    @constraints.push(Constraint {
+      source: later,
+      target: earlier,
+      gap: -max_days,
+      flight,
+      cause: :expiry(rule),
+    })
+  }
+
+  if (earlier, later) is (:task(first), :task(second)) { @tasks[second].after.push_unique(first) }
+}
+
+fn Needs.require_task(edit self, task: Size, journey: Journey, flight: Size) {
+  if @tasks[task].flights.has(flight) { return }
+  @tasks[task].flights.push(flight)
+  target = Event.takeoff(journey.first_flight)
+  @constraints.push(Constraint { source: :task(task), target, gap: 0, flight, cause: :setting_off })
+}
+
+// Returns an event's position in a pet's network, where the tasks come first.
+pub fn Needs.position(self, event: Event) -> Size {
+  match event {
+    :task(task) => task
+    :birth => @tasks.size
+    :takeoff(flight) => @tasks.size + 1 + 2 * flight
+    :landing(flight) => @tasks.size + 2 + 2 * flight
+  }
+}
+
+// The journeys that the pet could have begun before it has a task done.
+pub fn Needs.journeys_before(self, task: Task) -> List<Journey> {
+  @journeys.filter(journey => journey.last_flight < task.flights[0])
+}
+
+// Returns one pet's network, which has a limit for each constraint, in the same order.
+pub fn Needs.network(self, trip: Trip, pet: Pet) -> Network {
+  var events = @tasks.map(task => @choices_for(task, trip, pet))
+  events.push(choices.only(pet.born))
+  for flight in trip.flights {
+    events.push(choices.only(flight.leaves))
+    events.push(choices.only(flight.arrives))
+  }
+
+  limits = @constraints.map(constraint => Limit {
+    source: @position(constraint.source),
+    target: @position(constraint.target),
+    gap: constraint.gap,
+  })
+
+  Network { events, limits }
+}
+
+fn Needs.choices_for(self, task: Task, trip: Trip, pet: Pet) -> Choices {
+  closure = trip.closures.get(task.step.provider) else Closure {}
+  Choices {
+    settled: pet.records.filter(record => record.step == task.step.name).map(record => record.day),
+    opens: trip.today,
+    closes: days.last_day,
+    closed_weekdays: closure.weekdays,
+    blocked: closure.spans + @journeys_before(task).map(journey => journey.days_away()),
+  }
+}

@@ -1,0 +1,73 @@
+import ./helpers { day, trip_of }
+
+const itinerary_text = """
+  leave 2027-03-01 arrive 2027-03-02 transit A
+  leave 2027-03-03 arrive 2027-03-04 enter B
+  leave 2027-03-20 arrive 2027-03-20 enter C
+  pet Rex born 2026-12-01
+  """
+
+// Each task's earliest and latest date.
+fn windows(rules_text: Str, more: Str = "") -> List<Text> {
+  parsed = trip_of(rules_text, "{itinerary_text}\n{more}")
+  needs = expand(parsed)
+  events = needs.network(parsed, parsed.pets[0])
+  (some(first), some(last)) = (events.earliest(), events.latest()) else return []
+  List.filled_by(needs.tasks.size, task => {
+    "{needs.tasks[task].step.name} {days.show(first[task])[9..]} {days.show(last[task])[9..]}"
+  })
+}
+
+test "tasks are in order, and only a step for each border is repeated" {
+  needs = expand(
+    trip_of(
+      """
+        transit A
+        titre after rabies
+        enter B
+        worm after rabies
+        enter C
+        chip before rabies
+        worm before arrival
+        """,
+      itinerary_text,
+    )
+  )
+  expect needs.tasks.map(task => "{task.step.name} {task.flights} {task.after}")
+    == ["chip [2] []", "rabies [0, 1, 2] [0]", "titre [0] [1]", "worm [1] [1]", "worm [2] []"]
+}
+
+test "a step meets the rules of a transit country and the destination together" {
+  expect windows(
+    "transit A\nrabies at least 21 days before arrival\nenter C\n"
+      + "enter B\nrabies at most 30 days before arrival"
+  ) == ["rabies 02-02 02-09"]
+}
+
+test "what each point means" {
+  expect windows("transit A\nenter C\nenter B\nexam at most 5 days before departure")
+    == ["exam 02-24 03-01"]
+  expect windows("enter B\nenter C\ntransit A\nexam at most 5 days before exit")
+    == ["exam 02-26 03-01"]
+  expect windows("transit A\nenter B\nenter C\nexam at most 5 days before exit")
+    == ["exam 03-15 03-20"]
+  expect windows("transit A\nenter B\nenter C\nexam at least 12 weeks after birth")
+    == ["exam 02-23 03-20"]
+}
+
+test "nothing is done on the way, or on a closed day" {
+  rules_text = "transit A\nenter B\nenter C\nexam 2 to 18 days before arrival"
+  expect windows(rules_text) == ["exam 03-04 03-18"]
+  expect windows(rules_text, "closed vet thursday\nclosed vet 2027-03-05 to 2027-03-07")
+    == ["exam 03-08 03-17"]
+  expect windows(rules_text, "closed authority thursday") == ["exam 03-04 03-18"]
+}
+
+test "steps that each have to follow the other are refused" {
+  circle = "transit A\nchip after rabies\nenter B\nenter C\nrabies after chip"
+  expect windows(circle) fails Mistake {
+    message: "the rules put these steps in a circle, so none can be first: rabies, chip",
+  }
+
+  expect windows("transit A\nenter B\nenter C\nchip after chip") fails Mistake { .. }
+}
