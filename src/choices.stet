@@ -15,6 +15,12 @@ pub data Choices {
 // The choices for an event whose day is already known, such as a flight.
 pub fn only(day: Day) -> Choices { Choices { settled: [day] } }
 
+// Leaves only the settled days.
+pub fn Choices.close_bookings(edit self) {
+  @opens = days.last_day
+  @closes = days.first_day
+}
+
 pub fn Choices.can_book(self, day: Day) -> Bool {
   @opens <= day <= @closes
     and not @closed_weekdays.has(days.weekday(day))
