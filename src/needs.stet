@@ -22,6 +22,9 @@ pub type Cause = wait(Rule) | expiry(Rule) | setting_off
 // The target is at least `gap` days after the source, for the country that `flight` goes to.
 pub data Constraint { source: Event, target: Event, gap: Int, flight: Size, cause: Cause }
 
+// Whether it says that a task has to be done in time for a flight.
+pub fn Constraint.is_deadline(self) -> Bool { @target is :takeoff(_) | :landing(_) }
+
 pub type Needs {
   pub readonly tasks: List<Task>,  // Each comes after the tasks that it has to follow.
   pub readonly journeys: List<Journey>,
@@ -135,6 +138,10 @@ pub fn Needs.position(self, event: Event) -> Size {
     :takeoff(flight) => @tasks.size + 1 + 2 * flight
     :landing(flight) => @tasks.size + 2 + 2 * flight
   }
+}
+
+pub fn Needs.without_deadlines(self) -> Needs {
+  Needs { ..self, constraints: @constraints.filter(constraint => not constraint.is_deadline()) }
 }
 
 // The journeys that the pet could have begun before it has a task done.

@@ -1,0 +1,126 @@
+// Explains why a pet has no plan, and finds a later departure that would work.
+import ./days { Day }
+import ./history { Rejection }
+import ./needs { Constraint, Event, Needs, expand }
+import ./network { Push }
+import ./trip { Pet, Trip }
+import ./windows
+
+// How far past the planned trip to look.
+pub const search_years = 5
+const search_days = search_years * 366
+
+// The source can't be before `source_day`, so the target can't be before `target_day`. That's none
+// in the last link, where the target has no day left. If the chain goes around a loop, `skipped`
+// links are left out before this one.
+pub data Link { constraint: Constraint, source_day: Day, target_day: Day?, skipped: Size = 0 }
+
+pub data Obstacle {
+  start: Event,
+  start_day: Day?,  // Its earliest choice. If it has none, that's the whole obstacle.
+  chain: List<Link>,
+  rejections: List<Rejection>,
+}
+
+// The last day on which a chain may put a task.
+pub fn horizon(trip: Trip) -> Day {
+  arrives = trip.flights[trip.flights.size - 1].arrives
+  min(arrives + search_days, days.last_day)
+}
+
+// The pet must be one that has no plan.
+//
+// A search with the flights' deadlines would stop at the first that it breaks, perhaps halfway
+// along the chain. So this searches without them, and then takes the one that's missed by most.
+pub fn explain(trip: Trip, needs: Needs, pet: Pet) -> Obstacle {
+  relaxed = needs.without_deadlines()
+  var network = relaxed.network(trip, pet)
+  for task in 0..needs.tasks.size { network.events[task].closes = horizon(trip) }
+
+  review = history.review(relaxed, network)
+  first_choices = review.network.events.map(event => event.first_from(days.first_day))
+  if first_choices.find_where(day => day is none) is some(task) {
+    return Obstacle { start: :task(task), start_day: none, chain: [], rejections: [] }
+  }
+
+  last = if review.earliest is some(schedule) {
+    worst_deadline(needs, schedule)
+  } else {
+    link_for(relaxed, review.pushes.last() else panic("a dead end is reached by a push"))
+  }
+
+  // A dead end's own push moved nothing.
+  moves = review.pushes.filter(push => push.target_day is not none)
+  chain = abridged(relaxed, pushes_behind(relaxed, moves, last.constraint.source)) + [last]
+  start = chain[0].constraint.source
+  Obstacle { start, start_day: chain[0].source_day, chain, rejections: review.rejections }
+}
+
+fn link_for(needs: Needs, push: Push) -> Link {
+  constraint = needs.constraints[push.limit]
+  Link { constraint, source_day: push.source_day, target_day: push.target_day }
+}
+
+fn worst_deadline(needs: Needs, schedule: [Day]) -> Link {
+  constraint = needs.constraints.filter(it => it.is_deadline()).max_by(it => {
+    schedule[needs.position(it.source)] + it.gap - schedule[needs.position(it.target)]
+  }) else panic("a pet that has no plan has a task, and each task has a deadline")
+
+  Link { constraint, source_day: schedule[needs.position(constraint.source)], target_day: none }
+}
+
+// Returns the pushes that brought an event to its final day, in the order that they happened.
+fn pushes_behind(needs: Needs, pushes: [Push], event: Event) -> List<Push> {
+  var behind = List<Push>(), current = event
+  for push in reverse pushes {
+    constraint = needs.constraints[push.limit]
+    if constraint.target == current {
+      behind.push(push)
+      current = constraint.source
+    }
+  }
+
+  behind.reversed()
+}
+
+// Keeps the first and last use of each constraint, since a contradiction repeats for years.
+fn abridged(needs: Needs, pushes: [Push]) -> List<Link> {
+  var last_use = Map<Size, Size>()
+  for index, push in pushes { last_use[push.limit] = index }
+
+  var links = List<Link>(), used = Set<Size>(), skipped: Size = 0
+  for index, push in pushes {
+    if used.has(push.limit) and last_use.get(push.limit) != index {
+      skipped += 1
+    } else {
+      links.push(Link { ..link_for(needs, push), skipped })
+      used.add(push.limit)
+      skipped = 0
+    }
+  }
+
+  links
+}
+
+// Whether some task can't be done by the horizon, even with no flight to catch.
+pub fn Obstacle.is_endless(self) -> Bool {
+  last = @chain.last() else return true
+  last.constraint.target is :task(_)
+}
+
+// Returns the fewest days by which the whole itinerary can be put off so that every pet has a plan.
+// It tries each day, since a record may expire and rule out the days after one that works.
+pub fn postponement(trip: Trip) -> Int? {
+  var later = copy trip
+  for shift in 1..=search_days {
+    for edit flight in later.flights {
+      flight.leaves = try Day.of(flight.leaves + 1)
+      flight.arrives = try Day.of(flight.arrives + 1)
+    }
+
+    needs = expand(later)
+    if later.pets.all(pet => windows.narrow(later, needs, pet) is not none) { return shift }
+  }
+
+  none
+}
