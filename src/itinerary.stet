@@ -18,4 +18,6 @@ pub fn journeys(flights: [Flight]) -> List<Journey> {
 }
 
 // The days on which the pet is neither where it left from nor where it's going.
-pub fn Journey.days_away(self) -> Span { Span { first: @leaves + 1, last: @arrives - 1 } }
+pub fn Journey.days_away(self, delay: Int = 0) -> Span {
+  Span { first: @leaves + 1, last: @arrives + delay - 1 }
+}

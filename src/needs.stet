@@ -2,7 +2,7 @@
 // These are the same for every pet.
 import graph
 import ./choices { Choices }
-import ./days
+import ./days { Day }
 import ./itinerary { Journey }
 import ./network { Limit, Network }
 import ./rules { Point, Rule, Step }
@@ -16,8 +16,8 @@ pub data Task { step: Step, flights: List<Size> = [], after: List<Size> = [] }
 pub type Event = task(Size) | birth | takeoff(Size) | landing(Size)
 
 // Why a constraint exists. Whatever its rules say, a country's steps have to be done by the time
-// that the pet sets off for it.
-pub type Cause = wait(Rule) | expiry(Rule) | setting_off
+// that the pet sets off for it, and a step that's booked abroad needs the pet to have landed.
+pub type Cause = wait(Rule) | expiry(Rule) | setting_off | abroad
 
 // The target is at least `gap` days after the source, for the country that `flight` goes to.
 pub data Constraint { source: Event, target: Event, gap: Int, flight: Size, cause: Cause }
@@ -149,6 +149,13 @@ pub fn Needs.journeys_before(self, task: Task) -> List<Journey> {
   @journeys.filter(journey => journey.last_flight < task.flights[0])
 }
 
+// Returns the journey that took the pet to where a step on this day is done, or none at home. On a
+// day of departure, that's the place that it leaves.
+pub fn Needs.journey_to_place_of(self, day: Day) -> Journey? {
+  next = @journeys.find_where(journey => day <= journey.leaves) else @journeys.size
+  @journeys.get(next - 1)
+}
+
 // Returns one pet's network, which has a limit for each constraint, in the same order.
 pub fn Needs.network(self, trip: Trip, pet: Pet) -> Network {
   var events = @tasks.map(task => @choices_for(task, trip, pet))
@@ -158,13 +165,12 @@ pub fn Needs.network(self, trip: Trip, pet: Pet) -> Network {
     events.push(choices.only(flight.arrives))
   }
 
-  limits = @constraints.map(constraint => Limit {
-    source: @position(constraint.source),
-    target: @position(constraint.target),
-    gap: constraint.gap,
-  })
+  Network { events, limits: @constraints.map(constraint => @limit(constraint)) }
+}
 
-  Network { events, limits }
+pub fn Needs.limit(self, constraint: Constraint) -> Limit {
+  source = @position(constraint.source)
+  Limit { source, target: @position(constraint.target), gap: constraint.gap }
 }
 
 fn Needs.choices_for(self, task: Task, trip: Trip, pet: Pet) -> Choices {
