@@ -1,0 +1,143 @@
+// Chooses one date from each window.
+//
+// Each preference narrows the networks, and is kept only if a schedule still exists. In order: keep
+// off the days of flights, leave room for a delay, don't repeat a step, share appointments, and be
+// early.
+import ./choices
+import ./days { Day, Span }
+import ./delay
+import ./needs { Needs }
+import ./network { Limit, Network }
+import ./rules { Provider }
+import ./windows { Outlook }
+
+// Returns a schedule for each pet's network.
+pub fn schedules(needs: Needs, outlooks: [Outlook], wanted_delay: Size) -> List<List<Day>> {
+  calm = outlooks.map(outlook => off_flight_days(needs, outlook))
+  room = reservable_delay(needs, calm, wanted_delay)
+  var joint = joined(calm.map(network => delay.reserved(needs, network, room)))
+
+  // Each pet has the same events, so its part of the joint network has the same size.
+  size = joint.events.size / outlooks.size
+  var due = List<Due>()
+  for pet, outlook in outlooks {
+    for task, window in outlook.windows {
+      if window is none { continue }
+      step = needs.tasks[task].step
+      due.push(Due { event: pet * size + task, pet, step: step.name, provider: step.provider })
+    }
+  }
+
+  _ = gather(edit joint, due.group_by(it => (it.pet, it.step)).values())
+  gathered = gather(edit joint, due.group_by(it => it.provider).values())
+  List.filled_by(outlooks.size, pet => {
+    with_latest_records(outlooks[pet], gathered[pet * size..(pet + 1) * size])
+  })
+}
+
+// A task that's still to be done, and its event in the joint network.
+data Due { event: Size, pet: Size, step: Text, provider: Provider }
+
+fn off_flight_days(needs: Needs, outlook: Outlook) -> Network {
+  flight_days = needs.journeys.map(journey => Span {
+    first: min(journey.leaves, journey.arrives),
+    last: max(journey.leaves, journey.arrives),
+  })
+
+  var network = copy outlook.network
+  for task in 0..needs.tasks.size {
+    before = network.events[task].blocked.size
+    network.events[task].blocked.extend(flight_days)
+    if network.earliest() is none { network.events[task].blocked.truncate(before) }
+  }
+
+  network
+}
+
+// Returns the longest delay, up to the wanted one, that every pet can leave room for.
+fn reservable_delay(needs: Needs, networks: [Network], wanted: Size) -> Size {
+  var low: Size = 0, high = wanted
+  while low < high {
+    middle = high - (high - low) / 2
+    if networks.all(network => delay.reserved(needs, network, middle).earliest() is not none) {
+      low = middle
+    } else {
+      high = middle - 1
+    }
+  }
+
+  low
+}
+
+fn joined(networks: [Network]) -> Network {
+  var joint = Network { events: [], limits: [] }
+  for network in networks {
+    offset = joint.events.size
+    joint.events.extend(network.events)
+    for limit in network.limits {
+      joint.limits.push(Limit {
+        ..limit,
+        source: limit.source + offset,
+        target: limit.target + offset,
+      })
+    }
+  }
+
+  joint
+}
+
+// Ties the tasks of each class together on as few days as it can, and returns the earliest
+// schedule. It takes the most urgent first, which gives the fewest days if the tasks don't limit
+// each other.
+fn gather(edit network: Network, classes: [List<Due>]) -> List<Day> {
+  (some(first), some(latest)) =
+    (network.earliest(), network.latest()) else panic("each preference leaves a schedule")
+  var earliest = first
+  for class in classes {
+    var leaders = List<Size>()
+    for event in class.map(it => it.event).sorted_by(it => latest[it]) {
+      var is_tied = false
+      for leader in leaders {
+        is_tied =
+          earliest[event] <= latest[leader] and tie(edit network, edit earliest, leader, event)
+        if is_tied { break }
+      }
+
+      if not is_tied { leaders.push(event) }
+    }
+  }
+
+  earliest
+}
+
+// Puts two events on the same day if it can, and keeps `earliest` up to date.
+fn tie(edit network: Network, edit earliest: List<Day>, a: Size, b: Size) -> Bool {
+  before = network.limits.size
+  network.limits.push(Limit { source: a, target: b, gap: 0 })
+  network.limits.push(Limit { source: b, target: a, gap: 0 })
+  if earliest[a] == earliest[b] { return true }
+
+  // Only the first day that suits both is tried. If a wait lies between the two, they would
+  // otherwise push each other a few days at a time all the way to the flight.
+  closes = replace(edit network.events[b].closes, max(earliest[a], earliest[b]))
+  found = network.earliest()
+  network.events[b].closes = closes
+
+  if found is some(schedule) {
+    earliest = schedule
+    return true
+  }
+
+  network.limits.truncate(before)
+  false
+}
+
+// Where several records could count for a task, this picks the latest, which expires last.
+fn with_latest_records(outlook: Outlook, schedule: [Day]) -> List<Day> {
+  var network = copy outlook.network
+  for task, window in outlook.windows {
+    if window is not none { network.events[task] = choices.only(schedule[task]) }
+  }
+
+  network.latest() else panic("a schedule of a narrowed network fits the whole one")
+}

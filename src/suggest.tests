@@ -1,0 +1,68 @@
+import ./helpers { trip_of }
+import ./needs { expand }
+import ./windows
+
+const to_a = "leave 2027-06-01 arrive 2027-06-02 enter A"
+const rex = "pet Rex born 2020-01-01"
+
+// The dates of each pet's tasks.
+fn suggested(rules_text: Str, trip_text: Str, wanted_delay: Size = 0) -> List<Text> {
+  parsed = trip_of(rules_text, trip_text)
+  needed = expand(parsed)
+  outlooks = parsed.pets.map(pet => windows.narrow(parsed, needed, pet) else panic("it has a plan"))
+  schedules(needed, outlooks, wanted_delay).map(schedule => {
+    List
+      .filled_by(needed.tasks.size, task => {
+        "{needed.tasks[task].step.name} {days.show(schedule[task])[9..]}"
+      })
+      .join(", ")
+  })
+}
+
+test "steps share the first day that suits them all" {
+  rules_text = """
+    enter A
+    titre at least 30 days after rabies
+    exam at most 10 days before arrival
+    worm at most 5 days before arrival
+    stamp at most 20 days before arrival
+    """
+  expect suggested(rules_text, "{to_a}\n{rex}")
+    == ["rabies 01-08, titre 05-28, exam 05-28, worm 05-28, stamp 05-13"]
+}
+
+test "pets share appointments, unless one can't wait for the other" {
+  rules_text = "enter A\nrabies at least 12 weeks after birth\ntitre 30 to 40 days after rabies"
+  pets = "{to_a}\npet Pup born 2026-11-09\n{rex}"
+  expect suggested(rules_text, pets) == ["rabies 02-01, titre 03-03", "rabies 02-01, titre 03-03"]
+  expect suggested(rules_text, "{pets}\ndone rabies 2026-12-10")
+    == ["rabies 02-01, titre 03-03", "rabies 12-10, titre 01-09"]
+}
+
+test "it leaves as much of the wanted delay as it can without using the day of the flight" {
+  rules_text = "enter A\nexam at most 10 days before arrival"
+  expect suggested(rules_text, "{to_a}\n{rex}", 3) == ["exam 05-26"]
+  expect suggested(rules_text, "{to_a}\n{rex}", 99) == ["exam 05-31"]
+  expect suggested("enter A\nexam at most 1 day before arrival", "{to_a}\n{rex}", 3)
+    == ["exam 06-01"]
+}
+
+test "a step for each border is done once if that serves both" {
+  rules_text = """
+    transit B
+    worm at most 30 days before arrival
+    exam 20 to 25 days before arrival
+    stamp after exam
+    enter A
+    worm at most 5 days before arrival
+    """
+  expect suggested(rules_text, "leave 2027-05-31 arrive 2027-06-01 transit B\n{to_a}\n{rex}")
+    == ["worm 05-28, exam 05-07, stamp 05-07, worm 05-28"]
+}
+
+test "of two records that could count, the later is used" {
+  expect suggested(
+    "enter A\nrabies at most 365 days before arrival",
+    "{to_a}\n{rex}\ndone rabies 2026-07-01\ndone rabies 2026-09-01",
+  ) == ["rabies 09-01"]
+}
