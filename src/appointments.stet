@@ -1,0 +1,52 @@
+// Turns the tasks that share a day into appointments, in the order that they have to be kept.
+import ./days { Day }
+import ./needs { Task }
+import ./rules { Provider }
+
+pub data Booking { day: Day, pet: Size, task: Size }
+pub data Appointment { day: Day, provider: Provider, bookings: List<Booking> }
+
+// A provider has one appointment in a day, unless another's step has to come between two of theirs.
+pub fn arrange(tasks: [Task], bookings: [Booking]) -> List<Appointment> {
+  var arranged = List<Appointment>()
+  ordered = bookings.sorted_by(booking => (booking.day, booking.pet, booking.task))
+  for day, same_day in ordered.group_by(booking => booking.day) {
+    var waiting = copy same_day
+    while waiting.first() is some(first) {
+      provider = Provider.all.first_where(it => can_finish(tasks, waiting, it))
+        else tasks[first.task].step.provider
+      (ready, rest) = split_ready(tasks, waiting, provider)
+      arranged.push(Appointment { day, provider, bookings: ready })
+      waiting = rest
+    }
+  }
+
+  arranged
+}
+
+// Whether the provider has something to do, and could do all of it now.
+fn can_finish(tasks: [Task], waiting: [Booking], provider: Provider) -> Bool {
+  (ready, rest) = split_ready(tasks, waiting, provider)
+  not ready.is_empty() and not rest.any(booking => tasks[booking.task].step.provider == provider)
+}
+
+// Returns the bookings that the provider can do without anyone else, and then the others. Each
+// booking has to be listed after those that it must follow.
+fn split_ready(
+  tasks: [Task],
+  waiting: [Booking],
+  provider: Provider,
+) -> (List<Booking>, List<Booking>) {
+  var ready = List<Booking>(), rest = List<Booking>(), held = Set<(Size, Size)>()
+  for booking in waiting {
+    task = tasks[booking.task]
+    if task.step.provider == provider and not task.after.any(it => held.has((booking.pet, it))) {
+      ready.push(booking)
+    } else {
+      rest.push(booking)
+      held.add((booking.pet, booking.task))
+    }
+  }
+
+  (ready, rest)
+}
