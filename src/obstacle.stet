@@ -1,7 +1,7 @@
 // Explains why a pet has no plan, and finds a later departure that would work.
 import ./days { Day }
 import ./history { Rejection }
-import ./needs { Constraint, Event, Needs, expand }
+import ./needs { Constraint, Event, Needs }
 import ./network { Push }
 import ./trip { Pet, Trip }
 import ./windows
@@ -110,16 +110,16 @@ pub fn Obstacle.is_endless(self) -> Bool {
 
 // Returns the fewest days by which the whole itinerary can be put off so that every pet has a plan.
 // It tries each day, since a record may expire and rule out the days after one that works.
-pub fn postponement(trip: Trip) -> Int? {
-  var later = copy trip
+pub fn postponement(trip: Trip, needs: Needs) -> Int? {
+  var later = copy trip, moved = copy needs
   for shift in 1..=search_days {
     for edit flight in later.flights {
       flight.leaves = try Day.of(flight.leaves + 1)
       flight.arrives = try Day.of(flight.arrives + 1)
     }
 
-    needs = expand(later)
-    if later.pets.all(pet => windows.narrow(later, needs, pet) is not none) { return shift }
+    moved.reschedule(later)
+    if later.pets.all(pet => windows.narrow(later, moved, pet) is not none) { return shift }
   }
 
   none

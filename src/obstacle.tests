@@ -1,4 +1,5 @@
 import ./helpers { trip_of }
+import ./needs { expand }
 
 const waits = """
   enter A
@@ -15,6 +16,8 @@ fn trip_on(date: Str, rules_text: Str, more: Str = "") -> Trip {
 
 fn obstacle_of(parsed: Trip) -> Obstacle { explain(parsed, expand(parsed), parsed.pets[0]) }
 
+fn shift_of(parsed: Trip) -> Int? { postponement(parsed, expand(parsed)) }
+
 // Each link's line in the rules, and the dates that it joins.
 fn chain_of(parsed: Trip) -> List<Text> {
   obstacle_of(parsed).chain.map(link => {
@@ -27,7 +30,7 @@ fn chain_of(parsed: Trip) -> List<Text> {
 test "the chain is the one that misses the trip by most" {
   parsed = trip_on("2027-01-10", waits)
   expect chain_of(parsed) == ["4: 2027-01-08 2027-02-07", "6: 2027-02-07 none"]
-  expect postponement(parsed) == 118
+  expect shift_of(parsed) == 118
 }
 
 test "the chain goes back to a record that's out of order, or expired" {
@@ -48,7 +51,7 @@ test "a later departure has to suit every pet, though one's record expires meanw
     done rabies 2026-10-01
     done titre 2026-12-01
     """)
-  expect postponement(parsed) == 96
+  expect shift_of(parsed) == 96
 }
 
 test "no departure helps if a step expires before its wait is over" {
@@ -58,7 +61,7 @@ test "no departure helps if a step expires before its wait is over" {
   )
   expect chain_of(parsed) == ["3: 2027-06-01 2027-05-22", "2: 2027-05-22 none"]
   expect not obstacle_of(parsed).is_endless()
-  expect postponement(parsed) is none
+  expect shift_of(parsed) is none
 }
 
 test "a contradiction's chain is cut short" {
@@ -78,5 +81,5 @@ test "a provider that never reopens is the whole obstacle" {
 }
 
 test "the search stops at the end of the calendar" {
-  expect postponement(trip_on("9999-12-30", "enter A\nchip at most 9 days after birth")) is none
+  expect shift_of(trip_on("9999-12-30", "enter A\nchip at most 9 days after birth")) is none
 }

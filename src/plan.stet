@@ -1,0 +1,76 @@
+// Makes the plan for a whole trip, or says what prevents one.
+import ./appointments { Appointment, Booking }
+import ./audit
+import ./days { Day }
+import ./delay { Margin }
+import ./history { Rejection }
+import ./needs { Needs }
+import ./obstacle { Obstacle }
+import ./suggest
+import ./trip { Trip }
+import ./windows { Outlook, Window }
+
+// A task's suggested day and its window, or with no window, the day of the record that counts.
+pub data Entry { day: Day, window: Window? }
+
+// It has an entry for each task.
+pub data PetPlan { entries: List<Entry>, rejections: List<Rejection>, margin: Margin? }
+
+pub data Plan { pets: List<PetPlan>, appointments: List<Appointment> }
+
+pub type Postponement = works_after(days: Int) | none_found | not_tried
+
+// It has each pet that can't travel, by its position in the trip.
+pub data Refusal { obstacles: List<(Size, Obstacle)>, postponement: Postponement }
+
+pub type Outcome = planned(Plan) | refused(Refusal)
+
+pub fn make(trip: Trip, needs: Needs, wanted_delay: Size) -> Outcome {
+  claim if result is :planned(plan) { audit.passes(trip, needs.tasks, plan) }
+
+  outlooks = trip.pets.map(pet => windows.narrow(trip, needs, pet))
+  if outlooks.any(outlook => outlook is none) { return :refused(refusal(trip, needs, outlooks)) }
+
+  plan = assemble(needs, outlooks.filter_map(outlook => outlook), wanted_delay)
+  if not audit.passes(trip, needs.tasks, plan) { panic("the suggested dates break a requirement") }
+  :planned(plan)
+}
+
+fn assemble(needs: Needs, outlooks: [Outlook], wanted_delay: Size) -> Plan {
+  var pets = List<PetPlan>(), bookings = List<Booking>()
+  for pet, schedule in suggest.schedules(needs, outlooks, wanted_delay) {
+    outlook = outlooks[pet]
+    var entries = List<Entry>()
+    for task, window in outlook.windows {
+      entries.push(Entry { day: schedule[task], window })
+      if window is not none { bookings.push(Booking { day: schedule[task], pet, task }) }
+    }
+
+    margin = delay.margin(needs, schedule, outlook.windows.map(window => window is not none))
+    pets.push(PetPlan { entries, rejections: outlook.rejections, margin })
+  }
+
+  Plan { pets, appointments: appointments.arrange(needs.tasks, bookings) }
+}
+
+fn refusal(trip: Trip, needs: Needs, outlooks: [Outlook?]) -> Refusal {
+  var obstacles = List<(Size, Obstacle)>()
+  for pet, outlook in outlooks {
+    if outlook is none {
+      obstacles.push((pet, obstacle.explain(trip, needs, trip.pets[pet])))
+    }
+  }
+
+  postponement: Postponement = if obstacles.any(((_, found)) => found.is_endless()) {
+    :not_tried
+  } else if obstacle.postponement(trip, needs) is some(shift) {
+    :works_after(shift)
+  } else {
+    :none_found
+  }
+
+  Refusal { obstacles, postponement }
+}
+
+// Returns the days of delay that every pet's dates can absorb, or none if there's no limit.
+pub fn Plan.delay(self) -> Int? { @pets.filter_map(pet => pet.margin?.days).min() }
