@@ -1,0 +1,70 @@
+import ./helpers { trip_of }
+import ./needs { expand }
+import ./plan
+
+fn report(rules_text: Str, more: Str = "") -> Text {
+  parsed = trip_of(
+    rules_text,
+    "leave 2027-02-01 arrive 2027-02-02 enter A\npet Rex born 2020-01-01\n{more}",
+  )
+  needed = expand(parsed)
+  :refused(refusal) = plan.make(parsed, needed, 0) else panic("it has no plan")
+  write(parsed, needed, refusal).trim_end()
+}
+
+test "a trip that's too soon" {
+  expect report(
+    """
+      enter A
+      rabies after chip
+      titre at least 30 days after rabies
+      titre at least 90 days before arrival
+      """,
+    "done rabies 2026-01-01\ndone chip 2026-02-02\nclosed vet sunday",
+  ) == """
+    NO PLAN
+    The trip is too soon. The first departure that works is Sat 2027-05-08, 96 days later.
+
+    What prevents it for Rex
+      Doesn't count: Rabies vaccination, Thu 2026-01-01
+          A (entry): rabies after chip [rules:2]
+      1. The first record of chip is from Mon 2026-02-02.
+      2. A (entry): rabies after chip [rules:2]
+         So rabies can't be before Mon 2026-02-02. It can next be booked on Fri 2027-01-08.
+      3. A (entry): titre at least 30 days after rabies [rules:3]
+         So titre can't be before Sun 2027-02-07. It can next be booked on Mon 2027-02-08.
+      4. A (entry): titre at least 90 days before arrival [rules:4]
+         So the arrival in A can't be before Sun 2027-05-09, but it's on Tue 2027-02-02, 96 days too early.
+    """
+}
+
+test "a step that would have to be done in the air" {
+  expect report("enter A\nexam at most 0 days before arrival") == """
+    NO PLAN
+    The trip can't be made, nor by putting it off for up to 5 years.
+
+    What prevents it for Rex
+      1. The date of the arrival in A is Tue 2027-02-02.
+      2. A (entry): exam at most 0 days before arrival [rules:2]
+         So exam can't be before Tue 2027-02-02.
+      3. A (entry): its steps have to be done before the pet sets off
+         So the departure for A can't be before Tue 2027-02-02, but it's on Mon 2027-02-01, 1 day too early.
+    """
+}
+
+test "requirements that contradict each other" {
+  text = report("enter A\ntitre at least 30 days after rabies\ntitre at most 20 days after rabies")
+  expect text.contains("Even with no flight to catch, the steps don't fit by Fri 2032-02-06.")
+  expect text.contains("These requirements push each other's dates 362 more times, until:")
+  expect text.ends_with("So titre can't be before Wed 2032-02-11, and no day is left for it.")
+}
+
+test "a wait that runs past the end of the calendar" {
+  expect report("enter A\nchip at least 3000000 days before arrival")
+    .contains("can't be before the year 10000")
+}
+
+test "a vet who never reopens" {
+  expect report("enter A\nchip before arrival", "closed vet 2027-01-01 to 2040-01-01")
+    .ends_with("1. There's no day on which chip can be booked.")
+}

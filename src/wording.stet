@@ -1,0 +1,40 @@
+// The phrases that the reports share.
+import ./days
+import ./history { Rejection }
+import ./needs { Constraint, Needs, Task }
+import ./trip { Flight, Trip }
+
+pub fn day_count(count: Int) -> Text { count.with_noun("day", "days") }
+
+// As in "Japan (entry)".
+pub fn visit(flight: Flight) -> Text { "{flight.country} ({flight.visit.noun})" }
+
+// What a constraint asks, who asks it, and where the agent wrote it.
+pub fn requirement(trip: Trip, constraint: Constraint) -> Text {
+  asked = match constraint.cause {
+    :wait(rule) | :expiry(rule) => "{rule.line.text} [{rule.line.place}]"
+    :setting_off => "its steps have to be done before the pet sets off"
+    :abroad => "the pet has to land before its appointment there"
+  }
+
+  "{visit(trip.flights[constraint.flight])}: {asked}"
+}
+
+// The title of one doing of a step, which may serve the tasks of several borders.
+pub fn title(trip: Trip, tasks: [Task]) -> Text {
+  step = tasks[0].step
+  if not step.is_per_border { return step.title }
+  countries = tasks.flat_map(task => task.flights).map(flight => trip.flights[flight].country)
+  "{step.title} for {countries.join(" and ")}"
+}
+
+// Says which records don't count, and why, in two lines for each.
+pub fn rejections(trip: Trip, needs: Needs, rejected: [Rejection]) -> Text {
+  var text = ""
+  for it in rejected.sorted_by(it => (it.task, it.day)) {
+    text.add("  Doesn't count: {title(trip, [needs.tasks[it.task]])}, {days.show(it.day)}\n")
+    text.add("      {requirement(trip, it.constraint)}\n")
+  }
+
+  text
+}
