@@ -53,6 +53,13 @@ fn keys_in_order(trip: Trip) -> List<TaskKey> {
     }
   }
 
+  // Where it can, this keeps a step's tasks side by side, so that one doing can serve several.
+  step_names = Set.of(keys.map(key => key.0)).keys()
+  step_edges = edges.map(((later, earlier)) => (later.0, earlier.0))
+  if graph.dependency_order(step_names, step_edges) is :sorted(steps) {
+    return steps.flat_map(name => keys.keys().filter(key => key.0 == name))
+  }
+
   match graph.dependency_order(keys.keys(), edges) {
     :sorted(ordered) => ordered
     :cycle(circle) => {

@@ -37,6 +37,12 @@ test "tasks are in order, and only a step for each border is repeated" {
     == ["chip [2] []", "rabies [0, 1, 2] [0]", "titre [0] [1]", "worm [1] [1]", "worm [2] []"]
 }
 
+test "a step for each border may come before another step, and again after it" {
+  rules_text = "transit A\nenter B\nworm before exam\nenter C\nworm after exam"
+  needs = expand(trip_of(rules_text, itinerary_text))
+  expect needs.tasks.map(task => task.step.name) == ["worm", "exam", "worm"]
+}
+
 test "a step meets the rules of a transit country and the destination together" {
   expect windows(
     "transit A\nrabies at least 21 days before arrival\nenter C\n"

@@ -57,7 +57,7 @@ test "a step for each border is done once if that serves both" {
     worm at most 5 days before arrival
     """
   expect suggested(rules_text, "leave 2027-05-31 arrive 2027-06-01 transit B\n{to_a}\n{rex}")
-    == ["worm 05-28, exam 05-07, stamp 05-07, worm 05-28"]
+    == ["worm 05-28, worm 05-28, exam 05-07, stamp 05-07"]
 }
 
 test "of two records that could count, the later is used" {
