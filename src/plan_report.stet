@@ -99,3 +99,47 @@ fn appointment_text(trip: Trip, needs: Needs, plan: Plan, appointment: Appointme
 
   text
 }
+
+pub fn checklist(trip: Trip, needs: Needs, plan: Plan) -> Text {
+  var text = "VET'S CHECKLIST, as of {days.show(trip.today)}\n{window_note}"
+  for index, pet in plan.pets {
+    text.add("\n{trip.pets[index].name}, born {days.show(trip.pets[index].born)}\n")
+    rejected = pet.rejections.filter(it => needs.tasks[it.task].step.provider is :vet)
+    text.add(wording.rejections(trip, needs, rejected))
+
+    for_vet = timeline(needs, pet).filter(doing => doing.tasks[0].step.provider is :vet)
+    if for_vet.is_empty() { text.add("  Nothing is needed from the vet.\n") }
+    for doing in for_vet { text.add(checklist_item(trip, needs, doing)) }
+  }
+
+  text
+}
+
+fn checklist_item(trip: Trip, needs: Needs, doing: Doing) -> Text {
+  name = doing.tasks[0].step.name
+  heading = "{days.show(doing.day)}  {wording.title(trip, doing.tasks)} ({name})"
+  window = doing.window else return "  [x] {heading}\n"
+  var text = "  [ ] {heading}, {place(trip, needs, doing.day)}\n      {limits(window)}\n"
+  for flight in doing.tasks.flat_map(task => task.flights).map(index => trip.flights[index]) {
+    for rule in flight.rules {
+      if rule.earlier == :step(name) or rule.later == :step(name) {
+        text.add("      {wording.visit(flight)}: {rule.line.text}\n")
+      }
+    }
+  }
+
+  text
+}
+
+pub fn delay(trip: Trip, plan: Plan) -> Text {
+  most = plan.delay() else return "FLIGHT DELAY\nThe plan can absorb any delay.\n"
+  amount = if most == 0 { "no delay" } else { "a delay of up to {wording.day_count(most)}" }
+  var text = "FLIGHT DELAY\nThe plan can absorb {amount}. One day more would break:\n"
+  for index, pet in plan.pets {
+    if pet.margin is some(margin) and margin.days == most {
+      text.add("  For {trip.pets[index].name}, {wording.requirement(trip, margin.constraint)}\n")
+    }
+  }
+
+  text
+}

@@ -60,3 +60,50 @@ test "the calendar has the records, and then appointments and flights in order" 
     Sat 2027-03-20  Fly to C (entry), arriving Sat 2027-03-20
     """
 }
+
+test "the checklist has the vet's steps, each with its window and its rules" {
+  expect written(checklist) == """
+    VET'S CHECKLIST, as of Fri 2027-01-08
+    Each window is as wide as the rules allow. Moving a step within it may move others too.
+
+    Rex, born Wed 2020-01-01
+      Doesn't count: Rabies vaccination, Wed 2026-04-01
+          B (entry): rabies after chip [rules:4]
+      [x] Fri 2026-05-01  Microchip (chip)
+      [ ] Fri 2027-02-26  Worming for A and B (worm), at home
+          earliest Thu 2027-02-25, latest Mon 2027-03-01
+          A (transit): worm at most 10 days before arrival
+          B (entry): worm 1 to 5 days before arrival
+      [ ] Fri 2027-02-26  Rabies vaccination (rabies), at home
+          earliest Fri 2027-01-08, latest Mon 2027-03-01
+          B (entry): rabies after chip
+          B (entry): stamp after rabies
+      [ ] Tue 2027-03-16  Worming for C (worm), in B
+          earliest Mon 2027-03-15, latest Fri 2027-03-19
+          C (entry): worm 1 to 5 days before arrival
+    """
+}
+
+const no_rules = "transit A\nenter B\nenter C"
+
+fn delay_text(rules: Str, more: Str = "") -> Text {
+  written((parsed, _, made) => delay(parsed, made), rules, more)
+}
+
+test "the delay comes with what limits it" {
+  expect delay_text(rules_text) == """
+    FLIGHT DELAY
+    The plan can absorb a delay of up to 1 day. One day more would break:
+      For Rex, B (entry): worm 1 to 5 days before arrival [rules:6]
+    """
+  expect delay_text("{no_rules}\nchip at most 323 days before exit", "pet Fay born 2020-01-01")
+    .ends_with(
+      "no delay. One day more would break:\n"
+        + "  For Rex, C (entry): chip at most 323 days before exit [rules:4]"
+    )
+}
+
+test "a trip that needs nothing" {
+  expect written(checklist, no_rules).ends_with("Nothing is needed from the vet.")
+  expect delay_text(no_rules) == "FLIGHT DELAY\nThe plan can absorb any delay."
+}
