@@ -1,0 +1,61 @@
+#!/bin/sh
+# Runs the built program, $PROGRAM, on the real clock and on large or extreme input.
+set -eu
+
+# Runs the program, saves what it prints in the file out, and checks its exit code.
+expect_exit() {
+  expected_code=$1
+  shift
+  code=0
+  "$PROGRAM" "$@" > out 2>&1 || code=$?
+  [ "$code" = "$expected_code" ] || { echo "$*: exit code $code: $(head out)"; exit 1; }
+}
+
+expect_text() {
+  grep -qF -- "$1" out || { echo "expected '$1', but got: $(head out)"; exit 1; }
+}
+
+# Writes a trip on the given date, for the given number of pets of various ages.
+write_trip() {
+  echo "leave $1 arrive $1 enter A"
+  echo "closed vet saturday sunday"
+  for pet in $(seq "$2"); do echo "pet Dog $pet born 2020-0$((pet % 9 + 1))-1$((pet % 7))"; done
+}
+
+cat > rules <<'END'
+step chip by vet: Microchip
+step rabies by vet: Rabies vaccination
+step titre by vet: Blood test
+step exam by vet: Examination
+step stamp by authority: Endorsement
+enter A
+  rabies at least 1 day after chip
+  rabies at least 12 weeks after birth
+  titre at least 30 days after rabies
+  titre 180 to 730 days before arrival
+  exam at most 10 days before departure
+  stamp after exam
+END
+
+# Without --today, it uses the local date, which may change while it runs. The trip is on the last
+# day of the calendar.
+write_trip 9999-12-31 1 > trip
+before=$(date +%F)
+expect_exit 0 trip rules
+head -n 1 out | grep -qE "($before|$(date +%F))" || { echo "wrong date: $(head -n 1 out)"; exit 1; }
+
+# A whole shelter shares its appointments.
+write_trip 2022-06-01 500 > trip
+expect_exit 0 trip rules --today 2020-10-01
+[ "$(grep -c '^  \[ \]' out)" = 2000 ] || { echo "the checklist lacks steps"; exit 1; }
+[ "$(grep -c 'Vet, at home' out)" = 4 ] || { echo "expected 4 visits to the vet"; exit 1; }
+
+write_trip 2020-11-01 500 > trip
+expect_exit 1 trip rules --today 2020-10-01
+expect_text 'The trip is too soon.'
+
+# A contradiction has eight thousand years in which to go around in circles.
+echo 'rabies at most 0 days after chip' >> rules
+write_trip 9999-12-31 1 > trip
+expect_exit 1 trip rules --today 2020-10-01
+expect_text "push each other's dates"
