@@ -5,9 +5,10 @@ pub data Choices {
   // Days that are allowed whatever the other fields say, such as those of a step's past records.
   settled: List<Day> = [],
 
-  // It can also be booked from `opens` to `closes`, apart from the exceptions below.
+  // It can also be booked from `opens` to `closes`, during a stay, unless it's closed or blocked.
   opens: Day = days.last_day,
   closes: Day = days.first_day,
+  stays: List<Span> = [Span { first: days.first_day, last: days.last_day }],
   closed_weekdays: List<Weekday> = [],
   blocked: List<Span> = [],
 }
@@ -23,6 +24,7 @@ pub fn Choices.close_bookings(edit self) {
 
 pub fn Choices.can_book(self, day: Day) -> Bool {
   @opens <= day <= @closes
+    and @stays.any(span => span.has(day))
     and not @closed_weekdays.has(days.weekday(day))
     and not @blocked.any(span => span.has(day))
 }

@@ -1,5 +1,6 @@
 // How late the flights can be while every step keeps its date.
 import ./days { Day }
+import ./itinerary
 import ./needs { Constraint, Needs }
 import ./network { Limit, Network, is_kept }
 
@@ -10,7 +11,7 @@ pub data Margin { days: Int, constraint: Constraint }
 pub fn margin(needs: Needs, schedule: [Day], is_booked: [Bool]) -> Margin? {
   var constraints = copy needs.constraints
   for task, booked in is_booked {
-    if booked and needs.journey_to_place_of(schedule[task]) is some(journey) {
+    if booked and itinerary.journey_to_place_of(needs.journeys, schedule[task]) is some(journey) {
       flight = journey.last_flight
       constraints.push(Constraint {
         source: :landing(flight),
@@ -76,9 +77,7 @@ pub fn reserved(needs: Needs, take network: Network, delay: Int) -> Network {
   }
 
   for index, task in needs.tasks {
-    for journey in needs.journeys_before(task) {
-      narrowed.events[index].blocked.push(journey.days_away(delay))
-    }
+    narrowed.events[index].stays = itinerary.stays_before(needs.journeys, task.flights[0], delay)
   }
 
   narrowed

@@ -17,7 +17,27 @@ pub fn journeys(flights: [Flight]) -> List<Journey> {
   found
 }
 
-// The days on which the pet is neither where it left from nor where it's going.
-pub fn Journey.days_away(self, delay: Int = 0) -> Span {
-  Span { first: @leaves + 1, last: @arrives + delay - 1 }
+// Returns the days that the pet spends at home and at each stop before this flight, if each landing
+// is `delay` days late. The last stay has no end, since a deadline says that better. Two stays can
+// share a date, by a short flight or across the date line.
+pub fn stays_before(journeys: [Journey], flight: Size, delay: Int = 0) -> List<Span> {
+  var stays = List<Span>(), first = Int(days.first_day)
+  for journey in journeys {
+    if journey.last_flight >= flight { break }
+    stays.push(Span { first, last: journey.leaves })
+    first = journey.arrives + delay
+  }
+
+  stays + [Span { first, last: days.last_day }]
+}
+
+// Returns the journey that took the pet to where a step on this day is done, or none at home. If
+// the pet is in two places on that date, it's the first.
+pub fn journey_to_place_of(journeys: [Journey], day: Day) -> Journey? {
+  if day <= journeys[0].leaves { return none }
+  for next in 1..journeys.size {
+    if journeys[next - 1].arrives <= day <= journeys[next].leaves { return journeys[next - 1] }
+  }
+
+  panic("a step is only booked during a stay")
 }

@@ -2,7 +2,7 @@
 // These are the same for every pet.
 import graph
 import ./choices { Choices }
-import ./days { Day }
+import ./days
 import ./itinerary { Journey }
 import ./network { Limit, Network }
 import ./rules { Point, Rule, Step }
@@ -154,18 +154,6 @@ pub fn Needs.without_deadlines(self) -> Needs {
   Needs { ..self, constraints: @constraints.filter(constraint => not constraint.is_deadline()) }
 }
 
-// The journeys that the pet could have begun before it has a task done.
-pub fn Needs.journeys_before(self, task: Task) -> List<Journey> {
-  @journeys.filter(journey => journey.last_flight < task.flights[0])
-}
-
-// Returns the journey that took the pet to where a step on this day is done, or none at home. On a
-// day of departure, that's the place that it leaves.
-pub fn Needs.journey_to_place_of(self, day: Day) -> Journey? {
-  next = @journeys.find_where(journey => day <= journey.leaves) else @journeys.size
-  @journeys.get(next - 1)
-}
-
 // Returns one pet's network, which has a limit for each constraint, in the same order.
 pub fn Needs.network(self, trip: Trip, pet: Pet) -> Network {
   var events = @tasks.map(task => @choices_for(task, trip, pet))
@@ -190,6 +178,7 @@ fn Needs.choices_for(self, task: Task, trip: Trip, pet: Pet) -> Choices {
     opens: trip.today,
     closes: days.last_day,
     closed_weekdays: closure.weekdays,
-    blocked: closure.spans + @journeys_before(task).map(journey => journey.days_away()),
+    blocked: closure.spans,
+    stays: itinerary.stays_before(@journeys, task.flights[0]),
   }
 }

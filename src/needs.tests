@@ -69,6 +69,32 @@ test "nothing is done on the way, or on a closed day" {
   expect windows(rules_text, "closed authority thursday") == ["exam 03-04 03-18"]
 }
 
+test "the last day at home is free, though the date line puts a later flight on it" {
+  parsed = trip_of(
+    "enter A\nenter B\nenter C\nexam at most 10 days before arrival",
+    """
+      leave 2027-03-10 arrive 2027-03-09 enter A
+      leave 2027-03-09 arrive 2027-03-12 enter B
+      leave 2027-03-20 arrive 2027-03-20 enter C
+      pet Rex born 2026-12-01
+      """,
+  )
+  expect expand(parsed).network(parsed, parsed.pets[0]).earliest()?.first() == day("2027-03-10")
+}
+
+test "a date spent in the air is free if the date line brings it back during a stay" {
+  parsed = trip_of(
+    "enter A\nenter B\nenter C\nexam at most 2 days before departure",
+    """
+      leave 2027-03-09 arrive 2027-03-11 enter A
+      leave 2027-03-11 arrive 2027-03-10 enter B
+      leave 2027-03-12 arrive 2027-03-14 enter C
+      pet Rex born 2026-12-01
+      """,
+  )
+  expect expand(parsed).network(parsed, parsed.pets[0]).earliest()?.first() == day("2027-03-10")
+}
+
 test "steps that each have to follow the other are refused" {
   circle = "transit A\nchip after rabies\nenter B\nenter C\nrabies after chip"
   expect windows(circle) fails Mistake {

@@ -1,4 +1,5 @@
 // Explains why a pet has no plan, and finds a later departure that would work.
+import ./choices { Choices }
 import ./days { Day }
 import ./history { Rejection }
 import ./needs { Constraint, Event, Needs }
@@ -20,6 +21,8 @@ pub data Obstacle {
   start_day: Day?,  // Its earliest choice. If it has none, that's the whole obstacle.
   chain: List<Link>,
   rejections: List<Rejection>,
+  // What the chain chose from. It lacks today's records that are out of order.
+  events: List<Choices>,
 }
 
 // The last day on which a chain may put a task.
@@ -38,9 +41,10 @@ pub fn explain(trip: Trip, needs: Needs, pet: Pet) -> Obstacle {
   for task in 0..needs.tasks.size { network.events[task].closes = horizon(trip) }
 
   review = history.review(relaxed, network)
-  first_choices = review.network.events.map(event => event.first_from(days.first_day))
+  events = review.network.events
+  first_choices = events.map(event => event.first_from(days.first_day))
   if first_choices.find_where(day => day is none) is some(task) {
-    return Obstacle { start: :task(task), start_day: none, chain: [], rejections: [] }
+    return Obstacle { start: :task(task), start_day: none, chain: [], rejections: [], events }
   }
 
   last = if review.earliest is some(schedule) {
@@ -53,7 +57,7 @@ pub fn explain(trip: Trip, needs: Needs, pet: Pet) -> Obstacle {
   moves = review.pushes.filter(push => push.target_day is not none)
   chain = abridged(relaxed, pushes_behind(relaxed, moves, last.constraint.source)) + [last]
   start = chain[0].constraint.source
-  Obstacle { start, start_day: chain[0].source_day, chain, rejections: review.rejections }
+  Obstacle { start, start_day: chain[0].source_day, chain, rejections: review.rejections, events }
 }
 
 fn link_for(needs: Needs, push: Push) -> Link {

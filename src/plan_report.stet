@@ -1,6 +1,7 @@
 // Writes a plan out for the people who will follow it.
 import ./appointments { Appointment }
 import ./days { Day }
+import ./itinerary
 import ./needs { Needs, Task }
 import ./plan { PetPlan, Plan }
 import ./trip { Trip }
@@ -46,7 +47,7 @@ fn timeline(needs: Needs, pet: PetPlan) -> List<Doing> {
 }
 
 fn place(trip: Trip, needs: Needs, day: Day) -> Text {
-  journey = needs.journey_to_place_of(day) else return "at home"
+  journey = itinerary.journey_to_place_of(needs.journeys, day) else return "at home"
   "in {trip.flights[journey.last_flight].country}"
 }
 
@@ -70,8 +71,9 @@ pub fn calendar(trip: Trip, needs: Needs, plan: Plan) -> Text {
 
   for journey in needs.journeys {
     for appointment in plan.appointments {
-      flights_taken =
-        needs.journey_to_place_of(appointment.day).map(it => it.last_flight + 1) else 0
+      flights_taken = itinerary.journey_to_place_of(needs.journeys, appointment.day)
+          .map(it => it.last_flight + 1)
+        else 0
       if flights_taken == journey.first_flight {
         text.add(appointment_text(trip, needs, plan, appointment))
       }

@@ -12,7 +12,7 @@ pub fn write(trip: Trip, needs: Needs, refusal: Refusal) -> Text {
     pet = trip.pets[index]
     text.add("\nWhat prevents it for {pet.name}\n")
     text.add(wording.rejections(trip, needs, found.rejections))
-    text.add(Narrator { trip, needs, pet }.chain(found))
+    text.add(Narrator { trip, needs, pet, found }.chain())
   }
 
   text
@@ -32,11 +32,11 @@ fn summary(trip: Trip, refusal: Refusal) -> Text {
   }
 }
 
-type Narrator { trip: read Trip, needs: read Needs, pet: read Pet }
+type Narrator { trip: read Trip, needs: read Needs, pet: read Pet, found: read Obstacle }
 
-fn Narrator.chain(self, found: Obstacle) -> Text {
-  var text = "  1. {@opening(found.start, found.start_day)}\n"
-  for index, link in found.chain {
+fn Narrator.chain(self) -> Text {
+  var text = "  1. {@opening(@found.start, @found.start_day)}\n"
+  for index, link in @found.chain {
     if link.skipped > 0 {
       times = link.skipped.with_noun("more time", "more times")
       text.add("     These requirements push each other's dates {times}, until:\n")
@@ -94,8 +94,5 @@ fn Narrator.known_day(self, event: Event) -> Day? {
 }
 
 fn Narrator.has_record(self, event: Event, day: Day) -> Bool {
-  event is :task(task)
-    and @pet.records.any(
-      record => record.step == @needs.tasks[task].step.name and record.day == day
-    )
+  @found.events[@needs.position(event)].settled.has(day)
 }

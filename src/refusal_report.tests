@@ -38,6 +38,14 @@ test "a trip that's too soon" {
     """
 }
 
+test "the chain doesn't rest on today's record if that's out of order" {
+  rules_text = "enter A\nrabies after chip\nrabies at least 30 days before arrival"
+  expect report(rules_text, "done rabies 2027-01-08")
+    .contains("1. The first day on which rabies can be booked is Fri 2027-01-08.")
+  expect report(rules_text, "done rabies 2027-01-08\nclosed vet friday")
+    .contains("So rabies can't be before Sat 2027-01-09.\n")
+}
+
 test "a step that would have to be done in the air" {
   expect report("enter A\nexam at most 0 days before arrival") == """
     NO PLAN

@@ -1,0 +1,220 @@
+// A slow, obvious model of the spec, for worlds that are small enough to try every plan. It shares
+// nothing with the program, which sees a world only as text. Day 0 is today, Friday 2027-01-08.
+import random { Rng }
+import time
+
+// The first two are by the vet. The last is by the authority, at each border.
+pub const step_names: [Str] = ["a", "b", "c"]
+const per_border = 2
+
+pub type Anchor = step(Size) | birth | departure | arrival | exit
+pub data Demand { earlier: Anchor, later: Anchor, low: Int, high: Int? }
+pub data Leg { leaves: Int, arrives: Int, stays: Bool, demands: List<Demand> }
+pub data Dog { born: Int, records: List<(Size, Int)> }
+pub data World { legs: List<Leg>, dogs: List<Dog>, vet_rests_on_sunday: Bool, holiday: Int }
+
+// A step that needs a date, and its leg if it's done at each border.
+pub type Slot = (Size, Size?)
+pub data When { day: Int, is_past: Bool }
+pub type Dates = List<When>  // In the order of the world's slots.
+
+pub fn random_world(edit rng: Rng) -> World {
+  var legs = List<Leg>(), day = rng.below(5)
+  leg_count = 1 + rng.below(3)
+  for index in 0..leg_count {
+    arrives = day + if rng.chance(0.1) { -1 } else { rng.below(3) }
+    var demands = List<Demand>()
+    for _ in 0..rng.below(4) { demands.push(random_demand(edit rng)) }
+
+    legs.push(Leg {
+      leaves: day,
+      arrives,
+      stays: index == leg_count - 1 or rng.chance(0.5),
+      demands,
+    })
+
+    day = arrives + rng.below(3)
+  }
+
+  var dogs = List<Dog>()
+  for _ in 0..=rng.below(2) {
+    var records = List<(Size, Int)>()
+    for _ in 0..rng.below(5) { records.push_unique((rng.below(3), -rng.below(4))) }
+
+    dogs.push(Dog { born: -3 - rng.below(2), records })
+  }
+
+  World { legs, dogs, vet_rests_on_sunday: rng.chance(0.5), holiday: rng.below(8) }
+}
+
+fn random_demand(edit rng: Rng) -> Demand {
+  step = rng.below(3)
+  (earlier, later): (Anchor, Anchor) = match rng.below(8) {
+    0 => (:birth, :step(step))
+    1 => (:step(step), :departure)
+    2 | 3 => (:step(step), :arrival)
+    4 => (:step(step), :exit)
+    else => (:step(rng.below(2) * min(step, 1)), :step(max(step, 1)))
+  }
+
+  low = if rng.chance(0.5) { 0 } else { rng.below(4) }
+  high: Int? = if rng.chance(0.5) { low + rng.below(6) } else { none }
+  Demand { earlier: if earlier == later { :birth } else { earlier }, later, low, high }
+}
+
+fn date(day: Int) -> time.Date {
+  time.Date { year: 2027, month: 1, day: 8 }.plus_days(day) else panic("it's near today")
+}
+
+fn word(anchor: Anchor) -> Str {
+  match anchor {
+    :step(step) => step_names[step]
+    :birth => "birth"
+    :departure => "departure"
+    :arrival => "arrival"
+    :exit => "exit"
+  }
+}
+
+fn Leg.heading(self, index: Int) -> Text { "{if @stays { "enter" } else { "transit" }} L{index}" }
+
+pub fn World.rules_text(self) -> Text {
+  var text = "step a by vet: A\nstep b by vet: B\nstep c by authority at each border: C\n"
+  for index, leg in @legs {
+    text.add("{leg.heading(index)}\n")
+    for it in leg.demands {
+      gap = if it.high is some(high) { "{it.low} to {high} days" } else { "at least {it.low} days" }
+      text.add(
+        if it.later is :step(_) {
+          "{word(it.later)} {gap} after {word(it.earlier)}\n"
+        } else {
+          "{word(it.earlier)} {gap} before {word(it.later)}\n"
+        }
+      )
+    }
+  }
+
+  text
+}
+
+pub fn World.trip_text(self) -> Text {
+  var text = "closed authority {date(@holiday)}\n"
+  if @vet_rests_on_sunday { text.add("closed vet sunday\n") }
+  for index, leg in @legs {
+    text.add("leave {date(leg.leaves)} arrive {date(leg.arrives)} {leg.heading(index)}\n")
+  }
+
+  for index, dog in @dogs {
+    text.add("pet Dog {index} born {date(dog.born)}\n")
+    for (step, day) in dog.records { text.add("done {step_names[step]} {date(day)}\n") }
+  }
+
+  text
+}
+
+pub fn World.put_off(self, days: Int) -> World {
+  legs = @legs.map(leg => Leg { ..leg, leaves: leg.leaves + days, arrives: leg.arrives + days })
+  World { ..self, legs }
+}
+
+pub fn slot(step: Size, leg: Size) -> Slot {
+  (step, if step == per_border { leg } else { none })
+}
+
+pub fn World.slots(self) -> List<Slot> {
+  var found = List<Slot>()
+  for index, leg in @legs {
+    for anchor in leg.demands.flat_map(it => [it.earlier, it.later]) {
+      if anchor is :step(step) { found.push_unique(slot(step, index)) }
+    }
+  }
+
+  found
+}
+
+// Returns how many legs the dog has flown when it sees someone on this day, or none if it's on its
+// way or at the end of its trip.
+pub fn World.legs_flown(self, day: Int) -> Int? {
+  if day <= @legs[0].leaves { return 0 }
+  for next in 1..@legs.size {
+    if @legs[next - 1].stays and @legs[next - 1].arrives <= day <= @legs[next].leaves {
+      return next
+    }
+  }
+
+  none
+}
+
+fn World.when(self, dog: Dog, slots: [Slot], dates: Dates, leg: Size, anchor: Anchor) -> When {
+  var first_leg = leg
+  while first_leg > 0 and not @legs[first_leg - 1].stays { first_leg -= 1 }
+
+  day = match anchor {
+    :step(step) => return dates[slots.find(slot(step, leg)) else panic("it has a slot")]
+    :birth => return When { day: dog.born, is_past: true }
+    :departure => @legs[first_leg].leaves
+    :arrival => @legs[leg].arrives
+    :exit => if leg == @legs.size - 1 { @legs[leg].arrives } else { @legs[leg + 1].leaves }
+  }
+
+  When { day, is_past: false }
+}
+
+pub fn World.meets_demands(self, dog: Dog, slots: [Slot], dates: Dates) -> Bool {
+  for index, leg in @legs {
+    setting_off = @when(dog, slots, dates, index, :departure).day
+    for demand in leg.demands {
+      first = @when(dog, slots, dates, index, demand.earlier)
+      second = @when(dog, slots, dates, index, demand.later)
+      if second.day - first.day < demand.low { return false }
+      if demand.high is some(high) and second.day - first.day > high { return false }
+      if second.is_past and not first.is_past { return false }
+      if first.day > setting_off { return false }
+      if demand.later is :step(_) and second.day > setting_off { return false }
+    }
+  }
+
+  true
+}
+
+// Returns every way to give the dog's steps their dates.
+pub fn World.plans(self, dog: Dog) -> List<Dates> {
+  slots = @slots()
+  var plans: List<Dates> = [[]]
+  for (step, border) in slots {
+    first_leg = border
+      else @legs.find_where(leg => {
+        leg.demands.any(it => it.earlier == :step(step) or it.later == :step(step))
+      })
+      else panic("some leg asks for it")
+    var options =
+      dog.records.filter(it => it.0 == step).map(it => When { day: it.1, is_past: true })
+    for day in 0..=@legs[first_leg].leaves + 2 {
+      is_closed = if step == per_border {
+        day == @holiday
+      } else {
+        @vet_rests_on_sunday and day % 7 == 2
+      }
+
+      if not is_closed and @legs_flown(day) is some(flown) and flown <= first_leg {
+        options.push(When { day, is_past: false })
+      }
+    }
+
+    plans = plans.flat_map(plan => options.map(option => plan + [option]))
+  }
+
+  plans.filter(plan => @meets_demands(dog, slots, plan))
+}
+
+// Whether the dates still work if every flight is this many days late.
+pub fn World.survives(self, dog: Dog, dates: Dates, delay: Int) -> Bool {
+  misses_appointment = dates.any(it => {
+    not it.is_past
+      and @legs_flown(it.day) is some(flown)
+      and flown > 0
+      and it.day < @legs[flown - 1].arrives + delay
+  })
+
+  not misses_appointment and @put_off(delay).meets_demands(dog, @slots(), dates)
+}
