@@ -29,9 +29,18 @@ fn is_premature(constraint: Constraint, network: Network, schedule: [Day]) -> Bo
 }
 
 pub fn review(needs: Needs, take network: Network) -> Review {
+  claim result.network.limits == network.limits
   claim if result.earliest is some(schedule) { result.network.is_met_by(schedule) }
+
+  // A record only counts if each task that it has to follow has a record that counts.
   claim if result.earliest is some(schedule) {
-    every constraint in needs.constraints { not is_premature(constraint, result.network, schedule) }
+    every constraint in needs.constraints {
+      if constraint.cause is :wait(_)
+          and (constraint.source, constraint.target) is (:task(earlier), :task(later))
+          and result.network.events[later].settled.has(schedule[later]) {
+        result.network.events[earlier].settled.has(schedule[earlier])
+      }
+    }
   }
 
   var remaining = network, rejections = List<Rejection>()
