@@ -22,3 +22,26 @@
 6. No appointment is in the past, on a day when its provider is closed, or while my pet is on its
    way.
 7. A mistake in the input is refused. It never quietly drops a requirement.
+
+## Other rules
+- Two records with the same date count as being in order. A record from today doesn't count if a
+  step that it must follow is still to be done, even today.
+- A step isn't done again if a record of it can count, even where that would widen other windows or
+  absorb more delay. Of several records that could count, the latest that fits the plan is shown,
+  and windows cover them all.
+- Records of steps that the trip doesn't need aren't shown.
+- A country's steps are done by the day that the pet sets off for it, at home or in a country that
+  it has entered, and never in transit. On a date when it's in two places, a step is in the first.
+- Suggested dates prefer, in this order: not to be on a day of travel, to leave room for the wanted
+  delay, not to repeat a step for several borders, to share appointments, and to be early.
+- A delay is measured with every appointment kept on its date. Landing too late for an appointment
+  abroad breaks the plan, as an expiry does. Missed connections aren't considered.
+- A provider's closed days apply in every country.
+- All pets travel together under the same requirements. If one has no plan, none is printed.
+- A later departure moves the whole itinerary, and is looked for up to five years ahead. It isn't
+  looked for if the steps wouldn't fit by then even with no flight to catch.
+- A flight may arrive one day before it leaves, for the date line.
+- These are refused: a first flight that has already left, a trip that ends in transit, a record
+  from the future or before birth, a provider that's closed on all seven weekdays, a country's
+  section given twice, and steps that each have to follow the other.
+- Country names match whatever their case. Step names have to match exactly.
