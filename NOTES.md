@@ -29,7 +29,8 @@
 - A step isn't done again if a record of it can count, even where that would widen other windows or
   absorb more delay. Of several records that could count, the latest that fits the plan is shown,
   and windows cover them all.
-- Records of steps that the trip doesn't need aren't shown.
+- A record only counts for the step that it names, so a second vaccination has to be recorded under
+  its own step. Records of steps that the trip doesn't need aren't shown.
 - A country's steps are done by the day that the pet sets off for it, at home or in a country that
   it has entered, and never in transit. On a date when it's in two places, a step is in the first.
 - Suggested dates prefer, in this order: not to be on a day of travel, to leave room for the wanted
