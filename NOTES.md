@@ -45,4 +45,7 @@
 - These are refused: a first flight that has already left, a trip that ends in transit, a record
   from the future or before birth, a provider that's closed on all seven weekdays, a country's
   section given twice, and steps that each have to follow the other.
-- Country names match whatever their case. Step names have to match exactly.
+- Country names match whatever their case. Step names have to match exactly. Any kind of space,
+  such as a no-break space, separates words.
+- So that a mistyped line can't pass for something else, a country's name can't have `:`, `#` or the
+  words `before`, `after`, `enter` or `transit`, and a pet's name can't have a date.

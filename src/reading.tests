@@ -28,7 +28,7 @@ fn write_line(edit rng: Rng, edit file: File, text: Str) -> Line {
 
   place = Place { file: file.name, line: file.text.count("\n") + 1 }
   file.text.add(pick(edit rng, ["", "  ", "\t"]))
-  file.text.add(text.replace(" ", pick(edit rng, [" ", "  ", "\t"])))
+  file.text.add(text.replace(" ", pick(edit rng, [" ", "  ", "\t", "\u{a0}"])))
   file.text.add(pick(edit rng, ["\n", "\r\n", " \n"]))
   Line { place, text }
 }

@@ -81,6 +81,7 @@ fn Rulebook.add_sections(edit self, file: File) {
     if line.text.starts_with("step ") { continue }
 
     if parse_heading(line.text) is some((visits, country)) {
+      check_country(country, line.place)
       current = visits.map(visit => (visit, unicode.name_key(country)))
       if current.any(key => @sections.has(key)) {
         fail line.place.mistake("these requirements of {country} were already given")
@@ -100,6 +101,15 @@ fn parse_heading(text: Str) -> (List<Visit>, Str)? {
   if text.strip_prefix("enter or transit ") is some(both) { return ([:enter, :transit], both) }
   (word, country) = text.cut(' ')
   ([try Visit.from_name(word)], try country)
+}
+
+// A mistyped line that began a section would take the rules below it to a country nobody visits.
+fn check_country(country: Str, place: Place) {
+  for word in country.lower_ascii().words() {
+    if word is "before" | "after" | "enter" | "transit" or word.has(':') or word.has('#') {
+      fail place.mistake("`{word}` can't be part of a country's name")
+    }
+  }
 }
 
 // Reads a line such as "rabies 21 to 365 days before arrival".

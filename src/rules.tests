@@ -59,6 +59,24 @@ test "mistakes in steps and headings" {
     == "a:2: these requirements of x were already given"
 }
 
+test "a mistyped line doesn't begin a section that hides the rules below it" {
+  (line, word) = each(
+    ("transit form before arrival", "before"),
+    ("enter form After chip", "after"),
+    ("transit or enter X", "enter"),
+    ("enter and transit X", "transit"),
+    ("enter X:", "x:"),
+    ("enter X # from May", "#"),
+  )
+  expect mistake("enter X\n{line}\nchip before exit")
+    == "a:2: `{word}` can't be part of a country's name"
+}
+
+test "a no-break space doesn't make another country" {
+  expect mistake("enter New Zealand\nenter New\u{a0}Zealand\nchip before exit")
+    == "a:2: these requirements of New Zealand were already given"
+}
+
 test "mistakes in rules" {
   expect mistake(each("enter X\nchp after form", "enter X\nform before chp"))
     == "a:2: no step is named `chp`"

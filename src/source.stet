@@ -1,4 +1,5 @@
 // The lines of an input file, and the mistakes that can be found in them.
+import unicode
 
 pub data File { name: Text, text: Text }
 pub data Place { file: Text, line: Int }
@@ -16,7 +17,7 @@ pub fn File.lines(self) -> List<Line> {
   var lines = List<Line>()
   for index, raw in @text.trim_prefix("\u{feff}").lines() {
     place = Place { file: @name, line: index + 1 }
-    text = raw.words().list().join(" ")
+    text = unicode.words(raw).join(" ")
 
     // This comes first, or a comment in a file whose lines end in a lone CR would hide them all.
     if raw.chars.any(c => c != '\t' and c.is_unsafe_to_print()) {

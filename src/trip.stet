@@ -77,6 +77,10 @@ fn Trip.add_pet(edit self, line: Line) {
   place = line.place
   (name, some(date)) = line.text.trim_prefix("pet ").cut_last_text(" born ")
     else fail place.mistake("expected `pet NAME born DATE`")
+  if name.words().any(word => days.parse(word) is not none) {
+    fail place.mistake("the name has a date in it; give each pet a line of its own")
+  }
+
   born = parse_day(date, place)
   if born > @today { fail place.mistake("{date} is in the future") }
   if @pets.any(pet => pet.name == name) { fail place.mistake("two pets are named {name}") }

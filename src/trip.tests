@@ -74,6 +74,11 @@ test "mistakes about pets" {
     == "trip:2: a step can't have been done in the future"
 }
 
+test "two pets on one line aren't taken for one" {
+  expect mistake("{flight}\n{rex} pet Fay born 2026-01-01")
+    == "trip:2: the name has a date in it; give each pet a line of its own"
+}
+
 test "mistakes in closed days" {
   expect mistake(each("closed vet", "closed shop sunday", "closed vet monday to friday too"))
     == "trip:1: expected `closed vet|authority|owner`, and then weekdays, dates or `DATE to DATE`"
