@@ -26,29 +26,97 @@ pub table Visit | noun: Str {
   transit       | "transit"
 }
 
+type Section = (Visit, Text)  // The text is the `name_key` of the country.
+
 pub type Rulebook {
   pub readonly steps: Map<Text, Step> = Map(),
-  sections: Map<(Visit, Text), List<Rule>> = Map(),  // By the `name_key` of the country.
+  sections: Map<Section, List<Rule>> = Map(),
 }
 
 // Returns none if the agent hasn't said what such a visit requires.
 pub fn Rulebook.rules_for(self, visit: Visit, country: Str) -> List<Rule>? {
+  claim if result is some(found) {
+    found.map(rule => rule.line) == @lines_of((visit, unicode.name_key(country)))
+  }
+
   copy try @sections.get((visit, unicode.name_key(country)))
 }
 
 const keywords: [Str] = ["step", "enter", "transit", "birth", "departure", "arrival", "exit"]
 
 pub fn parse(files: [File]) -> Rulebook {
+  var lines = List<List<Line>>()
+  for file in files { lines.push(file.lines()) }
+
+  parse_lines(lines)
+}
+
+// Whether a line is neither a step nor a heading.
+spec fn is_rule(line: Line) -> Bool {
+  not line.text.starts_with("step ") and parse_heading(line.text) is none
+}
+
+// Whether the last heading in these lines names this section.
+spec fn ends_in(lines: [Line], section: Section) -> Bool {
+  line = lines.last() else return false
+  if not line.text.starts_with("step ") and parse_heading(line.text) is some(heading) {
+    return heading.names(section)
+  }
+
+  ends_in(lines[..lines.size - 1], section)
+}
+
+// The rules that one file has under a section's heading.
+spec fn written_under(lines: [Line], section: Section) -> [Line] {
+  line = lines.last() else return []
+  above = lines[..lines.size - 1]
+  written_under(above, section)
+    + if is_rule(line) and ends_in(above, section) { [line] } else { [] }
+}
+
+spec fn written_in(files: [List<Line>], section: Section) -> [Line] {
+  lines = files.last() else return []
+  written_in(files[..files.size - 1], section) + written_under(lines, section)
+}
+
+// The lines that a section's rules were read from.
+spec fn Rulebook.lines_of(self, section: Section) -> [Line] {
+  found = @sections.get(section) else return []
+  found.map(rule => rule.line)
+}
+
+spec fn has_no_stray_rule(lines: [Line]) -> Bool {
+  every at in 0..lines.size {
+    if is_rule(lines[at]) {
+      any section: Section { ends_in(lines[..at], section) }
+    }
+  }
+}
+
+fn parse_lines(files: [List<Line>]) -> Rulebook {
+  // A section has just the rules that were written under its heading, and each rule is under one.
+  claim if succeeds {
+    every section: Section { result.lines_of(section) == written_in(files, section) }
+  }
+
+  claim if succeeds {
+    every lines in files { has_no_stray_rule(lines) }
+  }
+
   var book = Rulebook {}
 
   // Steps are read first, so that a rule can use one from any file.
-  for file in files {
-    for line in file.lines() {
+  for lines in files {
+    for line in lines {
       if line.text.starts_with("step ") { book.add_step(line) }
     }
   }
 
-  for file in files { book.add_sections(file) }
+  for at, lines in files {
+    invariant every section: Section { book.lines_of(section) == written_in(files[..at], section) }
+
+    book.add_sections(lines)
+  }
 
   book
 }
@@ -75,32 +143,89 @@ fn parse_step(line: Line) -> Step {
   Step { name, title, provider, is_per_border: per_trip != head }
 }
 
-fn Rulebook.add_sections(edit self, file: File) {
-  var current = List<(Visit, Text)>()
-  for line in file.lines() {
+fn Rulebook.add_sections(edit self, lines: [Line]) {
+  claim if succeeds {
+    every section: Section {
+      @lines_of(section) == (old self).lines_of(section) + written_under(lines, section)
+    }
+  }
+
+  claim if succeeds { has_no_stray_rule(lines) }
+
+  var current: Heading? = none
+  for at, line in lines {
+    invariant every section: Section {
+      ends_in(lines[..at], section) == (current is some(heading) and heading.names(section))
+    }
+
+    invariant every section: Section {
+      @lines_of(section) == (old self).lines_of(section) + written_under(lines[..at], section)
+    }
+
+    invariant if current is some(heading) { heading.visits.size > 0 }
+    invariant every i in 0..at {
+      if is_rule(lines[i]) {
+        any section: Section { ends_in(lines[..i], section) }
+      }
+    }
+
     if line.text.starts_with("step ") { continue }
 
-    if parse_heading(line.text) is some((visits, country)) {
-      check_country(country, line.place)
-      current = visits.map(visit => (visit, unicode.name_key(country)))
-      if current.any(key => @sections.has(key)) {
-        fail line.place.mistake("these requirements of {country} were already given")
-      }
-
-      for key in current { @sections[key] = [] }
-    } else if current.is_empty() {
-      fail line.place.mistake("expected `step …`, `enter COUNTRY` or `transit COUNTRY`")
+    if parse_heading(line.text) is some(heading) {
+      @begin_sections(heading, line.place)
+      current = heading
     } else {
-      rule = @parse_rule(line)
-      for key in current { @sections.get_or_insert(key, []).push(rule) }
+      heading = current
+        else fail line.place.mistake("expected `step …`, `enter COUNTRY` or `transit COUNTRY`")
+      prove ends_in(lines[..at], (heading.visits[0], heading.key))
+      @add_rule(heading, @parse_rule(line))
     }
   }
 }
 
-fn parse_heading(text: Str) -> (List<Visit>, Str)? {
-  if text.strip_prefix("enter or transit ") is some(both) { return ([:enter, :transit], both) }
-  (word, country) = text.cut(' ')
-  ([try Visit.from_name(word)], try country)
+fn Rulebook.begin_sections(edit self, heading: Heading, place: Place) {
+  claim every section: Section { @lines_of(section) == (old self).lines_of(section) }
+
+  check_country(heading.country, place)
+  for visit in heading.visits {
+    invariant every section: Section { @lines_of(section) == (old self).lines_of(section) }
+
+    if @sections.has((visit, heading.key)) {
+      fail place.mistake("these requirements of {heading.country} were already given")
+    }
+
+    @sections[(visit, heading.key)] = []
+  }
+}
+
+fn Rulebook.add_rule(edit self, heading: Heading, rule: Rule) {
+  claim every section: Section {
+    @lines_of(section)
+      == (old self).lines_of(section) + if heading.names(section) { [rule.line] } else { [] }
+  }
+
+  for visit in Visit.all {
+    if heading.visits.has(visit) { @sections.get_or_insert((visit, heading.key), []).push(rule) }
+  }
+}
+
+data Heading { visits: List<Visit>, country: Text, key: Text }
+
+spec fn Heading.names(self, section: Section) -> Bool {
+  @visits.has(section.0) and @key == section.1
+}
+
+fn parse_heading(text: Str) -> Heading? {
+  claim if result is some(heading) { heading.visits.size > 0 }
+
+  (visits, country): (List<Visit>, Str) = if text.strip_prefix("enter or transit ") is some(both) {
+    ([:enter, :transit], both)
+  } else {
+    (word, rest) = text.cut(' ')
+    ([try Visit.from_name(word)], try rest)
+  }
+
+  Heading { visits, country, key: unicode.name_key(country) }
 }
 
 // A mistyped line that began a section would take the rules below it to a country nobody visits.
@@ -114,6 +239,8 @@ fn check_country(country: Str, place: Place) {
 
 // Reads a line such as "rabies 21 to 365 days before arrival".
 fn Rulebook.parse_rule(self, line: Line) -> Rule {
+  claim if succeeds { result.line == line }
+
   place = line.place
   usage = "expected a rule, such as `rabies at least 21 days before arrival`"
   words = line.text.words().list()

@@ -14,10 +14,19 @@ pub fn Place.mistake(self, message: Str) -> Mistake { Mistake { message: "{self}
 
 // Returns the lines that aren't blank or comments, with single spaces between their words.
 pub fn File.lines(self) -> List<Line> {
+  // No other line is left out.
+  claim if succeeds {
+    every index, raw in @text.trim_prefix("\u{feff}").lines() {
+      tidied(raw).is_empty()
+        or tidied(raw).starts_with("#")
+        or any line in result { line.place.line == index + 1 and line.text == tidied(raw) }
+    }
+  }
+
   var lines = List<Line>()
   for index, raw in @text.trim_prefix("\u{feff}").lines() {
     place = Place { file: @name, line: index + 1 }
-    text = unicode.words(raw).join(" ")
+    text = tidied(raw)
 
     // This comes first, or a comment in a file whose lines end in a lone CR would hide them all.
     if raw.chars.any(c => c != '\t' and c.is_unsafe_to_print()) {
@@ -29,6 +38,8 @@ pub fn File.lines(self) -> List<Line> {
 
   lines
 }
+
+fn tidied(raw: Str) -> Text { unicode.words(raw).join(" ") }
 
 test "comments, blank lines and extra spaces are dropped" {
   file = File { name: "f", text: "\u{feff}# note\r\n\n  a \t b #1 \r\n" }

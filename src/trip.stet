@@ -18,9 +18,27 @@ pub data Trip {
   closures: Map<Provider, Closure> = Map(),
 }
 
+spec fn begins_with(line: Line, word: Str) -> Bool {
+  line.text.word_list() is [first, ..] and first == word
+}
+
 pub fn parse(file: File, book: Rulebook, today: Day) -> Trip {
+  // No flight or pet is lost, and each flight has the rules of its own section.
+  claim if succeeds and file.lines() returns lines {
+    result.flights.size == lines.count(line => begins_with(line, "leave"))
+      and result.pets.size == lines.count(line => begins_with(line, "pet"))
+  }
+
+  claim if succeeds {
+    every flight in result.flights { book.rules_for(flight.visit, flight.country) == flight.rules }
+  }
+
   var trip = Trip { today, steps: book.steps }
-  for line in file.lines() {
+  lines = file.lines()
+  for at, line in lines {
+    invariant trip.flights.size == lines[..at].count(it => begins_with(it, "leave"))
+    invariant trip.pets.size == lines[..at].count(it => begins_with(it, "pet"))
+
     place = line.place
     match line.text.words().list() {
       ["leave", ..] => trip.add_flight(line, book)
