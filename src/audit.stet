@@ -10,20 +10,52 @@ import ./trip { Flight, Pet, Trip }
 
 pub fn passes(trip: Trip, tasks: [Task], plan: Plan) -> Bool {
   if plan.pets.size != trip.pets.size { return false }
+  if plan.pets.any(pet => pet.entries.size != tasks.size) { return false }
+  turns = booked_turns(tasks, plan) else return false
   for index, pet in trip.pets {
     entries = plan.pets[index].entries
-    if entries.size != tasks.size { return false }
     for task, entry in entries {
       if not is_possible(trip, pet, tasks[task], entry) { return false }
+      if (entry.window is none) != (turns[index][task] is none) { return false }
     }
 
     for flight in 0..trip.flights.size {
-      crossing = Crossing { flights: trip.flights, flight, born: pet.born, tasks, entries }
+      crossing = Crossing {
+        flights: trip.flights,
+        flight,
+        born: pet.born,
+        tasks,
+        entries,
+        turns: turns[index],
+      }
+
       if not trip.flights[flight].rules.all(rule => crossing.meets(rule)) { return false }
     }
   }
 
   true
+}
+
+// Returns where each pet's tasks come among all the bookings. It's none if one is booked twice, or
+// in an appointment that has the wrong day or provider.
+fn booked_turns(tasks: [Task], plan: Plan) -> List<List<Size?>>? {
+  unbooked: List<Size?> = List.filled(tasks.size, none)
+  var turns = List.filled(plan.pets.size, unbooked), turn: Size = 0
+  for appointment in plan.appointments {
+    for booking in appointment.bookings {
+      entry = try (try plan.pets.get(booking.pet)).entries.get(booking.task)
+      if appointment.day != entry.day
+          or appointment.provider != tasks[booking.task].step.provider
+          or turns[booking.pet][booking.task] is not none {
+        return none
+      }
+
+      turns[booking.pet][booking.task] = turn
+      turn += 1
+    }
+  }
+
+  turns
 }
 
 // Whether the step really was done on that day, or really can be.
@@ -49,29 +81,43 @@ fn is_in_reach(flights: [Flight], flight: Size, day: Day) -> Bool {
 }
 
 // One pet's arrival in one country.
-type Crossing { flights: [Flight], flight: Size, born: Day, tasks: [Task], entries: [Entry] }
-
-fn Crossing.meets(self, rule: Rule) -> Bool {
-  (some((first, first_is_past)), some((second, second_is_past))) =
-    (@find(rule.earlier), @find(rule.later)) else return false
-  second - first >= rule.min_days
-    and (rule.max_days is none or rule.max_days is some(most) and second - first <= most)
-    and (first_is_past or not second_is_past)
+type Crossing {
+  flights: [Flight],
+  flight: Size,
+  born: Day,
+  tasks: [Task],
+  entries: [Entry],
+  turns: [Size?],
 }
 
-// Returns the point's day, and whether it has already happened.
-fn Crossing.find(self, point: Point) -> (Day, Bool)? {
+// When a point of a rule falls. Within a day, what has happened comes first, then the bookings in
+// their turns, and then the flights.
+data When { day: Day, turn: Int }
+
+fn past(day: Day) -> When { When { day, turn: -1 } }
+fn flown(day: Day) -> When { When { day, turn: Int.max_value() } }
+
+fn Crossing.meets(self, rule: Rule) -> Bool {
+  (some(first), some(second)) = (@find(rule.earlier), @find(rule.later)) else return false
+  gap = second.day - first.day
+  gap >= rule.min_days
+    and (rule.max_days is none or rule.max_days is some(most) and gap <= most)
+    and first.turn <= second.turn
+}
+
+fn Crossing.find(self, point: Point) -> When? {
   match point {
     :step(name) => {
       task = try @tasks.find_where(it => it.step.name == name and it.flights.has(@flight))
-      (@entries[task].day, @entries[task].window is none)
+      day = @entries[task].day
+      if @turns[task] is some(turn) { When { day, turn } } else { past(day) }
     }
-    :birth => (@born, true)
+    :birth => past(@born)
     :departure => {
       last_stay = @flights[..@flight].find_last_where(it => it.visit is :enter) else -1
-      (@flights[last_stay + 1].leaves, false)
+      flown(@flights[last_stay + 1].leaves)
     }
-    :arrival => (@flights[@flight].arrives, false)
-    :exit => (@flights.get(@flight + 1)?.leaves else @flights[@flight].arrives, false)
+    :arrival => flown(@flights[@flight].arrives)
+    :exit => flown(@flights.get(@flight + 1)?.leaves else @flights[@flight].arrives)
   }
 }

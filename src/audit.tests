@@ -1,3 +1,4 @@
+import ./appointments { Appointment, Booking }
 import ./helpers { day, trip_of }
 import ./needs { expand }
 import ./plan { PetPlan }
@@ -29,10 +30,29 @@ fn booked(date: Str) -> Entry {
   Entry { day: day(date), window: Window { first: day(date), last: day(date) } }
 }
 
-fn accepts(chip: Entry, rabies: Entry, exam: Entry) -> Bool {
+fn vet_visit(on: Day, tasks: [Size]) -> Appointment {
+  Appointment {
+    day: on,
+    provider: :vet,
+    bookings: tasks.map(task => Booking { day: on, pet: 0, task }),
+  }
+}
+
+fn accepts_with(entries: [Entry], appointments: [Appointment]) -> Bool {
   parsed = trip_of(rules_text, trip_text)
-  pet = PetPlan { entries: [chip, rabies, exam], rejections: [], margin: none }
-  passes(parsed, expand(parsed).tasks, Plan { pets: [pet], appointments: [] })
+  pet = PetPlan { entries, rejections: [], margin: none }
+  passes(parsed, expand(parsed).tasks, Plan { pets: [pet], appointments })
+}
+
+// Each step that's still to be done gets an appointment of its own.
+fn accepts(chip: Entry, rabies: Entry, exam: Entry) -> Bool {
+  entries = [chip, rabies, exam]
+  var visits = List<Appointment>()
+  for task, entry in entries {
+    if entry.window is not none { visits.push(vet_visit(entry.day, [task])) }
+  }
+
+  accepts_with(entries, visits)
 }
 
 test "good plans pass" {
@@ -52,4 +72,26 @@ test "a wait that's a day short, or a record that's out of order or made up, doe
 test "a date that has expired, is closed, is on the way or is too late doesn't pass" {
   exam = booked(each("2027-02-27", "2027-02-28", "2027-03-10", "2027-03-03", "2027-03-22"))
   expect not accepts(done("2026-05-01"), done("2027-01-08"), exam)
+}
+
+test "good dates only pass with appointments that keep them" {
+  entries = [booked("2027-02-01"), booked("2027-02-01"), booked("2027-03-01")]
+  first = day("2027-02-01")
+  exam = vet_visit(day("2027-03-01"), [2])
+  expect accepts_with(entries, [vet_visit(first, [0, 1]), exam])
+
+  wrong = each(
+    vet_visit(first, [0]),
+    vet_visit(first, [1, 0]),
+    vet_visit(first, [0, 1, 1]),
+    vet_visit(first, [0, 1, 3]),
+    Appointment { ..vet_visit(first, [0, 1]), day: first + 1 },
+    Appointment { ..vet_visit(first, [0, 1]), provider: :owner },
+  )
+  expect not accepts_with(entries, [wrong, exam])
+}
+
+test "an appointment for a step that's done doesn't pass" {
+  entries = [done("2026-05-01"), done("2027-01-08"), booked("2027-03-01")]
+  expect not accepts_with(entries, [vet_visit(entries[1].day, [1]), vet_visit(entries[2].day, [2])])
 }
