@@ -3,7 +3,7 @@
 import random { Rng }
 import time
 
-// The first two are by the vet. The last is by the authority, at each border.
+// The last is done at each border.
 pub const step_names: [Str] = ["a", "b", "c"]
 const per_border = 2
 
@@ -11,14 +11,22 @@ pub type Anchor = step(Size) | birth | departure | arrival | exit
 pub data Demand { earlier: Anchor, later: Anchor, low: Int, high: Int? }
 pub data Leg { leaves: Int, arrives: Int, stays: Bool, demands: List<Demand> }
 pub data Dog { born: Int, records: List<(Size, Int)> }
-pub data World { legs: List<Leg>, dogs: List<Dog>, vet_rests_on_sunday: Bool, holiday: Int }
+pub type Doer = vet | authority | owner
+
+pub data World {
+  legs: List<Leg>,
+  dogs: List<Dog>,
+  doers: List<Doer> = [:vet, :vet, :authority],  // Who does each step.
+  vet_rests_on_sunday: Bool,
+  holidays: List<(Doer, Int)>,
+}
 
 // A step that needs a date, and its leg if it's done at each border.
 pub type Slot = (Size, Size?)
 pub data When { day: Int, is_past: Bool }
 pub type Dates = List<When>  // In the order of the world's slots.
 
-pub fn random_world(edit rng: Rng) -> World {
+fn random_world(edit rng: Rng) -> World {
   var legs = List<Leg>(), day = rng.below(5)
   leg_count = 1 + rng.below(3)
   for index in 0..leg_count {
@@ -44,7 +52,43 @@ pub fn random_world(edit rng: Rng) -> World {
     dogs.push(Dog { born: -3 - rng.below(2), records })
   }
 
-  World { legs, dogs, vet_rests_on_sunday: rng.chance(0.5), holiday: rng.below(8) }
+  World { legs, dogs, vet_rests_on_sunday: rng.chance(0.5), holidays: [(:authority, rng.below(8))] }
+}
+
+// A world in which every border asks for the last step, so that one doing often serves several.
+// Anyone may do any step, and they have more days off.
+fn world_of_borders(edit rng: Rng) -> World {
+  var world = random_world(edit rng).put_off(2)
+  world.doers = List.filled_by(3, _ => Doer.all[rng.below(3)])
+  world.holidays = List.filled_by(rng.below(6), _ => (world.doers[rng.below(3)], rng.below(8)))
+  for edit leg in world.legs {
+    low = rng.below(2) * rng.below(3)
+    high: Int? = if rng.chance(0.7) { low + rng.below(3) } else { none }
+    leg.demands = [
+      match rng.below(5) {
+        0 => Demand {
+          earlier: :step(per_border),
+          later: :arrival,
+          low,
+          high: low + 2 + rng.below(6),
+        }
+        1 => Demand { earlier: :step(per_border), later: :step(1), low, high }
+        else => Demand { earlier: :step(0), later: :step(per_border), low, high }
+      },
+    ]
+  }
+
+  world
+}
+
+// Returns worlds of both kinds, without those in which it would take too long to try every plan.
+pub fn worlds(seed: Int, plain: Size, of_borders: Size) -> List<World> {
+  var rng = random.new(seed), found = List<World>()
+  for _ in 0..plain { found.push(random_world(edit rng)) }
+
+  for _ in 0..of_borders { found.push(world_of_borders(edit rng)) }
+
+  found.filter(world => world.slots().size <= 4)
 }
 
 fn random_demand(edit rng: Rng) -> Demand {
@@ -78,27 +122,25 @@ fn word(anchor: Anchor) -> Str {
 
 fn Leg.heading(self, index: Int) -> Text { "{if @stays { "enter" } else { "transit" }} L{index}" }
 
+pub fn Demand.line(self) -> Text {
+  gap = if @high is some(high) { "{@low} to {high} days" } else { "at least {@low} days" }
+  if @later is :step(_) { return "{word(@later)} {gap} after {word(@earlier)}" }
+  "{word(@earlier)} {gap} before {word(@later)}"
+}
+
 pub fn World.rules_text(self) -> Text {
-  var text = "step a by vet: A\nstep b by vet: B\nstep c by authority at each border: C\n"
+  var text = "step a by {@doers[0].name}: A\nstep b by {@doers[1].name}: B\n"
+  text.add("step c by {@doers[2].name} at each border: C\n")
   for index, leg in @legs {
     text.add("{leg.heading(index)}\n")
-    for it in leg.demands {
-      gap = if it.high is some(high) { "{it.low} to {high} days" } else { "at least {it.low} days" }
-      text.add(
-        if it.later is :step(_) {
-          "{word(it.later)} {gap} after {word(it.earlier)}\n"
-        } else {
-          "{word(it.earlier)} {gap} before {word(it.later)}\n"
-        }
-      )
-    }
+    for demand in leg.demands { text.add("{demand.line()}\n") }
   }
 
   text
 }
 
 pub fn World.trip_text(self) -> Text {
-  var text = "closed authority {date(@holiday)}\n"
+  var text = @holidays.map(((doer, day)) => "closed {doer.name} {date(day)}\n").join("")
   if @vet_rests_on_sunday { text.add("closed vet sunday\n") }
   for index, leg in @legs {
     text.add("leave {date(leg.leaves)} arrive {date(leg.arrives)} {leg.heading(index)}\n")
@@ -190,12 +232,8 @@ pub fn World.plans(self, dog: Dog) -> List<Dates> {
     var options =
       dog.records.filter(it => it.0 == step).map(it => When { day: it.1, is_past: true })
     for day in 0..=@legs[first_leg].leaves + 2 {
-      is_closed = if step == per_border {
-        day == @holiday
-      } else {
-        @vet_rests_on_sunday and day % 7 == 2
-      }
-
+      is_closed = @holidays.has((@doers[step], day))
+        or (@doers[step] is :vet and @vet_rests_on_sunday and day % 7 == 2)
       if not is_closed and @legs_flown(day) is some(flown) and flown <= first_leg {
         options.push(When { day, is_past: false })
       }

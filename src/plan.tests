@@ -1,4 +1,3 @@
-import random
 import ./helpers { day, trip_of }
 import ./model { Dates, Dog, Slot, When, World }
 import ./needs { Task, expand }
@@ -139,13 +138,11 @@ fn expect_right_refusal(world: World, parsed: Trip, needed: Needs, refused: Refu
 
 test "plans and refusals agree with the model" {
   set_time_limit(120s)
-  var rng = random.new(each(0..12)), planned = 0, refused = 0
-  for _ in 0..250 {
-    world = model.random_world(edit rng)
-    if world.slots().size > 4 { continue }  // The model would take too long.
+  var planned = 0, refused = 0
+  for index, world in model.worlds(each(0..12), plain: 250, of_borders: 50) {
     parsed = trip_of(world.rules_text(), world.trip_text())
     needed = expand(parsed)
-    match make(parsed, needed, rng.below(4)) {
+    match make(parsed, needed, index % 4) {
       :planned(made) => {
         expect_right_plan(world, needed, made)
         planned += 1
