@@ -35,6 +35,8 @@
   it has entered, and never in transit. On a date when it's in two places, a step is in the first.
 - Suggested dates prefer, in this order: not to be on a day of travel, to leave room for the wanted
   delay, not to repeat a step for several borders, to share appointments, and to be early.
+- Where one doing of a step serves several borders, it's listed once, with the window in which it
+  can serve them all.
 - A delay is measured with every appointment kept on its date. Landing too late for an appointment
   abroad breaks the plan, as an expiry does. Missed connections aren't considered.
 - A provider's closed days apply in every country.

@@ -2,19 +2,23 @@
 import ./days { Day }
 import ./needs { Task }
 import ./rules { Provider }
+import ./windows { Window }
 
-pub data Booking { day: Day, pet: Size, task: Size }
+// One doing of a step for a pet. It has several tasks if it serves several borders, and its window
+// is then the one in which it can serve them all.
+pub data Booking { day: Day, pet: Size, tasks: List<Size>, window: Window }
+
 pub data Appointment { day: Day, provider: Provider, bookings: List<Booking> }
 
 // A provider has one appointment in a day, unless another's step has to come between two of theirs.
 pub fn arrange(tasks: [Task], bookings: [Booking]) -> List<Appointment> {
   var arranged = List<Appointment>()
-  ordered = bookings.sorted_by(booking => (booking.day, booking.pet, booking.task))
+  ordered = bookings.sorted_by(booking => (booking.day, booking.pet, booking.tasks[0]))
   for day, same_day in ordered.group_by(booking => booking.day) {
     var waiting = copy same_day
     while waiting.first() is some(first) {
       provider = Provider.all.first_where(it => can_finish(tasks, waiting, it))
-        else tasks[first.task].step.provider
+        else provider_of(tasks, first)
       (ready, rest) = split_ready(tasks, waiting, provider)
       arranged.push(Appointment { day, provider, bookings: ready })
       waiting = rest
@@ -24,10 +28,14 @@ pub fn arrange(tasks: [Task], bookings: [Booking]) -> List<Appointment> {
   arranged
 }
 
+fn provider_of(tasks: [Task], booking: Booking) -> Provider {
+  tasks[booking.tasks[0]].step.provider
+}
+
 // Whether the provider has something to do, and could do all of it now.
 fn can_finish(tasks: [Task], waiting: [Booking], provider: Provider) -> Bool {
   (ready, rest) = split_ready(tasks, waiting, provider)
-  not ready.is_empty() and not rest.any(booking => tasks[booking.task].step.provider == provider)
+  not ready.is_empty() and not rest.any(booking => provider_of(tasks, booking) == provider)
 }
 
 // Returns the bookings that the provider can do without anyone else, and then the others. Each
@@ -39,12 +47,12 @@ fn split_ready(
 ) -> (List<Booking>, List<Booking>) {
   var ready = List<Booking>(), rest = List<Booking>(), held = Set<(Size, Size)>()
   for booking in waiting {
-    task = tasks[booking.task]
-    if task.step.provider == provider and not task.after.any(it => held.has((booking.pet, it))) {
+    is_held = booking.tasks.any(task => tasks[task].after.any(it => held.has((booking.pet, it))))
+    if provider_of(tasks, booking) == provider and not is_held {
       ready.push(booking)
     } else {
       rest.push(booking)
-      held.add((booking.pet, booking.task))
+      for task in booking.tasks { held.add((booking.pet, task)) }
     }
   }
 

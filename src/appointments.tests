@@ -4,9 +4,13 @@ fn task(provider: Provider, take after: List<Size>) -> Task {
   Task { step: Step { name: "", title: "", provider, is_per_border: false }, after }
 }
 
+fn booking_of(day: Day, pet: Size, tasks: [Size]) -> Booking {
+  Booking { day, pet, tasks, window: Window { first: day, last: day } }
+}
+
 fn arranged(tasks: [Task], bookings: [(Day, Size, Size)]) -> List<Text> {
-  arrange(tasks, bookings.map(((day, pet, index)) => Booking { day, pet, task: index })).map(it => {
-    "{it.day} {it.provider.name} {it.bookings.map(booking => (booking.pet, booking.task))}"
+  arrange(tasks, bookings.map(((day, pet, index)) => booking_of(day, pet, [index]))).map(it => {
+    "{it.day} {it.provider.name} {it.bookings.map(booking => (booking.pet, booking.tasks[0]))}"
   })
 }
 
@@ -27,6 +31,12 @@ test "a provider is visited twice if another's step has to come between" {
     == ["5 vet [(0, 0)]", "5 authority [(0, 1)]", "5 vet [(0, 2)]"]
 }
 
+test "a booking for several borders waits for what any of them needs" {
+  tasks = [task(:owner, []), task(:vet, []), task(:vet, [0])]
+  found = arrange(tasks, [booking_of(5, 0, [0]), booking_of(5, 0, [1, 2])])
+  expect found.map(it => it.provider) == [:owner, :vet]
+}
+
 type Few = Int where 0 <= it <= 4
 
 test "each booking is kept once, with its provider, after those that it follows" (
@@ -39,11 +49,11 @@ test "each booking is kept once, with its provider, after those that it follows"
   }
 
   var kept = List<Size>()
-  for appointment in arrange(tasks, List.filled_by(5, i => Booking { day: 0, pet: 0, task: i })) {
+  for appointment in arrange(tasks, List.filled_by(5, i => booking_of(0, 0, [i]))) {
     for booking in appointment.bookings {
-      expect providers[booking.task] == appointment.provider
-      expect tasks[booking.task].after.all(earlier => kept.has(earlier))
-      kept.push(booking.task)
+      expect providers[booking.tasks[0]] == appointment.provider
+      expect tasks[booking.tasks[0]].after.all(earlier => kept.has(earlier))
+      kept.push(booking.tasks[0])
     }
   }
 

@@ -37,20 +37,25 @@ pub fn passes(trip: Trip, tasks: [Task], plan: Plan) -> Bool {
 }
 
 // Returns where each pet's tasks come among all the bookings. It's none if one is booked twice, or
-// in an appointment that has the wrong day or provider.
+// as another step, or in an appointment that has the wrong day or provider.
 fn booked_turns(tasks: [Task], plan: Plan) -> List<List<Size?>>? {
   unbooked: List<Size?> = List.filled(tasks.size, none)
   var turns = List.filled(plan.pets.size, unbooked), turn: Size = 0
   for appointment in plan.appointments {
     for booking in appointment.bookings {
-      entry = try (try plan.pets.get(booking.pet)).entries.get(booking.task)
-      if appointment.day != entry.day
-          or appointment.provider != tasks[booking.task].step.provider
-          or turns[booking.pet][booking.task] is not none {
-        return none
+      if not (booking.window.first <= appointment.day <= booking.window.last) { return none }
+      for task in booking.tasks {
+        entry = try (try plan.pets.get(booking.pet)).entries.get(task)
+        if appointment.day != entry.day
+            or appointment.provider != tasks[task].step.provider
+            or tasks[task].step != tasks[booking.tasks[0]].step
+            or turns[booking.pet][task] is not none {
+          return none
+        }
+
+        turns[booking.pet][task] = turn
       }
 
-      turns[booking.pet][booking.task] = turn
       turn += 1
     }
   }

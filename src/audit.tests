@@ -30,12 +30,12 @@ fn booked(date: Str) -> Entry {
   Entry { day: day(date), window: Window { first: day(date), last: day(date) } }
 }
 
+fn booking(on: Day, tasks: [Size]) -> Booking {
+  Booking { day: on, pet: 0, tasks, window: Window { first: on, last: on } }
+}
+
 fn vet_visit(on: Day, tasks: [Size]) -> Appointment {
-  Appointment {
-    day: on,
-    provider: :vet,
-    bookings: tasks.map(task => Booking { day: on, pet: 0, task }),
-  }
+  Appointment { day: on, provider: :vet, bookings: tasks.map(task => booking(on, [task])) }
 }
 
 fn accepts_with(entries: [Entry], appointments: [Appointment]) -> Bool {
@@ -87,6 +87,9 @@ test "good dates only pass with appointments that keep them" {
     vet_visit(first, [0, 1, 3]),
     Appointment { ..vet_visit(first, [0, 1]), day: first + 1 },
     Appointment { ..vet_visit(first, [0, 1]), provider: :owner },
+    vet_visit(first + 1, [0, 1]),
+    Appointment { ..vet_visit(first + 1, [0, 1]), day: first },
+    Appointment { day: first, provider: :vet, bookings: [booking(first, [0, 1])] },
   )
   expect not accepts_with(entries, [wrong, exam])
 }

@@ -106,7 +106,7 @@ fn random_demand(edit rng: Rng) -> Demand {
   Demand { earlier: if earlier == later { :birth } else { earlier }, later, low, high }
 }
 
-fn date(day: Int) -> time.Date {
+pub fn date(day: Int) -> time.Date {
   time.Date { year: 2027, month: 1, day: 8 }.plus_days(day) else panic("it's near today")
 }
 
@@ -121,6 +121,12 @@ fn word(anchor: Anchor) -> Str {
 }
 
 fn Leg.heading(self, index: Int) -> Text { "{if @stays { "enter" } else { "transit" }} L{index}" }
+
+pub fn Leg.visit(self, index: Int) -> Text {
+  "L{index} ({if @stays { "entry" } else { "transit" }})"
+}
+
+pub fn Demand.names(self, step: Size) -> Bool { @earlier == :step(step) or @later == :step(step) }
 
 pub fn Demand.line(self) -> Text {
   gap = if @high is some(high) { "{@low} to {high} days" } else { "at least {@low} days" }
@@ -225,9 +231,7 @@ pub fn World.plans(self, dog: Dog) -> List<Dates> {
   var plans: List<Dates> = [[]]
   for (step, border) in slots {
     first_leg = border
-      else @legs.find_where(leg => {
-        leg.demands.any(it => it.earlier == :step(step) or it.later == :step(step))
-      })
+      else @legs.find_where(leg => leg.demands.any(it => it.names(step)))
       else panic("some leg asks for it")
     var options =
       dog.records.filter(it => it.0 == step).map(it => When { day: it.1, is_past: true })

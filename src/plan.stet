@@ -40,10 +40,20 @@ fn assemble(needs: Needs, outlooks: [Outlook], wanted_delay: Size) -> Plan {
   var pets = List<PetPlan>(), bookings = List<Booking>()
   for pet, schedule in suggest.schedules(needs, outlooks, wanted_delay) {
     outlook = outlooks[pet]
-    var entries = List<Entry>()
-    for task, window in outlook.windows {
-      entries.push(Entry { day: schedule[task], window })
-      if window is not none { bookings.push(Booking { day: schedule[task], pet, task }) }
+    entries = List.filled_by(needs.tasks.size, task => Entry {
+      day: schedule[task],
+      window: outlook.windows[task],
+    })
+
+    for tasks in doings(needs, entries) {
+      Entry { day, window: some(own) } = entries[tasks[0]] else continue
+      window = if tasks.size == 1 {
+        own
+      } else {
+        outlook.shared_window(tasks) else panic("they share the suggested day")
+      }
+
+      bookings.push(Booking { day, pet, tasks, window })
     }
 
     margin = delay.margin(needs, schedule, outlook.windows.map(window => window is not none))
@@ -51,6 +61,16 @@ fn assemble(needs: Needs, outlooks: [Outlook], wanted_delay: Size) -> Plan {
   }
 
   Plan { pets, appointments: appointments.arrange(needs.tasks, bookings) }
+}
+
+// Returns a pet's tasks from first to last, grouped where one doing of a step serves several
+// borders. Only tasks that are side by side are grouped, so that the result keeps their order.
+pub fn doings(needs: Needs, entries: [Entry]) -> List<List<Size>> {
+  tasks = List.filled_by(entries.size, task => Size(task))
+  ordered = tasks.sorted_by(it => (entries[it].day, entries[it].window is not none))
+  ordered
+    .chunks_by(it => (needs.tasks[it].step.name[..], entries[it].day, entries[it].window is none))
+    .map(group => copy group)
 }
 
 fn refusal(trip: Trip, needs: Needs, outlooks: [Outlook?]) -> Refusal {

@@ -90,12 +90,14 @@ fn expect_right_plan(world: World, needed: Needs, made: Plan) {
   var kept = List<(Size, Size)>()
   for booking in made.appointments.flat_map(it => it.bookings) {
     entries = made.pets[booking.pet].entries
-    expect booking.day == entries[booking.task].day and not kept.has((booking.pet, booking.task))
-    expect needed.tasks[booking.task].after.all(it => {
-      entries[it].window is none or kept.has((booking.pet, it))
-    })
+    for task in booking.tasks {
+      expect booking.day == entries[task].day and not kept.has((booking.pet, task))
+      expect needed.tasks[task].after.all(it => {
+        entries[it].window is none or kept.has((booking.pet, it))
+      })
 
-    kept.push((booking.pet, booking.task))
+      kept.push((booking.pet, task))
+    }
   }
 
   expect kept.size == suggested.sum(((_, dates)) => dates.count(it => not it.is_past))

@@ -107,3 +107,35 @@ test "a trip that needs nothing" {
   expect written(checklist, no_rules).ends_with("Nothing is needed from the vet.")
   expect delay_text(no_rules) == "FLIGHT DELAY\nThe plan can absorb any delay."
 }
+
+fn calendar_of(rules: Str, trip: Str) -> Text {
+  parsed = trip_of(rules, trip)
+  needed = expand(parsed)
+  :planned(made) = plan.make(parsed, needed, 0) else panic("it has a plan")
+  calendar(parsed, needed, made)
+}
+
+const two_borders = """
+  leave 2027-01-11 arrive 2027-01-11 enter A
+  leave 2027-01-12 arrive 2027-01-12 enter B
+  pet Rex born 2020-01-01
+  """
+
+test "the window of a doing for two borders ends on a day that can serve both" {
+  // For A it could be on Friday or Saturday, and for B on Friday, Monday or Tuesday.
+  rules = "enter A\nexam 2 to 3 days after worm\nenter B\nworm 0 to 0 days after stamp"
+  expect calendar_of(rules, "{two_borders}\nclosed authority saturday sunday")
+    .contains("Worming for A and B\n      earliest Fri 2027-01-08, latest Fri 2027-01-08\n")
+}
+
+test "a doing for two borders isn't split between two visits on one day" {
+  rules = """
+    step form by authority: Form
+    enter A
+    worm before form
+    enter B
+    worm after stamp
+    """
+  pets = "{two_borders}\ndone stamp 2027-01-01\npet Fay born 2020-01-01"
+  expect calendar_of(rules, pets).count("Fay: Worming") == 1
+}

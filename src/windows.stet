@@ -2,7 +2,7 @@
 import ./days { Day }
 import ./history { Rejection }
 import ./needs { Needs }
-import ./network { Network }
+import ./network { Limit, Network }
 import ./trip { Pet, Trip }
 
 pub data Window { first: Day, last: Day }
@@ -31,4 +31,16 @@ pub fn narrow(trip: Trip, needs: Needs, pet: Pet) -> Outlook? {
   })
 
   Outlook { network, windows, rejections: review.rejections }
+}
+
+// Returns the window in which these tasks can all be on one day, or none if they can't. That may be
+// less than their own windows have in common, since a day may suit each only in a different plan.
+pub fn Outlook.shared_window(self, tasks: [Size]) -> Window? {
+  var tied = copy @network
+  for task in tasks {
+    tied.limits.push(Limit { source: tasks[0], target: task, gap: 0 })
+    tied.limits.push(Limit { source: task, target: tasks[0], gap: 0 })
+  }
+
+  Window { first: (try tied.earliest())[tasks[0]], last: (try tied.latest())[tasks[0]] }
 }

@@ -1,0 +1,151 @@
+// Compares the text that the owner and the vet get with the model. It looks at nothing else.
+import ./helpers { trip_of }
+import ./model { Dates, Slot, World }
+import ./needs { expand }
+import ./plan
+import ./plan_report
+import ./printout { Calendar, Checklist, Item, shown }
+
+// The positions of the slots that an item is done for.
+fn positions(world: World, item: Item) -> List<Size> {
+  slots: List<Slot> = if item.borders.is_empty() {
+    [(item.step, none)]
+  } else {
+    item.borders.map(leg => model.slot(item.step, leg))
+  }
+
+  slots.map(slot => world.slots().find(slot) else panic("nobody asks for {item.step}"))
+}
+
+// The rules that name an item's step, for the borders that it serves.
+fn rules_about(world: World, item: Item) -> List<Text> {
+  var found = List<Text>()
+  for index, leg in world.legs {
+    if not item.borders.is_empty() and not item.borders.has(index) { continue }
+    for demand in leg.demands.filter(it => it.names(item.step)) {
+      found.push("{leg.visit(index)}: {demand.line()}")
+    }
+  }
+
+  found
+}
+
+// Somebody who works down the list never does a step before one that it has to follow.
+fn expect_in_order(world: World, items: [Item]) {
+  listed = items.flat_map(item => positions(world, item).map(it => (item.dog, world.slots()[it])))
+  for index, leg in world.legs {
+    for demand in leg.demands {
+      (:step(earlier), :step(later)) = (demand.earlier, demand.later) else continue
+      for at, (dog, slot) in listed {
+        if slot == model.slot(later, index) {
+          expect not listed[at..].has((dog, model.slot(earlier, index)))
+        }
+      }
+    }
+  }
+}
+
+// Returns the dates that one dog's items give, where each slot has to get just one.
+fn dates_of(world: World, items: [Item]) -> Dates {
+  given =
+    items.flat_map(item => positions(world, item).map(it => (it, item.when))).sorted_by(it => it.0)
+  expect given.map(it => Int(it.0)) == List.filled_by(world.slots().size, it => Int(it))
+  given.map(it => it.1)
+}
+
+// Returns the dog's dates.
+fn expect_right_dates(world: World, dog: Size, calendar: Calendar) -> Dates {
+  items = (calendar.done + calendar.visits.map(it => it.item)).filter(it => it.dog == dog)
+  expect_in_order(world, items)
+  dates = dates_of(world, items)
+  all_plans = world.plans(world.dogs[dog])
+  expect all_plans.has(dates)
+
+  plans = all_plans.filter(plan => plan.map(it => it.is_past) == dates.map(it => it.is_past))
+  for item in items.filter(it => not it.when.is_past) {
+    served = positions(world, item)
+    expect not all_plans.any(plan => served.any(it => plan[it].is_past))
+
+    // A doing for several borders has to serve them all on any day that's given for it.
+    together = plans.filter(plan => served.all(it => plan[it] == plan[served[0]]))
+    days = together.map(plan => plan[served[0]].day).sorted()
+    expect item.window == (days[0], days[days.size - 1])
+  }
+
+  for rejected in calendar.rejected.filter(it => it.item.dog == dog) {
+    item = rejected.item
+    expect world.dogs[dog].records.has((item.step, item.when.day))
+    expect not all_plans.any(plan => plan[positions(world, item)[0]] == item.when)
+    expect rules_about(world, item).has(printout.split(rejected.reason, " [").0)
+  }
+
+  dates
+}
+
+fn expect_right_places(world: World, calendar: Calendar) {
+  expect calendar.flights == List.filled_by(world.legs.size, index => {
+    leg = world.legs[index]
+    "{shown(leg.leaves)}  Fly to {leg.visit(index)}, arriving {shown(leg.arrives)}"
+  })
+
+  for visit in calendar.visits {
+    flown = visit.flights_above
+    expect world.legs_flown(visit.item.when.day) == Int(flown)
+    expect visit.item.place == if flown == 0 { "at home" } else { "in L{flown - 1}" }
+    expect visit.provider.lower_ascii() == world.doers[visit.item.step].name
+  }
+
+  // A dog is never given the same treatment twice in a day.
+  doses = calendar.visits.map(it => (it.item.dog, it.item.step, it.item.when.day))
+  expect Set.of(doses).size == doses.size
+}
+
+// The vet is told just what the owner is about the vet's steps.
+fn expect_right_checklist(world: World, calendar: Calendar, checklist: Checklist) {
+  items = checklist.items.map(it => it.0)
+  for_vet =
+    (calendar.done + calendar.visits.map(it => it.item)).filter(it => world.doers[it.step] is :vet)
+  expect items.sorted_by(it => (it.dog, it.step, it.borders))
+    == for_vet.sorted_by(it => (it.dog, it.step, it.borders))
+  expect_in_order(world, items)
+  expect checklist.rejected == calendar.rejected.filter(it => world.doers[it.item.step] is :vet)
+  for (item, rules) in checklist.items {
+    if not item.when.is_past { expect rules == rules_about(world, item) }
+  }
+}
+
+// Returns false if the world has no plan.
+fn expect_right_text(world: World, wanted_delay: Size) -> Bool {
+  parsed = trip_of(world.rules_text(), world.trip_text())
+  needed = expand(parsed)
+  :planned(made) = plan.make(parsed, needed, wanted_delay) else return false
+  calendar = printout.calendar(plan_report.calendar(parsed, needed, made))
+  expect_right_places(world, calendar)
+  expect_right_checklist(
+    world,
+    calendar,
+    printout.checklist(plan_report.checklist(parsed, needed, made)),
+  )
+
+  suggested = List.filled_by(
+    world.dogs.size,
+    dog => (world.dogs[dog], expect_right_dates(world, dog, calendar)),
+  )
+  stated = printout.delay(plan_report.delay(parsed, made))
+  for delay in 0..20 {
+    expect suggested.all(((dog, dates)) => world.survives(dog, dates, delay))
+      == (delay <= (stated else 20))
+  }
+
+  true
+}
+
+test "the printed calendar, checklist and delay agree with the model" {
+  set_time_limit(120s)
+  var planned = 0
+  for index, world in model.worlds(each(100..112), plain: 100, of_borders: 250) {
+    if expect_right_text(world, index % 4) { planned += 1 }
+  }
+
+  expect planned > 100
+}
