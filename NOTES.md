@@ -7,6 +7,12 @@
 - **Is a country's required order also binding for the other countries?** Here it is: a step has one
   date for the whole trip, so a record that breaks any visited country's order counts for none of
   them. A step that's declared `at each border` is judged for each country separately.
+- **Should a step move to the day of a flight, if that leaves more room for a delay?** Here it
+  doesn't, so a plan may absorb less of `--delay` than the rules alone would allow.
+- **Across the date line, is it enough that the dates are in order?** Here the steps really have to
+  be. If a pet is in one country on the 11th and then reaches the next on the 10th, a step that
+  another must follow isn't booked there on the 10th, even if the other could wait. For windows and
+  refusals, that counts as a closed day.
 - **Are whole days enough?** Flight delay is given in days, and a rule in hours or months has to be
   supplied in days, rounded to the safe side.
 

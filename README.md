@@ -16,7 +16,7 @@ illustration: the program knows none of its own.
 | Option | |
 |-|-|
 | `--only calendar`, `checklist` or `delay` | Print one part, to hand to the owner or the vet. |
-| `--delay DAYS` | The flight delay to leave room for, as far as the rules allow. It's 3 by default. |
+| `--delay DAYS` | The flight delay to leave room for, as far as the rules allow without moving a step to a day of travel or doing one again. It's 3 by default. |
 | `--today DATE` | Plan as of this date, and not today's local date. |
 
 It exits with 0 for a plan, 1 if there's none, 2 for a mistake in the input, and 3 if the output

@@ -72,17 +72,19 @@ fn is_possible(trip: Trip, pet: Pet, task: Task, entry: Entry) -> Bool {
     and (closure.weekdays.has(days.weekday(day)) or closure.spans.any(span => span.has(day)))
   trip.today <= window.first <= day <= window.last
     and not is_closed
-    and task.flights.all(flight => is_in_reach(trip.flights, flight, day))
+    and flights_taken(trip.flights, day) is some(taken)
+    and task.flights.all(flight => taken <= flight)
 }
 
-// Whether, on this day, the pet is at home or in a country that it entered before this flight.
-fn is_in_reach(flights: [Flight], flight: Size, day: Day) -> Bool {
-  for index in 0..flight {
-    stays = flights[index].visit is :enter
-    if stays and flights[index].arrives <= day <= flights[index + 1].leaves { return true }
+// Returns how many flights come before a step on this day, or none if the pet is on its way.
+fn flights_taken(flights: [Flight], day: Day) -> Int? {
+  if day <= flights[0].leaves { return 0 }
+  for next in 1..flights.size {
+    stays = flights[next - 1].visit is :enter
+    if stays and flights[next - 1].arrives <= day <= flights[next].leaves { return next }
   }
 
-  day <= flights[0].leaves
+  none
 }
 
 // One pet's arrival in one country.
@@ -95,19 +97,19 @@ type Crossing {
   turns: [Size?],
 }
 
-// When a point of a rule falls. Within a day, what has happened comes first, then the bookings in
-// their turns, and then the flights.
-data When { day: Day, turn: Int }
+// When a point of a rule falls. Whatever their dates, what has happened comes first, then the
+// bookings, by the flights before them and by their turns, and last the flights that they're for.
+data When { day: Day, order: (Int, Int) }
 
-fn past(day: Day) -> When { When { day, turn: -1 } }
-fn flown(day: Day) -> When { When { day, turn: Int.max_value() } }
+fn past(day: Day) -> When { When { day, order: (-1, 0) } }
+fn flown(day: Day) -> When { When { day, order: (Int.max_value(), 0) } }
 
 fn Crossing.meets(self, rule: Rule) -> Bool {
   (some(first), some(second)) = (@find(rule.earlier), @find(rule.later)) else return false
   gap = second.day - first.day
   gap >= rule.min_days
     and (rule.max_days is none or rule.max_days is some(most) and gap <= most)
-    and first.turn <= second.turn
+    and first.order <= second.order
 }
 
 fn Crossing.find(self, point: Point) -> When? {
@@ -115,7 +117,8 @@ fn Crossing.find(self, point: Point) -> When? {
     :step(name) => {
       task = try @tasks.find_where(it => it.step.name == name and it.flights.has(@flight))
       day = @entries[task].day
-      if @turns[task] is some(turn) { When { day, turn } } else { past(day) }
+      turn = @turns[task] else return past(day)
+      When { day, order: (try flights_taken(@flights, day), turn) }
     }
     :birth => past(@born)
     :departure => {

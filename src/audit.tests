@@ -98,3 +98,20 @@ test "an appointment for a step that's done doesn't pass" {
   entries = [done("2026-05-01"), done("2027-01-08"), booked("2027-03-01")]
   expect not accepts_with(entries, [vet_visit(entries[1].day, [1]), vet_visit(entries[2].day, [2])])
 }
+
+test "dates in order don't pass if the date line puts their places out of order" {
+  parsed = trip_of(
+    "enter A\nenter B\nenter C\nrabies after chip",
+    """
+      leave 2027-03-09 arrive 2027-03-11 enter A
+      leave 2027-03-11 arrive 2027-03-10 enter B
+      leave 2027-03-12 arrive 2027-03-14 enter C
+      pet Rex born 2026-12-01
+      """,
+  )
+  (second, is_in_order) = each(("2027-03-11", false), ("2027-03-12", true))
+  pet = PetPlan { entries: [booked("2027-03-10"), booked(second)], rejections: [], margin: none }
+  visits = [vet_visit(day("2027-03-10"), [0]), vet_visit(day(second), [1])]
+  expect passes(parsed, expand(parsed).tasks, Plan { pets: [pet], appointments: visits })
+    == is_in_order
+}

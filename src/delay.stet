@@ -76,7 +76,9 @@ pub fn reserved(needs: Needs, take network: Network, delay: Int) -> Network {
     if limit.source >= needs.position(:takeoff(0)) { limit.gap += delay }
   }
 
+  missed = itinerary.repeated_dates_missed(needs.journeys, delay)
   for index, task in needs.tasks {
+    narrowed.events[index].blocked.extend(missed)
     narrowed.events[index].stays = itinerary.stays_before(needs.journeys, task.flights[0], delay)
   }
 

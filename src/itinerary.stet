@@ -31,6 +31,33 @@ pub fn stays_before(journeys: [Journey], flight: Size, delay: Int = 0) -> List<S
   stays + [Span { first, last: days.last_day }]
 }
 
+// Returns those of the dates that a short flight or the date line brings back which are wanted.
+// `is_wanted` gets the date, and the stays up to the one in which a step on that date is done.
+fn repeated_dates(journeys: [Journey], is_wanted: fn(Int, [Span]) -> Bool) -> List<Span> {
+  stays = stays_before(journeys, journeys[journeys.size - 1].last_flight)
+  var found = List<Span>()
+  for journey in journeys {
+    for day in journey.arrives..=journey.leaves {
+      if stays.find_where(it => it.has(day)) is some(stay) and is_wanted(day, stays[..stay + 1]) {
+        found.push(Span { first: day, last: day })
+      }
+    }
+  }
+
+  found
+}
+
+// A step on a date that's spent in two places is done in the first, so it's no help that the pet
+// would be in time for the second.
+pub fn repeated_dates_missed(journeys: [Journey], delay: Int) -> List<Span> {
+  repeated_dates(journeys, (day, stays) => stays is [_, .., abroad] and day < abroad.first + delay)
+}
+
+// Returns the dates that the pet only reaches after it has stayed somewhere on a later one.
+pub fn dates_out_of_turn(journeys: [Journey]) -> List<Span> {
+  repeated_dates(journeys, (day, stays) => stays.any(stay => stay.first > day))
+}
+
 // Returns the journey that took the pet to where a step on this day is done, or none at home. If
 // the pet is in two places on that date, it's the first.
 pub fn journey_to_place_of(journeys: [Journey], day: Day) -> Journey? {

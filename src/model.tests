@@ -81,12 +81,29 @@ fn world_of_borders(edit rng: Rng) -> World {
   world
 }
 
-// Returns worlds of both kinds, without those in which it would take too long to try every plan.
-pub fn worlds(seed: Int, plain: Size, of_borders: Size) -> List<World> {
+// A world of short stays, in which the date line brings a date back. Only the last country asks for
+// anything, so that steps can be done at each stop.
+fn world_of_hops(edit rng: Rng) -> World {
+  var legs = List<Leg>(), day = rng.below(2)
+  for flight_days in [rng.below(3), -1, rng.between(-1, 1)] {
+    legs.push(Leg { leaves: day, arrives: day + flight_days, stays: true, demands: [] })
+    day += flight_days + rng.below(2 * legs.size)
+  }
+
+  step = Anchor.step(rng.below(3))
+  legs[2].demands.push(Demand { earlier: :birth, later: step, low: rng.below(8), high: none })
+  if rng.chance(0.5) { legs[2].demands.push(random_demand(edit rng)) }
+  World { ..random_world(edit rng), legs }
+}
+
+// Returns worlds of each kind, without those in which it would take too long to try every plan.
+pub fn worlds(seed: Int, plain: Size, of_borders: Size, of_hops: Size) -> List<World> {
   var rng = random.new(seed), found = List<World>()
   for _ in 0..plain { found.push(random_world(edit rng)) }
 
   for _ in 0..of_borders { found.push(world_of_borders(edit rng)) }
+
+  for _ in 0..of_hops { found.push(world_of_hops(edit rng)) }
 
   found.filter(world => world.slots().size <= 4)
 }
@@ -233,12 +250,17 @@ pub fn World.plans(self, dog: Dog) -> List<Dates> {
     first_leg = border
       else @legs.find_where(leg => leg.demands.any(it => it.names(step)))
       else panic("some leg asks for it")
+    asking = if border is some(leg) { @legs[leg..leg + 1] } else { @legs[..] }
+    is_followed =
+      asking.any(leg => leg.demands.any(it => it.earlier == :step(step) and it.later is :step(_)))
     var options =
       dog.records.filter(it => it.0 == step).map(it => When { day: it.1, is_past: true })
     for day in 0..=@legs[first_leg].leaves + 2 {
       is_closed = @holidays.has((@doers[step], day))
         or (@doers[step] is :vet and @vet_rests_on_sunday and day % 7 == 2)
-      if not is_closed and @legs_flown(day) is some(flown) and flown <= first_leg {
+      flown = @legs_flown(day) else continue
+      is_out_of_turn = @legs[..flown].any(leg => leg.stays and leg.arrives > day)
+      if not is_closed and flown <= first_leg and not (is_out_of_turn and is_followed) {
         options.push(When { day, is_past: false })
       }
     }
@@ -259,4 +281,15 @@ pub fn World.survives(self, dog: Dog, dates: Dates, delay: Int) -> Bool {
   })
 
   not misses_appointment and @put_off(delay).meets_demands(dog, @slots(), dates)
+}
+
+// Whether the dog sets off, is in the air or in transit, or arrives on this date.
+pub fn World.is_travel_day(self, day: Int) -> Bool {
+  var left = @legs[0].leaves
+  for index, leg in @legs {
+    if index > 0 and @legs[index - 1].stays { left = leg.leaves }
+    if leg.stays and (left <= day <= leg.arrives or leg.arrives <= day <= left) { return true }
+  }
+
+  false
 }

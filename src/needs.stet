@@ -157,6 +157,14 @@ pub fn Needs.without_deadlines(self) -> Needs {
 // Returns one pet's network, which has a limit for each constraint, in the same order.
 pub fn Needs.network(self, trip: Trip, pet: Pet) -> Network {
   var events = @tasks.map(task => @choices_for(task, trip, pet))
+
+  // After one of these dates, a later one may really be sooner, so no task can be made to follow
+  // it.
+  out_of_turn = itinerary.dates_out_of_turn(@journeys)
+  for task in @tasks {
+    for earlier in task.after { events[earlier].blocked.extend(out_of_turn) }
+  }
+
   events.push(choices.only(pet.born))
   for flight in trip.flights {
     events.push(choices.only(flight.leaves))

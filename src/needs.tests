@@ -95,6 +95,20 @@ test "a date spent in the air is free if the date line brings it back during a s
   expect expand(parsed).network(parsed, parsed.pets[0]).earliest()?.first() == day("2027-03-10")
 }
 
+test "a step isn't booked on a date that the pet reaches after that of a step that follows it" {
+  // An exam on 03-10 would be in B, and its stamp on 03-11 in A, before the flight to B.
+  parsed = trip_of(
+    "enter A\nenter B\nenter C\nexam at most 2 days before departure\nstamp at least 1 day after exam",
+    """
+      leave 2027-03-09 arrive 2027-03-11 enter A
+      leave 2027-03-11 arrive 2027-03-10 enter B
+      leave 2027-03-12 arrive 2027-03-14 enter C
+      pet Rex born 2026-12-01
+      """,
+  )
+  expect expand(parsed).network(parsed, parsed.pets[0]).earliest()?.first() == day("2027-03-11")
+}
+
 test "steps that each have to follow the other are refused" {
   circle = "transit A\nchip after rabies\nenter B\nenter C\nrabies after chip"
   expect windows(circle) fails Mistake {

@@ -141,7 +141,7 @@ fn expect_right_refusal(world: World, parsed: Trip, needed: Needs, refused: Refu
 test "plans and refusals agree with the model" {
   set_time_limit(120s)
   var planned = 0, refused = 0
-  for index, world in model.worlds(each(0..12), plain: 250, of_borders: 50) {
+  for index, world in model.worlds(each(0..12), plain: 250, of_borders: 50, of_hops: 50) {
     parsed = trip_of(world.rules_text(), world.trip_text())
     needed = expand(parsed)
     match make(parsed, needed, index % 4) {

@@ -1,6 +1,6 @@
 // Compares the text that the owner and the vet get with the model. It looks at nothing else.
 import ./helpers { trip_of }
-import ./model { Dates, Slot, World }
+import ./model { Dates, Dog, Slot, World }
 import ./needs { expand }
 import ./plan
 import ./plan_report
@@ -114,6 +114,27 @@ fn expect_right_checklist(world: World, calendar: Calendar, checklist: Checklist
   }
 }
 
+// Returns the most of the wanted delay that any plan could absorb, with no more steps done again
+// or on a day of travel than these dates have.
+fn room_for_delay(world: World, dog: Dog, dates: Dates, wanted: Size) -> Int {
+  var most = 0
+  for plan in world.plans(dog) {
+    if plan.map(it => it.is_past) != dates.map(it => it.is_past) { continue }
+    (rushed, suggested) = (on_travel_days(world, plan), on_travel_days(world, dates))
+    if not rushed.all(it => suggested.has(it)) { continue }
+    expect rushed == suggested  // No step is on a day of travel for nothing.
+    while most < wanted and world.survives(dog, plan, most + 1) { most += 1 }
+  }
+
+  most
+}
+
+fn on_travel_days(world: World, dates: Dates) -> List<Size> {
+  List
+    .filled_by(dates.size, it => Size(it))
+    .filter(it => not dates[it].is_past and world.is_travel_day(dates[it].day))
+}
+
 // Returns false if the world has no plan.
 fn expect_right_text(world: World, wanted_delay: Size) -> Bool {
   parsed = trip_of(world.rules_text(), world.trip_text())
@@ -137,13 +158,15 @@ fn expect_right_text(world: World, wanted_delay: Size) -> Bool {
       == (delay <= (stated else 20))
   }
 
+  room = suggested.map(((dog, dates)) => room_for_delay(world, dog, dates, wanted_delay)).min()
+  expect min(stated else wanted_delay, wanted_delay) == room
   true
 }
 
 test "the printed calendar, checklist and delay agree with the model" {
   set_time_limit(120s)
   var planned = 0
-  for index, world in model.worlds(each(100..112), plain: 100, of_borders: 250) {
+  for index, world in model.worlds(each(100..112), plain: 100, of_borders: 250, of_hops: 150) {
     if expect_right_text(world, index % 4) { planned += 1 }
   }
 

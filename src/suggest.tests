@@ -47,6 +47,19 @@ test "it leaves as much of the wanted delay as it can without using the day of t
     == ["exam 06-01"]
 }
 
+test "a date that the date line brings back doesn't pass for room for a delay" {
+  // On 03-11 the exam would be in A, on the day that Rex lands there.
+  trip_text = """
+    leave 2027-03-09 arrive 2027-03-11 enter A
+    leave 2027-03-11 arrive 2027-03-10 enter B
+    leave 2027-03-12 arrive 2027-03-12 enter C
+    pet Rex born 2027-01-01
+    """
+  rules_text = "enter A\nenter B\nenter C\nexam at least 69 days after birth"
+  expect suggested(rules_text, trip_text, 0) == ["exam 03-11"]
+  expect suggested(rules_text, trip_text, 1) == ["exam 03-12"]
+}
+
 test "a step for each border is done once if that serves both" {
   rules_text = """
     transit B
