@@ -7,6 +7,10 @@ import time
 pub const step_names: [Str] = ["a", "b", "c"]
 const per_border = 2
 
+const weekdays: [Str] = [
+  "friday", "saturday", "sunday", "monday", "tuesday", "wednesday", "thursday",
+]
+
 pub type Anchor = step(Size) | birth | departure | arrival | exit
 pub data Demand { earlier: Anchor, later: Anchor, low: Int, high: Int? }
 pub data Leg { leaves: Int, arrives: Int, stays: Bool, demands: List<Demand> }
@@ -17,7 +21,7 @@ pub data World {
   legs: List<Leg>,
   dogs: List<Dog>,
   doers: List<Doer> = [:vet, :vet, :authority],  // Who does each step.
-  vet_rests_on_sunday: Bool,
+  vet_rests_on: List<Int>,                       // Days of this week, and so of every week.
   holidays: List<(Doer, Int)>,
 }
 
@@ -52,7 +56,12 @@ fn random_world(edit rng: Rng) -> World {
     dogs.push(Dog { born: -3 - rng.below(2), records })
   }
 
-  World { legs, dogs, vet_rests_on_sunday: rng.chance(0.5), holidays: [(:authority, rng.below(8))] }
+  World {
+    legs,
+    dogs,
+    vet_rests_on: if rng.chance(0.5) { [2] } else { [] },
+    holidays: [(:authority, rng.below(8))],
+  }
 }
 
 // A world in which every border asks for the last step, so that one doing often serves several.
@@ -96,14 +105,37 @@ fn world_of_hops(edit rng: Rng) -> World {
   World { ..random_world(edit rng), legs }
 }
 
+// A world whose waits take weeks, and whose vet is open on few days.
+fn slow_world(edit rng: Rng) -> World {
+  var world = random_world(edit rng)
+  world.vet_rests_on = rng.sample([0, 1, 2, 3, 4, 5, 6], rng.below(7))
+  for edit leg in world.legs {
+    for edit demand in leg.demands {
+      longer = rng.below(2) * rng.below(12)
+      demand.low += longer
+      demand.high = demand.high.map(high => high + longer)
+    }
+  }
+
+  world
+}
+
 // Returns worlds of each kind, without those in which it would take too long to try every plan.
-pub fn worlds(seed: Int, plain: Size, of_borders: Size, of_hops: Size) -> List<World> {
+pub fn worlds(
+  seed: Int,
+  plain: Size,
+  of_borders: Size,
+  of_hops: Size,
+  slow: Size = 0,
+) -> List<World> {
   var rng = random.new(seed), found = List<World>()
   for _ in 0..plain { found.push(random_world(edit rng)) }
 
   for _ in 0..of_borders { found.push(world_of_borders(edit rng)) }
 
   for _ in 0..of_hops { found.push(world_of_hops(edit rng)) }
+
+  for _ in 0..slow { found.push(slow_world(edit rng)) }
 
   found.filter(world => world.slots().size <= 4)
 }
@@ -164,7 +196,8 @@ pub fn World.rules_text(self) -> Text {
 
 pub fn World.trip_text(self) -> Text {
   var text = @holidays.map(((doer, day)) => "closed {doer.name} {date(day)}\n").join("")
-  if @vet_rests_on_sunday { text.add("closed vet sunday\n") }
+  for day in @vet_rests_on { text.add("closed vet {weekdays[day]}\n") }
+
   for index, leg in @legs {
     text.add("leave {date(leg.leaves)} arrive {date(leg.arrives)} {leg.heading(index)}\n")
   }
@@ -210,14 +243,18 @@ pub fn World.legs_flown(self, day: Int) -> Int? {
   none
 }
 
-fn World.when(self, dog: Dog, slots: [Slot], dates: Dates, leg: Size, anchor: Anchor) -> When {
-  var first_leg = leg
-  while first_leg > 0 and not @legs[first_leg - 1].stays { first_leg -= 1 }
+pub fn World.first_of_journey(self, leg: Size) -> Size {
+  var first = leg
+  while first > 0 and not @legs[first - 1].stays { first -= 1 }
 
+  first
+}
+
+fn World.when(self, dog: Dog, slots: [Slot], dates: Dates, leg: Size, anchor: Anchor) -> When {
   day = match anchor {
     :step(step) => return dates[slots.find(slot(step, leg)) else panic("it has a slot")]
     :birth => return When { day: dog.born, is_past: true }
-    :departure => @legs[first_leg].leaves
+    :departure => @legs[@first_of_journey(leg)].leaves
     :arrival => @legs[leg].arrives
     :exit => if leg == @legs.size - 1 { @legs[leg].arrives } else { @legs[leg + 1].leaves }
   }
@@ -225,10 +262,17 @@ fn World.when(self, dog: Dog, slots: [Slot], dates: Dates, leg: Size, anchor: An
   When { day, is_past: false }
 }
 
+// It passes over the demands about any step that isn't in `slots`.
 pub fn World.meets_demands(self, dog: Dog, slots: [Slot], dates: Dates) -> Bool {
   for index, leg in @legs {
     setting_off = @when(dog, slots, dates, index, :departure).day
     for demand in leg.demands {
+      if [demand.earlier, demand.later].any(
+        it => it is :step(step) and not slots.has(slot(step, index))
+      ) {
+        continue
+      }
+
       first = @when(dog, slots, dates, index, demand.earlier)
       second = @when(dog, slots, dates, index, demand.later)
       if second.day - first.day < demand.low { return false }
@@ -242,33 +286,70 @@ pub fn World.meets_demands(self, dog: Dog, slots: [Slot], dates: Dates) -> Bool 
   true
 }
 
-// Returns every way to give the dog's steps their dates.
-pub fn World.plans(self, dog: Dog) -> List<Dates> {
-  slots = @slots()
-  var plans: List<Dates> = [[]]
-  for (step, border) in slots {
-    first_leg = border
-      else @legs.find_where(leg => leg.demands.any(it => it.names(step)))
-      else panic("some leg asks for it")
-    asking = if border is some(leg) { @legs[leg..leg + 1] } else { @legs[..] }
-    is_followed =
-      asking.any(leg => leg.demands.any(it => it.earlier == :step(step) and it.later is :step(_)))
-    var options =
-      dog.records.filter(it => it.0 == step).map(it => When { day: it.1, is_past: true })
-    for day in 0..=@legs[first_leg].leaves + 2 {
-      is_closed = @holidays.has((@doers[step], day))
-        or (@doers[step] is :vet and @vet_rests_on_sunday and day % 7 == 2)
-      flown = @legs_flown(day) else continue
-      is_out_of_turn = @legs[..flown].any(leg => leg.stays and leg.arrives > day)
-      if not is_closed and flown <= first_leg and not (is_out_of_turn and is_followed) {
-        options.push(When { day, is_past: false })
-      }
+// Returns the dog's records of a step, and then the days on which it could be booked.
+pub fn World.options(self, dog: Dog, wanted: Slot) -> List<When> {
+  (step, border) = wanted
+  first_leg = border
+    else @legs.find_where(leg => leg.demands.any(it => it.names(step)))
+    else panic("some leg asks for it")
+  asking = if border is some(leg) { @legs[leg..leg + 1] } else { @legs[..] }
+  is_followed =
+    asking.any(leg => leg.demands.any(it => it.earlier == :step(step) and it.later is :step(_)))
+  var options = dog.records.filter(it => it.0 == step).map(it => When { day: it.1, is_past: true })
+  for day in 0..=@legs[first_leg].leaves + 2 {
+    is_closed =
+      @holidays.has((@doers[step], day)) or (@doers[step] is :vet and @vet_rests_on.has(day % 7))
+    flown = @legs_flown(day) else continue
+    is_out_of_turn = @legs[..flown].any(leg => leg.stays and leg.arrives > day)
+    if not is_closed and flown <= first_leg and not (is_out_of_turn and is_followed) {
+      options.push(When { day, is_past: false })
     }
-
-    plans = plans.flat_map(plan => options.map(option => plan + [option]))
   }
 
-  plans.filter(plan => @meets_demands(dog, slots, plan))
+  options
+}
+
+// Returns every way to give the dog's steps their dates.
+pub fn World.plans(self, dog: Dog) -> List<Dates> { @plans_for(dog, @slots()) }
+
+fn World.plans_for(self, dog: Dog, slots: [Slot]) -> List<Dates> {
+  var plans: List<Dates> = [[]]
+  for index, next in slots {
+    options = @options(dog, next)
+    plans = plans
+      .flat_map(plan => options.map(option => plan + [option]))
+      .filter(plan => @meets_demands(dog, slots[..index + 1], plan))
+  }
+
+  plans
+}
+
+// This is quicker than listing the plans. No demand joins two borders' steps, so each is tried
+// alone.
+fn World.has_plan(self, dog: Dog) -> Bool {
+  shared = @slots().filter(it => it.1 is none)
+  borders = @slots()
+    .filter(it => it.1 is not none)
+    .map(border => { (shared + [border], @plans_for(dog, [border])) })
+
+  @plans_for(dog, shared).any(plan => {
+    borders.all(
+      ((slots, endings)) => endings.any(ending => @meets_demands(dog, slots, plan + ending))
+    )
+  })
+}
+
+// Returns the fewest days to put the trip off by, or none if no number would do. Once the trip is
+// too far off for any chain of demands to reach back to a holiday, each week is like the last.
+pub fn World.first_working_shift(self) -> Int? {
+  reach = @legs.sum(leg => leg.demands.sum(it => it.high else (it.low + 6)))
+  last_holiday = @holidays.map(it => it.1).max() else 0
+  for shift in 1..=last_holiday + reach + 14 {
+    later = @put_off(shift)
+    if @dogs.all(dog => later.has_plan(dog)) { return shift }
+  }
+
+  none
 }
 
 // Whether the dates still work if every flight is this many days late.
