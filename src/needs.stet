@@ -154,6 +154,9 @@ pub fn Needs.without_deadlines(self) -> Needs {
   Needs { ..self, constraints: @constraints.filter(constraint => not constraint.is_deadline()) }
 }
 
+// Has the pet wait at home for its last journey, so that no day is lost to the others.
+pub fn Needs.without_stops(self) -> Needs { Needs { ..self, journeys: @journeys.last_items(1) } }
+
 // Returns one pet's network, which has a limit for each constraint, in the same order.
 pub fn Needs.network(self, trip: Trip, pet: Pet) -> Network {
   var events = @tasks.map(task => @choices_for(task, trip, pet))

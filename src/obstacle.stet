@@ -1,7 +1,7 @@
 // Explains why a pet has no plan, and finds a later departure that would work.
 import ./choices { Choices }
 import ./days { Day }
-import ./history { Rejection }
+import ./history { Rejection, Review }
 import ./needs { Constraint, Event, Needs }
 import ./network { Push }
 import ./trip { Pet, Trip }
@@ -27,8 +27,16 @@ pub data Obstacle {
 
 // The last day on which a chain may put a task.
 pub fn horizon(trip: Trip) -> Day {
-  arrives = trip.flights[trip.flights.size - 1].arrives
-  min(arrives + search_days, days.last_day)
+  ends = trip.flights.map(it => max(it.leaves, it.arrives)).max() else panic("a trip has a flight")
+  min(ends + search_days, days.last_day)
+}
+
+fn review_to_horizon(trip: Trip, needs: Needs, pet: Pet) -> Review {
+  var network = needs.network(trip, pet)
+  closes = horizon(trip)
+  for task in 0..needs.tasks.size { network.events[task].closes = closes }
+
+  history.review(needs, network)
 }
 
 // The pet must be one that has no plan.
@@ -37,10 +45,7 @@ pub fn horizon(trip: Trip) -> Day {
 // along the chain. So this searches without them, and then takes the one that's missed by most.
 pub fn explain(trip: Trip, needs: Needs, pet: Pet) -> Obstacle {
   relaxed = needs.without_deadlines()
-  var network = relaxed.network(trip, pet)
-  for task in 0..needs.tasks.size { network.events[task].closes = horizon(trip) }
-
-  review = history.review(relaxed, network)
+  review = review_to_horizon(trip, relaxed, pet)
   events = review.network.events
   first_choices = events.map(event => event.first_from(days.first_day))
   if first_choices.find_where(day => day is none) is some(task) {
@@ -106,10 +111,18 @@ fn abridged(needs: Needs, pushes: [Push]) -> List<Link> {
   links
 }
 
-// Whether some task can't be done by the horizon, even with no flight to catch.
+// Whether some task can't be done by the horizon, even with no deadline.
 pub fn Obstacle.is_endless(self) -> Bool {
   last = @chain.last() else return true
   last.constraint.target is :task(_)
+}
+
+// Whether no later departure can help. An endless obstacle isn't enough for that, since the only
+// day that would suit a task may be one on the way to a stop.
+pub fn Obstacle.is_hopeless(self, trip: Trip, needs: Needs, pet: Pet) -> Bool {
+  if not @is_endless() { return false }
+  needs.journeys.size == 1
+    or review_to_horizon(trip, needs.without_deadlines().without_stops(), pet).earliest is none
 }
 
 // Returns the fewest days by which the whole itinerary can be put off so that every pet has a plan.

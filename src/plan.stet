@@ -81,7 +81,8 @@ fn refusal(trip: Trip, needs: Needs, outlooks: [Outlook?]) -> Refusal {
     }
   }
 
-  postponement: Postponement = if obstacles.any(((_, found)) => found.is_endless()) {
+  is_hopeless = obstacles.any(((pet, found)) => found.is_hopeless(trip, needs, trip.pets[pet]))
+  postponement: Postponement = if is_hopeless {
     :not_tried
   } else if obstacle.postponement(trip, needs) is some(shift) {
     :works_after(shift)

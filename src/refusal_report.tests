@@ -76,3 +76,30 @@ test "a vet who never reopens" {
   expect report("enter A\nchip before arrival", "closed vet 2027-01-01 to 2040-01-01")
     .ends_with("1. There's no day on which chip can be booked.")
 }
+
+fn summary_of(rules_text: Str, trip_text: Str) -> Text {
+  parsed = trip_of(rules_text, "pet Rex born 2020-01-01\n{trip_text}")
+  :refused(refusal) = plan.make(parsed, expand(parsed), 0) else panic("it has no plan")
+  summary(parsed, refusal)
+}
+
+test "a later departure is found when a step's only day is one in the air" {
+  // A new vaccination is no use, since 30 days after a Monday the vet is closed.
+  expect summary_of(
+    "enter A\nenter B\ntitre 30 to 30 days after rabies",
+    """
+      done rabies 2026-12-12
+      closed vet tuesday wednesday thursday friday saturday sunday
+      leave 2027-01-10 arrive 2027-01-12 enter A
+      leave 2027-01-20 arrive 2027-01-20 enter B
+      """,
+  ).ends_with("is Mon 2027-01-11, 1 day later.")
+}
+
+test "a later departure is looked for to the very end of the five years" {
+  trip_text = "leave 2027-02-01 arrive {each("2027-02-01", "2027-01-31")} enter A"
+  closed = "{trip_text}\nclosed vet 2027-01-01 to"
+  rules_text = "enter A\nchip before departure"
+  expect summary_of(rules_text, "{closed} 2032-02-04").contains("that works is Thu 2032-02-05")
+  expect summary_of(rules_text, "{closed} 2032-02-05").starts_with("The trip can't be made")
+}
