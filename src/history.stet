@@ -4,7 +4,7 @@
 // record if any schedule does, so it keeps all the records that can count together.
 import ./days { Day }
 import ./needs { Constraint, Needs }
-import ./network { Network, Push }
+import ./network { Network, Push, is_kept, is_nowhere_later }
 
 // A record that can't count, and the constraint that rules it out.
 pub data Rejection { task: Size, day: Day, constraint: Constraint }
@@ -14,6 +14,42 @@ pub data Review {
   earliest: List<Day>?,
   pushes: List<Push>,  // How the search got to `earliest`, or to a dead end.
   rejections: List<Rejection>,
+}
+
+// Any way of dating a pet's events, where each is either on a settled day or still to be booked.
+// The claims compare the program's answers with all of these.
+pub data Attempt { days: List<Day>, is_settled: List<Bool> }
+
+pub spec fn Attempt.works(self, needs: Needs, network: Network) -> Bool {
+  @days.size == network.events.size
+    and @is_settled.size == network.events.size
+    and (every event in 0..@days.size {
+      if @is_settled[event] {
+        network.events[event].settled.has(@days[event])
+      } else {
+        network.events[event].can_book(@days[event])
+      }
+    })
+    and (every limit in network.limits { is_kept(limit, @days) })
+    and @is_in_order(needs)
+}
+
+pub spec fn Attempt.counts(self, task: Size) -> Bool {
+  task < @is_settled.size and @is_settled[task]
+}
+
+pub spec fn Attempt.is_in_order(self, needs: Needs) -> Bool {
+  every constraint in needs.constraints {
+    if constraint.cause is :wait(_)
+        and (constraint.source, constraint.target) is (:task(earlier), :task(later))
+        and @counts(later) {
+      @counts(earlier)
+    }
+  }
+}
+
+pub spec fn Attempt.uses_none_of(self, rejections: [Rejection]) -> Bool {
+  every it in rejections { not (@counts(it.task) and @days.get(it.task) == it.day) }
 }
 
 pub fn is_done(network: Network, schedule: [Day], task: Size) -> Bool {
@@ -43,8 +79,43 @@ pub fn review(needs: Needs, take network: Network) -> Review {
     }
   }
 
+  // A record is only dropped or rejected if no dates that work could use it.
+  claim if network.has_only_past_records() {
+    result.network.has_only_past_records() and every attempt: Attempt {
+      attempt.works(needs, result.network) == attempt.works(needs, network)
+    }
+  }
+
+  claim if network.has_only_past_records() and needs.are_limits_of(network) {
+    every attempt: Attempt {
+      if attempt.works(needs, network) { attempt.uses_none_of(result.rejections) }
+    }
+  }
+
+  claim result.network.events.size == network.events.size
+  claim every other: List<Day> {
+    if result.network.is_met_by(other) {
+      result.earliest is some(found) and is_nowhere_later(found, other)
+    }
+  }
+
+  spec given = network
   var remaining = network, rejections = List<Rejection>()
   loop {
+    invariant remaining.limits == given.limits and remaining.events.size == given.events.size
+    invariant if given.has_only_past_records() { remaining.has_only_past_records() }
+    invariant if given.has_only_past_records() {
+      every attempt: Attempt {
+        attempt.works(needs, remaining) == attempt.works(needs, given)
+      }
+    }
+
+    invariant if given.has_only_past_records() {
+      every attempt: Attempt {
+        if attempt.works(needs, given) { attempt.uses_none_of(rejections) }
+      }
+    }
+
     var pushes = List<Push>()
     earliest = remaining.earliest_with_trace(edit pushes)
 
@@ -53,9 +124,22 @@ pub fn review(needs: Needs, take network: Network) -> Review {
         and needs.constraints.first_where(it => is_premature(it, remaining, schedule))
           is some(broken) {
       task = needs.position(broken.target)
+      spec before = remaining
+      prove every attempt: Attempt {
+        if given.has_only_past_records() and attempt.works(needs, before) {
+          not attempt.counts(task)
+        }
+      } by {
+        earliest_counts_most(needs, before, schedule, attempt)
+      }
+
       rejections.push(Rejection { task, day: schedule[task], constraint: broken })
-      remaining.events[task].settled.retain(day => day != schedule[task])
+      drop_record(edit remaining, task, schedule[task])
       continue
+    }
+
+    prove every attempt: Attempt {
+      if attempt.works(needs, remaining) { remaining.is_met_by(attempt.days) }
     }
 
     rejections.append(passed_records(needs, remaining, pushes))
@@ -63,8 +147,48 @@ pub fn review(needs: Needs, take network: Network) -> Review {
   }
 }
 
+// If any dates that work use a record for a task, so does the earliest schedule.
+pub proof fn earliest_counts_most(
+  needs: Needs,
+  network: Network,
+  earliest: [Day],
+  attempt: Attempt,
+) {
+  require network.has_only_past_records(), network.is_met_by(earliest)
+  require attempt.works(needs, network)
+  require if network.is_met_by(attempt.days) { is_nowhere_later(earliest, attempt.days) }
+  claim is_nowhere_later(earliest, attempt.days)
+  claim every task in 0..earliest.size {
+    if attempt.is_settled[task] { network.events[task].settled.has(earliest[task]) }
+  }
+}
+
+fn drop_record(edit network: Network, task: Size, day: Day) {
+  claim network.limits == (old network).limits and network.events.size == (old network).events.size
+  claim if (old network).has_only_past_records() { network.has_only_past_records() }
+  claim every needs: Needs, attempt: Attempt {
+    if attempt.works(needs, network) { attempt.works(needs, old network) }
+  }
+
+  claim every needs: Needs, attempt: Attempt {
+    if attempt.works(needs, old network) and not attempt.counts(task) {
+      attempt.works(needs, network)
+    }
+  }
+
+  network.events[task].settled.retain(it => it != day)
+}
+
 // Returns each record that the search moved past, with the first constraint that did so.
 fn passed_records(needs: Needs, network: Network, pushes: [Push]) -> List<Rejection> {
+  claim every it in result {
+    any push in pushes {
+      push.limit < needs.constraints.size
+        and needs.constraints[push.limit].target == :task(it.task)
+        and it.day < push.source_day + needs.constraints[push.limit].gap
+    }
+  }
+
   var passed = List<Rejection>(), seen = Set<(Size, Day)>()
   for push in pushes {
     constraint = needs.constraints[push.limit]

@@ -28,6 +28,13 @@ pub spec fn is_kept(limit: Limit, schedule: [Day]) -> Bool {
     and schedule[limit.target] - schedule[limit.source] >= limit.gap
 }
 
+// Whether nothing can be booked before a day that's settled.
+pub spec fn Network.has_only_past_records(self) -> Bool {
+  every event in @events {
+    every day in event.settled { day <= event.opens }
+  }
+}
+
 pub spec fn is_nowhere_later(a: [Day], b: [Day]) -> Bool {
   a.size <= b.size and every event in 0..a.size { a[event] <= b[event] }
 }
@@ -38,6 +45,15 @@ pub fn Network.earliest_with_trace(self, edit pushes: List<Push>) -> List<Day>? 
   claim if result is some(found) { @is_met_by(found) }
   claim every other: List<Day> {
     if @is_met_by(other) { result is some(found) and is_nowhere_later(found, other) }
+  }
+
+  // No move starts from a day that some schedule could beat.
+  claim every other: List<Day> {
+    if @is_met_by(other) and (old pushes).is_empty() {
+      every push in pushes {
+        push.limit < @limits.size and push.source_day <= other[@limits[push.limit].source]
+      }
+    }
   }
 
   var schedule = List<Day>()

@@ -18,6 +18,10 @@ pub data Trip {
   closures: Map<Provider, Closure> = Map(),
 }
 
+pub spec fn Pet.has_no_record_after(self, day: Day) -> Bool {
+  every record in @records { record.day <= day }
+}
+
 spec fn begins_with(line: Line, word: Str) -> Bool {
   line.text.word_list() is [first, ..] and first == word
 }
@@ -31,6 +35,10 @@ pub fn parse(file: File, book: Rulebook, today: Day) -> Trip {
 
   claim if succeeds {
     every flight in result.flights { book.rules_for(flight.visit, flight.country) == flight.rules }
+  }
+
+  claim if succeeds {
+    every pet in result.pets { pet.has_no_record_after(result.today) }
   }
 
   var trip = Trip { today, steps: book.steps }
