@@ -86,13 +86,13 @@ pub fn review(needs: Needs, take network: Network) -> Review {
     }
   }
 
-  claim if network.has_only_past_records() and needs.are_limits_of(network) {
+  claim if network.has_only_past_records() and needs.lines_up_with(network) {
     every attempt: Attempt {
       if attempt.works(needs, network) { attempt.uses_none_of(result.rejections) }
     }
   }
 
-  claim result.network.events.size == network.events.size
+  claim if needs.lines_up_with(network) { needs.lines_up_with(result.network) }
   claim every other: List<Day> {
     if result.network.is_met_by(other) {
       result.earliest is some(found) and is_nowhere_later(found, other)
@@ -103,6 +103,7 @@ pub fn review(needs: Needs, take network: Network) -> Review {
   var remaining = network, rejections = List<Rejection>()
   loop {
     invariant remaining.limits == given.limits and remaining.events.size == given.events.size
+    invariant if needs.lines_up_with(given) { needs.lines_up_with(remaining) }
     invariant if given.has_only_past_records() { remaining.has_only_past_records() }
     invariant if given.has_only_past_records() {
       every attempt: Attempt {

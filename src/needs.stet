@@ -159,7 +159,7 @@ pub fn Needs.without_stops(self) -> Needs { Needs { ..self, journeys: @journeys.
 
 // Returns one pet's network, which has a limit for each constraint, in the same order.
 pub fn Needs.network(self, trip: Trip, pet: Pet) -> Network {
-  claim result.events.size >= @tasks.size and @are_limits_of(result)
+  claim @lines_up_with(result)
   claim if pet.has_no_record_after(trip.today) { result.has_only_past_records() }
 
   var events = @tasks.map(task => @choices_for(task, trip, pet))
@@ -180,11 +180,18 @@ pub fn Needs.network(self, trip: Trip, pet: Pet) -> Network {
   Network { events, limits: @constraints.map(constraint => @limit(constraint)) }
 }
 
-pub spec fn Needs.are_limits_of(self, network: Network) -> Bool {
-  network.limits.size == @constraints.size and every index, constraint in @constraints {
-    network.limits[index].gap == constraint.gap
-      and if constraint.target is :task(task) { network.limits[index].target == task }
-  }
+// Whether the network has a limit for each constraint, and only its tasks can be booked.
+pub spec fn Needs.lines_up_with(self, network: Network) -> Bool {
+  network.events.size >= @tasks.size
+    and (every event in @tasks.size..network.events.size {
+      network.events[event].opens > network.events[event].closes
+    })
+    and network.limits.size == @constraints.size
+    and every index, constraint in @constraints {
+      network.limits[index].gap == constraint.gap
+        and (if constraint.source is :task(task) { network.limits[index].source == task })
+        and (if constraint.target is :task(task) { network.limits[index].target == task })
+    }
 }
 
 pub fn Needs.limit(self, constraint: Constraint) -> Limit {

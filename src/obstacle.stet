@@ -128,6 +128,8 @@ pub fn Obstacle.is_hopeless(self, trip: Trip, needs: Needs, pet: Pet) -> Bool {
 // Returns the fewest days by which the whole itinerary can be put off so that every pet has a plan.
 // It tries each day, since a record may expire and rule out the days after one that works.
 pub fn postponement(trip: Trip, needs: Needs) -> Int? {
+  proved require trip.has_no_future_record()
+
   var later = copy trip, moved = copy needs
   for shift in 1..=search_days {
     for edit flight in later.flights {

@@ -3,7 +3,7 @@ import ./appointments { Appointment, Booking }
 import ./audit
 import ./days { Day }
 import ./delay { Margin }
-import ./history { Rejection }
+import ./history { Attempt, Rejection }
 import ./needs { Needs }
 import ./obstacle { Obstacle }
 import ./suggest
@@ -26,7 +26,23 @@ pub data Refusal { obstacles: List<(Size, Obstacle)>, postponement: Postponement
 pub type Outcome = planned(Plan) | refused(Refusal)
 
 pub fn make(trip: Trip, needs: Needs, wanted_delay: Size) -> Outcome {
+  proved require trip.has_no_future_record()
   claim if result is :planned(plan) { audit.passes(trip, needs.tasks, plan) }
+
+  // A trip is refused just if some pet has no dates that work.
+  claim (result is :planned(_)) == every pet in trip.pets {
+    any attempt: Attempt { attempt.works(needs, needs.network(trip, pet)) }
+  }
+
+  claim if result is :planned(plan) {
+    plan.pets.size == trip.pets.size and every index, pet in trip.pets {
+      windows.are_exact(
+        plan.pets[index].entries.map(it => it.window),
+        needs,
+        needs.network(trip, pet),
+      )
+    }
+  }
 
   outlooks = trip.pets.map(pet => windows.narrow(trip, needs, pet))
   if outlooks.any(outlook => outlook is none) { return :refused(refusal(trip, needs, outlooks)) }
@@ -37,10 +53,15 @@ pub fn make(trip: Trip, needs: Needs, wanted_delay: Size) -> Outcome {
 }
 
 fn assemble(needs: Needs, outlooks: [Outlook], wanted_delay: Size) -> Plan {
+  claim result.pets.size <= outlooks.size
+  claim every index, pet in result.pets {
+    pet.entries.map(it => it.window) == outlooks[index].windows
+  }
+
   var pets = List<PetPlan>(), bookings = List<Booking>()
   for pet, schedule in suggest.schedules(needs, outlooks, wanted_delay) {
     outlook = outlooks[pet]
-    entries = List.filled_by(needs.tasks.size, task => Entry {
+    entries = List.filled_by(outlook.windows.size, task => Entry {
       day: schedule[task],
       window: outlook.windows[task],
     })
@@ -74,6 +95,8 @@ pub fn doings(needs: Needs, entries: [Entry]) -> List<List<Size>> {
 }
 
 fn refusal(trip: Trip, needs: Needs, outlooks: [Outlook?]) -> Refusal {
+  proved require trip.has_no_future_record()
+
   var obstacles = List<(Size, Obstacle)>()
   for pet, outlook in outlooks {
     if outlook is none {

@@ -22,6 +22,10 @@ pub spec fn Pet.has_no_record_after(self, day: Day) -> Bool {
   every record in @records { record.day <= day }
 }
 
+pub spec fn Trip.has_no_future_record(self) -> Bool {
+  every pet in @pets { pet.has_no_record_after(@today) }
+}
+
 spec fn begins_with(line: Line, word: Str) -> Bool {
   line.text.word_list() is [first, ..] and first == word
 }
@@ -37,9 +41,7 @@ pub fn parse(file: File, book: Rulebook, today: Day) -> Trip {
     every flight in result.flights { book.rules_for(flight.visit, flight.country) == flight.rules }
   }
 
-  claim if succeeds {
-    every pet in result.pets { pet.has_no_record_after(result.today) }
-  }
+  claim if succeeds { result.has_no_future_record() }
 
   var trip = Trip { today, steps: book.steps }
   lines = file.lines()
