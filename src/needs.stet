@@ -150,6 +150,10 @@ pub fn Needs.position(self, event: Event) -> Size {
 // Call this when the trip's flights have moved to other dates.
 pub fn Needs.reschedule(edit self, trip: Trip) { @journeys = itinerary.journeys(trip.flights) }
 
+pub spec fn Needs.rescheduled(self, trip: Trip) -> Needs {
+  Needs { ..self, journeys: itinerary.journeys(trip.flights) }
+}
+
 pub fn Needs.without_deadlines(self) -> Needs {
   Needs { ..self, constraints: @constraints.filter(constraint => not constraint.is_deadline()) }
 }

@@ -1,10 +1,10 @@
 // Explains why a pet has no plan, and finds a later departure that would work.
 import ./choices { Choices }
 import ./days { Day }
-import ./history { Rejection, Review }
+import ./history { Attempt, Rejection, Review }
 import ./needs { Constraint, Event, Needs }
 import ./network { Push }
-import ./trip { Pet, Trip }
+import ./trip { Flight, Pet, Trip }
 import ./windows
 
 // How far past the planned trip to look.
@@ -125,20 +125,69 @@ pub fn Obstacle.is_hopeless(self, trip: Trip, needs: Needs, pet: Pet) -> Bool {
     or review_to_horizon(trip, needs.without_deadlines().without_stops(), pet).earliest is none
 }
 
+// Returns the trip with all of its flights this many days later, or none if the calendar ends
+// first. It leaves out what a pet's network doesn't need, so that a long search doesn't copy every
+// pet.
+pub fn put_off(trip: Trip, shift: Int) -> Trip? {
+  claim if result is some(later) {
+    later.today == trip.today
+      and later.closures == trip.closures
+      and later.flights.size == trip.flights.size
+      and every index, flight in trip.flights {
+        later.flights[index].leaves == flight.leaves + shift
+          and later.flights[index].arrives == flight.arrives + shift
+          and later.flights[index].visit == flight.visit
+      }
+  }
+
+  claim (result is not none) == every flight in trip.flights {
+    days.first_day <= flight.leaves + shift <= days.last_day
+      and days.first_day <= flight.arrives + shift <= days.last_day
+  }
+
+  var flights = List<Flight>()
+  for flight in trip.flights {
+    (leaves, arrives) = (try Day.of(flight.leaves + shift), try Day.of(flight.arrives + shift))
+    flights.push(Flight {
+      leaves,
+      arrives,
+      visit: flight.visit,
+      country: flight.country,
+      rules: [],
+    })
+  }
+
+  Trip { today: trip.today, steps: Map(), flights, closures: trip.closures }
+}
+
+pub fn suits_all(trip: Trip, needs: Needs, pets: [Pet]) -> Bool {
+  proved require every pet in pets { pet.has_no_record_after(trip.today) }
+  claim result == every pet in pets {
+    any attempt: Attempt { attempt.works(needs, needs.network(trip, pet)) }
+  }
+
+  pets.all(pet => windows.narrow(trip, needs, pet) is not none)
+}
+
 // Returns the fewest days by which the whole itinerary can be put off so that every pet has a plan.
 // It tries each day, since a record may expire and rule out the days after one that works.
 pub fn postponement(trip: Trip, needs: Needs) -> Int? {
   proved require trip.has_no_future_record()
-
-  var later = copy trip, moved = copy needs
-  for shift in 1..=search_days {
-    for edit flight in later.flights {
-      flight.leaves = try Day.of(flight.leaves + 1)
-      flight.arrives = try Day.of(flight.arrives + 1)
+  claim if result is some(shift) { shift >= 1 and put_off(trip, shift) is not none }
+  claim every shift in 1..=(result else search_days) {
+    if put_off(trip, shift) is some(later) {
+      suits_all(later, needs.rescheduled(later), trip.pets) == (result == shift)
     }
+  }
 
+  var moved = copy needs
+  for shift in 1..search_days + 1 {
+    invariant moved.tasks == needs.tasks and moved.constraints == needs.constraints
+
+    later = put_off(trip, shift) else continue
     moved.reschedule(later)
-    if later.pets.all(pet => windows.narrow(later, moved, pet) is not none) { return shift }
+    prove moved == needs.rescheduled(later)
+    if suits_all(later, moved, trip.pets) { return shift }
   }
 
   none

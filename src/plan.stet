@@ -44,6 +44,14 @@ pub fn make(trip: Trip, needs: Needs, wanted_delay: Size) -> Outcome {
     }
   }
 
+  claim if result is :refused(found) and found.postponement is :works_after(shift) {
+    obstacle.postponement(trip, needs) == shift
+  }
+
+  claim if result is :refused(found) and found.postponement is :none_found {
+    obstacle.postponement(trip, needs) is none
+  }
+
   outlooks = trip.pets.map(pet => windows.narrow(trip, needs, pet))
   if outlooks.any(outlook => outlook is none) { return :refused(refusal(trip, needs, outlooks)) }
 
