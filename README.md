@@ -66,22 +66,49 @@ Flights are listed in order, with local dates. A step may have several `done` li
 are optional, and name the weekdays and dates on which a provider can't be booked.
 
 ## What's proved, checked and tested
-The requirements are first turned into allowed days for each step, and limits on the days between
-them. That translation is only tested. From there on, these are **proved**:
-- The search for the earliest dates, and the one for the latest, each give dates that keep every
-  limit. No valid dates are earlier or later, and a search only finds none if none exist.
-- When deciding which records count, none is counted while a step that it must follow is still to
-  be done.
+**Proved about reading the files,** whenever they're accepted:
+- Only blank lines and comments are passed over.
+- Every rule is in the section of the last heading above it in its file, and in no other.
+- Every `leave` line gives a flight, which has the rules of its own section, and every `pet` line
+  gives a pet.
+
+Telling a heading from a rule, what a line's words and numbers mean, reading records and closed
+days, and that good files are accepted are only tested. A slip that makes other good input can't be
+noticed, such as a wrong number, a heading that's left out for a country that isn't visited, a rule
+on the end of a comment or a step's title, or a second section under a misspelled country.
+
+**Proved about the dates.** The requirements are first turned into allowed days for each step, and
+limits on the days between them. That translation is only tested, and below, dates *work* if they
+keep to it and count no record while a step that it must follow is still to be done.
+- A trip is refused if some pet has no dates that work, and not otherwise.
+- A step is taken as done just if some dates that work use a record of it. In a plan, no dates
+  that work could use a record that "doesn't count".
+- With those steps done, each other step's window is exact: some dates that work have it on the
+  first day, some on the last, and none outside. So is the window that's worked out for one doing
+  that serves several borders. Copying windows into appointments is only tested.
+- The later departure that's given works for every pet, and no sooner one does. If the search finds
+  none, none in the five years works. The decision not to search, which is reported as "even with no
+  flight to catch", is only tested.
 - The limits survive any delay of the flights up to the one that's worked out, and one day more
   breaks the limit that's named. Collecting those limits, and taking the least over the pets, are
   only tested.
 
-**Checked on every run,** by separate code that reads the rules as written: the suggested dates meet
-every order, wait and expiry of every country, each counted record exists, and no booking is in the
-past, on a closed day or on the way. If that check ever failed, the program would stop without
-printing a plan.
+The proofs stop before anything is put into words, and don't show that the program always finishes.
 
-**Only tested:** reading the files, the printed windows, the chain of requirements, the later
-departure, the appointments and the wording. Windows, counted records, delays and refusals are
-compared with a model that tries every possible plan, on thousands of small trips. Sharing is by a
-rule of thumb, so the number of appointments isn't always the least possible.
+**Checked on every run,** by separate code that reads the rules as they were parsed: the suggested
+dates meet every order, wait and expiry of every country, and each counted record exists. Every
+other step is in just one appointment, on its date, with its provider and after the steps that it
+must follow. None is in the past, on a closed day or on the way. The calendar and the checklist both
+print those appointments. If that check ever failed, the program would stop without printing a plan.
+
+**Only tested:**
+- Random files in every layout are read back as they were meant. In one pair of files, each small
+  slip, such as a lost or stray word or two lines run together, is refused or loses no rule, flight,
+  pet or record.
+- The printed calendar, checklist and delay are read back, and compared with a model that tries
+  every possible plan, on thousands of small trips. That includes leaving as much room for `--delay`
+  as any plan could that puts no other step on a day of travel and repeats no other.
+- In hundreds of printed refusals, each link of the chain is checked against the model, and so is
+  the first departure that works, or that none ever does.
+- Sharing appointments is tested by examples. It's by a rule of thumb, so their number isn't always
+  the least possible.
