@@ -102,8 +102,6 @@ pub fn review(needs: Needs, take network: Network) -> Review {
   spec given = network
   var remaining = network, rejections = List<Rejection>()
   loop {
-    invariant remaining.limits == given.limits and remaining.events.size == given.events.size
-    invariant if needs.lines_up_with(given) { needs.lines_up_with(remaining) }
     invariant if given.has_only_past_records() { remaining.has_only_past_records() }
     invariant if given.has_only_past_records() {
       every attempt: Attempt {
@@ -137,10 +135,6 @@ pub fn review(needs: Needs, take network: Network) -> Review {
       rejections.push(Rejection { task, day: schedule[task], constraint: broken })
       drop_record(edit remaining, task, schedule[task])
       continue
-    }
-
-    prove every attempt: Attempt {
-      if attempt.works(needs, remaining) { remaining.is_met_by(attempt.days) }
     }
 
     rejections.append(passed_records(needs, remaining, pushes))

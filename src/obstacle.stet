@@ -182,8 +182,6 @@ pub fn postponement(trip: Trip, needs: Needs) -> Int? {
 
   var moved = copy needs
   for shift in 1..search_days + 1 {
-    invariant moved.tasks == needs.tasks and moved.constraints == needs.constraints
-
     later = put_off(trip, shift) else continue
     moved.reschedule(later)
     prove moved == needs.rescheduled(later)

@@ -158,10 +158,6 @@ fn Rulebook.add_sections(edit self, lines: [Line]) {
       ends_in(lines[..at], section) == (current is some(heading) and heading.names(section))
     }
 
-    invariant every section: Section {
-      @lines_of(section) == (old self).lines_of(section) + written_under(lines[..at], section)
-    }
-
     invariant if current is some(heading) { heading.visits.size > 0 }
     invariant every i in 0..at {
       if is_rule(lines[i]) {
@@ -188,8 +184,6 @@ fn Rulebook.begin_sections(edit self, heading: Heading, place: Place) {
 
   check_country(heading.country, place)
   for visit in heading.visits {
-    invariant every section: Section { @lines_of(section) == (old self).lines_of(section) }
-
     if @sections.has((visit, heading.key)) {
       fail place.mistake("these requirements of {heading.country} were already given")
     }

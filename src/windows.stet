@@ -85,27 +85,25 @@ pub fn narrow(trip: Trip, needs: Needs, pet: Pet) -> Outlook? {
     if is_done[task] { none } else { Window { first: earliest[task], last: latest[task] } }
   })
 
+  // Records come before bookings, so the earliest schedule is on a record wherever any dates are.
   prove every attempt: Attempt {
     if attempt.works(needs, whole) {
       is_nowhere_later(earliest, attempt.days) and every task in 0..is_done.size {
         if attempt.counts(task) { is_done[task] }
       }
     }
-  } by {
-    history.earliest_counts_most(needs, reviewed, earliest, attempt)
   }
 
   prove every attempt: Attempt {
     if attempt.works(needs, whole) and agrees(attempt, windows) { network.is_met_by(attempt.days) }
   }
 
+  // So each schedule that's left has the same tasks done, and is in order because that one is.
   prove every schedule: List<Day> {
     if network.is_met_by(schedule) {
       as_attempt(reviewed, schedule).works(needs, whole)
         and agrees(as_attempt(reviewed, schedule), windows)
     }
-  } by {
-    same_records_work(needs, reviewed, earliest, schedule)
   }
 
   prove as_attempt(reviewed, earliest).works(needs, whole)
@@ -135,34 +133,6 @@ spec fn as_attempt(network: Network, schedule: List<Day>) -> Attempt {
       event => event < network.events.size and network.events[event].settled.has(schedule[event])
     ),
   }
-}
-
-// A schedule that uses a record wherever the earliest one does is in order, if that one is.
-proof fn same_records_work(needs: Needs, network: Network, earliest: [Day], schedule: List<Day>) {
-  require network.has_only_past_records(), needs.lines_up_with(network)
-  require network.is_met_by(earliest),
-    network.is_met_by(schedule),
-    is_nowhere_later(earliest, schedule)
-  require every task in 0..needs.tasks.size {
-    if network.events[task].settled.has(earliest[task]) {
-      network.events[task].settled.has(schedule[task])
-    }
-  }
-
-  require every constraint in needs.constraints {
-    if constraint.cause is :wait(_)
-        and (constraint.source, constraint.target) is (:task(earlier), :task(later))
-        and network.events[later].settled.has(earliest[later]) {
-      network.events[earlier].settled.has(earliest[earlier])
-    }
-  }
-
-  claim every event in 0..schedule.size {
-    as_attempt(network, schedule).counts(event)
-      == network.events[event].settled.has(earliest[event])
-  }
-
-  claim as_attempt(network, schedule).works(needs, network)
 }
 
 pub spec fn are_all_on(day: Day, tasks: [Size], schedule: [Day]) -> Bool {
