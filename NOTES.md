@@ -13,6 +13,9 @@
   be. If a pet is in one country on the 11th and then reaches the next on the 10th, a step that
   another must follow isn't booked there on the 10th, even if the other could wait. For windows and
   refusals, that counts as a closed day.
+- **Should a section that the trip doesn't use be reported?** Here it isn't, so that one file can
+  serve many trips. But rules under `enter Finlnd` then go unnoticed if there's an `enter Finland`
+  too.
 - **Are whole days enough?** Flight delay is given in days, and a rule in hours or months has to be
   supplied in days, rounded to the safe side.
 

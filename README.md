@@ -72,10 +72,10 @@ are optional, and name the weekdays and dates on which a provider can't be booke
 - Every `leave` line gives a flight, which has the rules of its own section, and every `pet` line
   gives a pet.
 
-Telling a heading from a rule, what a line's words and numbers mean, reading records and closed
-days, and that good files are accepted are only tested. A slip that makes other good input can't be
-noticed, such as a wrong number, a heading that's left out for a country that isn't visited, a rule
-on the end of a comment or a step's title, or a second section under a misspelled country.
+Splitting a line into words, telling a heading from a rule, what the words mean, reading records and
+closed days, and that good files are accepted are only tested. A slip that makes other good input
+isn't noticed, such as a wrong number, a heading that's left out for a country that isn't visited, a
+rule on the end of a comment or a step's title, or a second section under a misspelled country.
 
 **Proved about the dates.** The requirements are first turned into allowed days for each step, and
 limits on the days between them. That translation is only tested, and below, dates *work* if they

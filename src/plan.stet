@@ -44,6 +44,16 @@ pub fn make(trip: Trip, needs: Needs, wanted_delay: Size) -> Outcome {
     }
   }
 
+  claim if result is :planned(plan) {
+    every index, pet in trip.pets {
+      every attempt: Attempt {
+        if attempt.works(needs, needs.network(trip, pet)) {
+          attempt.uses_none_of(plan.pets[index].rejections)
+        }
+      }
+    }
+  }
+
   claim if result is :refused(found) and found.postponement is :works_after(shift) {
     obstacle.postponement(trip, needs) == shift
   }
@@ -64,6 +74,7 @@ fn assemble(needs: Needs, outlooks: [Outlook], wanted_delay: Size) -> Plan {
   claim result.pets.size <= outlooks.size
   claim every index, pet in result.pets {
     pet.entries.map(it => it.window) == outlooks[index].windows
+      and pet.rejections == outlooks[index].rejections
   }
 
   var pets = List<PetPlan>(), bookings = List<Booking>()

@@ -45,6 +45,15 @@ pub fn Rulebook.rules_for(self, visit: Visit, country: Str) -> List<Rule>? {
 const keywords: [Str] = ["step", "enter", "transit", "birth", "departure", "arrival", "exit"]
 
 pub fn parse(files: [File]) -> Rulebook {
+  claim if succeeds {
+    any lines: List<List<Line>> {
+      lines.size == files.size
+        and (every at, file in files { file.lines() returns own and own == lines[at] })
+        and (every own in lines { has_no_stray_rule(own) })
+        and every section: Section { result.lines_of(section) == written_in(lines, section) }
+    }
+  }
+
   var lines = List<List<Line>>()
   for file in files { lines.push(file.lines()) }
 
