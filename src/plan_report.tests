@@ -139,3 +139,19 @@ test "a doing for two borders isn't split between two visits on one day" {
   pets = "{two_borders}\ndone stamp 2027-01-01\npet Fay born 2020-01-01"
   expect calendar_of(rules, pets).count("Fay: Worming") == 1
 }
+
+test "a treatment isn't given twice in a visit because two countries order other steps differently" {
+  rules = """
+    step flea by vet at each border: Flea treatment
+    step form by vet at each border: Form
+    enter A
+    flea before arrival
+    worm before form
+    enter B
+    flea before arrival
+    worm after form
+    """
+  text = calendar_of(rules, two_borders)
+  expect text.count("Rex: Flea treatment") == 1
+  expect text.count("Rex: Worming") + text.count("Rex: Form") == 3
+}
