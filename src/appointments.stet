@@ -11,9 +11,10 @@ pub data Booking { day: Day, pet: Size, tasks: List<Size>, window: Window }
 pub data Appointment { day: Day, provider: Provider, bookings: List<Booking> }
 
 // A provider has one appointment in a day, unless another's step has to come between two of theirs.
+// Each booking has to be listed after those that it must follow.
 pub fn arrange(tasks: [Task], bookings: [Booking]) -> List<Appointment> {
   var arranged = List<Appointment>()
-  ordered = bookings.sorted_by(booking => (booking.day, booking.pet, booking.tasks[0]))
+  ordered = bookings.sorted_by(booking => (booking.day, booking.pet))
   for day, same_day in ordered.group_by(booking => booking.day) {
     var waiting = copy same_day
     while waiting.first() is some(first) {
@@ -38,8 +39,7 @@ fn can_finish(tasks: [Task], waiting: [Booking], provider: Provider) -> Bool {
   not ready.is_empty() and not rest.any(booking => provider_of(tasks, booking) == provider)
 }
 
-// Returns the bookings that the provider can do without anyone else, and then the others. Each
-// booking has to be listed after those that it must follow.
+// Returns the bookings that the provider can do without anyone else, and then the others.
 fn split_ready(
   tasks: [Task],
   waiting: [Booking],

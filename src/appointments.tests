@@ -15,7 +15,7 @@ fn arranged(tasks: [Task], bookings: [(Day, Size, Size)]) -> List<Text> {
 }
 
 test "one appointment serves several pets and steps" {
-  expect arranged([task(:vet, []), task(:vet, [0])], [(9, 1, 1), (5, 1, 0), (5, 0, 1), (5, 0, 0)])
+  expect arranged([task(:vet, []), task(:vet, [0])], [(9, 1, 1), (5, 1, 0), (5, 0, 0), (5, 0, 1)])
     == ["5 vet [(0, 0), (0, 1), (1, 0)]", "9 vet [(1, 1)]"]
 }
 

@@ -53,7 +53,7 @@ fn keys_in_order(trip: Trip) -> List<TaskKey> {
     }
   }
 
-  // Where it can, this keeps a step's tasks side by side, so that one doing can serve several.
+  // Where it can, this keeps a step's tasks side by side, in the order of their flights.
   step_names = Set.of(keys.map(key => key.0)).keys()
   step_edges = edges.map(((later, earlier)) => (later.0, earlier.0))
   if graph.dependency_order(step_names, step_edges) is :sorted(steps) {

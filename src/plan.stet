@@ -1,10 +1,11 @@
 // Makes the plan for a whole trip, or says what prevents one.
+import graph
 import ./appointments { Appointment, Booking }
 import ./audit
 import ./days { Day }
 import ./delay { Margin }
 import ./history { Attempt, Rejection }
-import ./needs { Needs }
+import ./needs { Needs, Task }
 import ./obstacle { Obstacle }
 import ./suggest
 import ./trip { Trip }
@@ -104,13 +105,41 @@ fn assemble(needs: Needs, outlooks: [Outlook], wanted_delay: Size) -> Plan {
 }
 
 // Returns a pet's tasks from first to last, grouped where one doing of a step serves several
-// borders. Only tasks that are side by side are grouped, so that the result keeps their order.
+// borders.
 pub fn doings(needs: Needs, entries: [Entry]) -> List<List<Size>> {
-  tasks = List.filled_by(entries.size, task => Size(task))
-  ordered = tasks.sorted_by(it => (entries[it].day, entries[it].window is not none))
-  ordered
-    .chunks_by(it => (needs.tasks[it].step.name[..], entries[it].day, entries[it].window is none))
-    .map(group => copy group)
+  List
+    .filled_by(entries.size, task => Size(task))
+    .sorted_by(it => (entries[it].day, entries[it].window is not none))
+    .chunks_by(it => (entries[it].day, entries[it].window is not none))
+    .flat_map(same_day => doings_of_day(needs.tasks, same_day))
+}
+
+data Doing { step: Text, tasks: List<Size> = [], follows: List<Int> = [] }
+
+// A task joins the first doing of its step, unless it has to follow that one by way of other steps.
+fn doings_of_day(tasks: [Task], same_day: [Size]) -> List<List<Size>> {
+  var found = List<Doing>(), doing_of = Map<Size, Int>()
+  for task in same_day {
+    step = tasks[task].step.name
+    follows = tasks[task].after.filter_map(it => copy try doing_of.get(it))
+    before = graph.reachable(follows, it => copy found[it].follows)
+    var at = 0
+    while at < found.size and (found[at].step != step or before.has(at)) { at += 1 }
+
+    if at == found.size { found.push(Doing { step }) }
+    found[at].tasks.push(task)
+    for earlier in follows { found[at].follows.push_unique(earlier) }
+
+    doing_of[task] = at
+  }
+
+  order = graph.Graph
+      .of(found, (edges, doing) => edges.add_all(doing.follows))
+      .reverse_toposort() catch _ {
+    panic("no task joins a doing that it has to follow")
+  }
+
+  order.map(at => copy found[at].tasks)
 }
 
 fn refusal(trip: Trip, needs: Needs, outlooks: [Outlook?]) -> Refusal {
