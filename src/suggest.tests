@@ -79,3 +79,22 @@ test "of two records that could count, the later is used" {
     "{to_a}\n{rex}\ndone rabies 2026-07-01\ndone rabies 2026-09-01",
   ) == ["rabies 09-01"]
 }
+
+test "steps share a later day if the first that they could each have doesn't suit both" {
+  // The chip has to wait until Wednesday, and the exam can only be on a Monday, with its stamp.
+  rules_text = "enter A\nstamp at most 0 days after exam\nchip at least 2569 days after birth"
+  closed = "closed authority tuesday wednesday thursday friday saturday sunday"
+  expect suggested(rules_text, "{to_a}\n{rex}\n{closed}") == ["exam 01-18, stamp 01-18, chip 01-18"]
+}
+
+test "a step for each border is done once if only a later day serves both" {
+  rules_text =
+    "transit B\nstamp at most 0 days after worm\nenter A\nworm at least 2569 days after birth"
+  trip_text = """
+    leave 2027-05-31 arrive 2027-06-01 transit B
+    {to_a}
+    {rex}
+    closed authority tuesday wednesday thursday friday saturday sunday
+    """
+  expect suggested(rules_text, trip_text) == ["worm 01-18, worm 01-18, stamp 01-18"]
+}
