@@ -114,19 +114,53 @@ fn expect_right_checklist(world: World, calendar: Calendar, checklist: Checklist
   }
 }
 
-// Returns the most of the wanted delay that any plan could absorb, with no more steps done again
-// or on a day of travel than these dates have.
+// Returns the plans that count the same records as these dates, and put no other step on a day of
+// travel.
+fn rivals(world: World, dog: Dog, dates: Dates) -> List<Dates> {
+  suggested = on_travel_days(world, dates)
+  world.plans(dog).filter(plan => {
+    plan.map(it => it.is_past) == dates.map(it => it.is_past)
+      and on_travel_days(world, plan).all(it => suggested.has(it))
+  })
+}
+
+// Returns the most of the wanted delay that any rival could absorb.
 fn room_for_delay(world: World, dog: Dog, dates: Dates, wanted: Size) -> Int {
   var most = 0
-  for plan in world.plans(dog) {
-    if plan.map(it => it.is_past) != dates.map(it => it.is_past) { continue }
-    (rushed, suggested) = (on_travel_days(world, plan), on_travel_days(world, dates))
-    if not rushed.all(it => suggested.has(it)) { continue }
-    expect rushed == suggested  // No step is on a day of travel for nothing.
+  for plan in rivals(world, dog, dates) {
+    // No step is on a day of travel for nothing.
+    expect on_travel_days(world, plan) == on_travel_days(world, dates)
     while most < wanted and world.survives(dog, plan, most + 1) { most += 1 }
   }
 
   most
+}
+
+// What steps of one kind have together on one day is moved to another.
+data Move { kind: Int, from: Int, to: Int }
+
+fn splits_nothing(moves: [Move]) -> Bool {
+  moves.all(a => moves.all(b => (a.kind, a.from) != (b.kind, b.from) or a.to == b.to))
+}
+
+// No rivals with room for the delay bring two of a kind's dates together, and split none. `kinds`
+// has the kind of each step.
+fn expect_none_could_merge(world: World, suggested: [(Dog, Dates)], room: Int, kinds: [Int]) {
+  slots = world.slots()
+  var ways: List<List<Move>> = [[]]
+  for (dog, dates) in suggested {
+    booked = List.filled_by(dates.size, it => Size(it)).filter(it => not dates[it].is_past)
+    own = rivals(world, dog, dates).filter(plan => world.survives(dog, plan, room)).map(plan => {
+      booked.map(it => Move { kind: kinds[slots[it].0], from: dates[it].day, to: plan[it].day })
+    })
+
+    ways = own.flat_map(moves => ways.map(it => it + moves).filter(it => splits_nothing(it)))
+  }
+
+  for moves in ways {
+    expect Set.of(moves.map(it => (it.kind, it.to))).size
+      == Set.of(moves.map(it => (it.kind, it.from))).size
+  }
 }
 
 fn on_travel_days(world: World, dates: Dates) -> List<Size> {
@@ -159,7 +193,13 @@ fn expect_right_text(world: World, wanted_delay: Size) -> Bool {
   }
 
   room = suggested.map(((dog, dates)) => room_for_delay(world, dog, dates, wanted_delay)).min()
+    else panic("there's a dog")
   expect min(stated else wanted_delay, wanted_delay) == room
+
+  // No dose could be spared, and no visit.
+  for own in suggested { expect_none_could_merge(world, [own], room, [0, 1, 2]) }
+
+  expect_none_could_merge(world, suggested, room, world.doers.map(it => Int(it)))
   true
 }
 
