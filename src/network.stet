@@ -107,3 +107,41 @@ pub fn Network.latest(self) -> List<Day>? {
     if not has_moved { return schedule }
   }
 }
+
+// Whether the limits alone keep two events on different days. The network must have a schedule.
+pub fn Network.has_wait_between(self, a: Size, b: Size) -> Bool {
+  claim every schedule: List<Day> {
+    if result and @is_met_by(schedule) { schedule.get(a) != schedule.get(b) }
+  }
+
+  // If the two shared a day, each event would be at least this many days after it.
+  var leads: List<Int?> = List.filled(@events.size, none)
+  leads[a] = 0
+  leads[b] = 0
+  loop {
+    invariant leads[a] == 0 and leads[b] == 0 and @leads_follow(a, b, leads)
+
+    var has_moved = false
+    for limit in @limits {
+      invariant leads[a] == 0 and leads[b] == 0 and @leads_follow(a, b, leads)
+
+      lead = (leads[limit.source] else continue) + limit.gap
+      if leads[limit.target] is some(known) and known >= lead { continue }
+      if limit.target == a or limit.target == b { return true }
+      leads[limit.target] = lead
+      has_moved = true
+    }
+
+    if not has_moved { return false }
+  }
+}
+
+spec fn Network.leads_follow(self, a: Size, b: Size, leads: [Int?]) -> Bool {
+  leads.size == @events.size and every schedule: List<Day> {
+    if @is_met_by(schedule) and a < schedule.size and schedule.get(b) == schedule[a] {
+      every event in 0..leads.size {
+        if leads[event] is some(lead) { schedule[event] >= schedule[a] + lead }
+      }
+    }
+  }
+}

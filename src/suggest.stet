@@ -112,18 +112,21 @@ fn gather(edit network: Network, classes: [List<Due>]) -> List<Day> {
 
 // Puts two events on the same day if it can, and keeps `earliest` up to date.
 fn tie(edit network: Network, edit earliest: List<Day>, a: Size, b: Size) -> Bool {
+  // It only gives up if no schedule has them together.
+  claim every schedule: List<Day> {
+    if (old network).is_met_by(schedule) and schedule.get(a) == schedule.get(b) { result }
+  }
+
+  // Tied across a wait, they would push each other a few days at a time all the way to the flight.
+  is_together = earliest[a] == earliest[b]
+  if not is_together and network.has_wait_between(a, b) { return false }
+
   before = network.limits.size
   network.limits.push(Limit { source: a, target: b, gap: 0 })
   network.limits.push(Limit { source: b, target: a, gap: 0 })
-  if earliest[a] == earliest[b] { return true }
+  if is_together { return true }
 
-  // Only the first day that suits both is tried. If a wait lies between the two, they would
-  // otherwise push each other a few days at a time all the way to the flight.
-  closes = replace(edit network.events[b].closes, max(earliest[a], earliest[b]))
-  found = network.earliest()
-  network.events[b].closes = closes
-
-  if found is some(schedule) {
+  if network.earliest() is some(schedule) {
     earliest = schedule
     return true
   }
