@@ -98,3 +98,10 @@ test "a step for each border is done once if only a later day serves both" {
     """
   expect suggested(rules_text, trip_text) == ["worm 01-18, worm 01-18, stamp 01-18"]
 }
+
+test "a step that one border needs on the day of the flight isn't done before it too" {
+  rules_text =
+    "transit B\nworm at most 1 day before arrival\nenter A\nworm 1 to 5 days before arrival"
+  expect suggested(rules_text, "leave 2027-05-31 arrive 2027-06-01 transit B\n{to_a}\n{rex}")
+    == ["worm 05-31, worm 05-31"]
+}
