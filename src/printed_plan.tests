@@ -114,22 +114,43 @@ fn expect_right_checklist(world: World, calendar: Calendar, checklist: Checklist
   }
 }
 
-// Returns the plans that count the same records as these dates, and put no other step on a day of
-// travel.
+// Returns the plans that count the same records as these dates.
+fn alternatives(world: World, dog: Dog, dates: Dates) -> List<Dates> {
+  world.plans(dog).filter(plan => plan.map(it => it.is_past) == dates.map(it => it.is_past))
+}
+
+// Returns the alternatives that need no more doings on days of travel. A step that several borders
+// ask for can only be on one if the dates have a doing of it on that very day.
 fn rivals(world: World, dog: Dog, dates: Dates) -> List<Dates> {
-  suggested = on_travel_days(world, dates)
-  world.plans(dog).filter(plan => {
-    plan.map(it => it.is_past) == dates.map(it => it.is_past)
-      and on_travel_days(world, plan).all(it => suggested.has(it))
+  steps = world.slots().map(it => it.0)
+  rushed = on_travel_days(world, dates)
+  alternatives(world, dog, dates).filter(plan => {
+    on_travel_days(world, plan).all(slot => {
+      has_one_date = steps.count(it => it == steps[slot]) == 1
+      rushed.any(it => steps[it] == steps[slot] and (has_one_date or dates[it] == plan[slot]))
+    })
   })
 }
 
-// Returns the most of the wanted delay that any rival could absorb.
+// Returns the most of the wanted delay that a plan could absorb with no more on days of travel.
 fn room_for_delay(world: World, dog: Dog, dates: Dates, wanted: Size) -> Int {
+  steps = world.slots().map(it => it.0)
+  rushed = on_travel_days(world, dates)
+  alone = rushed.filter(slot => {
+    rushed.count(it => steps[it] == steps[slot] and dates[it] == dates[slot]) == 1
+  })
+
+  // No step is on a day of travel for nothing, though a doing that's there may serve other borders.
+  calmer = alternatives(world, dog, dates)
+    .filter(plan => on_travel_days(world, plan).all(it => rushed.has(it)))
+  for plan in calmer {
+    left = on_travel_days(world, plan)
+    expect alone.all(it => left.has(it))
+    expect Set.of(left.map(it => steps[it])) == Set.of(rushed.map(it => steps[it]))
+  }
+
   var most = 0
-  for plan in rivals(world, dog, dates) {
-    // No step is on a day of travel for nothing.
-    expect on_travel_days(world, plan) == on_travel_days(world, dates)
+  for plan in rivals(world, dog, dates) + if alone == rushed { calmer } else { [] } {
     while most < wanted and world.survives(dog, plan, most + 1) { most += 1 }
   }
 
