@@ -13,6 +13,11 @@ pub data Span { first: Int, last: Int }
 
 pub fn Span.has(self, day: Int) -> Bool { @first <= day <= @last }
 
+pub fn Span.without(self, day: Day) -> List<Span> {
+  if not @has(day) { return [self] }
+  [Span { first: @first, last: day - 1 }, Span { first: day + 1, last: @last }]
+}
+
 pub type Weekday = monday | tuesday | wednesday | thursday | friday | saturday | sunday
 
 pub fn weekday(day: Day) -> Weekday {

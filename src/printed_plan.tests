@@ -132,6 +132,10 @@ fn rivals(world: World, dog: Dog, dates: Dates) -> List<Dates> {
   })
 }
 
+fn doing_count(steps: [Size], dates: Dates, slots: [Size]) -> Size {
+  Set.of(slots.map(it => (steps[it], dates[it].day))).size
+}
+
 // Returns the most of the wanted delay that a plan could absorb with no more on days of travel.
 fn room_for_delay(world: World, dog: Dog, dates: Dates, wanted: Size) -> Int {
   steps = world.slots().map(it => it.0)
@@ -146,6 +150,7 @@ fn room_for_delay(world: World, dog: Dog, dates: Dates, wanted: Size) -> Int {
   for plan in calmer {
     left = on_travel_days(world, plan)
     expect alone.all(it => left.has(it))
+      or doing_count(steps, plan, left) >= doing_count(steps, dates, rushed)
     expect Set.of(left.map(it => steps[it])) == Set.of(rushed.map(it => steps[it]))
   }
 

@@ -3,6 +3,7 @@
 // Each preference narrows the networks, and is kept only if a schedule still exists. In order: keep
 // off the days of flights, leave room for a delay, don't repeat a step, share appointments, and be
 // early.
+import graph
 import ./choices
 import ./days { Day, Span }
 import ./delay
@@ -14,6 +15,23 @@ import ./windows { Outlook }
 // Returns a schedule for each pet's network.
 pub fn schedules(needs: Needs, outlooks: [Outlook], wanted_delay: Size) -> List<List<Day>> {
   calm = outlooks.map(outlook => off_flight_days(needs, outlook))
+  drafts = choose(needs, outlooks, calm, wanted_delay)
+
+  // A doing that turns out to be on the day of a flight may as well serve other borders too.
+  opened = List.filled_by(calm.size, pet => {
+    with_drafted_flight_days(needs, outlooks[pet], calm[pet], drafts[pet])
+  })
+
+  if opened == calm { drafts } else { choose(needs, outlooks, opened, wanted_delay) }
+}
+
+// Applies the other preferences to networks that already keep off the days of flights.
+fn choose(
+  needs: Needs,
+  outlooks: [Outlook],
+  calm: [Network],
+  wanted_delay: Size,
+) -> List<List<Day>> {
   room = reservable_delay(needs, calm, wanted_delay)
   var joint = joined(calm.map(network => delay.reserved(needs, network, room)))
 
@@ -38,20 +56,69 @@ pub fn schedules(needs: Needs, outlooks: [Outlook], wanted_delay: Size) -> List<
 // A task that's still to be done, and its event in the joint network.
 data Due { event: Size, pet: Size, step: Text, provider: Provider }
 
-fn off_flight_days(needs: Needs, outlook: Outlook) -> Network {
-  flight_days = needs.journeys.map(journey => Span {
+fn flight_days(needs: Needs) -> List<Span> {
+  needs.journeys.map(journey => Span {
     first: min(journey.leaves, journey.arrives),
     last: max(journey.leaves, journey.arrives),
   })
+}
 
+fn off_flight_days(needs: Needs, outlook: Outlook) -> Network {
   var network = copy outlook.network
-  for task in 0..needs.tasks.size {
-    before = network.events[task].blocked.size
-    network.events[task].blocked.extend(flight_days)
-    if network.earliest() is none { network.events[task].blocked.truncate(before) }
-  }
+  for task in 0..needs.tasks.size { avoid(edit network, [task], flight_days(needs)) }
 
   network
+}
+
+// Keeps all these tasks off the days, unless that would leave no schedule.
+fn avoid(edit network: Network, tasks: [Size], avoided: [Span]) {
+  for task in tasks { network.events[task].blocked.extend(avoided) }
+
+  if network.earliest() is not none { return }
+  for task in tasks {
+    edit blocked = network.events[task].blocked
+    blocked.truncate(blocked.size - avoided.size)
+  }
+}
+
+// Lets all the tasks of a step use just those days of flights that the draft has one of them on.
+fn with_drafted_flight_days(
+  needs: Needs,
+  outlook: Outlook,
+  calm: Network,
+  draft: [Day],
+) -> Network {
+  flying = flight_days(needs)
+  rushed_steps = List
+    .filled_by(needs.tasks.size, it => Size(it))
+    .filter(it => outlook.windows[it] is not none)
+    .group_by(it => needs.tasks[it].step.name[..])
+    .values()
+    .filter(tasks => tasks.any(task => flying.any(span => span.has(draft[task]))))
+
+  var network = copy calm
+  for tasks in rushed_steps.filter(it => can_be_one_doing(needs, it)) {
+    var avoided = copy flying
+    for task in tasks {
+      avoided = avoided.flat_map(span => span.without(draft[task]))
+    }
+
+    for task in tasks {
+      network.events[task].blocked = outlook.network.events[task].blocked + avoided
+    }
+  }
+
+  // That may have freed another step from the day of a flight.
+  for tasks in rushed_steps { avoid(edit network, tasks, flying) }
+
+  network
+}
+
+// Whether there are several tasks, and none has to follow another by way of other steps.
+fn can_be_one_doing(needs: Needs, tasks: [Size]) -> Bool {
+  followed = tasks.flat_map(task => needs.tasks[task].after)
+  earlier = graph.reachable(followed, task => copy needs.tasks[task].after)
+  tasks.size > 1 and not tasks.any(task => earlier.has(task))
 }
 
 // Returns the longest delay, up to the wanted one, that every pet can leave room for.

@@ -105,3 +105,24 @@ test "a step that one border needs on the day of the flight isn't done before it
   expect suggested(rules_text, "leave 2027-05-31 arrive 2027-06-01 transit B\n{to_a}\n{rex}")
     == ["worm 05-31, worm 05-31"]
 }
+
+test "a step leaves the day of a flight once the one before it can share a doing" {
+  // With a second worming on 01-13, the exam would be on the day that Rex flies on.
+  trip_text = """
+    leave 2027-01-11 arrive 2027-01-12 enter A
+    leave 2027-01-14 arrive 2027-01-15 enter B
+    closed vet 2027-01-08 to 2027-01-10
+    {rex}
+    """
+  expect suggested(
+    "enter A\nworm before arrival\nenter B\nexam at least 1 day after worm",
+    trip_text,
+  ) == ["worm 01-11, worm 01-11, exam 01-13"]
+}
+
+test "a step keeps off the day of the flight if it couldn't share the doing that's on it" {
+  rules_text =
+    "transit B\nworm before exam\nenter A\nworm after exam\nworm at most 2 days before arrival"
+  expect suggested(rules_text, "leave 2027-05-31 arrive 2027-06-01 transit B\n{to_a}\n{rex}")
+    == ["worm 01-08, exam 01-08, worm 05-31"]
+}
