@@ -93,3 +93,8 @@ test "mistakes in rules" {
   expect mistake("enter X\nchip at most {number} weeks before exit")
     == "a:2: `{number} weeks` isn't a whole number of days that fits in the calendar"
 }
+
+test "a character that can't be seen doesn't make another country" {
+  expect mistake("enter Finland\nenter Finland\u{200b}\nchip before exit")
+    == "a:2: these requirements of Finland\u{200b} were already given"
+}
