@@ -1,6 +1,8 @@
 // Makes each small slip that an agent could make in one pair of files. It has to be refused, or
 // else leave every requirement, flight, pet and record where it was.
+import unicode
 import ./helpers { trip_of }
+import ./source
 import ./trip { Trip }
 
 // The trip visits every section. The two countries differ by more than one slip.
@@ -94,5 +96,35 @@ test "a slip in the trip is refused, or leaves each flight, pet and record in pl
   for text in mistyped(trip_text, each(0..10)).filter(it => it.trim() != stopover) {
     parsed = trip_of(rules_text, text) catch _ { continue }
     expect "{text}{outline(parsed)}" == "{text}{meant}"
+  }
+}
+
+// Returns the ways to write a name that a reader would take for the same one.
+fn lookalikes(name: Str) -> List<Text> {
+  unseen = List
+    .filled_by(0x10000, code => Char.of(u32(code)))
+    .filter_map(it => it)
+    .filter(it => unicode.is_default_ignorable(it))
+  var found = List<Text>()
+  for mark in unseen + " .,-–'’()\u{301}".char_list() {
+    for (at, _) in unicode.char_indices(name) { found.push("{name[..at]}{mark}{name[at..]}") }
+
+    found.push("{name}{mark}")
+  }
+
+  for (from, to) in [("ô", "o"), ("'", "’"), ("'", ""), ("-", " "), (" ", "")] {
+    found.push(name.replace(from, to))
+  }
+
+  found
+}
+
+test "a country's second section is refused, whatever the marks and spaces in its name" {
+  name = each("Peru", "Côte d'Ivoire", "Guinea-Bissau")
+  for other in lookalikes(name) {
+    expect trip_of(
+      "enter {name}\nenter {other}\nchip before arrival",
+      "leave 2027-03-01 arrive 2027-03-01 enter {name}\npet Rex born 2020-01-01",
+    ) fails source.Mistake { .. }
   }
 }
