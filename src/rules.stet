@@ -1,4 +1,5 @@
 // The steps that exist and what each country requires, as read from the agent's rules files.
+import text_search
 import unicode
 import ./days
 import ./source { File, Line, Place }
@@ -31,6 +32,7 @@ type Section = (Visit, Text)  // The text is the `name_key` of the country.
 pub type Rulebook {
   pub readonly steps: Map<Text, Step> = Map(),
   sections: Map<Section, List<Rule>> = Map(),
+  given: Set<(Visit, Text)> = Set(),  // Each section, by the `bare_name` of its country.
 }
 
 // Returns none if the agent hasn't said what such a visit requires.
@@ -193,12 +195,23 @@ fn Rulebook.begin_sections(edit self, heading: Heading, place: Place) {
 
   check_country(heading.country, place)
   for visit in heading.visits {
-    if @sections.has((visit, heading.key)) {
+    if not @given.add((visit, bare_name(heading.key))) {
       fail place.mistake("these requirements of {heading.country} were already given")
     }
 
-    @sections[(visit, heading.key)] = []
+    _ = @sections.get_or_insert((visit, heading.key), [])
   }
+}
+
+// Leaves out what a reader would overlook, so that a second section can't pass for another country.
+fn bare_name(country: Str) -> Text {
+  var bare = ""
+  for c in text_search.fold(country).chars {
+    is_punctuation = unicode.category(c).label.starts_with("P")
+    if not (c.is_space() or is_punctuation or unicode.is_default_ignorable(c)) { bare.push_char(c) }
+  }
+
+  bare
 }
 
 fn Rulebook.add_rule(edit self, heading: Heading, rule: Rule) {
