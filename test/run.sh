@@ -54,6 +54,14 @@ write_trip 2020-11-01 500 > trip
 expect_exit 1 trip rules --today 2020-10-01
 expect_text 'The trip is too soon.'
 
+# A vet who has retired is closed to the end of the calendar. No departure works, so all are tried.
+write_trip 2020-11-01 1 > trip
+echo 'closed vet 2021-01-01 to 9999-12-31' >> trip
+started=$(date +%s)
+expect_exit 1 trip rules --today 2020-10-01
+expect_text "nor by putting it off"
+[ $(($(date +%s) - started)) -lt 5 ] || { echo "a long closure made the search slow"; exit 1; }
+
 # A contradiction has eight thousand years in which to go around in circles.
 echo 'rabies at most 0 days after chip' >> rules
 write_trip 9999-12-31 1 > trip
