@@ -67,8 +67,15 @@ fn Choices.first_bookable(self, bound: Int) -> Day? {
     if day >= bound and @can_book(day) { result is some(found) and found <= day }
   }
 
-  for day in max(bound, @opens)..@closes + 1 {
-    if @can_book(day) { return day }
+  var next = max(bound, @opens)
+  while next <= @closes {
+    invariant next >= bound and next >= @opens
+    invariant every day: Day {
+      if bound <= day < next { not @can_book(day) }
+    }
+
+    if @can_book(next) { return next }
+    next = @closure_around(next).last + 1
   }
 
   none
@@ -80,9 +87,38 @@ fn Choices.last_bookable(self, bound: Int) -> Day? {
     if day <= bound and @can_book(day) { result is some(found) and found >= day }
   }
 
-  for day in reverse @opens..min(bound, @closes) + 1 {
-    if @can_book(day) { return day }
+  var next = min(bound, @closes)
+  while next >= @opens {
+    invariant next <= bound and next <= @closes
+    invariant every day: Day {
+      if next < day <= bound { not @can_book(day) }
+    }
+
+    if @can_book(next) { return next }
+    next = @closure_around(next).first - 1
   }
 
   none
+}
+
+// Given a day that can't be booked, returns a run of such days that has it. One may last for years.
+fn Choices.closure_around(self, day: Day) -> Span {
+  claim result.has(day)
+  claim every other: Day {
+    if result.has(other) and @can_book(other) { other == day }
+  }
+
+  if @blocked.first_where(span => span.has(day)) is some(span) { return span }
+
+  var gap = Span { first: days.first_day, last: days.last_day }
+  for stay in @stays {
+    if stay.has(day) { return Span { first: day, last: day } }
+    if stay.last < day {
+      gap.first = max(gap.first, stay.last + 1)
+    } else {
+      gap.last = min(gap.last, stay.first - 1)
+    }
+  }
+
+  gap
 }
