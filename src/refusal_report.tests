@@ -103,3 +103,15 @@ test "a later departure is looked for to the very end of the five years" {
   expect summary_of(rules_text, "{closed} 2032-02-04").contains("that works is Thu 2032-02-05")
   expect summary_of(rules_text, "{closed} 2032-02-05").starts_with("The trip can't be made")
 }
+
+test "the steps aren't blamed if it's the flight that comes too late for them" {
+  // Rex could have left in January on his record, but the vet has retired.
+  expect summary_of(
+    "enter A\nrabies at most 30 days before arrival",
+    """
+      done rabies 2027-01-01
+      closed vet 2027-01-02 to 9999-12-31
+      leave 2027-03-01 arrive 2027-03-01 enter A
+      """,
+  ) == "The trip can't be made, nor by putting it off for up to 5 years."
+}
