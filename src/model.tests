@@ -120,6 +120,18 @@ fn slow_world(edit rng: Rng) -> World {
   world
 }
 
+// A world in which two steps can't be done again, since the vet is open on one day of the week and
+// they have to be a few days apart. All depends on the records.
+fn world_of_records(edit rng: Rng) -> World {
+  var world = random_world(edit rng)
+  world.vet_rests_on = rng.sample([0, 1, 2, 3, 4, 5, 6], 6)
+  gap = 1 + rng.below(3)
+  world.legs[0].demands.push(Demand { earlier: :step(0), later: :step(1), low: gap, high: gap })
+  for edit dog in world.dogs { dog.records = [(0, -3), (1, gap - 3)] }
+
+  world
+}
+
 // Returns worlds of each kind, without those in which it would take too long to try every plan.
 pub fn worlds(
   seed: Int,
@@ -127,6 +139,7 @@ pub fn worlds(
   of_borders: Size,
   of_hops: Size,
   slow: Size = 0,
+  of_records: Size = 0,
 ) -> List<World> {
   var rng = random.new(seed), found = List<World>()
   for _ in 0..plain { found.push(random_world(edit rng)) }
@@ -136,6 +149,8 @@ pub fn worlds(
   for _ in 0..of_hops { found.push(world_of_hops(edit rng)) }
 
   for _ in 0..slow { found.push(slow_world(edit rng)) }
+
+  for _ in 0..of_records { found.push(world_of_records(edit rng)) }
 
   found.filter(world => world.slots().size <= 4)
 }
@@ -213,6 +228,18 @@ pub fn World.trip_text(self) -> Text {
 pub fn World.put_off(self, days: Int) -> World {
   legs = @legs.map(leg => Leg { ..leg, leaves: leg.leaves + days, arrives: leg.arrives + days })
   World { ..self, legs }
+}
+
+// The same steps are asked for, but the flights set no waits or expiries.
+pub fn World.without_flight_demands(self) -> World {
+  var world = copy self
+  for edit leg in world.legs {
+    for edit demand in leg.demands {
+      if demand.later is not :step(_) { demand = Demand { ..demand, low: 0, high: none } }
+    }
+  }
+
+  world
 }
 
 pub fn slot(step: Size, leg: Size) -> Slot {

@@ -123,7 +123,14 @@ fn refusal_text(world: World) -> Text? {
 test "the printed chains and the first departure that works agree with the model" {
   set_time_limit(120s)
   var weeks_later = 0, hopeless = 0
-  for world in model.worlds(each(200..212), plain: 40, of_borders: 20, of_hops: 20, slow: 40) {
+  for world in model.worlds(
+    each(200..212),
+    plain: 40,
+    of_borders: 20,
+    of_hops: 20,
+    slow: 40,
+    of_records: 20,
+  ) {
     text = refusal_text(world) else continue
     parts = text.split_text("\nWhat prevents it for Dog ").list()
     if world.first_working_shift() is some(shift) {
@@ -132,6 +139,10 @@ test "the printed chains and the first departure that works agree with the model
       if shift > 7 { weeks_later += 1 }
     } else {
       expect parts[0].starts_with("NO PLAN\nThe trip can't be made")
+      if parts[0].contains("Even with no flight to catch") {
+        expect world.without_flight_demands().first_working_shift() is none
+      }
+
       hopeless += 1
     }
 
