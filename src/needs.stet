@@ -15,6 +15,8 @@ pub data Task { step: Step, flights: List<Size> = [], after: List<Size> = [] }
 
 pub type Event = task(Size) | birth | takeoff(Size) | landing(Size)
 
+fn Event.is_flight(self) -> Bool { self is :takeoff(_) | :landing(_) }
+
 // Why a constraint exists. Whatever its rules say, a country's steps have to be done by the time
 // that the pet sets off for it, and a step that's booked abroad needs the pet to have landed.
 pub type Cause = wait(Rule) | expiry(Rule) | setting_off | abroad
@@ -23,7 +25,7 @@ pub type Cause = wait(Rule) | expiry(Rule) | setting_off | abroad
 pub data Constraint { source: Event, target: Event, gap: Int, flight: Size, cause: Cause }
 
 // Whether it says that a task has to be done in time for a flight.
-pub fn Constraint.is_deadline(self) -> Bool { @target is :takeoff(_) | :landing(_) }
+pub fn Constraint.is_deadline(self) -> Bool { @target.is_flight() }
 
 pub type Needs {
   pub readonly tasks: List<Task>,  // Each comes after the tasks that it has to follow.
@@ -158,8 +160,12 @@ pub fn Needs.without_deadlines(self) -> Needs {
   Needs { ..self, constraints: @constraints.filter(constraint => not constraint.is_deadline()) }
 }
 
-// Has the pet wait at home for its last journey, so that no day is lost to the others.
-pub fn Needs.without_stops(self) -> Needs { Needs { ..self, journeys: @journeys.last_items(1) } }
+// Leaves out the flights' deadlines and expiries, and has the pet wait at home for its last
+// journey, so that no day is lost to the others.
+pub fn Needs.without_flights(self) -> Needs {
+  constraints = @constraints.filter(it => not it.source.is_flight() and not it.target.is_flight())
+  Needs { ..self, constraints, journeys: @journeys.last_items(1) }
+}
 
 // Returns one pet's network, which has a limit for each constraint, in the same order.
 pub fn Needs.network(self, trip: Trip, pet: Pet) -> Network {

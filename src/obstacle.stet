@@ -117,12 +117,10 @@ pub fn Obstacle.is_endless(self) -> Bool {
   last.constraint.target is :task(_)
 }
 
-// Whether no later departure can help. An endless obstacle isn't enough for that, since the only
-// day that would suit a task may be one on the way to a stop.
+// Whether the steps wouldn't fit even with no flight to catch. An endless obstacle isn't enough for
+// that, since a record may expire before the flight, or a task's only day be on the way to a stop.
 pub fn Obstacle.is_hopeless(self, trip: Trip, needs: Needs, pet: Pet) -> Bool {
-  if not @is_endless() { return false }
-  needs.journeys.size == 1
-    or review_to_horizon(trip, needs.without_deadlines().without_stops(), pet).earliest is none
+  @is_endless() and review_to_horizon(trip, needs.without_flights(), pet).earliest is none
 }
 
 // Returns the trip with all of its flights this many days later, or none if the calendar ends
