@@ -23,8 +23,22 @@ pub fn File.lines(self) -> List<Line> {
     }
   }
 
+  // None is made up, given twice or moved, which could put a rule under another heading.
+  claim if succeeds {
+    every line in result {
+      @text.trim_prefix("\u{feff}").lines().get(line.place.line - 1) is some(raw)
+        and line.text == tidied(raw)
+    }
+  }
+
+  claim if succeeds {
+    every at in 1..result.size { result[at - 1].place.line < result[at].place.line }
+  }
+
   var lines = List<Line>()
   for index, raw in @text.trim_prefix("\u{feff}").lines() {
+    invariant every line in lines { line.place.line <= index }
+
     place = Place { file: @name, line: index + 1 }
     text = tidied(raw)
 
