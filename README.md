@@ -16,7 +16,7 @@ illustration: the program knows none of its own.
 | Option | |
 |-|-|
 | `--only calendar`, `checklist` or `delay` | Print one part, to hand to the owner or the vet. |
-| `--delay DAYS` | The flight delay to leave room for, as far as the rules allow without moving a step to a day of travel or doing one again. It's 3 by default. |
+| `--delay DAYS` | The flight delay to leave room for, as far as the rules allow without moving a step to a day of travel or redoing one whose record counts. A step `at each border` may be done twice to make room. It's 3 by default. |
 | `--today DATE` | Plan as of this date, and not today's local date. |
 
 It exits with 0 for a plan, 1 if there's none, 2 for a mistake in the input, and 3 if the output
@@ -40,7 +40,7 @@ Give one or more. A line that begins with `#` is a comment, and indenting is opt
 
 - A step is done by the `vet`, an `authority` or the `owner`. It's done once for the whole trip, on
   a date that suits every country. One that's `at each border` gets a date for each country that
-  asks for it, and the same date if that serves several.
+  asks for it, and the same date if that serves several and leaves room for `--delay`.
 - A section is `enter COUNTRY`, `transit COUNTRY` or `enter or transit COUNTRY`. Each landing in the
   trip needs its section, which may be empty.
 - A rule is `STEP [GAP] after STEP|birth` or `STEP [GAP] before STEP|departure|arrival|exit`. The gap
@@ -48,7 +48,8 @@ Give one or more. A line that begins with `#` is a comment, and indenting is opt
   Every rule sets an order, and with no minimum, the same day will do.
 - `departure` is the day that the pet sets off for that country from home or its last stay, before
   any transits. `arrival` is the day that it lands there, and `exit` the day that it flies on. In
-  the last country, `exit` is the same as `arrival`.
+  the last country, `exit` is the same as `arrival`. Even with a rule that counts to `exit`, a
+  country's steps have to be done before the pet sets off for it.
 
 ## The trip file
 
@@ -67,19 +68,21 @@ are optional, and name the weekdays and dates on which a provider can't be booke
 
 ## What's proved, checked and tested
 **Proved about reading the files,** whenever they're accepted:
-- Only blank lines and comments are passed over.
+- Only blank lines and comments are passed over, and the other lines are read in order.
 - Every rule is in the section of the last heading above it in its file, and in no other.
 - Every `leave` line gives a flight, which has the rules of its own section, and every `pet` line
   gives a pet.
 
-Splitting a line into words, telling a heading from a rule, what the words mean, reading records and
-closed days, and that good files are accepted are only tested. A slip that makes other good input
-isn't noticed, such as a wrong number, a heading that's left out for a country that isn't visited, a
-rule on the end of a comment or a step's title, or a second section under a misspelled country.
+Splitting a line into words, telling a heading from a rule, what the words mean, reading steps,
+records and closed days, and that good files are accepted are only tested. A slip that makes other
+good input isn't noticed, such as a wrong number, a heading that's left out for a country that isn't
+visited, a rule on the end of a comment or a step's title, a second section under a misspelled
+country, or two headings in a row, of which the first gets no rules.
 
 **Proved about the dates.** The requirements are first turned into allowed days for each step, and
 limits on the days between them. That translation is only tested, and below, dates *work* if they
-keep to it and count no record while a step that it must follow is still to be done.
+keep to it and count no record while a step that it must follow is still to be done. At the date
+line the translation can close a day that would really do, as NOTES.md explains.
 - A trip is refused if some pet has no dates that work, and not otherwise.
 - A step is taken as done just if some dates that work use a record of it. In a plan, no dates
   that work could use a record that "doesn't count".
@@ -107,8 +110,11 @@ print those appointments. If that check ever failed, the program would stop with
   pet or record.
 - The printed calendar, checklist and delay are read back, and compared with a model that tries
   every possible plan, on thousands of small trips. That includes leaving as much room for `--delay`
-  as any plan could that puts no other step on a day of travel and repeats no other.
+  as any plan could that counts the same records and does no more on days of travel.
 - In hundreds of printed refusals, each link of the chain is checked against the model, and so is
-  the first departure that works, or that none ever does.
-- Sharing appointments is tested by examples. It's by a rule of thumb, so their number isn't always
-  the least possible.
+  the first departure that works, or that none ever does, or that the steps fit no flight at all.
+- In those small trips, no two visits to a provider, and no two doings of a step, could be brought
+  to one date without splitting another, losing room for `--delay` or using another day of travel.
+  They're gathered by a rule of thumb, so their number still isn't always the least possible.
+- In hundreds of trips whose countries order the steps differently, a step is only done twice in a
+  day if another has to come between.
