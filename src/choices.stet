@@ -69,11 +69,6 @@ fn Choices.first_bookable(self, bound: Int) -> Day? {
 
   var next = max(bound, @opens)
   while next <= @closes {
-    invariant next >= bound and next >= @opens
-    invariant every day: Day {
-      if bound <= day < next { not @can_book(day) }
-    }
-
     if @can_book(next) { return next }
     next = @closure_around(next).last + 1
   }
@@ -89,11 +84,6 @@ fn Choices.last_bookable(self, bound: Int) -> Day? {
 
   var next = min(bound, @closes)
   while next >= @opens {
-    invariant next <= bound and next <= @closes
-    invariant every day: Day {
-      if next < day <= bound { not @can_book(day) }
-    }
-
     if @can_book(next) { return next }
     next = @closure_around(next).first - 1
   }

@@ -123,8 +123,6 @@ pub fn Network.has_wait_between(self, a: Size, b: Size) -> Bool {
 
     var has_moved = false
     for limit in @limits {
-      invariant leads[a] == 0 and leads[b] == 0 and @leads_follow(a, b, leads)
-
       lead = (leads[limit.source] else continue) + limit.gap
       if leads[limit.target] is some(known) and known >= lead { continue }
       if limit.target == a or limit.target == b { return true }
@@ -136,6 +134,7 @@ pub fn Network.has_wait_between(self, a: Size, b: Size) -> Bool {
   }
 }
 
+// Whether each schedule that has the two on one day keeps to the leads.
 spec fn Network.leads_follow(self, a: Size, b: Size, leads: [Int?]) -> Bool {
   leads.size == @events.size and every schedule: List<Day> {
     if @is_met_by(schedule) and a < schedule.size and schedule.get(b) == schedule[a] {

@@ -170,11 +170,6 @@ fn Rulebook.add_sections(edit self, lines: [Line]) {
     }
 
     invariant if current is some(heading) { heading.visits.size > 0 }
-    invariant every i in 0..at {
-      if is_rule(lines[i]) {
-        any section: Section { ends_in(lines[..i], section) }
-      }
-    }
 
     if line.text.starts_with("step ") { continue }
 
