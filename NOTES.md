@@ -7,40 +7,13 @@
 - **May a step that expires between two countries be done again on the way?** Here only one that's
   `at each border` may. If a vaccination is good for the first country but runs out before the
   second, it's done again before leaving home, and the trip may be called too soon for that.
-- **Can a rule that counts to `exit` be met during the stay?** Here it can't: the step has to be done
-  before the pet sets off, and last until it leaves. So `exam at most 10 days before exit` refuses a
-  stay of a month. An export certificate has to go under the next country, `before departure`.
-- **Is a country's required order also binding for the other countries?** Here it is: a step has one
-  date for the whole trip, so a record that breaks any visited country's order counts for none of
-  them. A step that's declared `at each border` is judged for each country separately.
-- **Should a step move to the day of a flight, if that leaves more room for a delay?** Here it
-  doesn't, so a plan may absorb less of `--delay` than the rules alone would allow. With `exam at
-  most 1 day before departure` it absorbs none, though an exam on the day would absorb one.
-- **Is room for a delay worth a second dose?** Here it is. A step `at each border` is done twice if
-  once would serve both countries but leave less room. `--delay 0` gives the single dose.
-- **What if one country wants a treatment before a step, and another wants it after?** Here it may be
-  given twice in one visit. And one record from the same day as that step counts for both countries,
-  since records have no times, though one dose can't really have been on both sides.
-- **Across the date line, is it enough that the dates are in order?** Here the steps really have to
-  be. If a pet is in one country on the 11th and then reaches the next on the 10th, a step that
-  another must follow isn't booked there on the 10th, even if the other could wait. For windows and
-  refusals, that counts as a closed day, so a trip that needs that very day is wrongly refused. It
-  takes a country that's entered and left on one day, just before the date line. To be exact there,
-  the windows would have to come from several searches, and no longer from one.
-- **Should a section that the trip doesn't use be reported?** Here it isn't, so that one file can
-  serve many trips. But rules under `enter Finlnd` then go unnoticed if there's an `enter Finland`
-  too.
-- **Should two headings in a row share the rules below them?** Here the first is a country that asks
-  for nothing, and the plan doesn't point that out. An empty section could have to say so instead.
-- **Are whole days enough?** Flight delay is given in days, and a rule in hours or months has to be
-  supplied in days, rounded to the safe side.
 
 ## Rules that must always hold
 1. If I keep to the suggested dates, every waiting period and expiry is met, in every country that
    my pet lands in, even in transit.
 2. A past step that was done out of the required order never counts.
 3. A step's window is exact: some plan does it on the first day, some plan on the last, and none
-   outside them. Rules 3 and 4 have one exception, at the date line, which is described above.
+   outside them. Rules 3 and 4 have one exception, at the date line, which is described below.
 4. I'm only told that the trip can't be made if no dates would work, and then I'm shown the chain of
    requirements that prevents it.
 5. The plan survives any flight delay up to the one that it states, and not one day more.
@@ -48,8 +21,19 @@
    way.
 7. A line that can't be read is refused. It never quietly drops a requirement. README.md lists the
    slips that still make good input.
+8. A country is only treated as asking for nothing if I wrote `nothing required` under its heading.
+9. `nothing required` never hides or cancels a rule.
 
 ## Other rules
+- One country's order binds the others, so a record that breaks it counts for none of them. Only a
+  step `at each border` is judged for each country separately.
+- Where two countries want opposite orders, a treatment may be given twice in a visit, and a record
+  from the same day counts for both.
+- If a pet is in one country on the 11th and then crosses the date line to reach the next on the
+  10th, a step that another must follow isn't booked there on the 10th, even if the other could
+  wait. That errs on the safe side: windows leave the day out, and a trip that needs it is refused.
+- A section that the trip doesn't use isn't reported, so that one file can serve many trips.
+- Everything is in whole days. A rule in hours or months has to be rounded to the safe side.
 - Two records with the same date count as being in order. A record from today doesn't count if a
   step that it must follow is still to be done, even today.
 - A step isn't done again if a record of it can count, even where that would widen other windows or
@@ -58,9 +42,11 @@
 - A record only counts for the step that it names, so a second vaccination has to be recorded under
   its own step. Records of steps that the trip doesn't need aren't shown.
 - A country's steps are done by the day that the pet sets off for it, at home or in a country that
-  it has entered, and never in transit. On a date when it's in two places, a step is in the first.
+  it has entered, and never in transit. That goes for a rule that counts to `exit` too. On a date
+  when it's in two places, a step is in the first.
 - Suggested dates prefer, in this order: not to be on a day of travel, to leave room for the wanted
-  delay, not to repeat a step for several borders, to share appointments, and to be early.
+  delay, not to repeat a step for several borders, to share appointments, and to be early. So a step
+  doesn't move to the day of a flight to make room for a delay, and that room may cost a second dose.
 - Where one doing of a step serves several borders, it's listed once, with the window in which it
   can serve them all. One that has to be on a day of travel serves the other borders too, if it can.
 - Not every day inside a window works, since a provider may be closed or the pet on its way.

@@ -49,7 +49,8 @@ Give one or more. A line that begins with `#` is a comment, and indenting is opt
 - `departure` is the day that the pet sets off for that country from home or its last stay, before
   any transits. `arrival` is the day that it lands there, and `exit` the day that it flies on. In
   the last country, `exit` is the same as `arrival`. Even with a rule that counts to `exit`, a
-  country's steps have to be done before the pet sets off for it.
+  country's steps have to be done before the pet sets off for it. So an export certificate goes
+  under the next country, `before departure`.
 
 ## The trip file
 
