@@ -38,11 +38,16 @@ Give one or more. A line that begins with `#` is a comment, and indenting is opt
     transit France
       rabies at most 365 days before exit
 
+    transit Iceland
+      nothing required
+
 - A step is done by the `vet`, an `authority` or the `owner`. It's done once for the whole trip, on
   a date that suits every country. One that's `at each border` gets a date for each country that
   asks for it, and the same date if that serves several and leaves room for `--delay`.
 - A section is `enter COUNTRY`, `transit COUNTRY` or `enter or transit COUNTRY`. Each landing in the
   trip needs its section, which may be empty.
+- A country that asks for nothing says so, by the line `nothing required` under its heading. That
+  line is refused above a file's first heading, in a section that has a rule, or a second time.
 - A rule is `STEP [GAP] after STEP|birth` or `STEP [GAP] before STEP|departure|arrival|exit`. The gap
   is `at least N days`, `at most N days` or `N to M days`, or the same in `weeks`. Both ends count.
   Every rule sets an order, and with no minimum, the same day will do.

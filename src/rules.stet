@@ -51,7 +51,7 @@ pub fn parse(files: [File]) -> Rulebook {
     any lines: List<List<Line>> {
       lines.size == files.size
         and (every at, file in files { file.lines() returns own and own == lines[at] })
-        and (every own in lines { has_no_stray_rule(own) })
+        and (every own in lines { has_no_stray_line(own) })
         and every section: Section { result.lines_of(section) == written_in(lines, section) }
     }
   }
@@ -63,9 +63,11 @@ pub fn parse(files: [File]) -> Rulebook {
 }
 
 // Whether a line is neither a step nor a heading.
-spec fn is_rule(line: Line) -> Bool {
+spec fn needs_heading(line: Line) -> Bool {
   not line.text.starts_with("step ") and parse_heading(line.text) is none
 }
+
+spec fn is_rule(line: Line) -> Bool { needs_heading(line) and line.text != "nothing required" }
 
 // Whether the last heading in these lines names this section.
 spec fn ends_in(lines: [Line], section: Section) -> Bool {
@@ -96,9 +98,9 @@ spec fn Rulebook.lines_of(self, section: Section) -> [Line] {
   found.map(rule => rule.line)
 }
 
-spec fn has_no_stray_rule(lines: [Line]) -> Bool {
+spec fn has_no_stray_line(lines: [Line]) -> Bool {
   every at in 0..lines.size {
-    if is_rule(lines[at]) {
+    if needs_heading(lines[at]) {
       any section: Section { ends_in(lines[..at], section) }
     }
   }
@@ -111,7 +113,7 @@ fn parse_lines(files: [List<Line>]) -> Rulebook {
   }
 
   claim if succeeds {
-    every lines in files { has_no_stray_rule(lines) }
+    every lines in files { has_no_stray_line(lines) }
   }
 
   var book = Rulebook {}
@@ -161,27 +163,49 @@ fn Rulebook.add_sections(edit self, lines: [Line]) {
     }
   }
 
-  claim if succeeds { has_no_stray_rule(lines) }
+  claim if succeeds { has_no_stray_line(lines) }
 
-  var current: Heading? = none
+  var current: OpenSection? = none
   for at, line in lines {
     invariant every section: Section {
-      ends_in(lines[..at], section) == (current is some(heading) and heading.names(section))
+      ends_in(lines[..at], section) == (current is some(open) and open.heading.names(section))
     }
 
-    invariant if current is some(heading) { heading.visits.size > 0 }
+    invariant if current is some(open) { open.heading.visits.size > 0 }
 
     if line.text.starts_with("step ") { continue }
 
     if parse_heading(line.text) is some(heading) {
       @begin_sections(heading, line.place)
-      current = heading
-    } else {
-      heading = current
-        else fail line.place.mistake("expected `step …`, `enter COUNTRY` or `transit COUNTRY`")
-      prove ends_in(lines[..at], (heading.visits[0], heading.key))
-      @add_rule(heading, @parse_rule(line))
+      current = OpenSection { heading }
+      continue
     }
+
+    edit open = current
+      else fail line.place.mistake("expected `step …`, `enter COUNTRY` or `transit COUNTRY`")
+    prove ends_in(lines[..at], (open.heading.visits[0], open.heading.key))
+    if line.text == "nothing required" {
+      open.fill(:nothing_required(line.place))
+    } else {
+      rule = @parse_rule(line)
+      open.fill(:rules)
+      @add_rule(open.heading, rule)
+    }
+  }
+}
+
+// The section that's being read, and what it has so far.
+data OpenSection { heading: Heading, contents: Contents? = none }
+type Contents = rules | nothing_required(Place)
+
+// Takes note of one more line. `nothing required` has to be the only one.
+fn OpenSection.fill(edit self, added: Contents) {
+  match (@contents, added) {
+    (none, _) | (some(:rules), :rules) => @contents = added
+    (some(:nothing_required(_)), :nothing_required(place)) =>
+      fail place.mistake("`nothing required` was already given for {@heading.country}")
+    (some(:rules), :nothing_required(place)) | (some(:nothing_required(place)), :rules) =>
+      fail place.mistake("`nothing required` can't be in a section that has a rule")
   }
 }
 

@@ -98,3 +98,26 @@ test "a character that can't be seen doesn't make another country" {
   expect mistake("enter Finland\nenter Finland\u{200b}\nchip before exit")
     == "a:2: these requirements of Finland\u{200b} were already given"
 }
+
+test "`nothing required` gives a section with no rules, for each visit that its heading names" {
+  parsed = book("enter or transit X\n\t nothing   required \nenter Y\nchip before exit")
+  expect parsed.rules_for(each(Visit.all), "X")?.size == 0
+  expect parsed.rules_for(:enter, "Y")?.size == 1
+}
+
+test "`nothing required` has to be under a heading, and alone there" {
+  expect mistake("nothing required\nenter X\nchip before exit")
+    == "a:1: expected `step …`, `enter COUNTRY` or `transit COUNTRY`"
+  expect mistake("enter X\nnothing required\nchip before exit")
+    == "a:2: `nothing required` can't be in a section that has a rule"
+  expect mistake("enter X\nchip before exit\nnothing required")
+    == "a:3: `nothing required` can't be in a section that has a rule"
+  expect mistake("enter X\nnothing required\nnothing required")
+    == "a:3: `nothing required` was already given for X"
+}
+
+test "a line that only begins like `nothing required` is read as a rule" {
+  expect rule("nothing before exit\nstep nothing by vet: N") == (:step("nothing"), :exit, 0, none)
+  expect mistake("enter X\nnothing required chip before exit")
+    == "a:2: expected `at least N days`, `at most N days` or `N to M days`"
+}
