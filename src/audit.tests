@@ -1,5 +1,5 @@
 import ./appointments { Appointment, Booking }
-import ./helpers { day, trip_of }
+import ./helpers { asking_nothing, day, trip_of }
 import ./needs { expand }
 import ./plan { PetPlan }
 import ./windows { Window }
@@ -9,6 +9,7 @@ const rules_text = """
   rabies after chip
   rabies at least 21 days before arrival
   enter B
+  nothing required
   enter C
   exam at most 20 days before arrival
   """
@@ -100,15 +101,12 @@ test "an appointment for a step that's done doesn't pass" {
 }
 
 test "dates in order don't pass if the date line puts their places out of order" {
-  parsed = trip_of(
-    "enter A\nenter B\nenter C\nrabies after chip",
-    """
-      leave 2027-03-09 arrive 2027-03-11 enter A
-      leave 2027-03-11 arrive 2027-03-10 enter B
-      leave 2027-03-12 arrive 2027-03-14 enter C
-      pet Rex born 2026-12-01
-      """,
-  )
+  parsed = trip_of(asking_nothing(["enter A", "enter B"]) + "enter C\nrabies after chip", """
+    leave 2027-03-09 arrive 2027-03-11 enter A
+    leave 2027-03-11 arrive 2027-03-10 enter B
+    leave 2027-03-12 arrive 2027-03-14 enter C
+    pet Rex born 2026-12-01
+    """)
   (second, is_in_order) = each(("2027-03-11", false), ("2027-03-12", true))
   pet = PetPlan { entries: [booked("2027-03-10"), booked(second)], rejections: [], margin: none }
   visits = [vet_visit(day("2027-03-10"), [0]), vet_visit(day(second), [1])]

@@ -1,4 +1,4 @@
-import ./helpers { trip_of }
+import ./helpers { asking_nothing, trip_of }
 import ./needs { expand }
 
 const itinerary_text = """
@@ -21,7 +21,7 @@ fn outcome(rules_text: Str, delay: Int) -> Text {
 }
 
 test "an expiry limits the delay, even in transit" {
-  rules_text = "enter C\nenter B\nexam at most 30 days before arrival\n"
+  rules_text = "enter C\nnothing required\nenter B\nexam at most 30 days before arrival\n"
     + "transit A\nexam at most 10 days before arrival"
   expect outcome(rules_text, 0) == "02-20 0 expiry A"
   expect outcome(rules_text, 9) == "03-01 9 expiry A"
@@ -29,12 +29,15 @@ test "an expiry limits the delay, even in transit" {
 }
 
 test "a wait doesn't limit the delay" {
-  expect outcome("enter C\nenter B\ntransit A\nexam at least 10 days before arrival", 99)
-    == "01-08 any delay"
+  expect outcome(
+    asking_nothing(["enter C", "enter B"]) + "transit A\nexam at least 10 days before arrival",
+    99,
+  ) == "01-08 any delay"
 }
 
 test "a delay can make the pet miss an appointment abroad" {
-  rules_text = "transit A\nenter B\nenter C\nexam at most 18 days before arrival"
+  rules_text =
+    asking_nothing(["transit A", "enter B"]) + "enter C\nexam at most 18 days before arrival"
   expect outcome(rules_text, 0) == "03-04 0 abroad B"
   expect outcome(rules_text, 5) == "03-09 5 abroad B"
 }

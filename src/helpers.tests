@@ -15,6 +15,11 @@ pub const steps = """
 
 pub fn day(date: Str) -> Day { days.parse(date) else panic("{date} is a date") }
 
+// Returns a section with no rules for each heading.
+pub fn asking_nothing(headings: [Str]) -> Text {
+  headings.map(heading => "{heading}\nnothing required\n").join("")
+}
+
 pub fn trip_of(rules_text: Str, trip_text: Str) -> Trip {
   book = rules.parse([File { name: "rules", text: rules_text }, File { name: "s", text: steps }])
   trip.parse(File { name: "trip", text: trip_text }, book, day("2027-01-08"))

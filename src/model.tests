@@ -203,6 +203,7 @@ pub fn World.rules_text(self) -> Text {
   text.add("step c by {@doers[2].name} at each border: C\n")
   for index, leg in @legs {
     text.add("{leg.heading(index)}\n")
+    if leg.demands.is_empty() { text.add("nothing required\n") }
     for demand in leg.demands { text.add("{demand.line()}\n") }
   }
 

@@ -1,4 +1,4 @@
-import ./helpers { day, trip_of }
+import ./helpers { asking_nothing, day, trip_of }
 
 const itinerary_text = """
   leave 2027-03-01 arrive 2027-03-02 transit A
@@ -38,31 +38,36 @@ test "tasks are in order, and only a step for each border is repeated" {
 }
 
 test "a step for each border may come before another step, and again after it" {
-  rules_text = "transit A\nenter B\nworm before exam\nenter C\nworm after exam"
+  rules_text = "transit A\nnothing required\nenter B\nworm before exam\nenter C\nworm after exam"
   needs = expand(trip_of(rules_text, itinerary_text))
   expect needs.tasks.map(task => task.step.name) == ["worm", "exam", "worm"]
 }
 
 test "a step meets the rules of a transit country and the destination together" {
   expect windows(
-    "transit A\nrabies at least 21 days before arrival\nenter C\n"
+    "transit A\nrabies at least 21 days before arrival\nenter C\nnothing required\n"
       + "enter B\nrabies at most 30 days before arrival"
   ) == ["rabies 02-02 02-09"]
 }
 
 test "what each point means" {
-  expect windows("transit A\nenter C\nenter B\nexam at most 5 days before departure")
-    == ["exam 02-24 03-01"]
-  expect windows("enter B\nenter C\ntransit A\nexam at most 5 days before exit")
-    == ["exam 02-26 03-01"]
-  expect windows("transit A\nenter B\nenter C\nexam at most 5 days before exit")
-    == ["exam 03-15 03-20"]
-  expect windows("transit A\nenter B\nenter C\nexam at least 12 weeks after birth")
-    == ["exam 02-23 03-20"]
+  expect windows(
+    asking_nothing(["transit A", "enter C"]) + "enter B\nexam at most 5 days before departure"
+  ) == ["exam 02-24 03-01"]
+  expect windows(
+    asking_nothing(["enter B", "enter C"]) + "transit A\nexam at most 5 days before exit"
+  ) == ["exam 02-26 03-01"]
+  expect windows(
+    asking_nothing(["transit A", "enter B"]) + "enter C\nexam at most 5 days before exit"
+  ) == ["exam 03-15 03-20"]
+  expect windows(
+    asking_nothing(["transit A", "enter B"]) + "enter C\nexam at least 12 weeks after birth"
+  ) == ["exam 02-23 03-20"]
 }
 
 test "nothing is done on the way, or on a closed day" {
-  rules_text = "transit A\nenter B\nenter C\nexam 2 to 18 days before arrival"
+  rules_text =
+    asking_nothing(["transit A", "enter B"]) + "enter C\nexam 2 to 18 days before arrival"
   expect windows(rules_text) == ["exam 03-04 03-18"]
   expect windows(rules_text, "closed vet thursday\nclosed vet 2027-03-05 to 2027-03-07")
     == ["exam 03-08 03-17"]
@@ -71,7 +76,7 @@ test "nothing is done on the way, or on a closed day" {
 
 test "the last day at home is free, though the date line puts a later flight on it" {
   parsed = trip_of(
-    "enter A\nenter B\nenter C\nexam at most 10 days before arrival",
+    asking_nothing(["enter A", "enter B"]) + "enter C\nexam at most 10 days before arrival",
     """
       leave 2027-03-10 arrive 2027-03-09 enter A
       leave 2027-03-09 arrive 2027-03-12 enter B
@@ -84,7 +89,7 @@ test "the last day at home is free, though the date line puts a later flight on 
 
 test "a date spent in the air is free if the date line brings it back during a stay" {
   parsed = trip_of(
-    "enter A\nenter B\nenter C\nexam at most 2 days before departure",
+    asking_nothing(["enter A", "enter B"]) + "enter C\nexam at most 2 days before departure",
     """
       leave 2027-03-09 arrive 2027-03-11 enter A
       leave 2027-03-11 arrive 2027-03-10 enter B
@@ -98,7 +103,8 @@ test "a date spent in the air is free if the date line brings it back during a s
 test "a step isn't booked on a date that the pet reaches after that of a step that follows it" {
   // An exam on 03-10 would be in B, and its stamp on 03-11 in A, before the flight to B.
   parsed = trip_of(
-    "enter A\nenter B\nenter C\nexam at most 2 days before departure\nstamp at least 1 day after exam",
+    asking_nothing(["enter A", "enter B"])
+      + "enter C\nexam at most 2 days before departure\nstamp at least 1 day after exam",
     """
       leave 2027-03-09 arrive 2027-03-11 enter A
       leave 2027-03-11 arrive 2027-03-10 enter B
@@ -110,10 +116,12 @@ test "a step isn't booked on a date that the pet reaches after that of a step th
 }
 
 test "steps that each have to follow the other are refused" {
-  circle = "transit A\nchip after rabies\nenter B\nenter C\nrabies after chip"
+  circle = "transit A\nchip after rabies\nenter B\nnothing required\nenter C\nrabies after chip"
   expect windows(circle) fails Mistake {
     message: "the rules put these steps in a circle, so none can be first: rabies, chip",
   }
 
-  expect windows("transit A\nenter B\nenter C\nchip after chip") fails Mistake { .. }
+  expect windows(
+    asking_nothing(["transit A", "enter B"]) + "enter C\nchip after chip"
+  ) fails Mistake { .. }
 }

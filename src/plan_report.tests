@@ -84,7 +84,7 @@ test "the checklist has the vet's steps, each with its window and its rules" {
     """
 }
 
-const no_rules = "transit A\nenter B\nenter C"
+const up_to_c = "transit A\nnothing required\nenter B\nnothing required\nenter C"
 
 fn delay_text(rules: Str, more: Str = "") -> Text {
   written((parsed, _, made) => delay(parsed, made), rules, more)
@@ -96,14 +96,15 @@ test "the delay comes with what limits it" {
     The plan can absorb a delay of up to 1 day. One day more would break:
       For Rex, B (entry): worm 1 to 5 days before arrival [rules:6]
     """
-  expect delay_text("{no_rules}\nchip at most 323 days before exit", "pet Fay born 2020-01-01")
+  expect delay_text("{up_to_c}\nchip at most 323 days before exit", "pet Fay born 2020-01-01")
     .ends_with(
       "no delay. One day more would break:\n"
-        + "  For Rex, C (entry): chip at most 323 days before exit [rules:4]"
+        + "  For Rex, C (entry): chip at most 323 days before exit [rules:6]"
     )
 }
 
 test "a trip that needs nothing" {
+  no_rules = "{up_to_c}\nnothing required"
   expect written(checklist, no_rules).ends_with("Nothing is needed from the vet.")
   expect delay_text(no_rules) == "FLIGHT DELAY\nThe plan can absorb any delay."
 }

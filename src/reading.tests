@@ -103,6 +103,8 @@ fn write_rules(edit rng: Rng) -> WrittenRules {
       written.push(write_rule(edit rng, edit file))
     }
 
+    if written.is_empty() { _ = write_line(edit rng, edit file, "nothing required") }
+
     for visit in visits { sections.push(Section { visit, country, rules: written }) }
   }
 

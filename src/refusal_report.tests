@@ -86,7 +86,7 @@ fn summary_of(rules_text: Str, trip_text: Str) -> Text {
 test "a later departure is found when a step's only day is one in the air" {
   // A new vaccination is no use, since 30 days after a Monday the vet is closed.
   expect summary_of(
-    "enter A\nenter B\ntitre 30 to 30 days after rabies",
+    "enter A\nnothing required\nenter B\ntitre 30 to 30 days after rabies",
     """
       done rabies 2026-12-12
       closed vet tuesday wednesday thursday friday saturday sunday

@@ -32,8 +32,8 @@ test "each form of rule" {
 
 test "entry and transit have their own rules, unless a heading names both" {
   parsed = book(
-    "enter New Zealand\nchip before exit\ntransit Peru\nenter or transit Chad\n"
-      + "chip before exit\nform before exit"
+    "enter New Zealand\nchip before exit\ntransit Peru\nnothing required\n"
+      + "enter or transit Chad\nchip before exit\nform before exit"
   )
   expect parsed.rules_for(:enter, "new zealand")?.size == 1
   expect parsed.rules_for(:transit, "New Zealand") is none
@@ -42,7 +42,10 @@ test "entry and transit have their own rules, unless a heading names both" {
 }
 
 test "a section ends with its file" {
-  files = [File { name: "a", text: "{steps}enter X" }, File { name: "b", text: "chip before exit" }]
+  files = [
+    File { name: "a", text: "{steps}enter X\nform before exit" },
+    File { name: "b", text: "chip before exit" },
+  ]
   expect parse(files) fails source.Mistake {
     message: "b:1: expected `step …`, `enter COUNTRY` or `transit COUNTRY`",
   }

@@ -5,7 +5,7 @@ import ./helpers { trip_of }
 import ./source
 import ./trip { Trip }
 
-// The trip visits every section. The two countries differ by more than one slip.
+// The trip visits every section. The countries differ by more than one slip.
 const rules_text = """
   enter or transit Finland
   rabies after chip
@@ -13,6 +13,8 @@ const rules_text = """
   worm 1 to 5 days before arrival
   transit New Zealand
   chip before exit
+  transit Chad
+  nothing required
   enter New Zealand
   exam at most 10 days before departure
   stamp after exam
@@ -20,6 +22,7 @@ const rules_text = """
 
 const trip_text = """
   leave 2027-03-01 arrive 2027-03-02 transit New Zealand
+  leave 2027-03-02 arrive 2027-03-03 transit Chad
   leave 2027-03-03 arrive 2027-03-04 enter Finland
   leave 2027-03-20 arrive 2027-03-21 enter New Zealand
   closed vet sunday
@@ -33,6 +36,7 @@ const trip_text = """
 
 const stray_words =
   "step enter transit or before after at to days 7 chip arrival leave pet born done closed x"
+    + " nothing required"
 
 // A line's new words, and the next line's. Lines keep their numbers, unless one is split.
 data Slip { words: List<Text>, next: List<Text>? = none }
@@ -81,10 +85,10 @@ fn outline(trip: Trip) -> Text {
   "rules {required}, records {trip.pets.map(pet => pet.records.size)}, {trip.closures.size} closed"
 }
 
-const meant = "rules [[6], [2, 3, 4], [8, 9]], records [0, 2, 0], 2 closed"
+const meant = "rules [[6], [], [2, 3, 4], [10, 11]], records [0, 2, 0], 2 closed"
 
 test "a slip in the rules is refused, or leaves each rule under its country" {
-  for text in mistyped(rules_text, each(0..9)) {
+  for text in mistyped(rules_text, each(0..11)) {
     parsed = trip_of(text, trip_text) catch _ { continue }
     expect "{text}{outline(parsed)}" == "{text}{meant}"
   }
@@ -93,7 +97,7 @@ test "a slip in the rules is refused, or leaves each rule under its country" {
 test "a slip in the trip is refused, or leaves each flight, pet and record in place" {
   // To stay in a country, and not just pass through it, is another good trip.
   stopover = trip_text.replace("transit New", "enter New")
-  for text in mistyped(trip_text, each(0..10)).filter(it => it.trim() != stopover) {
+  for text in mistyped(trip_text, each(0..11)).filter(it => it.trim() != stopover) {
     parsed = trip_of(rules_text, text) catch _ { continue }
     expect "{text}{outline(parsed)}" == "{text}{meant}"
   }
@@ -123,7 +127,7 @@ test "a country's second section is refused, whatever the marks and spaces in it
   name = each("Peru", "Côte d'Ivoire", "Guinea-Bissau")
   for other in lookalikes(name) {
     expect trip_of(
-      "enter {name}\nenter {other}\nchip before arrival",
+      "enter {name}\nnothing required\nenter {other}\nchip before arrival",
       "leave 2027-03-01 arrive 2027-03-01 enter {name}\npet Rex born 2020-01-01",
     ) fails source.Mistake { .. }
   }

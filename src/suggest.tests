@@ -1,4 +1,4 @@
-import ./helpers { trip_of }
+import ./helpers { asking_nothing, trip_of }
 import ./needs { expand }
 import ./windows
 
@@ -55,7 +55,7 @@ test "a date that the date line brings back doesn't pass for room for a delay" {
     leave 2027-03-12 arrive 2027-03-12 enter C
     pet Rex born 2027-01-01
     """
-  rules_text = "enter A\nenter B\nenter C\nexam at least 69 days after birth"
+  rules_text = asking_nothing(["enter A", "enter B"]) + "enter C\nexam at least 69 days after birth"
   expect suggested(rules_text, trip_text, 0) == ["exam 03-11"]
   expect suggested(rules_text, trip_text, 1) == ["exam 03-12"]
 }

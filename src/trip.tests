@@ -1,6 +1,6 @@
 import ./helpers { day, trip_of }
 
-const countries = "enter New Zealand\nchip before arrival\ntransit Fiji"
+const countries = "enter New Zealand\nchip before arrival\ntransit Fiji\nnothing required"
 const flight = "leave 2027-03-01 arrive 2027-03-02 enter New Zealand"
 const rex = "pet Rex born 2025-01-01"
 
