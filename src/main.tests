@@ -60,3 +60,42 @@ test "bad input exits with 2, and prints no plan" with scenarios {
     expect run_command("{example} --delay -1").exit_code == 2
   })
 }
+
+const rabies_step = "step rabies by vet: Rabies vaccination\n"
+const rabies_rule = "  rabies 21 to 365 days before arrival\n"
+
+fn trip_to(country: Str, date: Str) -> Text {
+  "leave {date} arrive {date} enter {country}\npet Rex born 2023-04-02\n"
+}
+
+fn run_on(trip: Str, rules: Str, more_rules: Str = "", options: Str = "") -> CommandResult {
+  write_file("trip.txt", trip)
+  write_file("rules.txt", rules)
+  write_file("more.txt", more_rules)
+  run_command("trip.txt rules.txt more.txt --today 2027-01-08{options}")
+}
+
+fn refused(message: Str) -> CommandResult {
+  CommandResult { exit_code: 2, stderr: "petdates: {message}\n" }
+}
+
+const bare_france = "France has no rules; list them under this heading, or write `nothing required`"
+
+test "a bare heading is refused, whether or not the trip uses it" with scenarios {
+  with_examples(() => {
+    for trip in [trip_to("France", "2027-01-15"), trip_to("Germany", "2027-03-01")] {
+      expect run_on(trip, "{rabies_step}enter France\nenter Germany\n{rabies_rule}")
+        == refused("rules.txt:2: {bare_france}")
+    }
+  })
+}
+
+test "comments, steps and the next file don't fill a section" with scenarios {
+  with_examples(() => {
+    expect run_on(
+      trip_to("Germany", "2027-03-01"),
+      "enter Germany\n{rabies_rule}transit France\n  # to be looked up\n\n{rabies_step}",
+      "enter Spain\n{rabies_rule}",
+    ) == refused("rules.txt:3: {bare_france}")
+  })
+}
