@@ -41,6 +41,8 @@ pub fn Rulebook.rules_for(self, visit: Visit, country: Str) -> List<Rule>? {
     found.map(rule => rule.line) == @lines_of((visit, unicode.name_key(country)))
   }
 
+  claim if result is some([]) { @asks_nothing((visit, unicode.name_key(country))) }
+
   copy try @sections.get((visit, unicode.name_key(country)))
 }
 
@@ -52,7 +54,12 @@ pub fn parse(files: [File]) -> Rulebook {
       lines.size == files.size
         and (every at, file in files { file.lines() returns own and own == lines[at] })
         and (every own in lines { has_no_stray_line(own) })
-        and every section: Section { result.lines_of(section) == written_in(lines, section) }
+        and (every section: Section { result.lines_of(section) == written_in(lines, section) })
+        and every section: Section {
+          if result.asks_nothing(section) {
+            any own in lines { says_nothing_required(own, section) }
+          }
+        }
     }
   }
 
@@ -98,6 +105,16 @@ spec fn Rulebook.lines_of(self, section: Section) -> [Line] {
   found.map(rule => rule.line)
 }
 
+spec fn Rulebook.asks_nothing(self, section: Section) -> Bool { @sections.get(section) is some([]) }
+
+// Whether one file has `nothing required` under a section's heading.
+spec fn says_nothing_required(lines: [Line], section: Section) -> Bool {
+  line = lines.last() else return false
+  above = lines[..lines.size - 1]
+  says_nothing_required(above, section)
+    or (line.text == "nothing required" and ends_in(above, section))
+}
+
 spec fn has_no_stray_line(lines: [Line]) -> Bool {
   every at in 0..lines.size {
     if needs_heading(lines[at]) {
@@ -114,6 +131,15 @@ fn parse_lines(files: [List<Line>]) -> Rulebook {
 
   claim if succeeds {
     every lines in files { has_no_stray_line(lines) }
+  }
+
+  // A country only asks for nothing if that's written under its heading.
+  claim if succeeds {
+    every section: Section {
+      if result.asks_nothing(section) {
+        any lines in files { says_nothing_required(lines, section) }
+      }
+    }
   }
 
   var book = Rulebook {}
@@ -164,6 +190,13 @@ fn Rulebook.add_sections(edit self, lines: [Line]) {
   }
 
   claim if succeeds { has_no_stray_line(lines) }
+  claim if succeeds {
+    every section: Section {
+      if @asks_nothing(section) {
+        (old self).asks_nothing(section) or says_nothing_required(lines, section)
+      }
+    }
+  }
 
   var current: OpenSection? = none
   for at, line in lines {
