@@ -45,17 +45,18 @@ Give one or more. A line that begins with `#` is a comment, and indenting is opt
   a date that suits every country. One that's `at each border` gets a date for each country that
   asks for it, and the same date if that serves several and leaves room for `--delay`.
 - A section is `enter COUNTRY`, `transit COUNTRY` or `enter or transit COUNTRY`. Each landing in the
-  trip needs its section, which may be empty.
+  trip needs its section. Headings never share rules, and a section ends with its file.
 - A country that asks for nothing says so, by the line `nothing required` under its heading. That
-  line is refused above a file's first heading, in a section that has a rule, or a second time.
+  line is refused above a file's first heading, in a section that has a rule, or a second time. A
+  section with neither a rule nor that line is refused too, even if the trip doesn't use it.
 - A rule is `STEP [GAP] after STEP|birth` or `STEP [GAP] before STEP|departure|arrival|exit`. The gap
   is `at least N days`, `at most N days` or `N to M days`, or the same in `weeks`. Both ends count.
   Every rule sets an order, and with no minimum, the same day will do.
 - `departure` is the day that the pet sets off for that country from home or its last stay, before
   any transits. `arrival` is the day that it lands there, and `exit` the day that it flies on. In
   the last country, `exit` is the same as `arrival`. Even with a rule that counts to `exit`, a
-  country's steps have to be done before the pet sets off for it. So an export certificate goes
-  under the next country, `before departure`.
+  country's steps have to be done before the pet sets off for it. So an export certificate
+  goes under the next country, `before departure`.
 
 ## The trip file
 
@@ -75,15 +76,17 @@ are optional, and name the weekdays and dates on which a provider can't be booke
 ## What's proved, checked and tested
 **Proved about reading the files,** whenever they're accepted:
 - Only blank lines and comments are passed over, and the other lines are read in order.
-- Every rule is in the section of the last heading above it in its file, and in no other.
+- Every rule is in the section of the last heading above it in its file, and in no other. So
+  `nothing required` never hides or cancels one.
+- A country only asks for nothing if `nothing required` is written under its heading.
 - Every `leave` line gives a flight, which has the rules of its own section, and every `pet` line
   gives a pet.
 
 Splitting a line into words, telling a heading from a rule, what the words mean, reading steps,
-records and closed days, and that good files are accepted are only tested. A slip that makes other
-good input isn't noticed, such as a wrong number, a heading that's left out for a country that isn't
-visited, a rule on the end of a comment or a step's title, a second section under a misspelled
-country, or two headings in a row, of which the first gets no rules.
+records and closed days, that `nothing required` is alone in its section, and that good files are
+accepted are only tested. A slip that makes other good input isn't noticed, such as a wrong number,
+a heading that's left out for a country that isn't visited, a rule on the end of a comment or a
+step's title, or a second section under a misspelled country.
 
 **Proved about the dates.** The requirements are first turned into allowed days for each step, and
 limits on the days between them. That translation is only tested, and below, dates *work* if they
@@ -114,6 +117,8 @@ print those appointments. If that check ever failed, the program would stop with
 - Random files in every layout are read back as they were meant. In one pair of files, each small
   slip, such as a lost or stray word or two lines run together, is refused or loses no rule, flight,
   pet or record.
+- Every arrangement of up to six headings, rules, `nothing required` and other lines is accepted
+  just if it should be. A refusal gives a wrong line of the first section that has one.
 - The printed calendar, checklist and delay are read back, and compared with a model that tries
   every possible plan, on thousands of small trips. That includes leaving as much room for `--delay`
   as any plan could that counts the same records and does no more on days of travel.

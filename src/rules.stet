@@ -206,11 +206,21 @@ fn Rulebook.add_sections(edit self, lines: [Line]) {
 
     invariant if current is some(open) { open.heading.visits.size > 0 }
 
+    // Only the section that's being read may still be bare.
+    invariant every section: Section {
+      if @asks_nothing(section) {
+        (old self).asks_nothing(section)
+          or says_nothing_required(lines[..at], section)
+          or (current is some(open) and open.contents is none and open.heading.names(section))
+      }
+    }
+
     if line.text.starts_with("step ") { continue }
 
     if parse_heading(line.text) is some(heading) {
       @begin_sections(heading, line.place)
-      current = OpenSection { heading }
+      if current is some(previous) { previous.check_filled() }
+      current = OpenSection { heading, place: line.place }
       continue
     }
 
@@ -225,10 +235,12 @@ fn Rulebook.add_sections(edit self, lines: [Line]) {
       @add_rule(open.heading, rule)
     }
   }
+
+  if current is some(last) { last.check_filled() }
 }
 
 // The section that's being read, and what it has so far.
-data OpenSection { heading: Heading, contents: Contents? = none }
+data OpenSection { heading: Heading, place: Place, contents: Contents? = none }
 type Contents = rules | nothing_required(Place)
 
 // Takes note of one more line. `nothing required` has to be the only one.
@@ -242,8 +254,20 @@ fn OpenSection.fill(edit self, added: Contents) {
   }
 }
 
+// A bare heading could mean shared rules, forgotten ones or none, so it's refused.
+fn OpenSection.check_filled(self) {
+  if @contents is none {
+    fail @place.mistake(
+      "{@heading.country} has no rules; list them under this heading, or write `nothing required`"
+    )
+  }
+}
+
 fn Rulebook.begin_sections(edit self, heading: Heading, place: Place) {
   claim every section: Section { @lines_of(section) == (old self).lines_of(section) }
+  claim every section: Section {
+    if @asks_nothing(section) { (old self).asks_nothing(section) or heading.names(section) }
+  }
 
   check_country(heading.country, place)
   for visit in heading.visits {
@@ -270,6 +294,12 @@ fn Rulebook.add_rule(edit self, heading: Heading, rule: Rule) {
   claim every section: Section {
     @lines_of(section)
       == (old self).lines_of(section) + if heading.names(section) { [rule.line] } else { [] }
+  }
+
+  claim every section: Section {
+    if @asks_nothing(section) {
+      (old self).asks_nothing(section) and not heading.names(section)
+    }
   }
 
   for visit in Visit.all {
