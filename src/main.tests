@@ -99,3 +99,58 @@ test "comments, steps and the next file don't fill a section" with scenarios {
     ) == refused("rules.txt:3: {bare_france}")
   })
 }
+
+test "a country that says `nothing required` adds no steps" with scenarios {
+  with_examples(() => {
+    trip = """
+      leave 2027-03-01 arrive 2027-03-01 transit France
+      leave 2027-03-01 arrive 2027-03-02 enter Germany
+      leave 2027-03-09 arrive 2027-03-09 enter France
+      pet Rex born 2023-04-02
+      """
+    both =
+      "{rabies_step}enter or transit France\n  nothing   required\nenter Germany\n{rabies_rule}"
+    calendar = """
+      OWNER'S CALENDAR, as of Fri 2027-01-08
+      Each window is as wide as the rules allow. Moving a step within it may move others too.
+
+      Fri 2027-01-08  Vet, at home
+        Rex: Rabies vaccination
+            earliest Fri 2027-01-08, latest Tue 2027-02-09
+
+      Mon 2027-03-01  Fly to France (transit), arriving Mon 2027-03-01
+
+      Mon 2027-03-01  Fly to Germany (entry), arriving Tue 2027-03-02
+
+      Tue 2027-03-09  Fly to France (entry), arriving Tue 2027-03-09
+      """
+    expect run_on(trip, both, options: " --only calendar")
+      == CommandResult { stdout: "{calendar}\n" }
+
+    entry = "{rabies_step}enter France\nnothing required\nenter Germany\n{rabies_rule}"
+    checklist = """
+      VET'S CHECKLIST, as of Fri 2027-01-08
+      Each window is as wide as the rules allow. Moving a step within it may move others too.
+
+      Rex, born Sun 2023-04-02
+        Nothing is needed from the vet.
+      """
+    expect run_on(trip_to("France", "2027-01-15"), entry, options: " --only checklist")
+      == CommandResult { stdout: "{checklist}\n" }
+  })
+}
+
+test "`nothing required` beside a rule, or above a file's first heading, is refused"
+    with scenarios {
+  with_examples(() => {
+    trip = trip_to("France", "2027-03-01")
+    france = "{rabies_step}enter France\n"
+    beside_rule = "`nothing required` can't be in a section that has a rule"
+    expect run_on(trip, "{france}  nothing required\n{rabies_rule}")
+      == refused("rules.txt:3: {beside_rule}")
+    expect run_on(trip, "{france}{rabies_rule}  nothing required\n")
+      == refused("rules.txt:4: {beside_rule}")
+    expect run_on(trip, "{france}{rabies_rule}", "nothing required\nenter Spain\n{rabies_rule}")
+      == refused("more.txt:1: expected `step …`, `enter COUNTRY` or `transit COUNTRY`")
+  })
+}
