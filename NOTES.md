@@ -1,19 +1,17 @@
 # Notes
 
 ## Open questions
-- **Does a booster keep an old blood test alive?** Some countries say so. Here, a step that has to
-  be done again takes every step that must follow it along. To express a booster that doesn't, give
-  it a step of its own.
-- **May a step that expires between two countries be done again on the way?** Here only one that's
-  `at each border` may. If a vaccination is good for the first country but runs out before the
-  second, it's done again before leaving home, and the trip may be called too soon for that.
+- **Does cover have to last to the day of takeoff, if the flight lands on the day before?** Here it
+  only has to last to the local date of each landing, as an expiry `before arrival` does. So cover
+  until the 10th will do for a flight that leaves on the 11th and lands on the 10th.
 
 ## Rules that must always hold
 1. If I keep to the suggested dates, every waiting period and expiry is met, in every country that
    my pet lands in, even in transit.
 2. A past step that was done out of the required order never counts.
 3. A step's window is exact: some plan does it on the first day, some plan on the last, and none
-   outside them. Rules 3 and 4 have one exception, at the date line, which is described below.
+   outside them. That's among the plans with the fewest boosters, and goes for a booster too. Rules
+   3, 4 and 12 have one exception, at the date line, which is described below.
 4. I'm only told that the trip can't be made if no dates would work, and then I'm shown the chain of
    requirements that prevents it.
 5. The plan survives any flight delay up to the one that it states, and not one day more.
@@ -23,6 +21,10 @@
    slips that still make good input.
 8. A country is only treated as asking for nothing if I wrote `nothing required` under its heading.
 9. `nothing required` never hides or cancels a rule.
+10. On the suggested dates, and with any delay up to the stated one, my pet's cover never lapses
+    between the first dose that counts and the last border that asks for it.
+11. A dose from before a lapse never counts, and no other record counts by relying on it.
+12. I'm never told to redo a step, or to put off the trip, where boosters given on time would do.
 
 ## Other rules
 - One country's order binds the others, so a record that breaks it counts for none of them. Only a
@@ -31,7 +33,8 @@
   from the same day counts for both.
 - If a pet is in one country on the 11th and then crosses the date line to reach the next on the
   10th, a step that another must follow isn't booked there on the 10th, even if the other could
-  wait. That errs on the safe side: windows leave the day out, and a trip that needs it is refused.
+  wait. Nor is any dose of a step that `lasts`. That errs on the safe side: windows leave the day
+  out, and a trip that needs it is refused.
 - A section that the trip doesn't use isn't reported, so that one file can serve many trips.
 - Everything is in whole days. A rule in hours or months has to be rounded to the safe side.
 - Two records with the same date count as being in order. A record from today doesn't count if a
@@ -39,8 +42,14 @@
 - A step isn't done again if a record of it can count, even where that would widen other windows or
   absorb more delay. Of several records that could count, the latest that fits the plan is shown,
   and windows cover them all.
-- A record only counts for the step that it names, so a second vaccination has to be recorded under
-  its own step. Records of steps that the trip doesn't need aren't shown.
+- A record only counts for the step that it names, so a second vaccination that has a step of its
+  own is no booster of the first. Records of steps that the trip doesn't need aren't shown.
+- A booster is on a later date than the dose before it. So a record from today whose cover ends
+  today can't be kept alive.
+- A dose that the plan books may be the first, even while a record that doesn't count gives cover.
+- A record that has lapsed gets that as its reason, even if it breaks a rule too. One that doesn't
+  count is never called a booster.
+- If one more day of delay would both end the cover and break a rule, the cover is named.
 - A country's steps are done by the day that the pet sets off for it, at home or in a country that
   it has entered, and never in transit. That goes for a rule that counts to `exit` too. On a date
   when it's in two places, a step is in the first.
