@@ -10,6 +10,7 @@ pub const steps = """
   step titre by vet: Blood test
   step exam by vet: Examination
   step stamp by authority: Endorsement
+  step jab by vet lasts 365 days: Vaccination
   step worm by vet at each border: Worming
   """
 

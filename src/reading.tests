@@ -34,7 +34,12 @@ fn write_line(edit rng: Rng, edit file: File, text: Str) -> Line {
 }
 
 fn write_step(edit rng: Rng, edit file: File, step: Step) {
-  scope = if step.is_per_border { " at each border" } else { "" }
+  scope = step.lasts.map(it => if it % 7 == 0 {
+    " lasts {it / 7} weeks"
+  } else {
+    " lasts {it} days"
+  }) else if step.is_per_border { " at each border" } else { "" }
+
   text = "step {step.name} by {step.provider.name}{scope}: {step.title}"
   _ = write_line(edit rng, edit file, text)
 }
@@ -74,7 +79,9 @@ fn write_rules(edit rng: Rng) -> WrittenRules {
   for name in step_names {
     provider = pick(edit rng, Provider.all)
     title = pick(edit rng, ["Form #2: page 1", "enter Guinea", "Show it at each border"])
-    steps.push(Step { name, title, provider, is_per_border: rng.chance(0.5) })
+    is_per_border = rng.chance(0.5)
+    lasts: DayCount? = if not is_per_border and rng.chance(0.5) { 1 + rng.below(400) } else { none }
+    steps.push(Step { name, title, provider, is_per_border, lasts })
   }
 
   var headings = List<(List<Visit>, Str)>()
@@ -141,8 +148,16 @@ fn write_pet(edit rng: Rng, edit file: File, edit meant: Trip) {
 }
 
 fn write_record(edit rng: Rng, edit file: File, edit meant: Trip) {
-  record = Record { step: pick(edit rng, step_names[..2]), day: meant.today - rng.below(10) }
-  _ = write_line(edit rng, edit file, "done {record.step} {date(record.day)}")
+  var record = Record { step: pick(edit rng, step_names[..2]), day: meant.today - rng.below(10) }
+  var text = "done {record.step} {date(record.day)}"
+  if meant.steps.get(record.step)?.lasts is some(lasts) {
+    // It depends on the date alone, so that two records of one dose agree.
+    until = record.day + if record.day % 2 == 0 { lasts } else { record.day % 7 * 99 }
+    if until != record.day + lasts or rng.chance(0.5) { text.add(" until {date(until)}") }
+    record.until = until
+  }
+
+  _ = write_line(edit rng, edit file, text)
   meant.pets[meant.pets.size - 1].records.push_unique(record)
 }
 

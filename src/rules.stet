@@ -10,8 +10,15 @@ pub table Provider | title: Str {
   owner            | "Owner"
 }
 
-// A step is done once for the whole trip, unless it's done afresh for each border.
-pub data Step { name: Text, title: Text, provider: Provider, is_per_border: Bool }
+// A step is done once for the whole trip, unless it's done afresh for each border. If it `lasts`,
+// a dose gives cover through that many days later, and boosters can keep the cover going.
+pub data Step {
+  name: Text,
+  title: Text,
+  provider: Provider,
+  is_per_border: Bool,
+  lasts: DayCount? = none,
+}
 
 // What a rule can count days from or to. The last three are about the rule's own country.
 pub type Point = step(Text) | birth | departure | arrival | exit
@@ -172,14 +179,27 @@ fn Rulebook.add_step(edit self, line: Line) {
 fn parse_step(line: Line) -> Step {
   usage = "expected `step NAME by vet|authority|owner [at each border]: TITLE`"
   (head, some(title)) = line.text.cut_text(": ") else fail line.place.mistake(usage)
-  per_trip = head.trim_suffix(" at each border")
-  ["step", name, "by", who] = per_trip.words().list() else fail line.place.mistake(usage)
+  words = head.words().list()
+  ["step", name, "by", who, ..] = words else fail line.place.mistake(usage)
   provider = Provider.from_name(who) else fail line.place.mistake(usage)
   if keywords.has(name) or name.starts_with("#") {
     fail line.place.mistake("`{name}` can't be the name of a step")
   }
 
-  Step { name, title, provider, is_per_border: per_trip != head }
+  step = Step { name, title, provider, is_per_border: false }
+  match words[4..] {
+    [] => step
+    ["at", "each", "border"] => Step { ..step, is_per_border: true }
+    ["lasts", number, unit] => {
+      lasts = parse_days(number, unit, line.place)
+      if lasts == 0 { fail line.place.mistake("a step can't last 0 days") }
+      Step { ..step, lasts }
+    }
+    ["lasts", .., "at", "each", "border"] | ["at", "each", "border", "lasts", ..] =>
+      fail line.place.mistake("a step that's done `at each border` can't have `lasts`")
+    ["lasts", ..] => fail line.place.mistake("expected `lasts N days` or `lasts N weeks`")
+    else => fail line.place.mistake(usage)
+  }
 }
 
 fn Rulebook.add_sections(edit self, lines: [Line]) {

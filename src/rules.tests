@@ -124,3 +124,26 @@ test "a line that only begins like `nothing required` is read as a rule" {
   expect mistake("enter X\nnothing required chip before exit")
     == "a:2: expected `at least N days`, `at most N days` or `N to M days`"
 }
+
+test "a step may say how long a dose lasts" {
+  (text, count) = each(("1 day", 1), ("365 days", 365), ("52 weeks", 364))
+  expect book("step lasts by vet lasts {text}: It lasts 2 days").steps.get("lasts") == Step {
+    name: "lasts",
+    title: "It lasts 2 days",
+    provider: :vet,
+    is_per_border: false,
+    lasts: DayCount(count),
+  }
+}
+
+test "mistakes in `lasts`" {
+  expect mistake("step x by vet lasts 0 {each("days", "weeks")}: X")
+    == "a:1: a step can't last 0 days"
+  expect mistake(
+    "step x by vet {each("lasts 9 days at each border", "at each border lasts 9 days")}: X"
+  ) == "a:1: a step that's done `at each border` can't have `lasts`"
+  expect mistake("step x by vet lasts 365: X") == "a:1: expected `lasts N days` or `lasts N weeks`"
+  expect mistake("step x by vet lasts 1 year: X") == "a:1: expected days or weeks, not `year`"
+  expect mistake("step x by vet lasts 9 days: X\nstep x by vet lasts 8 days: X")
+    == "a:2: the step `x` was already declared differently"
+}

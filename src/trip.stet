@@ -6,7 +6,9 @@ import ./source { File, Line, Mistake, Place }
 // Each date is local, and `rules` is what the country requires for this kind of visit.
 pub data Flight { leaves: Day, arrives: Day, visit: Visit, country: Text, rules: List<Rule> }
 
-pub data Record { step: Text, day: Day }
+// `until` is the last day of its cover, if its step gives any. That may be past the calendar's end.
+pub data Record { step: Text, day: Day, until: Int? = none }
+
 pub data Pet { name: Text, born: Day, records: List<Record> = [] }
 pub data Closure { weekdays: List<Weekday> = [], spans: List<Span> = [] }
 
@@ -53,7 +55,10 @@ pub fn parse(file: File, book: Rulebook, today: Day) -> Trip {
     match line.text.words().list() {
       ["leave", ..] => trip.add_flight(line, book)
       ["pet", ..] => trip.add_pet(line)
-      ["done", step, date] => trip.add_record(step, parse_day(date, place), place)
+      ["done", step, date] => trip.add_record(step, parse_day(date, place), none, place)
+      ["done", step, date, "until", last] =>
+        trip.add_record(step, parse_day(date, place), parse_day(last, place), place)
+      ["done", _, _, "until", ..] => fail place.mistake("expected `done STEP DATE until DATE`")
       ["done", ..] => fail place.mistake("expected `done STEP DATE`")
       ["closed", ..] => trip.add_closure(line)
       else => fail place.mistake("expected `leave`, `pet`, `done` or `closed`")
@@ -115,15 +120,34 @@ fn Trip.add_pet(edit self, line: Line) {
   @pets.push(Pet { name, born })
 }
 
-fn Trip.add_record(edit self, step: Str, day: Day, place: Place) {
-  if not @steps.has(step) { fail place.mistake("no step is named `{step}`") }
+fn Trip.add_record(edit self, step: Str, day: Day, own_until: Day?, place: Place) {
+  lasts = (@steps.get(step) else fail place.mistake("no step is named `{step}`")).lasts
+  var until: Int? = lasts.map(count => day + count)
+  if own_until is some(last) {
+    if lasts is none {
+      fail place.mistake("`until` needs a step with `lasts`, and `{step}` has none")
+    }
+
+    if last < day {
+      fail place.mistake("the cover ends before the dose was given")
+    }
+
+    until = last
+  }
+
   if day > @today {
     fail place.mistake("a step can't have been done in the future")
   }
 
   edit pet = @pets.last() else fail place.mistake("`done` has to follow a `pet` line")
   if day < pet.born { fail place.mistake("{pet.name} wasn't born yet") }
-  pet.records.push_unique(Record { step, day })
+  if pet.records.first_where(it => it.day == day and it.step == step) is some(known) {
+    if known.until != until {
+      fail place.mistake("this dose was already recorded with a different last day of cover")
+    }
+  } else {
+    pet.records.push(Record { step, day, until })
+  }
 }
 
 fn Trip.add_closure(edit self, line: Line) {

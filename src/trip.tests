@@ -86,3 +86,29 @@ test "mistakes in closed days" {
   expect mistake("closed vet monday tuesday wednesday thursday friday saturday sunday")
     == "trip:1: the vet is never open"
 }
+
+test "a record's cover lasts as its step says, unless it has a last day of its own" {
+  parsed = trip_of(countries, """
+    {flight}
+    {rex}
+    done jab 2026-01-05
+    done jab 2026-01-05 until 2027-01-05
+    done jab 2026-02-01 until 2029-02-01
+    done jab 2026-03-01 until 2026-03-01
+    """)
+  expect parsed.pets[0].records.map(it => it.until)
+    == ["2027-01-05", "2029-02-01", "2026-03-01"].map(it => some(Int(day(it))))
+}
+
+test "mistakes in `until`" {
+  expect mistake("{rex}\ndone chip 2026-01-05 until 2029-01-05")
+    == "trip:2: `until` needs a step with `lasts`, and `chip` has none"
+  expect mistake("{rex}\ndone jab 2026-01-05 until 2026-01-04")
+    == "trip:2: the cover ends before the dose was given"
+  expect mistake("{rex}\ndone jab 2026-01-05 until")
+    == "trip:2: expected `done STEP DATE until DATE`"
+
+  other = each("", " until 2029-01-06")
+  expect mistake("{rex}\ndone jab 2026-01-05 until 2029-01-05\ndone jab 2026-01-05{other}")
+    == "trip:3: this dose was already recorded with a different last day of cover"
+}
