@@ -4,7 +4,7 @@
 // record if any schedule does, so it keeps all the records that can count together.
 import ./days { Day }
 import ./needs { Constraint, Needs }
-import ./network { Network, Push, is_kept, is_nowhere_later }
+import ./network { Network, Push, holds, is_kept, is_nowhere_later }
 
 // A record that can't count, and the constraint that rules it out.
 pub data Rejection { task: Size, day: Day, constraint: Constraint }
@@ -31,6 +31,7 @@ pub spec fn Attempt.works(self, needs: Needs, network: Network) -> Bool {
       }
     })
     and (every limit in network.limits { is_kept(limit, @days) })
+    and (every condition in network.conditions { holds(condition, @days) })
     and @is_in_order(needs)
 }
 

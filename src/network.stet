@@ -11,7 +11,11 @@ import ./days { Day }
 // most 10 days before arrival" is "at least -10 days after arrival".
 pub data Limit { source: Size, target: Size, gap: Int }
 
-pub data Network { events: List<Choices>, limits: List<Limit> }
+// If the source's day is after `after`, the target's can't be before `not_before`. As with a limit,
+// a later source never allows an earlier target.
+pub data Condition { source: Size, after: Day, target: Size, not_before: Int }
+
+pub data Network { events: List<Choices>, limits: List<Limit>, conditions: List<Condition> = [] }
 
 // One move of the search: a limit moved its target to a later day.
 pub data Push { limit: Size, source_day: Day, target_day: Day? }  // It's none if no day was left.
@@ -20,6 +24,20 @@ pub spec fn Network.is_met_by(self, schedule: [Day]) -> Bool {
   schedule.size == @events.size
     and (every event in 0..schedule.size { @events[event].allows(schedule[event]) })
     and (every limit in @limits { is_kept(limit, schedule) })
+    and (every condition in @conditions { holds(condition, schedule) })
+}
+
+pub spec fn holds(condition: Condition, schedule: [Day]) -> Bool {
+  condition.source < schedule.size
+    and condition.target < schedule.size
+    and if schedule[condition.source] > condition.after {
+      schedule[condition.target] >= condition.not_before
+    }
+}
+
+fn Condition.is_broken_by(self, schedule: [Day]) -> Bool {
+  (source_day, target_day) = (schedule[@source], schedule[@target])
+  source_day > @after and target_day < @not_before
 }
 
 pub spec fn is_kept(limit: Limit, schedule: [Day]) -> Bool {
@@ -40,7 +58,7 @@ pub spec fn is_nowhere_later(a: [Day], b: [Day]) -> Bool {
 }
 
 // Returns the schedule that has every event on its earliest possible day, or none if there's no
-// schedule. It adds the moves that led there to `pushes`.
+// schedule. It adds the limits' moves to `pushes`.
 pub fn Network.earliest_with_trace(self, edit pushes: List<Push>) -> List<Day>? {
   claim if result is some(found) { @is_met_by(found) }
   claim every other: List<Day> {
@@ -67,6 +85,12 @@ pub fn Network.earliest_with_trace(self, edit pushes: List<Push>) -> List<Day>? 
       target_day = @events[limit.target].first_from(source_day + limit.gap)
       pushes.push(Push { limit: index, source_day, target_day })
       schedule[limit.target] = try target_day
+      has_moved = true
+    }
+
+    for condition in @conditions {
+      if not condition.is_broken_by(schedule) { continue }
+      schedule[condition.target] = try @events[condition.target].first_from(condition.not_before)
       has_moved = true
     }
 
@@ -101,6 +125,12 @@ pub fn Network.latest(self) -> List<Day>? {
       bound = schedule[limit.target] - limit.gap
       if schedule[limit.source] <= bound { continue }
       schedule[limit.source] = try @events[limit.source].last_until(bound)
+      has_moved = true
+    }
+
+    for condition in @conditions {
+      if not condition.is_broken_by(schedule) { continue }
+      schedule[condition.source] = try @events[condition.source].last_until(condition.after)
       has_moved = true
     }
 

@@ -22,6 +22,14 @@ test "the trace ends with the limit that couldn't be kept" {
   expect vaccination_before(21).earliest() is some([0, 21])
 }
 
+test "a condition pushes its target later, or holds its source back" {
+  condition = Condition { source: 1, after: 50, target: 0, not_before: 40 }
+  late = Network { events: [open(0, 99), open(51, 99)], limits: [], conditions: [condition] }
+  expect late.earliest() is some([40, 51])
+  early = Network { ..late, events: [open(0, 39), open(0, 99)] }
+  expect early.earliest() is some([0, 0]) and early.latest() is some([39, 50])
+}
+
 type SmallDay = Int where 0 <= it <= 5
 type SmallGap = Int where -3 <= it <= 2
 type Event = Int where 0 <= it <= 2
@@ -29,6 +37,7 @@ type Event = Int where 0 <= it <= 2
 test "agrees with trying every schedule" (
   closed: List<(Event, SmallDay)>,
   gaps: List<(Event, Event, SmallGap)>,
+  conditions: List<(Event, SmallDay, Event, SmallDay)>,
 ) {
   var network = Network { events: List.filled(3, open(0, 5)), limits: [] }
   for (event, day) in closed {
@@ -37,10 +46,18 @@ test "agrees with trying every schedule" (
 
   for (source, target, gap) in gaps { network.limits.push(Limit { source, target, gap }) }
 
+  for (source, after, target, not_before) in conditions {
+    network.conditions.push(Condition { source, after, target, not_before })
+  }
+
   var valid = List<List<Day>>()
   for number in 0..216 {
     schedule: List<Day> = [number / 36, number / 6 % 6, number % 6]
     is_open = not closed.any(((event, day)) => schedule[event] == day)
+    if conditions.any(((a, after, b, least)) => schedule[a] > after and schedule[b] < least) {
+      continue
+    }
+
     if is_open and gaps.all(((source, target, gap)) => schedule[target] - schedule[source] >= gap) {
       valid.push(schedule)
     }

@@ -8,7 +8,7 @@ import ./choices
 import ./days { Day, Span }
 import ./delay
 import ./needs { Needs }
-import ./network { Limit, Network }
+import ./network { Condition, Limit, Network }
 import ./rules { Provider }
 import ./windows { Outlook }
 
@@ -146,6 +146,14 @@ fn joined(networks: [Network]) -> Network {
         ..limit,
         source: limit.source + offset,
         target: limit.target + offset,
+      })
+    }
+
+    for condition in network.conditions {
+      joint.conditions.push(Condition {
+        ..condition,
+        source: condition.source + offset,
+        target: condition.target + offset,
       })
     }
   }
