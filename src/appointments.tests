@@ -9,7 +9,8 @@ fn booking_of(day: Day, pet: Size, tasks: [Size]) -> Booking {
 }
 
 fn arranged(tasks: [Task], bookings: [(Day, Size, Size)]) -> List<Text> {
-  arrange(tasks, bookings.map(((day, pet, index)) => booking_of(day, pet, [index]))).map(it => {
+  each_pets = List.filled(2, copy tasks)
+  arrange(each_pets, bookings.map(((day, pet, index)) => booking_of(day, pet, [index]))).map(it => {
     "{it.day} {it.provider.name} {it.bookings.map(booking => (booking.pet, booking.tasks[0]))}"
   })
 }
@@ -32,8 +33,8 @@ test "a provider is visited twice if another's step has to come between" {
 }
 
 test "a booking for several borders waits for what any of them needs" {
-  tasks = [task(:owner, []), task(:vet, []), task(:vet, [0])]
-  found = arrange(tasks, [booking_of(5, 0, [0]), booking_of(5, 0, [1, 2])])
+  tasks: List<Task> = [task(:owner, []), task(:vet, []), task(:vet, [0])]
+  found = arrange([tasks], [booking_of(5, 0, [0]), booking_of(5, 0, [1, 2])])
   expect found.map(it => it.provider) == [:owner, :vet]
 }
 
@@ -49,7 +50,7 @@ test "each booking is kept once, with its provider, after those that it follows"
   }
 
   var kept = List<Size>()
-  for appointment in arrange(tasks, List.filled_by(5, i => booking_of(0, 0, [i]))) {
+  for appointment in arrange([tasks], List.filled_by(5, i => booking_of(0, 0, [i]))) {
     for booking in appointment.bookings {
       expect providers[booking.tasks[0]] == appointment.provider
       expect tasks[booking.tasks[0]].after.all(earlier => kept.has(earlier))

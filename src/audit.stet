@@ -8,12 +8,14 @@ import ./plan { Entry, Plan }
 import ./rules { Point, Rule }
 import ./trip { Flight, Pet, Trip }
 
-pub fn passes(trip: Trip, tasks: [Task], plan: Plan) -> Bool {
+// `required` has the tasks that every pet has to have.
+pub fn passes(trip: Trip, required: [Task], plan: Plan) -> Bool {
   if plan.pets.size != trip.pets.size { return false }
-  if plan.pets.any(pet => pet.entries.size != tasks.size) { return false }
-  turns = booked_turns(tasks, plan) else return false
+  if plan.pets.any(pet => pet.entries.size != pet.needs.tasks.size) { return false }
+  turns = booked_turns(plan) else return false
   for index, pet in trip.pets {
-    entries = plan.pets[index].entries
+    (tasks, entries) = (plan.pets[index].needs.tasks[..], plan.pets[index].entries[..])
+    if tasks.first_items(required.size) != required { return false }
     for task, entry in entries {
       if not is_possible(trip, pet, tasks[task], entry) { return false }
       if (entry.window is none) != (turns[index][task] is none) { return false }
@@ -38,14 +40,16 @@ pub fn passes(trip: Trip, tasks: [Task], plan: Plan) -> Bool {
 
 // Returns where each pet's tasks come among all the bookings. It's none if one is booked twice, or
 // as another step, or in an appointment that has the wrong day or provider.
-fn booked_turns(tasks: [Task], plan: Plan) -> List<List<Size?>>? {
-  unbooked: List<Size?> = List.filled(tasks.size, none)
-  var turns = List.filled(plan.pets.size, unbooked), turn: Size = 0
+fn booked_turns(plan: Plan) -> List<List<Size?>>? {
+  unbooked: Size? = none
+  var turns = plan.pets.map(pet => List.filled(pet.entries.size, unbooked)), turn: Size = 0
   for appointment in plan.appointments {
     for booking in appointment.bookings {
       if not (booking.window.first <= appointment.day <= booking.window.last) { return none }
+      pet = try plan.pets.get(booking.pet)
+      tasks = pet.needs.tasks
       for task in booking.tasks {
-        entry = try (try plan.pets.get(booking.pet)).entries.get(task)
+        entry = try pet.entries.get(task)
         if appointment.day != entry.day
             or appointment.provider != tasks[task].step.provider
             or tasks[task].step != tasks[booking.tasks[0]].step

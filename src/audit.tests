@@ -41,7 +41,7 @@ fn vet_visit(on: Day, tasks: [Size]) -> Appointment {
 
 fn accepts_with(entries: [Entry], appointments: [Appointment]) -> Bool {
   parsed = trip_of(rules_text, trip_text)
-  pet = PetPlan { entries, rejections: [], margin: none }
+  pet = PetPlan { needs: expand(parsed), entries, rejections: [], margin: none }
   passes(parsed, expand(parsed).tasks, Plan { pets: [pet], appointments })
 }
 
@@ -108,7 +108,13 @@ test "dates in order don't pass if the date line puts their places out of order"
     pet Rex born 2026-12-01
     """)
   (second, is_in_order) = each(("2027-03-11", false), ("2027-03-12", true))
-  pet = PetPlan { entries: [booked("2027-03-10"), booked(second)], rejections: [], margin: none }
+  pet = PetPlan {
+    needs: expand(parsed),
+    entries: [booked("2027-03-10"), booked(second)],
+    rejections: [],
+    margin: none,
+  }
+
   visits = [vet_visit(day("2027-03-10"), [0]), vet_visit(day(second), [1])]
   expect passes(parsed, expand(parsed).tasks, Plan { pets: [pet], appointments: visits })
     == is_in_order

@@ -14,8 +14,13 @@ import ./windows { Outlook, Window }
 // A task's suggested day and its window, or with no window, the day of the record that counts.
 pub data Entry { day: Day, window: Window? }
 
-// It has an entry for each task.
-pub data PetPlan { entries: List<Entry>, rejections: List<Rejection>, margin: Margin? }
+// It has an entry for each task of the pet's own needs.
+pub data PetPlan {
+  needs: Needs,
+  entries: List<Entry>,
+  rejections: List<Rejection>,
+  margin: Margin?,
+}
 
 pub data Plan { pets: List<PetPlan>, appointments: List<Appointment> }
 
@@ -66,20 +71,26 @@ pub fn make(trip: Trip, needs: Needs, wanted_delay: Size) -> Outcome {
   outlooks = trip.pets.map(pet => windows.narrow(trip, needs, pet))
   if outlooks.any(outlook => outlook is none) { return :refused(refusal(trip, needs, outlooks)) }
 
-  plan = assemble(needs, outlooks.filter_map(outlook => outlook), wanted_delay)
+  plan = assemble(
+    List.filled(outlooks.size, needs),
+    outlooks.filter_map(outlook => outlook),
+    wanted_delay,
+  )
   if not audit.passes(trip, needs.tasks, plan) { panic("the suggested dates break a requirement") }
   :planned(plan)
 }
 
-fn assemble(needs: Needs, outlooks: [Outlook], wanted_delay: Size) -> Plan {
+fn assemble(own_needs: [Needs], outlooks: [Outlook], wanted_delay: Size) -> Plan {
   claim result.pets.size <= outlooks.size
   claim every index, pet in result.pets {
     pet.entries.map(it => it.window) == outlooks[index].windows
       and pet.rejections == outlooks[index].rejections
+      and pet.needs == own_needs[index]
   }
 
   var pets = List<PetPlan>(), bookings = List<Booking>()
-  for pet, schedule in suggest.schedules(needs, outlooks, wanted_delay) {
+  for pet, schedule in suggest.schedules(own_needs, outlooks, wanted_delay) {
+    needs = own_needs[pet]
     outlook = outlooks[pet]
     entries = List.filled_by(outlook.windows.size, task => Entry {
       day: schedule[task],
@@ -98,10 +109,10 @@ fn assemble(needs: Needs, outlooks: [Outlook], wanted_delay: Size) -> Plan {
     }
 
     margin = delay.margin(needs, schedule, outlook.windows.map(window => window is not none))
-    pets.push(PetPlan { entries, rejections: outlook.rejections, margin })
+    pets.push(PetPlan { needs, entries, rejections: outlook.rejections, margin })
   }
 
-  Plan { pets, appointments: appointments.arrange(needs.tasks, bookings) }
+  Plan { pets, appointments: appointments.arrange(own_needs.map(it => it.tasks), bookings) }
 }
 
 // Returns a pet's tasks from first to last, grouped where one doing of a step serves several

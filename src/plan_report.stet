@@ -12,10 +12,10 @@ const window_note =
   "Each window is as wide as the rules allow. Moving a step within it may move others too.\n"
 
 // The doings that a pet's records stand for, each with its tasks and its day.
-fn past_doings(needs: Needs, pet: PetPlan) -> List<(List<Task>, Day)> {
-  doings(needs, pet.entries)
+fn past_doings(pet: PetPlan) -> List<(List<Task>, Day)> {
+  doings(pet.needs, pet.entries)
     .filter(tasks => pet.entries[tasks[0]].window is none)
-    .map(tasks => (tasks.map(task => needs.tasks[task]), pet.entries[tasks[0]].day))
+    .map(tasks => (tasks.map(task => pet.needs.tasks[task]), pet.entries[tasks[0]].day))
 }
 
 fn place(trip: Trip, needs: Needs, day: Day) -> Text {
@@ -31,7 +31,7 @@ pub fn calendar(trip: Trip, needs: Needs, plan: Plan) -> Text {
   var text = "OWNER'S CALENDAR, as of {days.show(trip.today)}\n{window_note}"
   for index, pet in plan.pets {
     var past = ""
-    for (tasks, day) in past_doings(needs, pet) {
+    for (tasks, day) in past_doings(pet) {
       past.add("  Done: {wording.title(trip, tasks)}, {days.show(day)}\n")
     }
 
@@ -45,7 +45,7 @@ pub fn calendar(trip: Trip, needs: Needs, plan: Plan) -> Text {
           .map(it => it.last_flight + 1)
         else 0
       if flights_taken == journey.first_flight {
-        text.add(appointment_text(trip, needs, appointment))
+        text.add(appointment_text(trip, needs, plan, appointment))
       }
     }
 
@@ -58,11 +58,12 @@ pub fn calendar(trip: Trip, needs: Needs, plan: Plan) -> Text {
   text
 }
 
-fn appointment_text(trip: Trip, needs: Needs, appointment: Appointment) -> Text {
+fn appointment_text(trip: Trip, needs: Needs, plan: Plan, appointment: Appointment) -> Text {
   day = appointment.day
   var text = "\n{days.show(day)}  {appointment.provider.title}, {place(trip, needs, day)}\n"
   for booking in appointment.bookings {
-    title = wording.title(trip, booking.tasks.map(task => needs.tasks[task]))
+    tasks = plan.pets[booking.pet].needs.tasks
+    title = wording.title(trip, booking.tasks.map(task => tasks[task]))
     text.add("  {trip.pets[booking.pet].name}: {title}\n      {limits(booking.window)}\n")
   }
 
@@ -74,7 +75,7 @@ pub fn checklist(trip: Trip, needs: Needs, plan: Plan) -> Text {
   for appointment in plan.appointments {
     if appointment.provider is not :vet { continue }
     for booking in appointment.bookings {
-      to_do[booking.pet].add(checklist_item(trip, needs, appointment.day, booking))
+      to_do[booking.pet].add(checklist_item(trip, plan.pets[booking.pet], booking))
     }
   }
 
@@ -84,7 +85,7 @@ pub fn checklist(trip: Trip, needs: Needs, plan: Plan) -> Text {
     rejected = pet.rejections.filter(it => needs.tasks[it.task].step.provider is :vet)
     text.add(wording.rejections(trip, needs, rejected))
 
-    done = past_doings(needs, pet).filter(((tasks, _)) => tasks[0].step.provider is :vet)
+    done = past_doings(pet).filter(((tasks, _)) => tasks[0].step.provider is :vet)
     for (tasks, day) in done { text.add("  [x] {checklist_heading(trip, tasks, day)}\n") }
 
     text.add(to_do[index])
@@ -100,10 +101,11 @@ fn checklist_heading(trip: Trip, tasks: [Task], day: Day) -> Text {
   "{days.show(day)}  {wording.title(trip, tasks)} ({tasks[0].step.name})"
 }
 
-fn checklist_item(trip: Trip, needs: Needs, day: Day, booking: Booking) -> Text {
-  tasks = booking.tasks.map(task => needs.tasks[task])
+fn checklist_item(trip: Trip, pet: PetPlan, booking: Booking) -> Text {
+  day = pet.entries[booking.tasks[0]].day
+  tasks = booking.tasks.map(task => pet.needs.tasks[task])
   name = tasks[0].step.name
-  var text = "  [ ] {checklist_heading(trip, tasks, day)}, {place(trip, needs, day)}\n"
+  var text = "  [ ] {checklist_heading(trip, tasks, day)}, {place(trip, pet.needs, day)}\n"
   text.add("      {limits(booking.window)}\n")
   for flight in tasks.flat_map(task => task.flights).map(index => trip.flights[index]) {
     for rule in flight.rules {

@@ -12,14 +12,14 @@ import ./network { Condition, Limit, Network }
 import ./rules { Provider }
 import ./windows { Outlook }
 
-// Returns a schedule for each pet's network.
-pub fn schedules(needs: Needs, outlooks: [Outlook], wanted_delay: Size) -> List<List<Day>> {
-  calm = outlooks.map(outlook => off_flight_days(needs, outlook))
+// Given each pet's needs and outlook, returns a schedule for each pet's network.
+pub fn schedules(needs: [Needs], outlooks: [Outlook], wanted_delay: Size) -> List<List<Day>> {
+  calm = List.filled_by(outlooks.size, pet => off_flight_days(needs[pet], outlooks[pet]))
   drafts = choose(needs, outlooks, calm, wanted_delay)
 
   // A doing that turns out to be on the day of a flight may as well serve other borders too.
   opened = List.filled_by(calm.size, pet => {
-    with_drafted_flight_days(needs, outlooks[pet], calm[pet], drafts[pet])
+    with_drafted_flight_days(needs[pet], outlooks[pet], calm[pet], drafts[pet])
   })
 
   if opened == calm { drafts } else { choose(needs, outlooks, opened, wanted_delay) }
@@ -27,29 +27,30 @@ pub fn schedules(needs: Needs, outlooks: [Outlook], wanted_delay: Size) -> List<
 
 // Applies the other preferences to networks that already keep off the days of flights.
 fn choose(
-  needs: Needs,
+  needs: [Needs],
   outlooks: [Outlook],
   calm: [Network],
   wanted_delay: Size,
 ) -> List<List<Day>> {
   room = reservable_delay(needs, calm, wanted_delay)
-  var joint = joined(calm.map(network => delay.reserved(needs, network, room)))
+  var joint = joined(List.filled_by(calm.size, pet => delay.reserved(needs[pet], calm[pet], room)))
 
-  // Each pet has the same events, so its part of the joint network has the same size.
-  size = joint.events.size / outlooks.size
-  var due = List<Due>()
+  // A pet's part of the joint network runs from its start to the next pet's.
+  var due = List<Due>(), starts: List<Size> = [0]
   for pet, outlook in outlooks {
     for task, window in outlook.windows {
       if window is none { continue }
-      step = needs.tasks[task].step
-      due.push(Due { event: pet * size + task, pet, step: step.name, provider: step.provider })
+      step = needs[pet].tasks[task].step
+      due.push(Due { event: starts[pet] + task, pet, step: step.name, provider: step.provider })
     }
+
+    starts.push(starts[pet] + outlook.network.events.size)
   }
 
   _ = gather(edit joint, due.group_by(it => (it.pet, it.step)).values())
   gathered = gather(edit joint, due.group_by(it => it.provider).values())
   List.filled_by(outlooks.size, pet => {
-    with_latest_records(outlooks[pet], gathered[pet * size..(pet + 1) * size])
+    with_latest_records(outlooks[pet], gathered[starts[pet]..starts[pet + 1]])
   })
 }
 
@@ -122,11 +123,12 @@ fn can_be_one_doing(needs: Needs, tasks: [Size]) -> Bool {
 }
 
 // Returns the longest delay, up to the wanted one, that every pet can leave room for.
-fn reservable_delay(needs: Needs, networks: [Network], wanted: Size) -> Size {
+fn reservable_delay(needs: [Needs], networks: [Network], wanted: Size) -> Size {
+  pets = List.filled_by(networks.size, it => Size(it))
   var low: Size = 0, high = wanted
   while low < high {
     middle = high - (high - low) / 2
-    if networks.all(network => delay.reserved(needs, network, middle).earliest() is not none) {
+    if pets.all(pet => delay.reserved(needs[pet], networks[pet], middle).earliest() is not none) {
       low = middle
     } else {
       high = middle - 1

@@ -10,7 +10,7 @@ fn suggested(rules_text: Str, trip_text: Str, wanted_delay: Size = 0) -> List<Te
   parsed = trip_of(rules_text, trip_text)
   needed = expand(parsed)
   outlooks = parsed.pets.map(pet => windows.narrow(parsed, needed, pet) else panic("it has a plan"))
-  schedules(needed, outlooks, wanted_delay).map(schedule => {
+  schedules(List.filled(outlooks.size, needed), outlooks, wanted_delay).map(schedule => {
     List
       .filled_by(needed.tasks.size, task => {
         "{needed.tasks[task].step.name} {days.show(schedule[task])[9..]}"
