@@ -3,8 +3,9 @@
 // A record is just one more day that its task could have. The earliest schedule has a task on a
 // record if any schedule does, so it keeps all the records that can count together.
 import ./days { Day }
-import ./needs { Constraint, Needs }
+import ./needs { Constraint, Needs, recorded_doses }
 import ./network { Network, Push, holds, is_kept, is_nowhere_later }
+import ./trip { Pet, Trip }
 
 // A record that can't count, and the constraint that rules it out.
 pub data Rejection { task: Size, day: Day, constraint: Constraint }
@@ -51,6 +52,22 @@ pub spec fn Attempt.is_in_order(self, needs: Needs) -> Bool {
 
 pub spec fn Attempt.uses_none_of(self, rejections: [Rejection]) -> Bool {
   every it in rejections { not (@counts(it.task) and @days.get(it.task) == it.day) }
+}
+
+// Returns the records that a pet's network lacks, because their cover has lapsed or can't be kept
+// up.
+pub fn not_kept_alive(trip: Trip, needs: Needs, pet: Pet) -> List<Rejection> {
+  var rejections = List<Rejection>()
+  for task in 0..needs.tasks.size {
+    course = needs.course(trip, task) else continue
+    records = recorded_doses(pet, needs.tasks[task].step)
+    for at, setback in course.record_setbacks(records) {
+      constraint = needs.broken_by(trip, task, setback)
+      rejections.push(Rejection { task, day: records[at].day, constraint })
+    }
+  }
+
+  rejections
 }
 
 pub fn is_done(network: Network, schedule: [Day], task: Size) -> Bool {

@@ -154,3 +154,25 @@ test "`nothing required` beside a rule, or above a file's first heading, is refu
       == refused("more.txt:1: expected `step …`, `enter COUNTRY` or `transit COUNTRY`")
   })
 }
+
+const japan_rules = """
+  step rabies by vet lasts 365 days: Rabies vaccination
+  step titre by vet: Blood test
+  enter Japan
+    rabies at least 21 days before arrival
+    titre at least 30 days after rabies
+    titre at least 90 days before arrival
+  """
+
+test "`until` for a step that doesn't last is refused" with scenarios {
+  trip = """
+    leave 2027-06-01 arrive 2027-06-02 enter Japan
+    pet Rex born 2023-04-02
+      done rabies 2026-12-20 until 2029-12-20
+      done titre 2027-01-05 until 2029-01-05
+    """
+  with_examples(() => {
+    expect run_on(trip, japan_rules)
+      == refused("trip.txt:4: `until` needs a step with `lasts`, and `titre` has none")
+  })
+}

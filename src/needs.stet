@@ -1,8 +1,11 @@
 // Expands the requirements of the itinerary's countries into tasks, and constraints on their days.
 // These are the same for every pet.
+part boosters
+
 import graph
 import ./choices { Choices }
-import ./days
+import ./cover { Border, Course, Dose, Setback }
+import ./days { Day, Span }
 import ./itinerary { Journey }
 import ./network { Limit, Network }
 import ./rules { Point, Rule, Step }
@@ -19,7 +22,13 @@ fn Event.is_flight(self) -> Bool { self is :takeoff(_) | :landing(_) }
 
 // Why a constraint exists. Whatever its rules say, a country's steps have to be done by the time
 // that the pet sets off for it, and a step that's booked abroad needs the pet to have landed.
-pub type Cause = wait(Rule) | expiry(Rule) | setting_off | abroad
+pub type Cause =
+  | wait(Rule)
+  | expiry(Rule)
+  | setting_off
+  | abroad
+  | cover                          // A step's cover has to be unbroken.
+  | lapse(step: Text, until: Int)  // The same, once it's known when the cover runs out.
 
 // The target is at least `gap` days after the source, for the country that `flight` goes to.
 pub data Constraint { source: Event, target: Event, gap: Int, flight: Size, cause: Cause }
@@ -31,6 +40,10 @@ pub type Needs {
   pub readonly tasks: List<Task>,  // Each comes after the tasks that it has to follow.
   pub readonly journeys: List<Journey>,
   pub readonly constraints: List<Constraint>,
+
+  // These bind a step that lasts, but not its first dose. Each is about the latest dose that the
+  // pet has had when it sets off for the country.
+  pub readonly renewals: List<Constraint> = [],
 }
 
 // A step's name, and its flight if it's done for each border.
@@ -88,7 +101,7 @@ pub fn expand(trip: Trip) -> Needs {
         later = event_at(trip, keys, rule.later, journey, flight)
         needs.add_rule(rule, earlier, later, flight)
         for event in [earlier, later] {
-          if event is :task(task) { needs.require_task(task, journey, flight) }
+          if event is :task(task) { needs.require_task(task, trip, journey, flight) }
         }
       }
     }
@@ -132,11 +145,12 @@ fn Needs.add_rule(edit self, rule: Rule, earlier: Event, later: Event, flight: S
   if (earlier, later) is (:task(first), :task(second)) { @tasks[second].after.push_unique(first) }
 }
 
-fn Needs.require_task(edit self, task: Size, journey: Journey, flight: Size) {
+fn Needs.require_task(edit self, task: Size, trip: Trip, journey: Journey, flight: Size) {
   if @tasks[task].flights.has(flight) { return }
   @tasks[task].flights.push(flight)
   target = Event.takeoff(journey.first_flight)
   @constraints.push(Constraint { source: :task(task), target, gap: 0, flight, cause: :setting_off })
+  @require_cover(task, trip, flight)
 }
 
 // Returns an event's position in a pet's network, where the tasks come first.
@@ -164,7 +178,7 @@ pub fn Needs.without_deadlines(self) -> Needs {
 // journey, so that no day is lost to the others.
 pub fn Needs.without_flights(self) -> Needs {
   constraints = @constraints.filter(it => not it.source.is_flight() and not it.target.is_flight())
-  Needs { ..self, constraints, journeys: @journeys.last_items(1) }
+  Needs { ..self, constraints, renewals: [], journeys: @journeys.last_items(1) }
 }
 
 // Returns one pet's network, which has a limit for each constraint, in the same order.
@@ -172,7 +186,7 @@ pub fn Needs.network(self, trip: Trip, pet: Pet) -> Network {
   claim @lines_up_with(result)
   claim if pet.has_no_record_after(trip.today) { result.has_only_past_records() }
 
-  var events = @tasks.map(task => @choices_for(task, trip, pet))
+  var events = List.filled_by(@tasks.size, task => @choices_for(task, trip, pet))
 
   // After one of these dates, a later one may really be sooner, so no task can be made to follow
   // it.
@@ -209,14 +223,29 @@ pub fn Needs.limit(self, constraint: Constraint) -> Limit {
   Limit { source, target: @position(constraint.target), gap: constraint.gap }
 }
 
-fn Needs.choices_for(self, task: Task, trip: Trip, pet: Pet) -> Choices {
-  closure = trip.closures.get(task.step.provider) else Closure {}
-  Choices {
-    settled: pet.records.filter(record => record.step == task.step.name).map(record => record.day),
+fn Needs.choices_for(self, task: Size, trip: Trip, pet: Pet) -> Choices {
+  Task { step, flights, .. } = @tasks[task]
+  var found = @openings(trip, step, flights[0])
+  found.settled = pet.records.filter(record => record.step == step.name).map(record => record.day)
+  if @course(trip, task) is some(course) {
+    keep_alive(edit found, course, recorded_doses(pet, step))
+  }
+
+  found
+}
+
+// Returns the days on which a step can be booked for a flight, with no deadline.
+pub fn Needs.openings(self, trip: Trip, step: Step, flight: Size) -> Choices {
+  closure = trip.closures.get(step.provider) else Closure {}
+  var found = Choices {
     opens: trip.today,
     closes: days.last_day,
     closed_weekdays: closure.weekdays,
     blocked: closure.spans,
-    stays: itinerary.stays_before(@journeys, task.flights[0]),
+    stays: itinerary.stays_before(@journeys, flight),
   }
+
+  // A dose's date has to tell which other doses and flights it comes before.
+  if step.lasts is not none { found.blocked.extend(itinerary.dates_out_of_turn(@journeys)) }
+  found
 }

@@ -47,9 +47,10 @@ pub fn explain(trip: Trip, needs: Needs, pet: Pet) -> Obstacle {
   relaxed = needs.without_deadlines()
   review = review_to_horizon(trip, relaxed, pet)
   events = review.network.events
+  lost = history.not_kept_alive(trip, needs, pet)
   first_choices = events.map(event => event.first_from(days.first_day))
   if first_choices.find_where(day => day is none) is some(task) {
-    return Obstacle { start: :task(task), start_day: none, chain: [], rejections: [], events }
+    return Obstacle { start: :task(task), start_day: none, chain: [], rejections: lost, events }
   }
 
   last = if review.earliest is some(schedule) {
@@ -62,7 +63,8 @@ pub fn explain(trip: Trip, needs: Needs, pet: Pet) -> Obstacle {
   moves = review.pushes.filter(push => push.target_day is not none)
   chain = abridged(relaxed, pushes_behind(relaxed, moves, last.constraint.source)) + [last]
   start = chain[0].constraint.source
-  Obstacle { start, start_day: chain[0].source_day, chain, rejections: review.rejections, events }
+  rejections = lost + review.rejections
+  Obstacle { start, start_day: chain[0].source_day, chain, rejections, events }
 }
 
 fn link_for(needs: Needs, push: Push) -> Link {

@@ -8,7 +8,7 @@ import ./history { Attempt, Rejection }
 import ./needs { Needs, Task }
 import ./obstacle { Obstacle }
 import ./suggest
-import ./trip { Trip }
+import ./trip { Pet, Trip }
 import ./windows { Outlook, Window }
 
 // A task's suggested day and its window, or with no window, the day of the record that counts.
@@ -71,13 +71,23 @@ pub fn make(trip: Trip, needs: Needs, wanted_delay: Size) -> Outcome {
   outlooks = trip.pets.map(pet => windows.narrow(trip, needs, pet))
   if outlooks.any(outlook => outlook is none) { return :refused(refusal(trip, needs, outlooks)) }
 
-  plan = assemble(
-    List.filled(outlooks.size, needs),
-    outlooks.filter_map(outlook => outlook),
-    wanted_delay,
-  )
+  var own_needs = List<Needs>(), own_outlooks = List<Outlook>()
+  for index, pet in trip.pets {
+    outlook = outlooks[index] else panic("every pet has dates that work")
+    (own, own_outlook) = with_cover(trip, needs, pet, outlook)
+    own_needs.push(own)
+    own_outlooks.push(own_outlook)
+  }
+
+  plan = assemble(own_needs, own_outlooks, wanted_delay)
   if not audit.passes(trip, needs.tasks, plan) { panic("the suggested dates break a requirement") }
   :planned(plan)
+}
+
+// Returns one pet's own needs and outlook, given its outlook for the needs that all the pets share.
+fn with_cover(trip: Trip, needs: Needs, pet: Pet, outlook: Outlook) -> (Needs, Outlook) {
+  rejections = history.not_kept_alive(trip, needs, pet) + outlook.rejections
+  (needs, Outlook { ..outlook, rejections })
 }
 
 fn assemble(own_needs: [Needs], outlooks: [Outlook], wanted_delay: Size) -> Plan {

@@ -156,3 +156,37 @@ test "a treatment isn't given twice in a visit because two countries order other
   expect text.count("Rex: Flea treatment") == 1
   expect text.count("Rex: Worming") + text.count("Rex: Form") == 3
 }
+
+test "a dose from before a lapse doesn't count, and nor does a test that relies on it" {
+  (booster, has_lapsed) = each(("2026-01-10", false), ("2026-01-11", true))
+  text = calendar_of(
+    "enter A\ntitre at least 30 days after jab",
+    """
+      leave 2027-06-01 arrive 2027-06-02 enter A
+      pet Rex born 2020-01-01
+      done jab {booster} until 2029-01-10
+      done jab 2025-01-10
+      done titre 2025-03-01
+      """,
+  )
+  expect text.contains(
+    "count: Vaccination, Fri 2025-01-10\n      jab cover only until Sat 2026-01-10\n"
+  ) == has_lapsed
+  expect text.contains("Doesn't count: Blood test") == has_lapsed
+}
+
+test "a record that boosters can't keep alive is given the last day that they could reach" {
+  text = calendar_of(
+    "enter A\njab before arrival",
+    """
+      leave 2028-06-01 arrive 2028-06-01 enter A
+      closed vet 2027-02-02 to 2028-02-01
+      pet Rex born 2020-01-01
+      done jab 2026-03-01
+      """,
+  )
+  expect text.contains(
+    "count: Vaccination, Sun 2026-03-01\n      jab cover only until Tue 2028-02-01\n"
+  )
+  expect text.contains("Rex: Vaccination\n      earliest Wed 2028-02-02, latest Thu 2028-06-01\n")
+}

@@ -1,5 +1,5 @@
 // The phrases that the reports share.
-import ./days
+import ./days { Day }
 import ./history { Rejection }
 import ./needs { Constraint, Needs, Task }
 import ./trip { Flight, Trip }
@@ -9,12 +9,18 @@ pub fn day_count(count: Int) -> Text { count.with_noun("day", "days") }
 // As in "Japan (entry)".
 pub fn visit(flight: Flight) -> Text { "{flight.country} ({flight.visit.noun})" }
 
+pub fn cover(step: Str, until: Int) -> Text {
+  "{step} cover only until {Day.of(until).map(day => days.show(day)) else "after the year 9999"}"
+}
+
 // What a constraint asks, who asks it, and where the agent wrote it.
 pub fn requirement(trip: Trip, constraint: Constraint) -> Text {
   asked = match constraint.cause {
     :wait(rule) | :expiry(rule) => "{rule.line.text} [{rule.line.place}]"
     :setting_off => "its steps have to be done before the pet sets off"
     :abroad => "the pet has to land before its appointment there"
+    :cover => "the pet's cover has to be unbroken"
+    :lapse(step, until) => cover(step, until)
   }
 
   "{visit(trip.flights[constraint.flight])}: {asked}"
@@ -33,7 +39,13 @@ pub fn rejections(trip: Trip, needs: Needs, rejected: [Rejection]) -> Text {
   var text = ""
   for it in rejected.sorted_by(it => (it.task, it.day)) {
     text.add("  Doesn't count: {title(trip, [needs.tasks[it.task]])}, {days.show(it.day)}\n")
-    text.add("      {requirement(trip, it.constraint)}\n")
+    reason = if it.constraint.cause is :lapse(step, until) {
+      cover(step, until)
+    } else {
+      requirement(trip, it.constraint)
+    }
+
+    text.add("      {reason}\n")
   }
 
   text
