@@ -1,4 +1,5 @@
-// What the countries ask of a step that lasts, and what that leaves of one pet's choices.
+// What the countries ask of a step that lasts. That first narrows a pet's choices for the first
+// dose, and once those are known, it adds a task for each booster.
 part of needs
 
 fn Needs.require_cover(edit self, task: Size, trip: Trip, flight: Size) {
@@ -28,7 +29,7 @@ pub fn Needs.journey_of(self, flight: Size) -> Journey {
 // Returns none unless the task is the first dose of a step that lasts. There's a border for each of
 // its renewals.
 pub fn Needs.course(self, trip: Trip, task: Size) -> Course? {
-  Task { step, flights, .. } = @tasks[task]
+  Task { step, flights, role: :first, .. } = @tasks[task] else return none
   lasts = step.lasts else return none
   var borders = @renewals_of(task).map(it => {
     Border {
@@ -74,4 +75,97 @@ pub fn Needs.broken_by(self, trip: Trip, task: Size, setback: Setback) -> Constr
   covers = asked.filter(it => it.cause is :cover)
   broken = covers.first_where(it => flight_day(trip, it.source) > until) else covers[0]
   Constraint { ..broken, cause: :lapse(@tasks[task].step.name, until) }
+}
+
+// Returns the days from this dose through the last day of its cover. Its step has to last.
+pub fn Task.cover_days(self) -> Int {
+  if @role is :recorded(dose) { return dose.until - dose.day }
+  @step.lasts else panic("only a step that lasts has doses")
+}
+
+// Returns one pet's own needs, which have the fewest boosters that will do. `latest` has the last
+// day of each task's window, or none if it's done. One schedule has all those days, and no sooner
+// first dose needs fewer boosters, so no plan has fewer for any step.
+pub fn Needs.with_boosters(self, trip: Trip, pet: Pet, latest: [Day?]) -> Needs {
+  var own = copy self
+  for task, last_day in latest {
+    course = @course(trip, task) else continue
+    start = last_day.map(day => course.dose_on(day))
+      else recorded_doses(pet, @tasks[task].step).last()
+      else panic("a task that's done has a record")
+    :boosters(found) = course.upkeep(start) else panic("a first dose is one that can be kept alive")
+
+    var doses: List<Size> = [
+      if last_day is none { own.add_dose(task, :recorded(start), task) } else { task },
+    ]
+    for _ in found {
+      doses.push(own.add_dose(task, :booster, doses[doses.size - 1]))
+    }
+
+    own.link_doses(doses, @renewals_of(task))
+  }
+
+  own
+}
+
+fn Needs.add_dose(edit self, first: Size, role: Role, previous: Size) -> Size {
+  Task { step, flights, .. } = @tasks[first]
+  after: List<Size> = if role is :booster { [previous] } else { [] }
+  @tasks.push(Task { step, flights: flights.last_items(1), after, role })
+  @tasks.size - 1
+}
+
+// The constraints are in the order that lets one pass of a search go along the whole row of doses.
+fn Needs.link_doses(edit self, doses: [Size], renewals: [Constraint]) {
+  last = doses[doses.size - 1]
+  flight = renewals[renewals.size - 1].flight
+  for at in 1..doses.size {
+    (source, target) = (Event.task(doses[at - 1]), Event.task(doses[at]))
+    @constraints.push(Constraint { source, target, gap: 1, flight, cause: :cover })
+  }
+
+  for at in reverse 1..doses.size {
+    (source, target) = (Event.task(doses[at]), Event.task(doses[at - 1]))
+    gap = -@tasks[doses[at - 1]].cover_days()
+    @constraints.push(Constraint { source, target, gap, flight, cause: :cover })
+  }
+
+  if @tasks[last].role is :booster {
+    target = Event.takeoff(@journey_of(flight).first_flight)
+    @constraints.push(Constraint {
+      source: :task(last),
+      target,
+      gap: 0,
+      flight,
+      cause: :setting_off,
+    })
+  }
+
+  // Which dose is the latest at a border can differ from plan to plan.
+  for renewal in renewals {
+    @constraints.push(@applied_to(last, renewal))
+    for at in 1..doses.size {
+      @provisos.push(Proviso { constraint: @applied_to(doses[at - 1], renewal), next: doses[at] })
+    }
+  }
+}
+
+fn Needs.applied_to(self, dose: Size, renewal: Constraint) -> Constraint {
+  Constraint { ..renewal, target: :task(dose), gap: -@tasks[dose].cover_days() }
+}
+
+fn Needs.condition(self, trip: Trip, proviso: Proviso) -> Condition {
+  Constraint { source, target, gap, flight, .. } = proviso.constraint
+  Condition {
+    source: proviso.next,
+    after: @journey_of(flight).leaves,
+    target: @position(target),
+    not_before: flight_day(trip, source) + gap,
+  }
+}
+
+// Returns the constraints that apply to a schedule.
+pub fn Needs.in_force(self, schedule: [Day]) -> List<Constraint> {
+  provided = @provisos.filter(it => schedule[it.next] > @journey_of(it.constraint.flight).leaves)
+  @constraints + provided.map(it => it.constraint)
 }

@@ -9,7 +9,8 @@ pub data Margin { days: Int, constraint: Constraint }
 
 // Returns none if no delay can spoil the schedule, which has a day for each event of the network.
 pub fn margin(needs: Needs, schedule: [Day], is_booked: [Bool]) -> Margin? {
-  var constraints = copy needs.constraints
+  // If cover runs out on the same day that a rule is broken, it's the cover that's named.
+  var constraints = needs.in_force(schedule).sorted_by(it => it.cause is not :cover)
   for task, booked in is_booked {
     if booked and itinerary.journey_to_place_of(needs.journeys, schedule[task]) is some(journey) {
       flight = journey.last_flight
@@ -25,7 +26,12 @@ pub fn margin(needs: Needs, schedule: [Day], is_booked: [Bool]) -> Margin? {
 
   limits = constraints.map(constraint => needs.limit(constraint))
   (index, days) = try tightest(limits, schedule, needs.position(:takeoff(0)))
-  Margin { days, constraint: constraints[index] }
+  var constraint = constraints[index]
+  if (constraint.cause, constraint.target) is (:cover, :task(dose)) {
+    constraint.cause = :lapse(needs.tasks[dose].step.name, schedule[dose] - constraint.gap)
+  }
+
+  Margin { days, constraint }
 }
 
 // Whether a limit holds when its source and target are late by these numbers of days.
@@ -75,6 +81,8 @@ pub fn reserved(needs: Needs, take network: Network, delay: Int) -> Network {
   for edit limit in narrowed.limits {
     if limit.source >= needs.position(:takeoff(0)) { limit.gap += delay }
   }
+
+  for edit condition in narrowed.conditions { condition.not_before += delay }
 
   missed = itinerary.repeated_dates_missed(needs.journeys, delay)
   for index, task in needs.tasks {

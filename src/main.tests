@@ -176,3 +176,284 @@ test "`until` for a step that doesn't last is refused" with scenarios {
       == refused("trip.txt:4: `until` needs a step with `lasts`, and `titre` has none")
   })
 }
+
+test "boosters that were on time leave the blood test good" with scenarios {
+  trip = """
+    leave 2027-03-01 arrive 2027-03-02 enter Japan
+    pet Rex born 2023-04-02
+      done rabies 2025-01-10
+      done titre 2025-03-01
+      done rabies 2026-01-05
+      done rabies 2026-12-20
+    """
+  printed = """
+    OWNER'S CALENDAR, as of Fri 2027-01-08
+    Each window is as wide as the rules allow. Moving a step within it may move others too.
+
+    Rex so far
+      Done: Rabies vaccination, Fri 2025-01-10
+      Done: Blood test, Sat 2025-03-01
+      Done: Rabies vaccination, booster, Mon 2026-01-05
+      Done: Rabies vaccination, booster, Sun 2026-12-20
+
+    Mon 2027-03-01  Fly to Japan (entry), arriving Tue 2027-03-02
+
+
+    VET'S CHECKLIST, as of Fri 2027-01-08
+    Each window is as wide as the rules allow. Moving a step within it may move others too.
+
+    Rex, born Sun 2023-04-02
+      [x] Fri 2025-01-10  Rabies vaccination (rabies)
+      [x] Sat 2025-03-01  Blood test (titre)
+      [x] Mon 2026-01-05  Rabies vaccination, booster (rabies)
+      [x] Sun 2026-12-20  Rabies vaccination, booster (rabies)
+
+
+    FLIGHT DELAY
+    The plan can absorb a delay of up to 293 days. One day more would break:
+      For Rex, Japan (entry): rabies cover only until Mon 2027-12-20
+    """
+  with_examples(() => {
+    expect run_on(trip, japan_rules) == CommandResult { stdout: "{printed}\n" }
+  })
+}
+
+test "a booster is booked abroad" with scenarios {
+  trip = """
+    leave 2027-06-01 arrive 2027-06-02 enter Japan
+    leave 2028-08-01 arrive 2028-08-01 enter Ireland
+    pet Rex born 2023-04-02
+      done rabies 2026-12-20
+    """
+  rules = """
+    step rabies by vet lasts 365 days: Rabies vaccination
+    enter Japan
+      rabies at least 21 days before arrival
+    enter Ireland
+      rabies at least 21 days before arrival
+    """
+  printed = """
+    OWNER'S CALENDAR, as of Fri 2027-01-08
+    Each window is as wide as the rules allow. Moving a step within it may move others too.
+
+    Rex so far
+      Done: Rabies vaccination, Sun 2026-12-20
+
+    Tue 2027-06-01  Fly to Japan (entry), arriving Wed 2027-06-02
+
+    Thu 2027-08-05  Vet, in Japan
+      Rex: Rabies vaccination, booster
+          earliest Mon 2027-08-02, latest Mon 2027-12-20
+
+    Tue 2028-08-01  Fly to Ireland (entry), arriving Tue 2028-08-01
+
+
+    VET'S CHECKLIST, as of Fri 2027-01-08
+    Each window is as wide as the rules allow. Moving a step within it may move others too.
+
+    Rex, born Sun 2023-04-02
+      [x] Sun 2026-12-20  Rabies vaccination (rabies)
+      [ ] Thu 2027-08-05  Rabies vaccination, booster (rabies), in Japan
+          earliest Mon 2027-08-02, latest Mon 2027-12-20
+          rabies cover only until Mon 2027-12-20
+
+
+    FLIGHT DELAY
+    The plan can absorb a delay of up to 3 days. One day more would break:
+      For Rex, Ireland (entry): rabies cover only until Fri 2028-08-04
+    """
+  with_examples(() => {
+    expect run_on(trip, rules) == CommandResult { stdout: "{printed}\n" }
+  })
+}
+
+test "a booster that's a day late starts afresh" with scenarios {
+  trip = """
+    leave 2027-06-01 arrive 2027-06-02 enter Japan
+    pet Rex born 2023-04-02
+      done rabies 2025-01-10
+      done titre 2025-03-01
+      done rabies 2026-01-10 until 2029-01-10
+    pet Bo born 2023-04-02
+      done rabies 2025-01-10
+      done titre 2025-03-01
+      done rabies 2026-01-11 until 2029-01-11
+    """
+  printed = """
+    OWNER'S CALENDAR, as of Fri 2027-01-08
+    Each window is as wide as the rules allow. Moving a step within it may move others too.
+
+    Rex so far
+      Done: Rabies vaccination, Fri 2025-01-10
+      Done: Blood test, Sat 2025-03-01
+      Done: Rabies vaccination, booster, Sat 2026-01-10
+
+    Bo so far
+      Done: Rabies vaccination, Sun 2026-01-11
+      Doesn't count: Rabies vaccination, Fri 2025-01-10
+          rabies cover only until Sat 2026-01-10
+      Doesn't count: Blood test, Sat 2025-03-01
+          Japan (entry): titre at least 30 days after rabies [rules.txt:5]
+
+    Fri 2027-01-08  Vet, at home
+      Bo: Blood test
+          earliest Fri 2027-01-08, latest Thu 2027-03-04
+
+    Tue 2027-06-01  Fly to Japan (entry), arriving Wed 2027-06-02
+    """
+  with_examples(() => {
+    expect run_on(trip, japan_rules, options: " --only calendar")
+      == CommandResult { stdout: "{printed}\n" }
+  })
+}
+
+test "a later record is the first dose if an earlier one is out of order" with scenarios {
+  trip = """
+    leave 2027-01-15 arrive 2027-01-15 enter France
+    pet Rex born 2023-04-02
+      done rabies 2026-02-02
+      done microchip 2026-11-16
+      done rabies 2027-01-04
+    """
+  rules = """
+    step microchip by vet: Implant a microchip
+    step rabies by vet lasts 365 days: Rabies vaccination
+    enter France
+      rabies after microchip
+      rabies at least 21 days before arrival
+    """
+  printed = """
+    NO PLAN
+    The trip is too soon. The first departure that works is Mon 2027-01-25, 10 days later.
+
+    What prevents it for Rex
+      Doesn't count: Rabies vaccination, Mon 2026-02-02
+          France (entry): rabies after microchip [rules.txt:4]
+      1. The first record of microchip is from Mon 2026-11-16.
+      2. France (entry): rabies after microchip [rules.txt:4]
+         So rabies can't be before Mon 2026-11-16. Its next record is from Mon 2027-01-04.
+      3. France (entry): rabies at least 21 days before arrival [rules.txt:5]
+         So the arrival in France can't be before Mon 2027-01-25, but it's on Fri 2027-01-15, 10 days too early.
+    """
+  with_examples(() => {
+    expect run_on(trip, rules) == CommandResult { exit_code: 1, stdout: "{printed}\n" }
+  })
+}
+
+test "a record is kept alive, and a pet with none gets no booster" with scenarios {
+  trip = """
+    leave 2028-06-01 arrive 2028-06-01 enter France
+    closed vet saturday sunday
+    pet Rex born 2023-04-02
+      done rabies 2026-03-02
+    pet Mochi born 2026-10-20
+    """
+  rules = """
+    step rabies by vet lasts 365 days: Rabies vaccination
+    enter France
+      rabies at least 21 days before arrival
+    """
+  printed = """
+    OWNER'S CALENDAR, as of Fri 2027-01-08
+    Each window is as wide as the rules allow. Moving a step within it may move others too.
+
+    Rex so far
+      Done: Rabies vaccination, Mon 2026-03-02
+
+    Fri 2027-01-08  Vet, at home
+      Rex: Rabies vaccination, booster
+          earliest Fri 2027-01-08, latest Tue 2027-03-02
+
+    Mon 2027-06-07  Vet, at home
+      Rex: Rabies vaccination, booster
+          earliest Wed 2027-06-02, latest Wed 2028-03-01
+      Mochi: Rabies vaccination
+          earliest Wed 2027-06-02, latest Thu 2028-05-11
+
+    Thu 2028-06-01  Fly to France (entry), arriving Thu 2028-06-01
+
+
+    VET'S CHECKLIST, as of Fri 2027-01-08
+    Each window is as wide as the rules allow. Moving a step within it may move others too.
+
+    Rex, born Sun 2023-04-02
+      [x] Mon 2026-03-02  Rabies vaccination (rabies)
+      [ ] Fri 2027-01-08  Rabies vaccination, booster (rabies), at home
+          earliest Fri 2027-01-08, latest Tue 2027-03-02
+          rabies cover only until Tue 2027-03-02
+      [ ] Mon 2027-06-07  Rabies vaccination, booster (rabies), at home
+          earliest Wed 2027-06-02, latest Wed 2028-03-01
+          rabies cover only until Sat 2028-01-08
+
+    Mochi, born Tue 2026-10-20
+      [ ] Mon 2027-06-07  Rabies vaccination (rabies), at home
+          earliest Wed 2027-06-02, latest Thu 2028-05-11
+          France (entry): rabies at least 21 days before arrival
+
+
+    FLIGHT DELAY
+    The plan can absorb a delay of up to 5 days. One day more would break:
+      For Rex, France (entry): rabies cover only until Tue 2028-06-06
+      For Mochi, France (entry): rabies cover only until Tue 2028-06-06
+    """
+  with_examples(() => {
+    expect run_on(trip, rules) == CommandResult { stdout: "{printed}\n" }
+  })
+}
+
+test "in transit, cover has to last until the pet flies on" with scenarios {
+  trip = """
+    leave 2027-03-01 arrive 2027-03-01 transit France
+    leave 2027-03-02 arrive 2027-03-03 enter Iceland
+    pet Rex born 2023-04-02
+      done rabies 2026-03-01
+    pet Bo born 2023-04-02
+      done rabies 2026-03-02
+    """
+  rules = """
+    step rabies by vet lasts 365 days: Rabies vaccination
+    transit France
+      rabies at least 21 days before arrival
+    enter Iceland
+      nothing required
+    """
+  printed = """
+    OWNER'S CALENDAR, as of Fri 2027-01-08
+    Each window is as wide as the rules allow. Moving a step within it may move others too.
+
+    Rex so far
+      Done: Rabies vaccination, Sun 2026-03-01
+
+    Bo so far
+      Done: Rabies vaccination, Mon 2026-03-02
+
+    Fri 2027-01-08  Vet, at home
+      Rex: Rabies vaccination, booster
+          earliest Fri 2027-01-08, latest Mon 2027-03-01
+
+    Mon 2027-03-01  Fly to France (transit), arriving Mon 2027-03-01
+
+    Tue 2027-03-02  Fly to Iceland (entry), arriving Wed 2027-03-03
+
+
+    VET'S CHECKLIST, as of Fri 2027-01-08
+    Each window is as wide as the rules allow. Moving a step within it may move others too.
+
+    Rex, born Sun 2023-04-02
+      [x] Sun 2026-03-01  Rabies vaccination (rabies)
+      [ ] Fri 2027-01-08  Rabies vaccination, booster (rabies), at home
+          earliest Fri 2027-01-08, latest Mon 2027-03-01
+          rabies cover only until Mon 2027-03-01
+
+    Bo, born Sun 2023-04-02
+      [x] Mon 2026-03-02  Rabies vaccination (rabies)
+
+
+    FLIGHT DELAY
+    The plan can absorb no delay. One day more would break:
+      For Bo, France (transit): rabies cover only until Tue 2027-03-02
+    """
+  with_examples(() => {
+    expect run_on(trip, rules) == CommandResult { stdout: "{printed}\n" }
+  })
+}

@@ -1,5 +1,5 @@
 // Expands the requirements of the itinerary's countries into tasks, and constraints on their days.
-// These are the same for every pet.
+// These are the same for every pet, until its boosters are added.
 part boosters
 
 import graph
@@ -7,14 +7,18 @@ import ./choices { Choices }
 import ./cover { Border, Course, Dose, Setback }
 import ./days { Day, Span }
 import ./itinerary { Journey }
-import ./network { Limit, Network }
+import ./network { Condition, Limit, Network }
 import ./rules { Point, Rule, Step }
 import ./source { Mistake }
 import ./trip { Closure, Pet, Trip }
 
 // One doing of a step. `flights` go to the countries that ask for it, and `after` has the tasks
 // that must come before it.
-pub data Task { step: Step, flights: List<Size> = [], after: List<Size> = [] }
+pub data Task { step: Step, flights: List<Size> = [], after: List<Size> = [], role: Role = :first }
+
+// The rules' orders and waits are about the first doing of a step. If that's a record of a step
+// that lasts, the last record has a task too, since the boosters go on from there.
+pub type Role = first | recorded(Dose) | booster
 
 pub type Event = task(Size) | birth | takeoff(Size) | landing(Size)
 
@@ -36,6 +40,9 @@ pub data Constraint { source: Event, target: Event, gap: Int, flight: Size, caus
 // Whether it says that a task has to be done in time for a flight.
 pub fn Constraint.is_deadline(self) -> Bool { @target.is_flight() }
 
+// A constraint that only applies if the task `next` is after the pet sets off for its country.
+pub data Proviso { constraint: Constraint, next: Size }
+
 pub type Needs {
   pub readonly tasks: List<Task>,  // Each comes after the tasks that it has to follow.
   pub readonly journeys: List<Journey>,
@@ -44,6 +51,7 @@ pub type Needs {
   // These bind a step that lasts, but not its first dose. Each is about the latest dose that the
   // pet has had when it sets off for the country.
   pub readonly renewals: List<Constraint> = [],
+  pub readonly provisos: List<Proviso> = [],
 }
 
 // A step's name, and its flight if it's done for each border.
@@ -201,7 +209,11 @@ pub fn Needs.network(self, trip: Trip, pet: Pet) -> Network {
     events.push(choices.only(flight.arrives))
   }
 
-  Network { events, limits: @constraints.map(constraint => @limit(constraint)) }
+  Network {
+    events,
+    limits: @constraints.map(constraint => @limit(constraint)),
+    conditions: @provisos.map(proviso => @condition(trip, proviso)),
+  }
 }
 
 // Whether the network has a limit for each constraint, and only its tasks can be booked.
@@ -224,8 +236,11 @@ pub fn Needs.limit(self, constraint: Constraint) -> Limit {
 }
 
 fn Needs.choices_for(self, task: Size, trip: Trip, pet: Pet) -> Choices {
-  Task { step, flights, .. } = @tasks[task]
+  Task { step, flights, role, .. } = @tasks[task]
+  if role is :recorded(dose) { return choices.only(dose.day) }
   var found = @openings(trip, step, flights[0])
+  if role is :booster { return found }
+
   found.settled = pet.records.filter(record => record.step == step.name).map(record => record.day)
   if @course(trip, task) is some(course) {
     keep_alive(edit found, course, recorded_doses(pet, step))

@@ -87,7 +87,12 @@ pub fn make(trip: Trip, needs: Needs, wanted_delay: Size) -> Outcome {
 // Returns one pet's own needs and outlook, given its outlook for the needs that all the pets share.
 fn with_cover(trip: Trip, needs: Needs, pet: Pet, outlook: Outlook) -> (Needs, Outlook) {
   rejections = history.not_kept_alive(trip, needs, pet) + outlook.rejections
-  (needs, Outlook { ..outlook, rejections })
+  if needs.renewals.is_empty() { return (needs, Outlook { ..outlook, rejections }) }
+
+  own = needs.with_boosters(trip, pet, outlook.windows.map(window => window?.last))
+  boosted =
+    windows.narrow(trip, own, pet) else panic("the latest first doses can have those boosters")
+  (own, Outlook { ..boosted, rejections })
 }
 
 fn assemble(own_needs: [Needs], outlooks: [Outlook], wanted_delay: Size) -> Plan {

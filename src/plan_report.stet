@@ -2,20 +2,32 @@
 import ./appointments { Appointment, Booking }
 import ./days { Day }
 import ./itinerary
-import ./needs { Needs, Task }
+import ./needs { Needs, Task, recorded_doses }
 import ./plan { PetPlan, Plan, doings }
-import ./trip { Trip }
+import ./trip { Pet, Trip }
 import ./windows { Window }
 import ./wording
 
 const window_note =
   "Each window is as wide as the rules allow. Moving a step within it may move others too.\n"
 
-// The doings that a pet's records stand for, each with its tasks and its day.
-fn past_doings(pet: PetPlan) -> List<(List<Task>, Day)> {
-  doings(pet.needs, pet.entries)
-    .filter(tasks => pet.entries[tasks[0]].window is none)
-    .map(tasks => (tasks.map(task => pet.needs.tasks[task]), pet.entries[tasks[0]].day))
+// The doings that a pet's records stand for, each with its tasks and its day. Every record after a
+// first dose is a booster.
+fn past_doings(pet: Pet, planned: PetPlan) -> List<(List<Task>, Day)> {
+  tasks = planned.needs.tasks
+  firsts = doings(planned.needs, planned.entries)
+    .filter(doing => planned.entries[doing[0]].window is none and tasks[doing[0]].role is :first)
+    .map(doing => (doing.map(task => tasks[task]), planned.entries[doing[0]].day))
+
+  var found = copy firsts
+  for (doing, first_day) in firsts {
+    if doing[0].step.lasts is none { continue }
+    for dose in recorded_doses(pet, doing[0].step).filter(it => it.day > first_day) {
+      found.push(([Task { ..doing[0], role: :recorded(dose) }], dose.day))
+    }
+  }
+
+  found.sorted_by(((_, day)) => day)
 }
 
 fn place(trip: Trip, needs: Needs, day: Day) -> Text {
@@ -31,7 +43,7 @@ pub fn calendar(trip: Trip, needs: Needs, plan: Plan) -> Text {
   var text = "OWNER'S CALENDAR, as of {days.show(trip.today)}\n{window_note}"
   for index, pet in plan.pets {
     var past = ""
-    for (tasks, day) in past_doings(pet) {
+    for (tasks, day) in past_doings(trip.pets[index], pet) {
       past.add("  Done: {wording.title(trip, tasks)}, {days.show(day)}\n")
     }
 
@@ -85,7 +97,7 @@ pub fn checklist(trip: Trip, needs: Needs, plan: Plan) -> Text {
     rejected = pet.rejections.filter(it => needs.tasks[it.task].step.provider is :vet)
     text.add(wording.rejections(trip, needs, rejected))
 
-    done = past_doings(pet).filter(((tasks, _)) => tasks[0].step.provider is :vet)
+    done = past_doings(trip.pets[index], pet).filter(((tasks, _)) => tasks[0].step.provider is :vet)
     for (tasks, day) in done { text.add("  [x] {checklist_heading(trip, tasks, day)}\n") }
 
     text.add(to_do[index])
@@ -107,6 +119,11 @@ fn checklist_item(trip: Trip, pet: PetPlan, booking: Booking) -> Text {
   name = tasks[0].step.name
   var text = "  [ ] {checklist_heading(trip, tasks, day)}, {place(trip, pet.needs, day)}\n"
   text.add("      {limits(booking.window)}\n")
+  if tasks[0] is Task { role: :booster, after: [previous], .. } {
+    until = pet.entries[previous].day + pet.needs.tasks[previous].cover_days()
+    return "{text}      {wording.cover(name, until)}\n"
+  }
+
   for flight in tasks.flat_map(task => task.flights).map(index => trip.flights[index]) {
     for rule in flight.rules {
       if rule.earlier == :step(name) or rule.later == :step(name) {

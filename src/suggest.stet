@@ -9,7 +9,7 @@ import ./days { Day, Span }
 import ./delay
 import ./needs { Needs }
 import ./network { Condition, Limit, Network }
-import ./rules { Provider }
+import ./rules { Step }
 import ./windows { Outlook }
 
 // Given each pet's needs and outlook, returns a schedule for each pet's network.
@@ -41,21 +41,22 @@ fn choose(
     for task, window in outlook.windows {
       if window is none { continue }
       step = needs[pet].tasks[task].step
-      due.push(Due { event: starts[pet] + task, pet, step: step.name, provider: step.provider })
+      due.push(Due { event: starts[pet] + task, pet, step })
     }
 
     starts.push(starts[pet] + outlook.network.events.size)
   }
 
-  _ = gather(edit joint, due.group_by(it => (it.pet, it.step)).values())
-  gathered = gather(edit joint, due.group_by(it => it.provider).values())
+  repeated = due.filter(it => it.step.is_per_border)
+  _ = gather(edit joint, repeated.group_by(it => (it.pet, it.step.name[..])).values())
+  gathered = gather(edit joint, due.group_by(it => it.step.provider).values())
   List.filled_by(outlooks.size, pet => {
     with_latest_records(outlooks[pet], gathered[starts[pet]..starts[pet + 1]])
   })
 }
 
 // A task that's still to be done, and its event in the joint network.
-data Due { event: Size, pet: Size, step: Text, provider: Provider }
+data Due { event: Size, pet: Size, step: Step }
 
 fn flight_days(needs: Needs) -> List<Span> {
   needs.journeys.map(journey => Span {

@@ -29,6 +29,7 @@ pub fn requirement(trip: Trip, constraint: Constraint) -> Text {
 // The title of one doing of a step, which may serve the tasks of several borders.
 pub fn title(trip: Trip, tasks: [Task]) -> Text {
   step = tasks[0].step
+  if tasks[0].role is not :first { return "{step.title}, booster" }
   if not step.is_per_border { return step.title }
   countries = tasks.flat_map(task => task.flights).map(flight => trip.flights[flight].country)
   "{step.title} for {countries.join(" and ")}"
