@@ -25,13 +25,20 @@ pub fn passes(trip: Trip, required: [Task], plan: Plan) -> Bool {
       crossing = Crossing {
         flights: trip.flights,
         flight,
-        born: pet.born,
+        pet,
         tasks,
         entries,
         turns: turns[index],
       }
 
       if not trip.flights[flight].rules.all(rule => crossing.meets(rule)) { return false }
+      for task in required {
+        if task.step.lasts is not none
+            and task.flights.has(flight)
+            and not crossing.is_covered(task.step.name) {
+          return false
+        }
+      }
     }
   }
 
@@ -95,7 +102,7 @@ fn flights_taken(flights: [Flight], day: Day) -> Int? {
 type Crossing {
   flights: [Flight],
   flight: Size,
-  born: Day,
+  pet: read Pet,
   tasks: [Task],
   entries: [Entry],
   turns: [Size?],
@@ -116,15 +123,56 @@ fn Crossing.meets(self, rule: Rule) -> Bool {
     and first.order <= second.order
 }
 
+// One dose of a step that lasts, and the last day of its cover.
+data Given { when: When, until: Int }
+
+// Returns the first dose that counts and every later one, in the order that the pet has them.
+fn Crossing.doses(self, name: Str) -> List<Given>? {
+  first = try @find(:step(name))
+  var found = List<Given>()
+  for record in @pet.records {
+    if first == past(first.day) and record.step == name and record.day >= first.day {
+      found.push(Given { when: past(record.day), until: try record.until })
+    }
+  }
+
+  for at, task in @tasks {
+    if task.step.name == name and @turns[at] is not none {
+      when = try @when(at)
+      found.push(Given { when, until: when.day + try task.step.lasts })
+    }
+  }
+
+  found.sort_by(it => (it.when.order, it.when.day))
+  if found.first()?.when == first { found } else { none }
+}
+
+// Returns the latest dose that the pet has had when it sets off for this country.
+fn Crossing.latest_dose(self, name: Str) -> Given? {
+  copy try (try @doses(name)).last_where(it => it.when.order.0 <= @flight)
+}
+
+fn Crossing.is_covered(self, name: Str) -> Bool {
+  doses = @doses(name) else return false
+  for at in 1..doses.size {
+    if not (doses[at - 1].when.day < doses[at].when.day <= doses[at - 1].until) { return false }
+  }
+
+  end = @find(if @flights[@flight].visit is :transit { :exit } else { :arrival })
+  (@latest_dose(name), end) is (some(dose), some(last)) and last.day <= dose.until
+}
+
+fn Crossing.when(self, task: Size) -> When? {
+  day = @entries[task].day
+  turn = @turns[task] else return past(day)
+  When { day, order: (try flights_taken(@flights, day), turn) }
+}
+
 fn Crossing.find(self, point: Point) -> When? {
   match point {
-    :step(name) => {
-      task = try @tasks.find_where(it => it.step.name == name and it.flights.has(@flight))
-      day = @entries[task].day
-      turn = @turns[task] else return past(day)
-      When { day, order: (try flights_taken(@flights, day), turn) }
-    }
-    :birth => past(@born)
+    :step(name) =>
+      @when(try @tasks.find_where(it => it.step.name == name and it.flights.has(@flight)))
+    :birth => past(@pet.born)
     :departure => {
       last_stay = @flights[..@flight].find_last_where(it => it.visit is :enter) else -1
       flown(@flights[last_stay + 1].leaves)

@@ -119,3 +119,35 @@ test "dates in order don't pass if the date line puts their places out of order"
   expect passes(parsed, expand(parsed).tasks, Plan { pets: [pet], appointments: visits })
     == is_in_order
 }
+
+// Whether Rex passes with this first dose and boosters. His cover runs out on 2027-03-01.
+fn accepts_doses(first: Entry, boosters: [Str], rule: Str = "jab before arrival") -> Bool {
+  parsed = trip_of(
+    "enter A\n{rule}\nenter B\njab before arrival",
+    """
+      leave 2027-06-01 arrive 2027-06-02 enter A
+      leave 2028-05-31 arrive 2028-06-01 enter B
+      pet Rex born 2020-01-01
+      done jab 2024-01-01
+      done jab 2025-06-01
+      done jab 2026-03-01
+      """,
+  )
+
+  // This has tasks for the first dose, the last record and two boosters.
+  needs = expand(parsed).with_boosters(parsed, parsed.pets[0], [none])
+  entries = [first, done("2026-03-01")] + boosters.map(date => booked(date))
+  visits = [2, 3].map(task => vet_visit(entries[task].day, [Size(task)]))
+  pet = PetPlan { needs, entries, rejections: [], margin: none }
+  passes(parsed, expand(parsed).tasks, Plan { pets: [pet], appointments: visits })
+}
+
+test "cover has to be unbroken from the first dose to the last border" {
+  good = done(each("2025-06-01", "2026-03-01"))
+  expect accepts_doses(good, ["2027-03-01", "2027-06-02"])
+  expect accepts_doses(good, ["2027-01-08", "2028-01-08"])
+  expect not accepts_doses(done("2024-01-01"), ["2027-03-01", "2027-06-02"])
+  expect not accepts_doses(good, ["2027-03-02", "2027-06-02"])
+  expect not accepts_doses(good, ["2027-01-08", "2028-01-09"])
+  expect not accepts_doses(good, ["2027-03-01", "2027-06-01"])
+}
