@@ -117,10 +117,18 @@ fn flown(day: Day) -> When { When { day, order: (Int.max_value(), 0) } }
 
 fn Crossing.meets(self, rule: Rule) -> Bool {
   (some(first), some(second)) = (@find(rule.earlier), @find(rule.later)) else return false
-  gap = second.day - first.day
-  gap >= rule.min_days
-    and (rule.max_days is none or rule.max_days is some(most) and gap <= most)
+  var latest = first
+  if rule.earlier is :step(name) and rule.later is not :step(_) and @lasts(name) {
+    latest = (@latest_dose(name) else return false).when
+  }
+
+  second.day - first.day >= rule.min_days
+    and (rule.max_days is none or rule.max_days is some(most) and second.day - latest.day <= most)
     and first.order <= second.order
+}
+
+fn Crossing.lasts(self, name: Str) -> Bool {
+  @tasks.any(task => task.step.name == name and task.step.lasts is not none)
 }
 
 // One dose of a step that lasts, and the last day of its cover.

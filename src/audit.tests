@@ -151,3 +151,11 @@ test "cover has to be unbroken from the first dose to the last border" {
   expect not accepts_doses(good, ["2027-01-08", "2028-01-09"])
   expect not accepts_doses(good, ["2027-03-01", "2027-06-01"])
 }
+
+test "a maximum counts from the latest dose before setting off, and a minimum from the first" {
+  (first, boosters) = (done("2025-06-01"), ["2027-03-01", "2027-06-02"])
+  expect accepts_doses(first, boosters, "jab at most 93 days before arrival")
+  expect not accepts_doses(first, boosters, "jab at most 92 days before arrival")
+  expect accepts_doses(first, boosters, "jab at least 731 days before arrival")
+  expect not accepts_doses(first, boosters, "jab at least 732 days before arrival")
+}

@@ -32,10 +32,9 @@ pub fn Needs.course(self, trip: Trip, task: Size) -> Course? {
   Task { step, flights, role: :first, .. } = @tasks[task] else return none
   lasts = step.lasts else return none
   var borders = @renewals_of(task).map(it => {
-    Border {
-      sets_off: @journey_of(it.flight).leaves,
-      ask: :cover_through(flight_day(trip, it.source)),
-    }
+    day = flight_day(trip, it.source)
+    ask: Ask = if it.cause is :cover { :cover_through(day) } else { :dose_since(day + it.gap) }
+    Border { sets_off: @journey_of(it.flight).leaves, ask }
   })
 
   // Even with no flight to catch, cover that has run out by today is no use.
@@ -71,6 +70,8 @@ fn keep_alive(edit choices: Choices, course: Course, records: [Dose]) {
 // Returns the renewal that a setback breaks.
 pub fn Needs.broken_by(self, trip: Trip, task: Size, setback: Setback) -> Constraint {
   asked = @renewals_of(task)
+  if setback.too_old_for is some(border) { return asked[border] }
+
   until = setback.dose.until
   covers = asked.filter(it => it.cause is :cover)
   broken = covers.first_where(it => flight_day(trip, it.source) > until) else covers[0]
@@ -151,7 +152,8 @@ fn Needs.link_doses(edit self, doses: [Size], renewals: [Constraint]) {
 }
 
 fn Needs.applied_to(self, dose: Size, renewal: Constraint) -> Constraint {
-  Constraint { ..renewal, target: :task(dose), gap: -@tasks[dose].cover_days() }
+  gap = if renewal.cause is :cover { -@tasks[dose].cover_days() } else { renewal.gap }
+  Constraint { ..renewal, target: :task(dose), gap }
 }
 
 fn Needs.condition(self, trip: Trip, proviso: Proviso) -> Condition {

@@ -457,3 +457,33 @@ test "in transit, cover has to last until the pet flies on" with scenarios {
     expect run_on(trip, rules) == CommandResult { stdout: "{printed}\n" }
   })
 }
+
+test "a maximum calls for a booster while cover still runs" with scenarios {
+  trip = """
+    leave 2027-01-15 arrive 2027-01-15 enter France
+    pet Rex born 2023-04-02
+      done rabies 2025-06-02 until 2028-06-02
+    """
+  rules = """
+    step rabies by vet lasts 365 days: Rabies vaccination
+    enter France
+      rabies 21 to 365 days before arrival
+    """
+  printed = """
+    OWNER'S CALENDAR, as of Fri 2027-01-08
+    Each window is as wide as the rules allow. Moving a step within it may move others too.
+
+    Rex so far
+      Done: Rabies vaccination, Mon 2025-06-02
+
+    Fri 2027-01-08  Vet, at home
+      Rex: Rabies vaccination, booster
+          earliest Fri 2027-01-08, latest Fri 2027-01-15
+
+    Fri 2027-01-15  Fly to France (entry), arriving Fri 2027-01-15
+    """
+  with_examples(() => {
+    expect run_on(trip, rules, options: " --only calendar")
+      == CommandResult { stdout: "{printed}\n" }
+  })
+}

@@ -4,7 +4,7 @@ part boosters
 
 import graph
 import ./choices { Choices }
-import ./cover { Border, Course, Dose, Setback }
+import ./cover { Ask, Border, Course, Dose, Setback }
 import ./days { Day, Span }
 import ./itinerary { Journey }
 import ./network { Condition, Limit, Network }
@@ -141,13 +141,19 @@ fn Needs.add_rule(edit self, rule: Rule, earlier: Event, later: Event, flight: S
   })
 
   if rule.max_days is some(max_days) {
-    @constraints.push(Constraint {
+    expiry = Constraint {
       source: later,
       target: earlier,
       gap: -max_days,
       flight,
       cause: :expiry(rule),
-    })
+    }
+
+    if later.is_flight() and earlier is :task(task) and @tasks[task].step.lasts is not none {
+      @renewals.push(expiry)
+    } else {
+      @constraints.push(expiry)
+    }
   }
 
   if (earlier, later) is (:task(first), :task(second)) { @tasks[second].after.push_unique(first) }

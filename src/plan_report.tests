@@ -190,3 +190,26 @@ test "a record that boosters can't keep alive is given the last day that they co
   )
   expect text.contains("Rex: Vaccination\n      earliest Wed 2028-02-02, latest Thu 2028-06-01\n")
 }
+
+test "either of two boosters may be the one that meets a maximum" {
+  // For A, a dose is needed from 05-03 to 06-01. The second booster can't be that early if it's to
+  // last until B.
+  rules = "enter A\njab at most 30 days before arrival\nenter B\njab before arrival"
+  (arrival, windows) = each(
+    (
+      "2028-06-01",
+      ["Mon 2027-05-03, latest Sat 2027-05-15", "Wed 2027-06-02, latest Sun 2028-05-14"],
+    ),
+    (
+      "2028-05-20",
+      ["Fri 2027-01-08, latest Sat 2027-05-15", "Fri 2027-05-21, latest Sun 2028-05-14"],
+    ),
+  )
+  text = calendar_of(rules, """
+    leave 2027-06-01 arrive 2027-06-02 enter A
+    leave {arrival} arrive {arrival} enter B
+    pet Rex born 2020-01-01
+    done jab 2026-05-15
+    """)
+  expect text.lines().filter_map(it => it.strip_prefix("      earliest ")) == windows
+}
