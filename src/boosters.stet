@@ -21,11 +21,6 @@ pub fn flight_day(trip: Trip, event: Event) -> Day {
   }
 }
 
-// Returns the journey that this flight is a part of.
-pub fn Needs.journey_of(self, flight: Size) -> Journey {
-  @journeys.first_where(it => flight <= it.last_flight) else panic("a trip ends with an entry")
-}
-
 // Returns none unless the task is the first dose of a step that lasts. There's a border for each of
 // its renewals.
 pub fn Needs.course(self, trip: Trip, task: Size) -> Course? {
@@ -131,16 +126,7 @@ fn Needs.link_doses(edit self, doses: [Size], renewals: [Constraint]) {
     @constraints.push(Constraint { source, target, gap, flight, cause: :cover })
   }
 
-  if @tasks[last].role is :booster {
-    target = Event.takeoff(@journey_of(flight).first_flight)
-    @constraints.push(Constraint {
-      source: :task(last),
-      target,
-      gap: 0,
-      flight,
-      cause: :setting_off,
-    })
-  }
+  if @tasks[last].role is :booster { @constraints.push(@setting_off(last, flight)) }
 
   // Which dose is the latest at a border can differ from plan to plan.
   for renewal in renewals {

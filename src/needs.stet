@@ -109,7 +109,7 @@ pub fn expand(trip: Trip) -> Needs {
         later = event_at(trip, keys, rule.later, journey, flight)
         needs.add_rule(rule, earlier, later, flight)
         for event in [earlier, later] {
-          if event is :task(task) { needs.require_task(task, trip, journey, flight) }
+          if event is :task(task) { needs.require_task(task, trip, flight) }
         }
       }
     }
@@ -159,12 +159,22 @@ fn Needs.add_rule(edit self, rule: Rule, earlier: Event, later: Event, flight: S
   if (earlier, later) is (:task(first), :task(second)) { @tasks[second].after.push_unique(first) }
 }
 
-fn Needs.require_task(edit self, task: Size, trip: Trip, journey: Journey, flight: Size) {
+fn Needs.require_task(edit self, task: Size, trip: Trip, flight: Size) {
   if @tasks[task].flights.has(flight) { return }
   @tasks[task].flights.push(flight)
-  target = Event.takeoff(journey.first_flight)
-  @constraints.push(Constraint { source: :task(task), target, gap: 0, flight, cause: :setting_off })
+  @constraints.push(@setting_off(task, flight))
   @require_cover(task, trip, flight)
+}
+
+// Says that a task is done by the day that the pet sets off for this flight's country.
+pub fn Needs.setting_off(self, task: Size, flight: Size) -> Constraint {
+  target = Event.takeoff(@journey_of(flight).first_flight)
+  Constraint { source: :task(task), target, gap: 0, flight, cause: :setting_off }
+}
+
+// Returns the journey that this flight is a part of.
+pub fn Needs.journey_of(self, flight: Size) -> Journey {
+  @journeys[@journeys.partition_point(it => it.last_flight < flight)]
 }
 
 // Returns an event's position in a pet's network, where the tasks come first.

@@ -2,7 +2,7 @@
 import ./choices { Choices }
 import ./days { Day }
 import ./history { Attempt, Rejection, Review }
-import ./needs { Constraint, Event, Needs }
+import ./needs { Constraint, Event, Needs, flight_day }
 import ./network { Push }
 import ./trip { Flight, Pet, Trip }
 import ./windows
@@ -40,17 +40,23 @@ fn review_to_horizon(trip: Trip, needs: Needs, pet: Pet) -> Review {
 }
 
 // The pet must be one that has no plan.
-//
+pub fn explain(trip: Trip, needs: Needs, pet: Pet) -> Obstacle {
+  var found = explain_by_rules(trip, needs, pet)
+  found.rejections = history.not_kept_alive(trip, needs, pet) + found.rejections
+  chain =
+    unmet_maximum(trip, needs, pet) else chain_from_cover(trip, needs, found) else return found
+  Obstacle { ..found, start: chain[0].constraint.source, start_day: chain[0].source_day, chain }
+}
+
 // A search with the flights' deadlines would stop at the first that it breaks, perhaps halfway
 // along the chain. So this searches without them, and then takes the one that's missed by most.
-pub fn explain(trip: Trip, needs: Needs, pet: Pet) -> Obstacle {
+fn explain_by_rules(trip: Trip, needs: Needs, pet: Pet) -> Obstacle {
   relaxed = needs.without_deadlines()
   review = review_to_horizon(trip, relaxed, pet)
   events = review.network.events
-  lost = history.not_kept_alive(trip, needs, pet)
   first_choices = events.map(event => event.first_from(days.first_day))
   if first_choices.find_where(day => day is none) is some(task) {
-    return Obstacle { start: :task(task), start_day: none, chain: [], rejections: lost, events }
+    return Obstacle { start: :task(task), start_day: none, chain: [], rejections: [], events }
   }
 
   last = if review.earliest is some(schedule) {
@@ -63,8 +69,58 @@ pub fn explain(trip: Trip, needs: Needs, pet: Pet) -> Obstacle {
   moves = review.pushes.filter(push => push.target_day is not none)
   chain = abridged(relaxed, pushes_behind(relaxed, moves, last.constraint.source)) + [last]
   start = chain[0].constraint.source
-  rejections = lost + review.rejections
-  Obstacle { start, start_day: chain[0].source_day, chain, rejections, events }
+  Obstacle { start, start_day: chain[0].source_day, chain, rejections: review.rejections, events }
+}
+
+// Returns the chain for a maximum that no dose can meet, whether it's a first dose or a booster.
+fn unmet_maximum(trip: Trip, needs: Needs, pet: Pet) -> List<Link>? {
+  for expiry in needs.renewals {
+    Constraint { source, target: :task(task), gap, flight, cause: :expiry(_) } =
+      expiry else continue
+    step = needs.tasks[task].step
+    source_day = flight_day(trip, source)
+    if pet.records.any(it => it.step == step.name and it.day >= source_day + gap) { continue }
+
+    openings = Choices { ..needs.openings(trip, step, flight), closes: horizon(trip) }
+    link = Link {
+      constraint: expiry,
+      source_day,
+      target_day: openings.first_from(source_day + gap),
+    }
+
+    day = link.target_day else return [link]
+    if day > needs.journey_of(flight).leaves {
+      return [
+        link,
+        Link { constraint: needs.setting_off(task, flight), source_day: day, target_day: none },
+      ]
+    }
+  }
+
+  none
+}
+
+// If the chain has a first dose wait because the cover of a sooner one would run out, this returns
+// a chain that begins with that.
+fn chain_from_cover(trip: Trip, needs: Needs, found: Obstacle) -> List<Link>? {
+  for at in reverse 0..found.chain.size + 1 {
+    (event, bound, day): (Event, Int, Day?) = if found.chain.get(at - 1) is some(link) {
+      (link.constraint.target, link.source_day + link.constraint.gap, link.target_day)
+    } else {
+      (found.start, days.first_day, found.start_day)
+    }
+
+    :task(task) = event else continue
+    early = (needs.course(trip, task) else continue).too_early() else continue
+    if bound > early.last_day or found.events[task].settled.any(it => it == day) { continue }
+
+    var constraint = needs.broken_by(trip, task, early.setback)
+    source_day = flight_day(trip, constraint.source)
+    if constraint.cause is :lapse(_, _) { constraint.gap = early.setback.dose.day + 1 - source_day }
+    return [Link { constraint, source_day, target_day: day }] + found.chain[at..]
+  }
+
+  none
 }
 
 fn link_for(needs: Needs, push: Push) -> Link {

@@ -115,3 +115,68 @@ test "the steps aren't blamed if it's the flight that comes too late for them" {
       """,
   ) == "The trip can't be made, nor by putting it off for up to 5 years."
 }
+
+const short_jab = "step flu by vet lasts 10 days: Flu\nenter A"
+
+test "cover that no booster can keep up to the border" {
+  expect report(
+    "{short_jab}\nflu before arrival",
+    "done flu 2027-01-01\nclosed vet 2027-01-20 to 2027-02-02",
+  ) == """
+    NO PLAN
+    The trip is too soon. The first departure that works is Wed 2027-02-03, 2 days later.
+
+    What prevents it for Rex
+      Doesn't count: Flu, Fri 2027-01-01
+          flu cover only until Fri 2027-01-29
+      1. The date of the arrival in A is Tue 2027-02-02.
+      2. A (entry): flu cover only until Fri 2027-01-29
+         That's with a dose on Tue 2027-01-19, which no booster can follow in time.
+         So no day is left for flu.
+    """
+}
+
+test "a first dose that has to wait for the end of a closure, since its cover would lapse" {
+  expect report(
+    "{short_jab}\nflu after chip\nflu at least 14 days before arrival",
+    "done chip 2027-01-01\nclosed vet 2027-01-11 to 2027-01-20",
+  ) == """
+    NO PLAN
+    The trip is too soon. The first departure that works is Wed 2027-02-03, 2 days later.
+
+    What prevents it for Rex
+      1. The date of the arrival in A is Tue 2027-02-02.
+      2. A (entry): flu cover only until Wed 2027-01-20
+         That's with a dose on Sun 2027-01-10, which no booster can follow in time.
+         So flu can't be before Mon 2027-01-11. It can next be booked on Thu 2027-01-21.
+      3. A (entry): flu at least 14 days before arrival [rules:4]
+         So the arrival in A can't be before Thu 2027-02-04, but it's on Tue 2027-02-02, 2 days too early.
+    """
+}
+
+test "a maximum that no booster can meet" {
+  expect report(
+    "enter A\njab 3 to 5 days before arrival",
+    "done jab 2026-12-01\nclosed vet 2027-01-20 to 2027-02-02",
+  ) == """
+    NO PLAN
+    The trip is too soon. The first departure that works is Wed 2027-02-03, 2 days later.
+
+    What prevents it for Rex
+      Doesn't count: Vaccination, Tue 2026-12-01
+          A (entry): jab 3 to 5 days before arrival [rules:2]
+      1. The date of the arrival in A is Tue 2027-02-02.
+      2. A (entry): jab 3 to 5 days before arrival [rules:2]
+         So jab can't be before Thu 2027-01-28. It can next be booked on Wed 2027-02-03.
+      3. A (entry): its steps have to be done before the pet sets off
+         So the departure for A can't be before Wed 2027-02-03, but it's on Mon 2027-02-01, 2 days too early.
+    """
+}
+
+test "with a vet who has retired, the steps are only blamed if cover has run out already" {
+  (dose, is_blamed) = each(("2026-01-07", true), ("2026-01-08", false))
+  text =
+    report("enter A\njab before arrival", "done jab {dose}\nclosed vet 2027-01-01 to 9999-12-31")
+  expect text.contains("jab cover only until")
+  expect text.contains("Even with no flight to catch") == is_blamed
+}
