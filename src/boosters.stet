@@ -24,7 +24,7 @@ pub fn flight_day(trip: Trip, event: Event) -> Day {
 // Returns none unless the task is the first dose of a step that lasts. There's a border for each of
 // its renewals.
 pub fn Needs.course(self, trip: Trip, task: Size) -> Course? {
-  Task { step, flights, role: :first, .. } = @tasks[task] else return none
+  Task { step, role: :first, .. } = @tasks[task] else return none
   lasts = step.lasts else return none
   var borders = @renewals_of(task).map(it => {
     day = flight_day(trip, it.source)
@@ -37,13 +37,12 @@ pub fn Needs.course(self, trip: Trip, task: Size) -> Course? {
     borders.push(Border { sets_off: trip.today, ask: :cover_through(trip.today) })
   }
 
-  openings = @openings(trip, step, flights[flights.size - 1])
-  Course {
-    lasts,
-    borders,
-    openings: Choices { ..openings, closes: borders[borders.size - 1].sets_off },
-  }
+  closes = borders.map(it => it.sets_off).max() else panic("there's a border")
+  Course { lasts, borders, openings: Choices { ..@openings(trip, step, @last_flight()), closes } }
 }
+
+// A booster may be given during any stay before this flight.
+fn Needs.last_flight(self) -> Size { @journeys[@journeys.size - 1].last_flight }
 
 // Returns the records of a step that lasts, from first to last.
 pub fn recorded_doses(pet: Pet, step: Step) -> List<Dose> {
@@ -105,16 +104,17 @@ pub fn Needs.with_boosters(self, trip: Trip, pet: Pet, latest: [Day?]) -> Needs 
 }
 
 fn Needs.add_dose(edit self, first: Size, role: Role, previous: Size) -> Size {
-  Task { step, flights, .. } = @tasks[first]
   after: List<Size> = if role is :booster { [previous] } else { [] }
-  @tasks.push(Task { step, flights: flights.last_items(1), after, role })
+  @tasks.push(Task { step: @tasks[first].step, flights: [@last_flight()], after, role })
   @tasks.size - 1
 }
 
 // The constraints are in the order that lets one pass of a search go along the whole row of doses.
 fn Needs.link_doses(edit self, doses: [Size], renewals: [Constraint]) {
   last = doses[doses.size - 1]
-  flight = renewals[renewals.size - 1].flight
+
+  // Across the date line, the last journey may not be the one with the latest date.
+  flight = renewals.max_by(it => @journey_of(it.flight).leaves)?.flight else panic("a country asks")
   for at in 1..doses.size {
     (source, target) = (Event.task(doses[at - 1]), Event.task(doses[at]))
     @constraints.push(Constraint { source, target, gap: 1, flight, cause: :cover })

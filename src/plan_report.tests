@@ -213,3 +213,14 @@ test "either of two boosters may be the one that meets a maximum" {
     """)
   expect text.lines().filter_map(it => it.strip_prefix("      earliest ")) == windows
 }
+
+test "a booster may be on the last day at home, though a later flight has an earlier date" {
+  rules = "enter A\njab at most 0 days before departure\nenter B\njab before arrival"
+  text = calendar_of(rules, """
+    leave 2027-03-10 arrive 2027-03-09 enter A
+    leave 2027-03-09 arrive 2027-03-12 enter B
+    pet Rex born 2020-01-01
+    done jab 2026-12-01
+    """)
+  expect text.contains("Wed 2027-03-10  Vet, at home\n  Rex: Vaccination, booster\n")
+}
