@@ -21,6 +21,14 @@ pub fn flight_day(trip: Trip, event: Event) -> Day {
   }
 }
 
+// Returns the journey with the latest date, up to this flight's. The pet has had a dose when it
+// sets off for the flight's country if it's by that date, which the date line can put after its
+// own.
+pub fn Needs.latest_start(self, flight: Size) -> Journey {
+  @journeys.filter(it => it.first_flight <= flight).max_by(it => it.leaves)
+    else panic("the first journey has the first flight")
+}
+
 // Returns none unless the task is the first dose of a step that lasts. There's a border for each of
 // its renewals.
 pub fn Needs.course(self, trip: Trip, task: Size) -> Course? {
@@ -29,7 +37,7 @@ pub fn Needs.course(self, trip: Trip, task: Size) -> Course? {
   var borders = @renewals_of(task).map(it => {
     day = flight_day(trip, it.source)
     ask: Ask = if it.cause is :cover { :cover_through(day) } else { :dose_since(day + it.gap) }
-    Border { sets_off: @journey_of(it.flight).leaves, ask }
+    Border { sets_off: @latest_start(it.flight).leaves, ask }
   })
 
   // Even with no flight to catch, cover that has run out by today is no use.
@@ -37,7 +45,7 @@ pub fn Needs.course(self, trip: Trip, task: Size) -> Course? {
     borders.push(Border { sets_off: trip.today, ask: :cover_through(trip.today) })
   }
 
-  closes = borders.map(it => it.sets_off).max() else panic("there's a border")
+  closes = borders[borders.size - 1].sets_off
   Course { lasts, borders, openings: Choices { ..@openings(trip, step, @last_flight()), closes } }
 }
 
@@ -112,9 +120,7 @@ fn Needs.add_dose(edit self, first: Size, role: Role, previous: Size) -> Size {
 // The constraints are in the order that lets one pass of a search go along the whole row of doses.
 fn Needs.link_doses(edit self, doses: [Size], renewals: [Constraint]) {
   last = doses[doses.size - 1]
-
-  // Across the date line, the last journey may not be the one with the latest date.
-  flight = renewals.max_by(it => @journey_of(it.flight).leaves)?.flight else panic("a country asks")
+  flight = @latest_start(renewals[renewals.size - 1].flight).last_flight
   for at in 1..doses.size {
     (source, target) = (Event.task(doses[at - 1]), Event.task(doses[at]))
     @constraints.push(Constraint { source, target, gap: 1, flight, cause: :cover })
@@ -146,7 +152,7 @@ fn Needs.condition(self, trip: Trip, proviso: Proviso) -> Condition {
   Constraint { source, target, gap, flight, .. } = proviso.constraint
   Condition {
     source: proviso.next,
-    after: @journey_of(flight).leaves,
+    after: @latest_start(flight).leaves,
     target: @position(target),
     not_before: flight_day(trip, source) + gap,
   }
@@ -154,6 +160,6 @@ fn Needs.condition(self, trip: Trip, proviso: Proviso) -> Condition {
 
 // Returns the constraints that apply to a schedule.
 pub fn Needs.in_force(self, schedule: [Day]) -> List<Constraint> {
-  provided = @provisos.filter(it => schedule[it.next] > @journey_of(it.constraint.flight).leaves)
+  provided = @provisos.filter(it => schedule[it.next] > @latest_start(it.constraint.flight).leaves)
   @constraints + provided.map(it => it.constraint)
 }

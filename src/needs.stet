@@ -168,13 +168,9 @@ fn Needs.require_task(edit self, task: Size, trip: Trip, flight: Size) {
 
 // Says that a task is done by the day that the pet sets off for this flight's country.
 pub fn Needs.setting_off(self, task: Size, flight: Size) -> Constraint {
-  target = Event.takeoff(@journey_of(flight).first_flight)
+  journey = @journeys[@journeys.partition_point(it => it.last_flight < flight)]
+  target = Event.takeoff(journey.first_flight)
   Constraint { source: :task(task), target, gap: 0, flight, cause: :setting_off }
-}
-
-// Returns the journey that this flight is a part of.
-pub fn Needs.journey_of(self, flight: Size) -> Journey {
-  @journeys[@journeys.partition_point(it => it.last_flight < flight)]
 }
 
 // Returns an event's position in a pet's network, where the tasks come first.

@@ -89,7 +89,7 @@ fn unmet_maximum(trip: Trip, needs: Needs, pet: Pet) -> List<Link>? {
     }
 
     day = link.target_day else return [link]
-    if day > needs.journey_of(flight).leaves {
+    if day > needs.latest_start(flight).leaves {
       return [
         link,
         Link { constraint: needs.setting_off(task, flight), source_day: day, target_day: none },

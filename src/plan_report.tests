@@ -215,7 +215,10 @@ test "either of two boosters may be the one that meets a maximum" {
 }
 
 test "a booster may be on the last day at home, though a later flight has an earlier date" {
-  rules = "enter A\njab at most 0 days before departure\nenter B\njab before arrival"
+  rules = each(
+    "enter A\njab at most 0 days before departure\nenter B\njab before arrival",
+    "enter A\nnothing required\nenter B\njab at most 2 days before arrival",
+  )
   text = calendar_of(rules, """
     leave 2027-03-10 arrive 2027-03-09 enter A
     leave 2027-03-09 arrive 2027-03-12 enter B
