@@ -2,8 +2,8 @@
 
 ## Open questions
 - **Does cover have to last to the day of takeoff, if the flight lands on the day before?** Here it
-  only has to last to the local date of each landing, as an expiry `before arrival` does. So cover
-  until the 10th will do for a flight that leaves on the 11th and lands on the 10th.
+  does, to be safe: cover until the 10th won't do for a flight that leaves on the 11th and lands on
+  the 10th, in a country that asks for it. A booster is on time if its own local date is.
 
 ## Rules that must always hold
 1. If I keep to the suggested dates, every waiting period and expiry is met, in every country that

@@ -167,7 +167,9 @@ fn Crossing.is_covered(self, name: Str) -> Bool {
   }
 
   end = @find(if @flights[@flight].visit is :transit { :exit } else { :arrival })
-  (@latest_dose(name), end) is (some(dose), some(last)) and last.day <= dose.until
+  (some(dose), some(last)) = (@latest_dose(name), end) else return false
+  last.day <= dose.until
+    and @flights[..@flight + 1].all(it => max(it.leaves, it.arrives) <= dose.until)
 }
 
 fn Crossing.when(self, task: Size) -> When? {

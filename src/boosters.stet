@@ -5,7 +5,15 @@ part of needs
 fn Needs.require_cover(edit self, task: Size, trip: Trip, flight: Size) {
   lasts = @tasks[task].step.lasts else return
   is_transit = trip.flights[flight].visit is :transit
-  source: Event = if is_transit { :takeoff(flight + 1) } else { :landing(flight) }
+  var source: Event = if is_transit { :takeoff(flight + 1) } else { :landing(flight) }
+
+  // Across the date line, the pet may have been on a later date before then.
+  for earlier in 0..flight + 1 {
+    for event in [Event.takeoff(earlier), :landing(earlier)] {
+      if flight_day(trip, event) > flight_day(trip, source) { source = event }
+    }
+  }
+
   @renewals.push(Constraint { source, target: :task(task), gap: -lasts, flight, cause: :cover })
 }
 

@@ -227,3 +227,16 @@ test "a booster may be on the last day at home, though a later flight has an ear
     """)
   expect text.contains("Wed 2027-03-10  Vet, at home\n  Rex: Vaccination, booster\n")
 }
+
+test "cover has to last to the day of takeoff, though the flight lands on the day before" {
+  (until, needs_booster) = each(("2027-03-10", true), ("2027-03-11", false))
+  text = calendar_of(
+    "enter A\njab before arrival",
+    """
+      leave 2027-03-11 arrive 2027-03-10 enter A
+      pet Rex born 2020-01-01
+      done jab 2026-03-01 until {until}
+      """,
+  )
+  expect text.contains("Rex: Vaccination, booster") == needs_booster
+}
