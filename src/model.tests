@@ -14,7 +14,13 @@ const weekdays: [Str] = [
 pub type Anchor = step(Size) | birth | departure | arrival | exit
 pub data Demand { earlier: Anchor, later: Anchor, low: Int, high: Int? }
 pub data Leg { leaves: Int, arrives: Int, stays: Bool, demands: List<Demand> }
-pub data Dog { born: Int, records: List<(Size, Int)> }
+
+pub data Dog {
+  born: Int,
+  records: List<(Size, Int)>,
+  untils: Map<(Size, Int), Int> = Map(),  // For the records that have their own last day of cover.
+}
+
 pub type Doer = vet | authority | owner
 
 pub data World {
@@ -23,6 +29,8 @@ pub data World {
   doers: List<Doer> = [:vet, :vet, :authority],  // Who does each step.
   vet_rests_on: List<Int>,                       // Days of this week, and so of every week.
   holidays: List<(Doer, Int)>,
+  // If a step lasts, cover_model has the rest of its rules.
+  lasts: List<Int?> = [none, none, none],
 }
 
 // A step that needs a date, and its leg if it's done at each border.
@@ -30,7 +38,7 @@ pub type Slot = (Size, Size?)
 pub data When { day: Int, is_past: Bool }
 pub type Dates = List<When>  // In the order of the world's slots.
 
-fn random_world(edit rng: Rng) -> World {
+pub fn random_world(edit rng: Rng) -> World {
   var legs = List<Leg>(), day = rng.below(5)
   leg_count = 1 + rng.below(3)
   for index in 0..leg_count {
@@ -199,7 +207,8 @@ pub fn Demand.line(self) -> Text {
 }
 
 pub fn World.rules_text(self) -> Text {
-  var text = "step a by {@doers[0].name}: A\nstep b by {@doers[1].name}: B\n"
+  lasts = @lasts.map(it => it.map(days => " lasts {days} days") else "")
+  var text = "step a by {@doers[0].name}{lasts[0]}: A\nstep b by {@doers[1].name}{lasts[1]}: B\n"
   text.add("step c by {@doers[2].name} at each border: C\n")
   for index, leg in @legs {
     text.add("{leg.heading(index)}\n")
@@ -220,7 +229,10 @@ pub fn World.trip_text(self) -> Text {
 
   for index, dog in @dogs {
     text.add("pet Dog {index} born {date(dog.born)}\n")
-    for (step, day) in dog.records { text.add("done {step_names[step]} {date(day)}\n") }
+    for (step, day) in dog.records {
+      until = dog.untils.get((step, day)).map(last => " until {date(last)}") else ""
+      text.add("done {step_names[step]} {date(day)}{until}\n")
+    }
   }
 
   text
@@ -278,16 +290,21 @@ pub fn World.first_of_journey(self, leg: Size) -> Size {
   first
 }
 
-fn World.when(self, dog: Dog, slots: [Slot], dates: Dates, leg: Size, anchor: Anchor) -> When {
-  day = match anchor {
-    :step(step) => return dates[slots.find(slot(step, leg)) else panic("it has a slot")]
-    :birth => return When { day: dog.born, is_past: true }
+pub fn World.day_of(self, leg: Size, anchor: Anchor) -> Int {
+  match anchor {
+    :step(_) | :birth => panic("it isn't a flight's")
     :departure => @legs[@first_of_journey(leg)].leaves
     :arrival => @legs[leg].arrives
     :exit => if leg == @legs.size - 1 { @legs[leg].arrives } else { @legs[leg + 1].leaves }
   }
+}
 
-  When { day, is_past: false }
+fn World.when(self, dog: Dog, slots: [Slot], dates: Dates, leg: Size, anchor: Anchor) -> When {
+  match anchor {
+    :step(step) => dates[slots.find(slot(step, leg)) else panic("it has a slot")]
+    :birth => When { day: dog.born, is_past: true }
+    else => When { day: @day_of(leg, anchor), is_past: false }
+  }
 }
 
 // It passes over the demands about any step that isn't in `slots`.
@@ -304,7 +321,12 @@ pub fn World.meets_demands(self, dog: Dog, slots: [Slot], dates: Dates) -> Bool 
       first = @when(dog, slots, dates, index, demand.earlier)
       second = @when(dog, slots, dates, index, demand.later)
       if second.day - first.day < demand.low { return false }
-      if demand.high is some(high) and second.day - first.day > high { return false }
+      is_about_latest_dose =
+        demand.earlier is :step(step) and @lasts[step] is not none and demand.later is not :step(_)
+      if not is_about_latest_dose and demand.high is some(high) and second.day - first.day > high {
+        return false
+      }
+
       if second.is_past and not first.is_past { return false }
       if first.day > setting_off { return false }
       if demand.later is :step(_) and second.day > setting_off { return false }
@@ -325,16 +347,22 @@ pub fn World.options(self, dog: Dog, wanted: Slot) -> List<When> {
     asking.any(leg => leg.demands.any(it => it.earlier == :step(step) and it.later is :step(_)))
   var options = dog.records.filter(it => it.0 == step).map(it => When { day: it.1, is_past: true })
   for day in 0..=@legs[first_leg].leaves + 2 {
-    is_closed =
-      @holidays.has((@doers[step], day)) or (@doers[step] is :vet and @vet_rests_on.has(day % 7))
-    flown = @legs_flown(day) else continue
-    is_out_of_turn = @legs[..flown].any(leg => leg.stays and leg.arrives > day)
-    if not is_closed and flown <= first_leg and not (is_out_of_turn and is_followed) {
+    if @can_book(step, day, is_followed or @lasts[step] is not none)
+        and @legs_flown(day) is some(flown)
+        and flown <= first_leg {
       options.push(When { day, is_past: false })
     }
   }
 
   options
+}
+
+pub fn World.can_book(self, step: Size, day: Int, is_followed: Bool) -> Bool {
+  is_closed =
+    @holidays.has((@doers[step], day)) or (@doers[step] is :vet and @vet_rests_on.has(day % 7))
+  flown = @legs_flown(day) else return false
+  is_out_of_turn = @legs[..flown].any(leg => leg.stays and leg.arrives > day)
+  not is_closed and not (is_out_of_turn and is_followed)
 }
 
 // Returns every way to give the dog's steps their dates.
@@ -380,16 +408,18 @@ pub fn World.first_working_shift(self) -> Int? {
   none
 }
 
-// Whether the dates still work if every flight is this many days late.
-pub fn World.survives(self, dog: Dog, dates: Dates, delay: Int) -> Bool {
-  misses_appointment = dates.any(it => {
+pub fn World.misses_appointment(self, dates: Dates, delay: Int) -> Bool {
+  dates.any(it => {
     not it.is_past
       and @legs_flown(it.day) is some(flown)
       and flown > 0
       and it.day < @legs[flown - 1].arrives + delay
   })
+}
 
-  not misses_appointment and @put_off(delay).meets_demands(dog, @slots(), dates)
+// Whether the dates still work if every flight is this many days late.
+pub fn World.survives(self, dog: Dog, dates: Dates, delay: Int) -> Bool {
+  not @misses_appointment(dates, delay) and @put_off(delay).meets_demands(dog, @slots(), dates)
 }
 
 // Whether the dog sets off, is in the air or in transit, or arrives on this date.

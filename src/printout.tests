@@ -11,6 +11,7 @@ pub data Item {
   when: When,
   place: Text = "",
   window: (Int, Int)? = none,
+  is_booster: Bool = false,
 }
 
 // A record that doesn't count, and the requirement that's given as the reason.
@@ -49,16 +50,16 @@ pub fn split(text: Str, separator: Str) -> (Text, Text) {
 
 pub fn number(text: Str) -> Size { Size(text.to_int() else panic("{text} isn't a number")) }
 
-// Reads a title such as "A" or "C for L0 and L2".
+// Reads a title such as "A", "A, booster" or "C for L0 and L2".
 fn item(dog: Size, title: Str, day: Int, is_past: Bool) -> Item {
   step = model.step_names.find(title[..1].lower_ascii()) else panic("{title} isn't a step")
   borders = title.words().filter_map(word => number(try word.strip_prefix("L")))
-  Item { dog, step, borders, when: When { day, is_past } }
+  Item { dog, step, borders, when: When { day, is_past }, is_booster: title.contains(", booster") }
 }
 
 // Reads a title and a date, as in "A, Fri 2027-01-08".
 pub fn record(dog: Size, text: Str) -> Item {
-  (title, date) = split(text, ", ")
+  (title, some(date)) = text.cut_last_text(", ") else panic("{text} lacks a date")
   item(dog, title, day_at(date), is_past: true)
 }
 

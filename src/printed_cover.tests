@@ -1,0 +1,195 @@
+// Compares what's printed with the model, for trips with steps that last.
+import ./cover_model { Plan, doses }
+import ./helpers { trip_of }
+import ./model { When, World }
+import ./needs { expand }
+import ./plan
+import ./plan_report
+import ./printout { Calendar, Checklist, Item, Rejected, shown }
+
+fn slots_served(world: World, item: Item) -> List<Size> {
+  slots = world.slots()
+  List.filled_by(slots.size, it => Size(it)).filter(at => {
+    slots[at].0 == item.step
+      and (slots[at].1 is none or item.borders.any(leg => slots[at].1 == leg))
+  })
+}
+
+fn items_of(dog: Size, calendar: Calendar) -> List<Item> {
+  (calendar.done + calendar.visits.map(it => it.item)).filter(it => it.dog == dog)
+}
+
+fn printed_plan(world: World, items: [Item]) -> Plan {
+  var found = Plan { dates: [], boosters: [] }
+  for at in 0..world.slots().size {
+    own = items.filter(it => slots_served(world, it).has(at))
+    expect not own[0].is_booster and own[1..].all(it => it.is_booster)
+    found.dates.push(own[0].when)
+    found.boosters.push(own[1..].filter(it => not it.when.is_past).map(it => it.when.day))
+  }
+
+  found
+}
+
+fn booster_count(of: Plan) -> Int { of.boosters.sum(it => it.size) }
+
+fn cover_words(step: Size, until: Int) -> Text {
+  "{model.step_names[step]} cover only until {shown(until)}"
+}
+
+// Returns the plans that count every record that any can, and then have the fewest boosters.
+fn best_plans(all_plans: [Plan]) -> List<Plan> {
+  counted = List.filled_by(all_plans[0].dates.size, at => all_plans.any(it => it.dates[at].is_past))
+  counting = all_plans.filter(it => it.dates.map(when => when.is_past) == counted)
+  fewest = counting.map(it => booster_count(it)).min()
+  counting.filter(it => booster_count(it) == fewest)
+}
+
+fn expect_exact_windows(world: World, items: [Item], suggested: Plan, best: [Plan]) {
+  for item in items.filter(it => not it.when.is_past) {
+    served = slots_served(world, item)
+    at = served[0]
+    days = if item.is_booster {
+      number = suggested.boosters[at].find(item.when.day) else panic("it was read from the items")
+      expect best.all(it => it.boosters[at].size == suggested.boosters[at].size)
+      best.map(it => it.boosters[at][number])
+    } else {
+      best
+        .filter(it => served.all(other => it.dates[other] == it.dates[at]))
+        .map(it => it.dates[at].day)
+    }
+
+    expect item.window?.0 == days.min() and item.window?.1 == days.max()
+  }
+}
+
+// The first dose is the latest record that fits, and each later dose is listed with the cover of
+// the one before it.
+fn expect_right_doses(
+  world: World,
+  dog: Size,
+  checklist: Checklist,
+  suggested: Plan,
+  best: [Plan],
+) {
+  for at, (step, _) in world.slots() {
+    if world.lasts[step] is none { continue }
+    given = doses(world, world.dogs[dog], step, suggested.dates[at], suggested.boosters[at])
+    listed = checklist.items.filter(((item, _)) => item.dog == dog and item.step == step)
+    expect listed.map(it => it.0.when) == given.map(it => it.when)
+    for number in 1..given.size {
+      if given[number].when.is_past { continue }
+      expect listed[number].1 == [cover_words(step, given[number - 1].until)]
+    }
+
+    booked = suggested.dates.filter(it => not it.is_past)
+    for other in best.filter(it => it.dates.filter(when => not when.is_past) == booked) {
+      expect other.dates[at].day <= suggested.dates[at].day
+    }
+  }
+}
+
+fn expect_right_rejections(world: World, dog: Size, calendar: Calendar, all_plans: [Plan]) {
+  pet = world.dogs[dog]
+  rejected = calendar.rejected.filter(it => it.item.dog == dog)
+  for Rejected { item, .. } in rejected {
+    expect not all_plans.any(it => it.dates[slots_served(world, item)[0]] == item.when)
+  }
+
+  for (step, day) in pet.records {
+    demands = world.legs.flat_map(leg => leg.demands).filter(it => it.names(step))
+    if world.lasts[step] is none or demands.is_empty() { continue }
+    record = When { day, is_past: true }
+    reasons =
+      rejected.filter(it => it.item.step == step and it.item.when == record).map(it => it.reason)
+    if not cover_model.fewest_boosters(world, pet, step, record).is_empty() {
+      expect not reasons.any(it => it.contains("cover only"))
+    } else if demands.all(it => it.high is none or it.later is :step(_)) {
+      expect reasons == [cover_words(step, cover_model.reach(world, pet, step, record))]
+    } else {
+      expect reasons.size == 1 and reasons[0].contains("cover only")
+    }
+  }
+}
+
+// Cover is named just if one more day would have the dog reach or leave a country without it.
+fn expect_right_culprit(world: World, dog: Size, suggested: Plan, stated: Int, text: Str) {
+  var lapses = List<Text>()
+  for at, (step, _) in world.slots() {
+    if world.lasts[step] is none { continue }
+    given = doses(world, world.dogs[dog], step, suggested.dates[at], suggested.boosters[at])
+    for index, leg in world.legs {
+      if not leg.demands.any(it => it.names(step)) { continue }
+      latest = cover_model.latest_before(world, index, given) else panic("the plan works")
+      if not cover_model.is_covered(world, index, latest, stated + 1) {
+        lapses.push("{leg.visit(index)}: {cover_words(step, latest.until)}")
+      }
+    }
+  }
+
+  named = text.lines().filter_map(line => line.strip_prefix("  For Dog {dog}, "))
+  if lapses.is_empty() {
+    expect not named.any(it => it.contains("cover"))
+  } else {
+    expect named is [line] and lapses.has(line)
+  }
+}
+
+fn keeps_off_travel_days(world: World, of: Plan) -> Bool {
+  days = of.dates.filter(it => not it.is_past).map(it => it.day) + of.boosters.flat_map(it => it)
+  not days.any(day => world.is_travel_day(day))
+}
+
+// Returns the number of boosters, or none if the world has no plan.
+fn expect_right_text(world: World, wanted_delay: Size) -> Int? {
+  parsed = trip_of(world.rules_text(), world.trip_text())
+  needed = expand(parsed)
+  all_plans = world.dogs.map(dog => cover_model.plans(world, dog))
+  :planned(made) = plan.make(parsed, needed, wanted_delay) else {
+    expect all_plans.any(it => it.is_empty())
+    return none
+  }
+
+  calendar = printout.calendar(plan_report.calendar(parsed, needed, made))
+  checklist = printout.checklist(plan_report.checklist(parsed, needed, made))
+  delay_text = plan_report.delay(parsed, made)
+  stated = printout.delay(delay_text) else 30
+  var boosters = 0, survived = 30, room: Int? = wanted_delay
+  for dog, pet in world.dogs {
+    items = items_of(dog, calendar)
+    suggested = printed_plan(world, items)
+    best = best_plans(all_plans[dog])
+    expect best.has(suggested)
+    expect_exact_windows(world, items, suggested, best)
+    expect_right_doses(world, dog, checklist, suggested, best)
+    expect_right_rejections(world, dog, calendar, all_plans[dog])
+    expect_right_culprit(world, dog, suggested, stated, delay_text)
+    boosters += booster_count(suggested)
+    survived = longest_delay(world, pet, suggested, survived)
+
+    calm = best.filter(it => keeps_off_travel_days(world, it))
+    expect calm.is_empty() or calm.has(suggested)
+    room = room.map(most => calm.map(it => longest_delay(world, pet, it, most)).max()) else none
+  }
+
+  expect stated == survived
+  if room is some(most) { expect min(stated, wanted_delay) == most }
+  boosters
+}
+
+fn longest_delay(world: World, dog: model.Dog, of: Plan, limit: Int) -> Int {
+  var most = 0
+  while most < limit and cover_model.survives(world, dog, of, most + 1) { most += 1 }
+
+  most
+}
+
+test "the printed doses, windows, reasons and delay agree with the model" {
+  set_time_limit(120s)
+  var counts = List<Int?>()
+  for index, world in cover_model.worlds(each(300..312), 400) {
+    counts.push(expect_right_text(world, index % 4))
+  }
+
+  expect counts.count(it => it is none) > 30 and counts.count(it => it is some(2..=99)) > 30
+}
