@@ -1,4 +1,5 @@
 // Compares the text of a refusal with the model, and follows its chain as a doubtful reader would.
+import ./cover_model
 import ./helpers { trip_of }
 import ./model { Anchor, Dog, Slot, When, World }
 import ./needs { expand }
@@ -71,12 +72,42 @@ fn is_next(found: Subject, bound: Int, day: Int?, rejected: [Item]) -> Bool {
 // The date at the end of a sentence.
 fn last_day(line: Str) -> Int { day_at(line.last_bytes("Fri 2027-01-08.".size)) }
 
+// Checks the three lines of a link that says when cover runs out. Returns its step, and the first
+// day that's left for it.
+fn expect_real_lapse(world: World, dog: Dog, lines: [Str]) -> (Subject, Int?) {
+  (visit, words) = split(split(lines[0], ". ").1, ": ")
+  (name, date) = split(words, " cover only until ")
+  (leg, until) = (number(visit[1..2]), day_at(date))
+  step = model.step_names.find(name) else panic("{name} isn't a step")
+  dose = When { day: day_at(split(lines[1], "with a dose on ").1), is_past: false }
+  expect world.legs[leg].demands.any(it => it.names(step))
+  expect world.can_book(step, dose.day, is_followed: true) and world.lasts[step] == until - dose.day
+  expect not cover_model.is_covered(world, leg, cover_model.Dose { when: dose, until }, 0)
+
+  reached: Int? = if lines[2].contains("no day is left") { none } else { last_day(lines[2]) }
+  expect reached is none or lines[2].contains("can't be before {shown(dose.day + 1)}.")
+  found = subject(world, dog, leg, :step(step))
+  for option in found.options.filter(it => not it.is_past) {
+    is_kept_alive = not cover_model.fewest_boosters(world, dog, step, option).is_empty()
+    expect is_kept_alive == (reached is some(first) and option.day >= first)
+  }
+
+  (found, reached)
+}
+
 // Each link follows from the one before, and the last leaves no day.
 fn expect_sound_chain(world: World, dog: Size, lines: [Str]) {
   rejected = lines.filter_map(it => printout.record(dog, try it.strip_prefix("  Doesn't count: ")))
   opening = lines.first_where(it => it.starts_with("  1. ")) else panic("there's no chain")
   var previous: Subject? = none, reached: Int? = last_day(opening)
   for at, line in lines {
+    if line.starts_with("     So ") and lines[at - 1].starts_with("     That's with a dose") {
+      (step, day) = expect_real_lapse(world, world.dogs[dog], lines[at - 2..])
+      previous = step
+      reached = day
+      continue
+    }
+
     (name, rest) = split(line.strip_prefix("     So ") else continue, " can't be before ")
     bound = day_at(rest)
     follows_gap = lines[at - 2].contains("push each other's dates")
@@ -154,4 +185,29 @@ test "the printed chains and the first departure that works agree with the model
   }
 
   expect weeks_later > 0 and hopeless > 5
+}
+
+test "chains and later departures allow for cover and boosters as the model does" {
+  set_time_limit(120s)
+  var lapses = 0
+  for world in cover_model.worlds(each(400..412), 150) {
+    text = refusal_text(world) else continue
+    parts = text.split_text("\nWhat prevents it for Dog ").list()
+    for shift in 1..=3 {
+      later = world.put_off(shift)
+      works = later.dogs.all(dog => not cover_model.plans(later, dog).is_empty())
+      expect works == parts[0].contains("that works is {shown(later.legs[0].leaves)},")
+      if works { break }
+    }
+
+    for index, dog in world.dogs {
+      chain = parts.first_where(it => it.starts_with("{index}\n"))
+      expect (chain is not none) == cover_model.plans(world, dog).is_empty()
+      if chain is some(found) { expect_sound_chain(world, index, found.lines()) }
+    }
+
+    lapses += text.count("That's with a dose")
+  }
+
+  expect lapses > 5
 }
