@@ -62,10 +62,20 @@ fn Needs.last_flight(self) -> Size { @journeys[@journeys.size - 1].last_flight }
 
 // Returns the records of a step that lasts, from first to last.
 pub fn recorded_doses(pet: Pet, step: Step) -> List<Dose> {
+  claim every later in 0..result.size {
+    every at in 0..later { result[at].day <= result[later].day }
+  }
+
   pet.records
     .filter(it => it.step == step.name)
     .map(it => Dose { day: it.day, until: it.until else panic("its step lasts") })
     .sorted_by(it => it.day)
+}
+
+pub spec fn lacks_lost_records(choices: Choices, course: Course, records: [Dose]) -> Bool {
+  every at, record in records {
+    if at < course.record_setbacks(records).size { not choices.settled.has(record.day) }
+  }
 }
 
 // Leaves just the first doses whose cover can be kept up to the last border.

@@ -57,17 +57,29 @@ pub spec fn Attempt.uses_none_of(self, rejections: [Rejection]) -> Bool {
 // Returns the records that a pet's network lacks, because their cover has lapsed or can't be kept
 // up.
 pub fn not_kept_alive(trip: Trip, needs: Needs, pet: Pet) -> List<Rejection> {
+  claim if needs.network(trip, pet) returns whole { lacks_all(whole, result) }
+
   var rejections = List<Rejection>()
   for task in 0..needs.tasks.size {
+    invariant if needs.network(trip, pet) returns whole { lacks_all(whole, rejections) }
+
     course = needs.course(trip, task) else continue
     records = recorded_doses(pet, needs.tasks[task].step)
     for at, setback in course.record_setbacks(records) {
+      invariant if needs.network(trip, pet) returns whole { lacks_all(whole, rejections) }
+
       constraint = needs.broken_by(trip, task, setback)
       rejections.push(Rejection { task, day: records[at].day, constraint })
     }
   }
 
   rejections
+}
+
+pub spec fn lacks_all(network: Network, rejections: [Rejection]) -> Bool {
+  every it in rejections {
+    it.task < network.events.size and not network.events[it.task].settled.has(it.day)
+  }
 }
 
 pub fn is_done(network: Network, schedule: [Day], task: Size) -> Bool {

@@ -204,6 +204,12 @@ pub fn Needs.without_flights(self) -> Needs {
 // Returns one pet's network, which has a limit for each constraint, in the same order.
 pub fn Needs.network(self, trip: Trip, pet: Pet) -> Network {
   claim @lines_up_with(result)
+  claim every task in 0..@tasks.size {
+    if @course(trip, task) is some(course) {
+      lacks_lost_records(result.events[task], course, recorded_doses(pet, @tasks[task].step))
+    }
+  }
+
   claim if pet.has_no_record_after(trip.today) { result.has_only_past_records() }
 
   var events = List.filled_by(@tasks.size, task => @choices_for(task, trip, pet))
@@ -248,6 +254,14 @@ pub fn Needs.limit(self, constraint: Constraint) -> Limit {
 }
 
 fn Needs.choices_for(self, task: Size, trip: Trip, pet: Pet) -> Choices {
+  claim if pet.has_no_record_after(trip.today) {
+    every day in result.settled { day <= result.opens }
+  }
+
+  claim if @course(trip, task) is some(course) {
+    lacks_lost_records(result, course, recorded_doses(pet, @tasks[task].step))
+  }
+
   Task { step, flights, role, .. } = @tasks[task]
   if role is :recorded(dose) { return choices.only(dose.day) }
   var found = @openings(trip, step, flights[0])

@@ -44,10 +44,15 @@ pub fn make(trip: Trip, needs: Needs, wanted_delay: Size) -> Outcome {
     plan.pets.size == trip.pets.size and every index, pet in trip.pets {
       windows.are_exact(
         plan.pets[index].entries.map(it => it.window),
-        needs,
-        needs.network(trip, pet),
+        plan.pets[index].needs,
+        plan.pets[index].needs.network(trip, pet),
       )
     }
+  }
+
+  // A pet's own needs only differ if some step lasts.
+  claim if result is :planned(plan) and needs.renewals.is_empty() {
+    every pet in plan.pets { pet.needs == needs }
   }
 
   claim if result is :planned(plan) {
@@ -86,6 +91,18 @@ pub fn make(trip: Trip, needs: Needs, wanted_delay: Size) -> Outcome {
 
 // Returns one pet's own needs and outlook, given its outlook for the needs that all the pets share.
 fn with_cover(trip: Trip, needs: Needs, pet: Pet, outlook: Outlook) -> (Needs, Outlook) {
+  proved require pet.has_no_record_after(trip.today)
+  proved require windows.are_exact(outlook.windows, needs, needs.network(trip, pet))
+  claim if needs.renewals.is_empty() { result.0 == needs }
+  claim windows.are_exact(result.1.windows, result.0, result.0.network(trip, pet))
+  claim if needs.network(trip, pet) returns whole {
+    every attempt: Attempt {
+      if attempt.works(needs, whole) and attempt.uses_none_of(outlook.rejections) {
+        attempt.uses_none_of(result.1.rejections)
+      }
+    }
+  }
+
   rejections = history.not_kept_alive(trip, needs, pet) + outlook.rejections
   if needs.renewals.is_empty() { return (needs, Outlook { ..outlook, rejections }) }
 
