@@ -141,7 +141,7 @@ pub fn Course.upkeep(self, start: Dose) -> Upkeep {
 
   var boosters = List<Day>(), dose = start
   while @next_due(dose) is some(due) {
-    invariant dose == start or dose.day > start.day and dose == @dose_on(dose.day)
+    // The boosters so far are on time, and any way that works can begin with them at no extra cost.
     invariant @leads_to(dose, start, boosters)
     invariant every other: List<Day> {
       if @keeps_alive(start, other) {

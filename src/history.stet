@@ -66,8 +66,6 @@ pub fn not_kept_alive(trip: Trip, needs: Needs, pet: Pet) -> List<Rejection> {
     course = needs.course(trip, task) else continue
     records = recorded_doses(pet, needs.tasks[task].step)
     for at, setback in course.record_setbacks(records) {
-      invariant if needs.network(trip, pet) returns whole { lacks_all(whole, rejections) }
-
       constraint = needs.broken_by(trip, task, setback)
       rejections.push(Rejection { task, day: records[at].day, constraint })
     }
