@@ -55,7 +55,8 @@
   when it's in two places, a step is in the first.
 - Suggested dates prefer, in this order: not to be on a day of travel, to leave room for the wanted
   delay, not to repeat a step for several borders, to share appointments, and to be early. So a step
-  doesn't move to the day of a flight to make room for a delay. That room may cost a second dose.
+  doesn't move to the day of a flight to make room for a delay. That room may cost a second dose
+  of a step `at each border`, but never a booster.
 - Where one doing of a step serves several borders, it's listed once, with the window in which it
   can serve them all. One that has to be on a day of travel serves the other borders too, if it can.
 - Not every day inside a window works, since a provider may be closed or the pet on its way.

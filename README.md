@@ -2,8 +2,9 @@
 
 Turns countries' entry requirements, an itinerary and each pet's records into an owner's calendar,
 a vet's checklist and the flight delay that the plan can absorb. Every step gets its earliest and
-latest date, and steps share appointments where they can. If the trip is too soon, it shows the
-chain of requirements that prevents it, and the first departure that would work.
+latest date, steps share appointments where they can, and boosters keep a vaccination's cover
+unbroken. If the trip is too soon, it shows the chain of requirements that prevents it, and the
+first departure that would work.
 
     stet release -o out/petdates
     out/petdates examples/trip.txt examples/rules.txt --today 2027-01-08
@@ -16,7 +17,7 @@ illustration: the program knows none of its own.
 | Option | |
 |-|-|
 | `--only calendar`, `checklist` or `delay` | Print one part, to hand to the owner or the vet. |
-| `--delay DAYS` | The flight delay to leave room for, as far as the rules allow without moving a step to a day of travel or redoing one whose record counts. A step `at each border` may be done twice to make room. It's 3 by default. |
+| `--delay DAYS` | The flight delay to leave room for, as far as the rules allow without moving a step to a day of travel, redoing one whose record counts or adding a booster. A step `at each border` may be done twice to make room. It's 3 by default. |
 | `--today DATE` | Plan as of this date, and not today's local date. |
 
 It exits with 0 for a plan, 1 if there's none, 2 for a mistake in the input, and 3 if the output
@@ -26,7 +27,7 @@ couldn't be written.
 Give one or more. A line that begins with `#` is a comment, and indenting is optional.
 
     step microchip by vet: Implant an ISO microchip
-    step rabies by vet: Rabies vaccination
+    step rabies by vet lasts 365 days: Rabies vaccination
     step tapeworm by vet at each border: Tapeworm treatment
 
     enter Ireland
@@ -44,6 +45,8 @@ Give one or more. A line that begins with `#` is a comment, and indenting is opt
 - A step is done by the `vet`, an `authority` or the `owner`. It's done once for the whole trip, on
   a date that suits every country. One that's `at each border` gets a date for each country that
   asks for it, and the same date if that serves several and leaves room for `--delay`.
+- A step that `lasts` some days or weeks gives cover, which boosters keep going. See
+  [Cover and boosters](#cover-and-boosters).
 - A section is `enter COUNTRY`, `transit COUNTRY` or `enter or transit COUNTRY`. Each landing in the
   trip needs its section. Headings never share rules, and a section ends with its file.
 - A country that asks for nothing says so, by the line `nothing required` under its heading. That
@@ -69,9 +72,34 @@ Give one or more. A line that begins with `#` is a comment, and indenting is opt
     pet Rex born 2023-04-02
       done microchip 2026-11-16
       done rabies 2026-10-05
+      done rabies 2026-12-07 until 2029-12-07
 
 Flights are listed in order, with local dates. A step may have several `done` lines. `closed` lines
 are optional, and name the weekdays and dates on which a provider can't be booked.
+
+## Cover and boosters
+With `lasts 365 days`, a dose gives cover from its date through 365 days later. A record's `until`
+gives it a last day of its own, longer or shorter. In the example, Bella gets a booster and keeps
+her blood test.
+
+- A later dose that's given by the last day of cover is a booster, and its cover replaces the old. A
+  day later, cover has lapsed and the step starts afresh, along with whatever has to follow it.
+- Any record may be the first dose, with the later ones as its boosters. Orders, waits and maximums
+  apply to the first dose alone, so a booster starts no new wait.
+- The exception is a maximum before `departure`, `arrival` or `exit`, which counts from the latest
+  dose that the pet has had when it sets off for that country. It can call for a booster while cover
+  still runs.
+- Cover has to be unbroken from the first dose until the pet has landed in every country whose rules
+  name the step, or in transit until it flies on.
+- The plan books the boosters, at home or in a country that the pet has entered. A record counts
+  whenever boosters can keep it alive, even if starting afresh would take fewer doses. Given that,
+  each pet gets the fewest boosters, and windows are exact among the plans with that many.
+- A booster is listed like its step, with `, booster` after the title. The first dose that's shown
+  is the latest record that fits the plan, and every later record is shown too.
+- Words such as `rabies cover only until Mon 2027-12-20` say why a lapsed record doesn't count, when
+  the dose before a booster runs out, and where cover limits the delay or prevents the trip.
+- These are refused: lasting 0 days, `lasts` with `at each border`, `until` for a step without
+  `lasts` or before its record's date, and two records of one dose with different last days.
 
 ## What's proved, checked and tested
 **Proved about reading the files,** whenever they're accepted:
@@ -88,8 +116,17 @@ accepted are only tested. A slip that makes other good input isn't noticed, such
 a heading that's left out for a country that isn't visited, a rule on the end of a comment or a
 step's title, or a second section under a misspelled country.
 
+**Proved about one step's cover,** given the days on which a booster can be booked and what each
+border asks of the latest dose. Collecting those is only tested.
+- Boosters are found for a dose whenever any would keep it alive, and no fewer would do. With them,
+  the pet isn't without cover for a single day up to the last border.
+- A record is found to be lost just if cover lapsed after it, or no boosters can keep it up.
+- A day before the pet sets off is found to be too early for a first dose just if no boosters could
+  keep that dose alive.
+
 **Proved about the dates.** The requirements are first turned into allowed days for each step, and
-limits on the days between them. That translation is only tested, and below, dates *work* if they
+limits on the days between them. That translation is only tested, including how it leaves out the
+first doses that can't be kept alive and then adds each pet's boosters. Below, dates *work* if they
 keep to it and count no record while a step that it must follow is still to be done. At the date
 line the translation can close a day that would really do, as NOTES.md explains.
 - A trip is refused if some pet has no dates that work, and not otherwise.
@@ -98,6 +135,9 @@ line the translation can close a day that would really do, as NOTES.md explains.
 - With those steps done, each other step's window is exact: some dates that work have it on the
   first day, some on the last, and none outside. So is the window that's worked out for one doing
   that serves several borders. Copying windows into appointments is only tested.
+- If a step lasts, which steps are done and the windows, a booster's too, are proved for the number
+  of boosters that the pet was given. That this number loses no record, and is the least over all
+  its plans, is only tested.
 - The later departure that's given works for every pet, and no sooner one does. If the search finds
   none, none in the five years works. The decision not to search, which is reported as "even with no
   flight to catch", is only tested.
@@ -108,10 +148,12 @@ line the translation can close a day that would really do, as NOTES.md explains.
 The proofs stop before anything is put into words, and don't show that the program always finishes.
 
 **Checked on every run,** by separate code that reads the rules as they were parsed: the suggested
-dates meet every order, wait and expiry of every country, and each counted record exists. Every
-other step is in just one appointment, on its date, with its provider and after the steps that it
-must follow. None is in the past, on a closed day or on the way. The calendar and the checklist both
-print those appointments. If that check ever failed, the program would stop without printing a plan.
+dates meet every order, wait and expiry of every country, and each counted record exists. Cover is
+unbroken on those dates, from the first dose to each border that asks for it. Every other step, and
+each planned booster, is in just one appointment, on its date, with its provider and after the steps
+that it must follow. None is in the past, on a closed day or on the way. The calendar and the
+checklist both print those appointments. If that check ever failed, the program would stop without
+printing a plan.
 
 **Only tested:**
 - Random files in every layout are read back as they were meant. In one pair of files, each small
@@ -122,10 +164,15 @@ print those appointments. If that check ever failed, the program would stop with
 - The printed calendar, checklist and delay are read back, and compared with a model that tries
   every possible plan, on thousands of small trips. That includes leaving as much room for `--delay`
   as any plan could that counts the same records and does no more on days of travel.
+- Thousands more have steps that last, and the model tries every set of days for the boosters. That
+  checks which doses are shown, their number and windows, which records have lapsed, and that
+  cover survives the stated delay. Their refusals' chains are checked too, and a later departure up
+  to three days on.
 - In hundreds of printed refusals, each link of the chain is checked against the model, and so is
   the first departure that works, or that none ever does, or that the steps fit no flight at all.
-- In those small trips, no two visits to a provider, and no two doings of a step, could be brought
-  to one date without splitting another, losing room for `--delay` or using another day of travel.
-  They're gathered by a rule of thumb, so their number still isn't always the least possible.
+- In the small trips with no step that lasts, no two visits to a provider, and no two doings of a
+  step, could be brought to one date without splitting another, losing room for `--delay` or using
+  another day of travel. They're gathered by a rule of thumb, so their number still isn't always the
+  least possible.
 - In hundreds of trips whose countries order the steps differently, a step is only done twice in a
   day if another has to come between.

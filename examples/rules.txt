@@ -1,8 +1,7 @@
 # These requirements are only an illustration. Get the real ones from each country's authority.
 
 step microchip by vet: Implant an ISO microchip
-step rabies by vet: Rabies vaccination
-step booster by vet: Second rabies vaccination
+step rabies by vet lasts 365 days: Rabies vaccination
 step titre by vet: Draw blood for the rabies antibody test
 step notice by owner: Send the advance notification
 step certificate by vet: Examination and health certificate
@@ -20,9 +19,7 @@ enter or transit Finland
 enter Japan
   rabies after microchip
   rabies at least 91 days after birth
-  booster 30 to 365 days after rabies
-  booster at most 365 days before arrival
-  titre after booster
+  titre at least 30 days after rabies
   titre 180 to 730 days before arrival
   notice at least 40 days before arrival
   certificate at most 10 days before departure
