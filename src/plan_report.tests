@@ -240,3 +240,8 @@ test "cover has to last to the day of takeoff, though the flight lands on the da
   )
   expect text.contains("Rex: Vaccination, booster") == needs_booster
 }
+
+test "cover may last past the end of the calendar" {
+  rules = "step flu by vet lasts 3000000 days: Flu\n{up_to_c}\nflu before arrival"
+  expect delay_text(rules).ends_with("C (entry): flu cover only until after the year 9999")
+}

@@ -67,3 +67,19 @@ echo 'rabies at most 0 days after chip' >> rules
 write_trip 9999-12-31 1 > trip
 expect_exit 1 trip rules --today 2020-10-01
 expect_text "push each other's dates"
+
+# A shelter that's kept covered for five years shares its boosters. A dog whose trip is on the last
+# day of the calendar gets eight thousand.
+cat > rules <<'END'
+step rabies by vet lasts 365 days: Rabies vaccination
+enter A
+  rabies 21 to 300 days before arrival
+END
+write_trip 2025-06-02 500 | sed '/^pet/a done rabies 2020-09-30' > trip
+expect_exit 0 trip rules --today 2020-10-01
+[ "$(grep -c '^  \[ \].*booster' out)" = 2000 ] || { echo "expected 4 boosters each"; exit 1; }
+[ "$(grep -c 'Vet, at home' out)" = 4 ] || { echo "expected 4 visits for boosters"; exit 1; }
+
+write_trip 9999-12-31 1 | sed '/^pet/a done rabies 2020-09-30' > trip
+expect_exit 0 trip rules --today 2020-10-01
+[ "$(grep -c '^  \[ \].*booster' out)" -gt 7980 ] || { echo "too few boosters"; exit 1; }
