@@ -1,9 +1,12 @@
 # Notes
 
 ## Open questions
-- **Does cover have to last to the day of takeoff, if the flight lands on the day before?** Here it
-  does, to be safe: cover until the 10th won't do for a flight that leaves on the 11th and lands on
-  the 10th, in a country that asks for it. A booster is on time if its own local date is.
+- **What should become of a booking that can't be kept?** The ticket puts a booked step on its day,
+  but rules 1, 6 and 10 come first. So a booking is listed as not used, and its step gets a
+  suggested date, if it's in the past, on a closed day, on the way or outside its window. That
+  includes a date that would lose a record or need another booster. The line gives no reason.
+- **Which of a pet's bookings gives way, if they can't all be kept?** Here each is kept if it fits
+  with those kept above it in the file, even where giving it up would save two below.
 
 ## Rules that must always hold
 1. If I keep to the suggested dates, every waiting period and expiry is met, in every country that
@@ -25,6 +28,9 @@
     between the first dose that counts and the last border that asks for it.
 11. A dose from before a lapse never counts, and no other record counts by relying on it.
 12. I'm never told to redo a step, or to put off the trip, where boosters given on time would do.
+13. In a plan, no booking vanishes: each is either marked on its own date or listed as not used.
+14. Only what I booked is marked as booked.
+15. A trip file without `booked` lines gives the answers that it gave before there were any.
 
 ## Other rules
 - One country's order binds the others, so a record that breaks it counts for none of them. Only a
@@ -46,6 +52,8 @@
   own is no booster of the first. Records of steps that the trip doesn't need aren't shown.
 - A booster is on a later date than the dose before it. So a record from today whose cover ends
   today can't be kept alive.
+- Cover has to last through the day of takeoff, even if the flight lands on the day before. A
+  booster is on time if its own local date is.
 - A dose that the plan books may be the first, even while a record that doesn't count gives cover.
 - A record that has lapsed gets that as its reason, even if it breaks a rule too. One that doesn't
   count is never called a booster.
@@ -53,10 +61,17 @@
 - A country's steps are done by the day that the pet sets off for it, at home or in a country that
   it has entered, and never in transit. That goes for a rule that counts to `exit` too. On a date
   when it's in two places, a step is in the first.
-- Suggested dates prefer, in this order: not to be on a day of travel, to leave room for the wanted
-  delay, not to repeat a step for several borders, to share appointments, and to be early. So a step
-  doesn't move to the day of a flight to make room for a delay. That room may cost a second dose
-  of a step `at each border`, but never a booster.
+- Suggested dates prefer, in this order: to keep what's `booked`, not to be on a day of travel, to
+  leave room for the wanted delay, not to repeat a step for several borders, to share appointments,
+  and to be early. So a step doesn't move to the day of a flight to make room for a delay. That room
+  may cost a second dose of a step `at each border`, but never a booster.
+- Room for a delay is left for the whole trip or not at all, so a booking that leaves less lets the
+  other steps and pets leave less too.
+- A booking is only tried for the step's next doing, and never for a later booster or border. If
+  that doing serves other borders too, its one line is marked.
+- A booking never changes which steps are done or which records can count. It can change which of
+  several is the latest that fits the plan, and so is shown.
+- A refusal doesn't mention bookings. A step's second booking is a mistake even on the same date.
 - Where one doing of a step serves several borders, it's listed once, with the window in which it
   can serve them all. One that has to be on a day of travel serves the other borders too, if it can.
 - Not every day inside a window works, since a provider may be closed or the pet on its way.
