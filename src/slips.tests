@@ -1,5 +1,5 @@
 // Makes each small slip that an agent could make in one pair of files. It has to be refused, or
-// else leave every requirement, flight, pet and record where it was.
+// else leave every requirement, flight, pet, record and booking where it was.
 import unicode
 import ./helpers { trip_of }
 import ./source
@@ -27,6 +27,7 @@ const trip_text = """
   leave 2027-03-20 arrive 2027-03-21 enter New Zealand
   closed vet sunday
   pet Fay born 2021-01-01
+  booked rabies 2027-02-01
   pet Rex born 2020-01-01
   done chip 2026-05-01
   done rabies 2026-06-01
@@ -36,7 +37,7 @@ const trip_text = """
 
 const stray_words =
   "step enter transit or before after at to days 7 chip arrival leave pet born done closed x"
-    + " nothing required"
+    + " nothing required booked"
 
 // A line's new words, and the next line's. Lines keep their numbers, unless one is split.
 data Slip { words: List<Text>, next: List<Text>? = none }
@@ -82,10 +83,11 @@ fn mistyped(text: Str, at: Size) -> List<Text> {
 // What no slip may change. One can still turn a rule into another, such as with a wrong number.
 fn outline(trip: Trip) -> Text {
   required = trip.flights.map(flight => flight.rules.map(rule => rule.line.place.line))
-  "rules {required}, records {trip.pets.map(pet => pet.records.size)}, {trip.closures.size} closed"
+  pets = trip.pets.map(pet => (pet.records.size, pet.booked.size))
+  "rules {required}, pets {pets}, {trip.closures.size} closed"
 }
 
-const meant = "rules [[6], [], [2, 3, 4], [10, 11]], records [0, 2, 0], 2 closed"
+const meant = "rules [[6], [], [2, 3, 4], [10, 11]], pets [(0, 1), (2, 0), (0, 0)], 2 closed"
 
 test "a slip in the rules is refused, or leaves each rule under its country" {
   for text in mistyped(rules_text, each(0..11)) {
@@ -94,12 +96,16 @@ test "a slip in the rules is refused, or leaves each rule under its country" {
   }
 }
 
-test "a slip in the trip is refused, or leaves each flight, pet and record in place" {
+test "a slip in the trip is refused, or leaves each flight, pet, record and booking in place" {
   // To stay in a country, and not just pass through it, is another good trip.
   stopover = trip_text.replace("transit New", "enter New")
-  for text in mistyped(trip_text, each(0..11)).filter(it => it.trim() != stopover) {
+  for text in mistyped(trip_text, each(0..12)).filter(it => it.trim() != stopover) {
     parsed = trip_of(rules_text, text) catch _ { continue }
-    expect "{text}{outline(parsed)}" == "{text}{meant}"
+
+    // `booked` in place of `done` is good input too, though no plan can use a date that's past.
+    is_rebooked = text.contains("booked chip 2026") or text.contains("booked rabies 2026")
+    expected = if is_rebooked { meant.replace("(2, 0)", "(1, 1)") } else { copy meant }
+    expect "{text}{outline(parsed)}" == "{text}{expected}"
   }
 }
 

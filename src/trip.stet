@@ -9,7 +9,10 @@ pub data Flight { leaves: Day, arrives: Day, visit: Visit, country: Text, rules:
 // `until` is the last day of its cover, if its step gives any. That may be past the calendar's end.
 pub data Record { step: Text, day: Day, until: Int? = none }
 
-pub data Pet { name: Text, born: Day, records: List<Record> = [] }
+// The day that the owner has agreed for the pet's next doing of a step.
+pub data Booked { step: Text, day: Day }
+
+pub data Pet { name: Text, born: Day, records: List<Record> = [], booked: List<Booked> = [] }
 pub data Closure { weekdays: List<Weekday> = [], spans: List<Span> = [] }
 
 pub data Trip {
@@ -60,8 +63,10 @@ pub fn parse(file: File, book: Rulebook, today: Day) -> Trip {
         trip.add_record(step, parse_day(date, place), parse_day(last, place), place)
       ["done", _, _, "until", ..] => fail place.mistake("expected `done STEP DATE until DATE`")
       ["done", ..] => fail place.mistake("expected `done STEP DATE`")
+      ["booked", step, date] => trip.add_booked(step, parse_day(date, place), place)
+      ["booked", ..] => fail place.mistake("expected `booked STEP DATE`")
       ["closed", ..] => trip.add_closure(line)
-      else => fail place.mistake("expected `leave`, `pet`, `done` or `closed`")
+      else => fail place.mistake("expected `leave`, `pet`, `done`, `booked` or `closed`")
     }
   }
 
@@ -148,6 +153,17 @@ fn Trip.add_record(edit self, step: Str, day: Day, own_until: Day?, place: Place
   } else {
     pet.records.push(Record { step, day, until })
   }
+}
+
+fn Trip.add_booked(edit self, step: Str, day: Day, place: Place) {
+  if not @steps.has(step) { fail place.mistake("no step is named `{step}`") }
+
+  edit pet = @pets.last() else fail place.mistake("`booked` has to follow a `pet` line")
+  if pet.booked.any(it => it.step == step) {
+    fail place.mistake("`{step}` is already booked for {pet.name}")
+  }
+
+  pet.booked.push(Booked { step, day })
 }
 
 fn Trip.add_closure(edit self, line: Line) {

@@ -58,7 +58,7 @@ test "mistakes in the itinerary" {
     == "trip:1: `2027-02-30` isn't a date such as 2027-03-01"
   expect mistake("leave 2027-03-01 enter Fiji")
     == "trip:1: expected `leave DATE arrive DATE enter|transit COUNTRY`"
-  expect mistake("fly home") == "trip:1: expected `leave`, `pet`, `done` or `closed`"
+  expect mistake("fly home") == "trip:1: expected `leave`, `pet`, `done`, `booked` or `closed`"
 }
 
 test "mistakes about pets" {
@@ -111,4 +111,29 @@ test "mistakes in `until`" {
   other = each("", " until 2029-01-06")
   expect mistake("{rex}\ndone jab 2026-01-05 until 2029-01-05\ndone jab 2026-01-05{other}")
     == "trip:3: this dose was already recorded with a different last day of cover"
+}
+
+test "each pet has its own bookings, in the file's order, whatever their dates" {
+  parsed = trip_of(countries, """
+    {flight}
+    {rex}
+    booked jab 2027-02-01
+    booked chip 2020-01-01
+    pet Fay born 2025-01-01
+    booked jab 2027-02-01
+    """)
+  jab = Booked { step: "jab", day: day("2027-02-01") }
+  expect parsed.pets[0].booked == [jab, Booked { step: "chip", day: day("2020-01-01") }]
+  expect parsed.pets[1].booked == [jab]
+}
+
+test "mistakes in bookings" {
+  expect mistake("booked chip 2027-02-01\n{rex}") == "trip:1: `booked` has to follow a `pet` line"
+  expect mistake("{rex}\nbooked chp 2027-02-01") == "trip:2: no step is named `chp`"
+  expect mistake("{rex}\nbooked chip 2027-02-30")
+    == "trip:2: `2027-02-30` isn't a date such as 2027-03-01"
+  expect mistake("{rex}\nbooked chip{each("", " 2027-02-01 until 2028-02-01")}")
+    == "trip:2: expected `booked STEP DATE`"
+  expect mistake("{rex}\nbooked chip 2027-02-01\nbooked chip {each("2027-02-01", "2027-02-08")}")
+    == "trip:3: `chip` is already booked for Rex"
 }
