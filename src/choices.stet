@@ -22,6 +22,14 @@ pub fn Choices.close_bookings(edit self) {
   @closes = days.first_day
 }
 
+// Leaves only this day, if it's allowed. It doesn't become settled, since a delay can still close
+// it.
+pub fn Choices.narrow_to(edit self, day: Day) {
+  @settled.retain(it => it == day)
+  @opens = max(@opens, day)
+  @closes = min(@closes, day)
+}
+
 pub fn Choices.can_book(self, day: Day) -> Bool {
   @opens <= day <= @closes
     and @stays.any(span => span.has(day))
