@@ -39,7 +39,7 @@ fn next_doing(tasks: [Task], windows: [Window?], step: Str) -> Size? {
 
 // Puts a task on a day, unless that would leave no schedule.
 fn fix(edit network: Network, task: Size, day: Day) -> Bool {
-  before = network.events[task]
+  before = copy network.events[task]
   network.events[task].narrow_to(day)
   if network.earliest() is not none { return true }
   network.events[task] = before

@@ -4,11 +4,12 @@ import ./appointments { Appointment, Booking }
 import ./audit
 import ./days { Day }
 import ./delay { Margin }
+import ./diary
 import ./history { Attempt, Rejection }
 import ./needs { Needs, Task }
 import ./obstacle { Obstacle }
 import ./suggest
-import ./trip { Pet, Trip }
+import ./trip { Booked, Pet, Trip }
 import ./windows { Outlook, Window }
 
 // A task's suggested day and its window, or with no window, the day of the record that counts.
@@ -20,6 +21,7 @@ pub data PetPlan {
   entries: List<Entry>,
   rejections: List<Rejection>,
   margin: Margin?,
+  kept: List<Size?> = [],  // The task that keeps each of the pet's `booked` lines, if it's used.
 }
 
 pub data Plan { pets: List<PetPlan>, appointments: List<Appointment> }
@@ -84,7 +86,7 @@ pub fn make(trip: Trip, needs: Needs, wanted_delay: Size) -> Outcome {
     own_outlooks.push(own_outlook)
   }
 
-  plan = assemble(own_needs, own_outlooks, wanted_delay)
+  plan = assemble(trip, own_needs, own_outlooks, wanted_delay)
   if not audit.passes(trip, needs.tasks, plan) { panic("the suggested dates break a requirement") }
   :planned(plan)
 }
@@ -112,7 +114,7 @@ fn with_cover(trip: Trip, needs: Needs, pet: Pet, outlook: Outlook) -> (Needs, O
   (own, Outlook { ..boosted, rejections })
 }
 
-fn assemble(own_needs: [Needs], outlooks: [Outlook], wanted_delay: Size) -> Plan {
+fn assemble(trip: Trip, own_needs: [Needs], outlooks: [Outlook], wanted_delay: Size) -> Plan {
   claim result.pets.size <= outlooks.size
   claim every index, pet in result.pets {
     pet.entries.map(it => it.window) == outlooks[index].windows
@@ -120,8 +122,14 @@ fn assemble(own_needs: [Needs], outlooks: [Outlook], wanted_delay: Size) -> Plan
       and pet.needs == own_needs[index]
   }
 
+  // Only the suggested dates come from these. Windows are as if nothing were booked.
+  var fixed = copy outlooks, kept = List<List<Size?>>()
+  for pet in 0..fixed.size {
+    kept.push(diary.keep(edit fixed[pet], own_needs[pet].tasks, trip.pets[pet].booked))
+  }
+
   var pets = List<PetPlan>(), bookings = List<Booking>()
-  for pet, schedule in suggest.schedules(own_needs, outlooks, wanted_delay) {
+  for pet, schedule in suggest.schedules(own_needs, fixed, wanted_delay) {
     needs = own_needs[pet]
     outlook = outlooks[pet]
     entries = List.filled_by(outlook.windows.size, task => Entry {
@@ -141,7 +149,7 @@ fn assemble(own_needs: [Needs], outlooks: [Outlook], wanted_delay: Size) -> Plan
     }
 
     margin = delay.margin(needs, schedule, outlook.windows.map(window => window is not none))
-    pets.push(PetPlan { needs, entries, rejections: outlook.rejections, margin })
+    pets.push(PetPlan { needs, entries, rejections: outlook.rejections, margin, kept: kept[pet] })
   }
 
   Plan { pets, appointments: appointments.arrange(own_needs.map(it => it.tasks), bookings) }
@@ -205,6 +213,19 @@ fn refusal(trip: Trip, needs: Needs, outlooks: [Outlook?]) -> Refusal {
   }
 
   Refusal { obstacles, postponement }
+}
+
+// Whether the owner booked the doing that has these tasks.
+pub fn PetPlan.is_booked(self, tasks: [Size]) -> Bool { tasks.any(task => @kept.has(task)) }
+
+// Returns the pet's bookings that no doing keeps, in the file's order.
+pub fn PetPlan.unused(self, pet: Pet) -> List<Booked> {
+  var found = List<Booked>()
+  for at, booked in pet.booked {
+    if @kept[at] is none { found.push(booked) }
+  }
+
+  found
 }
 
 // Returns the days of delay that every pet's dates can absorb, or none if there's no limit.

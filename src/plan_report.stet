@@ -4,6 +4,7 @@ import ./days { Day }
 import ./itinerary
 import ./needs { Needs, Task, recorded_doses }
 import ./plan { PetPlan, Plan, doings }
+import ./rules { Step }
 import ./trip { Pet, Trip }
 import ./windows { Window }
 import ./wording
@@ -39,6 +40,23 @@ fn limits(window: Window) -> Text {
   "earliest {days.show(window.first)}, latest {days.show(window.last)}"
 }
 
+fn mark(pet: PetPlan, booking: Booking) -> Str {
+  if pet.is_booked(booking.tasks) { " (booked)" } else { "" }
+}
+
+// Lists a pet's bookings that the plan doesn't use, for the steps that are wanted.
+fn unused_text(trip: Trip, pet: Pet, planned: PetPlan, is_wanted: fn(Step) -> Bool) -> Text {
+  var text = ""
+  for booked in planned.unused(pet) {
+    step = trip.steps.get(booked.step) else panic("only a step that was declared can be booked")
+    if is_wanted(step) {
+      text.add("  Booking not used: {step.title}, {days.show(booked.day)}\n")
+    }
+  }
+
+  text
+}
+
 pub fn calendar(trip: Trip, needs: Needs, plan: Plan) -> Text {
   var text = "OWNER'S CALENDAR, as of {days.show(trip.today)}\n{window_note}"
   for index, pet in plan.pets {
@@ -48,6 +66,7 @@ pub fn calendar(trip: Trip, needs: Needs, plan: Plan) -> Text {
     }
 
     past.add(wording.rejections(trip, needs, pet.rejections))
+    past.add(unused_text(trip, trip.pets[index], pet, _ => true))
     if not past.is_empty() { text.add("\n{trip.pets[index].name} so far\n{past}") }
   }
 
@@ -74,9 +93,10 @@ fn appointment_text(trip: Trip, needs: Needs, plan: Plan, appointment: Appointme
   day = appointment.day
   var text = "\n{days.show(day)}  {appointment.provider.title}, {place(trip, needs, day)}\n"
   for booking in appointment.bookings {
-    tasks = plan.pets[booking.pet].needs.tasks
-    title = wording.title(trip, booking.tasks.map(task => tasks[task]))
-    text.add("  {trip.pets[booking.pet].name}: {title}\n      {limits(booking.window)}\n")
+    pet = plan.pets[booking.pet]
+    title = wording.title(trip, booking.tasks.map(task => pet.needs.tasks[task]))
+    text.add("  {trip.pets[booking.pet].name}: {title}{mark(pet, booking)}\n")
+    text.add("      {limits(booking.window)}\n")
   }
 
   text
@@ -96,6 +116,7 @@ pub fn checklist(trip: Trip, needs: Needs, plan: Plan) -> Text {
     text.add("\n{trip.pets[index].name}, born {days.show(trip.pets[index].born)}\n")
     rejected = pet.rejections.filter(it => needs.tasks[it.task].step.provider is :vet)
     text.add(wording.rejections(trip, needs, rejected))
+    text.add(unused_text(trip, trip.pets[index], pet, step => step.provider is :vet))
 
     done = past_doings(trip.pets[index], pet).filter(((tasks, _)) => tasks[0].step.provider is :vet)
     for (tasks, day) in done { text.add("  [x] {checklist_heading(trip, tasks, day)}\n") }
@@ -117,8 +138,8 @@ fn checklist_item(trip: Trip, pet: PetPlan, booking: Booking) -> Text {
   day = pet.entries[booking.tasks[0]].day
   tasks = booking.tasks.map(task => pet.needs.tasks[task])
   name = tasks[0].step.name
-  var text = "  [ ] {checklist_heading(trip, tasks, day)}, {place(trip, pet.needs, day)}\n"
-  text.add("      {limits(booking.window)}\n")
+  var text = "  [ ] {checklist_heading(trip, tasks, day)}, {place(trip, pet.needs, day)}"
+  text.add("{mark(pet, booking)}\n      {limits(booking.window)}\n")
   if tasks[0] is Task { role: :booster, after: [previous], .. } {
     until = pet.entries[previous].day + pet.needs.tasks[previous].cover_days()
     return "{text}      {wording.cover(name, until)}\n"

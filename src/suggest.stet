@@ -2,7 +2,7 @@
 //
 // Each preference narrows the networks, and is kept only if a schedule still exists. In order: keep
 // off the days of flights, leave room for a delay, don't repeat a step, share appointments, and be
-// early.
+// early. The days that the owner has booked are already fixed, so they come before all of these.
 import graph
 import ./choices
 import ./days { Day, Span }
