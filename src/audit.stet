@@ -4,7 +4,7 @@
 // plan came from.
 import ./days { Day }
 import ./needs { Task }
-import ./plan { Entry, Plan }
+import ./plan { Entry, PetPlan, Plan }
 import ./rules { Point, Rule }
 import ./trip { Flight, Pet, Trip }
 
@@ -16,6 +16,7 @@ pub fn passes(trip: Trip, required: [Task], plan: Plan) -> Bool {
   for index, pet in trip.pets {
     (tasks, entries) = (plan.pets[index].needs.tasks[..], plan.pets[index].entries[..])
     if tasks.first_items(required.size) != required { return false }
+    if not keeps_bookings(pet, plan.pets[index]) { return false }
     for task, entry in entries {
       if not is_possible(trip, pet, tasks[task], entry) { return false }
       if (entry.window is none) != (turns[index][task] is none) { return false }
@@ -72,6 +73,23 @@ fn booked_turns(plan: Plan) -> List<List<Size?>>? {
   }
 
   turns
+}
+
+// Whether each `booked` line is either not used, or kept by a doing of its step that's planned for
+// its day, and nothing else is said to be kept.
+fn keeps_bookings(pet: Pet, planned: PetPlan) -> Bool {
+  if planned.kept.size != pet.booked.size { return false }
+  for at, booked in pet.booked {
+    task = planned.kept[at] else continue
+    entry = planned.entries.get(task) else return false
+    if entry.window is none
+        or entry.day != booked.day
+        or planned.needs.tasks[task].step.name != booked.step {
+      return false
+    }
+  }
+
+  true
 }
 
 // Whether the step really was done on that day, or really can be.

@@ -159,3 +159,22 @@ test "a maximum counts from the latest dose before setting off, and a minimum fr
   expect accepts_doses(first, boosters, "jab at least 731 days before arrival")
   expect not accepts_doses(first, boosters, "jab at least 732 days before arrival")
 }
+
+// Whether a good plan, with the exam on 2027-03-01, passes if it says this of these bookings.
+fn accepts_kept(lines: Str, kept: [Size?]) -> Bool {
+  parsed = trip_of(rules_text, "{trip_text}\n{lines}")
+  entries = [done("2026-05-01"), done("2027-01-08"), booked("2027-03-01")]
+  pet = PetPlan { needs: expand(parsed), entries, rejections: [], margin: none, kept }
+  visits = [vet_visit(day("2027-03-01"), [2])]
+  passes(parsed, expand(parsed).tasks, Plan { pets: [pet], appointments: visits })
+}
+
+test "a booking has to be unused, or kept by its own step on its own day" {
+  expect accepts_kept("booked chip 2027-02-01\nbooked exam 2027-03-01", [none, 2])
+  expect not accepts_kept("booked exam 2027-03-01", [])
+  expect not accepts_kept("booked exam 2027-03-01", [3])
+  expect not accepts_kept("booked exam 2027-03-04", [2])
+  expect not accepts_kept("booked chip 2027-03-01", [2])
+  expect not accepts_kept("booked rabies 2027-01-08", [1])
+  expect not accepts_kept("", [2])
+}
