@@ -1,4 +1,5 @@
 // Compares what's printed with the model, for trips with steps that last.
+import ./booked_model
 import ./cover_model { Plan, doses }
 import ./helpers { trip_of }
 import ./model { When, World }
@@ -43,6 +44,12 @@ fn best_plans(all_plans: [Plan]) -> List<Plan> {
   counting = all_plans.filter(it => it.dates.map(when => when.is_past) == counted)
   fewest = counting.map(it => booster_count(it)).min()
   counting.filter(it => booster_count(it) == fewest)
+}
+
+// Returns the day of a step's next doing, which is a booster if its first dose is past.
+fn next_day(world: World, of: Plan, step: Size) -> Int? {
+  if booked_model.next_slot(world, of.dates, step) is some(at) { return of.dates[at].day }
+  copy try of.boosters[try world.slots().find_where(it => it.0 == step)].first()
 }
 
 fn expect_exact_windows(world: World, items: [Item], suggested: Plan, best: [Plan]) {
@@ -152,6 +159,7 @@ fn expect_right_text(world: World, wanted_delay: Size) -> Int? {
 
   calendar = printout.calendar(plan_report.calendar(parsed, needed, made))
   checklist = printout.checklist(plan_report.checklist(parsed, needed, made))
+  booked_model.expect_right_marks(world, calendar, checklist)
   delay_text = plan_report.delay(parsed, made)
   stated = printout.delay(delay_text) else 30
   var boosters = 0, survived = 30, room: Int? = wanted_delay
@@ -159,7 +167,8 @@ fn expect_right_text(world: World, wanted_delay: Size) -> Int? {
     items = items_of(dog, calendar)
     suggested = printed_plan(world, items)
     best = best_plans(all_plans[dog])
-    expect best.has(suggested)
+    keeping = booked_model.sift(pet, best, (it, step) => next_day(world, it, step))
+    expect keeping.has(suggested)
     expect_exact_windows(world, items, suggested, best)
     expect_right_doses(world, dog, checklist, suggested, best)
     expect_right_rejections(world, dog, calendar, all_plans[dog])
@@ -167,7 +176,7 @@ fn expect_right_text(world: World, wanted_delay: Size) -> Int? {
     boosters += booster_count(suggested)
     survived = longest_delay(world, pet, suggested, survived)
 
-    calm = best.filter(it => keeps_off_travel_days(world, it))
+    calm = keeping.filter(it => keeps_off_travel_days(world, it))
     expect calm.is_empty() or calm.has(suggested)
     room = room.map(most => calm.map(it => longest_delay(world, pet, it, most)).max()) else none
   }
@@ -192,4 +201,15 @@ test "the printed doses, windows, reasons and delay agree with the model" {
   }
 
   expect counts.count(it => it is none) > 30 and counts.count(it => it is some(2..=99)) > 30
+}
+
+test "with bookings, the printed doses, windows, reasons and delay agree with the model" {
+  set_time_limit(120s)
+  seed = each(600..612)
+  var counts = List<Int?>()
+  for index, world in booked_model.with_bookings(seed, cover_model.worlds(seed, 250)) {
+    counts.push(expect_right_text(world, index % 4))
+  }
+
+  expect counts.count(it => it is some(1..=99)) > 30
 }

@@ -1,4 +1,5 @@
 // Compares the text that the owner and the vet get with the model. It looks at nothing else.
+import ./booked_model { next_slot }
 import ./helpers { trip_of }
 import ./model { Dates, Dog, Slot, World }
 import ./needs { expand }
@@ -60,6 +61,7 @@ fn expect_right_dates(world: World, dog: Size, calendar: Calendar) -> Dates {
   dates = dates_of(world, items)
   all_plans = world.plans(world.dogs[dog])
   expect all_plans.has(dates)
+  expect alternatives(world, world.dogs[dog], dates).has(dates)
 
   plans = all_plans.filter(plan => plan.map(it => it.is_past) == dates.map(it => it.is_past))
   for item in items.filter(it => not it.when.is_past) {
@@ -114,9 +116,14 @@ fn expect_right_checklist(world: World, calendar: Calendar, checklist: Checklist
   }
 }
 
-// Returns the plans that count the same records as these dates.
+// Returns the plans that count the same records as these dates, and keep the bookings that can be.
 fn alternatives(world: World, dog: Dog, dates: Dates) -> List<Dates> {
-  world.plans(dog).filter(plan => plan.map(it => it.is_past) == dates.map(it => it.is_past))
+  plans = world.plans(dog).filter(plan => plan.map(it => it.is_past) == dates.map(it => it.is_past))
+  booked_model.sift(
+    dog,
+    plans,
+    (plan, step) => next_slot(world, plan, step).map(it => plan[it].day),
+  )
 }
 
 // Returns the alternatives that need no more doings on days of travel. A step that several borders
@@ -202,11 +209,9 @@ fn expect_right_text(world: World, wanted_delay: Size) -> Bool {
   :planned(made) = plan.make(parsed, needed, wanted_delay) else return false
   calendar = printout.calendar(plan_report.calendar(parsed, needed, made))
   expect_right_places(world, calendar)
-  expect_right_checklist(
-    world,
-    calendar,
-    printout.checklist(plan_report.checklist(parsed, needed, made)),
-  )
+  checklist = printout.checklist(plan_report.checklist(parsed, needed, made))
+  expect_right_checklist(world, calendar, checklist)
+  booked_model.expect_right_marks(world, calendar, checklist)
 
   suggested = List.filled_by(
     world.dogs.size,
@@ -233,6 +238,18 @@ test "the printed calendar, checklist and delay agree with the model" {
   set_time_limit(120s)
   var planned = 0
   for index, world in model.worlds(each(100..112), plain: 100, of_borders: 250, of_hops: 150) {
+    if expect_right_text(world, index % 4) { planned += 1 }
+  }
+
+  expect planned > 100
+}
+
+test "with bookings, the printed calendar, checklist and delay agree with the model" {
+  set_time_limit(120s)
+  seed = each(500..512)
+  unbooked = model.worlds(seed, plain: 100, of_borders: 200, of_hops: 100)
+  var planned = 0
+  for index, world in booked_model.with_bookings(seed, unbooked) {
     if expect_right_text(world, index % 4) { planned += 1 }
   }
 

@@ -12,6 +12,7 @@ pub data Item {
   place: Text = "",
   window: (Int, Int)? = none,
   is_booster: Bool = false,
+  is_booked: Bool = false,  // Whether its line is marked.
 }
 
 // A record that doesn't count, and the requirement that's given as the reason.
@@ -23,14 +24,20 @@ pub data Visit { item: Item, provider: Text, flights_above: Size }
 pub data Calendar {
   done: List<Item> = [],
   rejected: List<Rejected> = [],
+  unused: List<Item> = [],
   visits: List<Visit> = [],
   flights: List<Text> = [],
 }
 
 // Each item has the rules that are listed below it.
-pub data Checklist { items: List<(Item, List<Text>)> = [], rejected: List<Rejected> = [] }
+pub data Checklist {
+  items: List<(Item, List<Text>)> = [],
+  rejected: List<Rejected> = [],
+  unused: List<Item> = [],
+}
 
 const weekdays: [Str] = ["Fri", "Sat", "Sun", "Mon", "Tue", "Wed", "Thu"]
+const mark = " (booked)"
 const date_size = "Fri 2027-01-08".size
 
 pub fn shown(day: Int) -> Text { "{weekdays[day.floor_mod(7)]} {model.date(day)}" }
@@ -95,6 +102,8 @@ pub fn calendar(text: Str) -> Calendar {
         item: record(number(heading[4..5]), rest),
         reason: details[0],
       })
+    } else if line.strip_prefix("  Booking not used: ") is some(rest) {
+      found.unused.push(record(number(heading[4..5]), rest))
     } else {
       (dog, title) = split(line.trim_prefix("  Dog "), ": ")
       (provider, place) = split(split(heading, "  ").1, ", ")
@@ -102,6 +111,7 @@ pub fn calendar(text: Str) -> Calendar {
         ..item(number(dog), title, day_at(heading), is_past: false),
         place,
         window: window(details[0]),
+        is_booked: line.ends_with(mark),
       }
 
       found.visits.push(Visit { item: booked, provider, flights_above: found.flights.size })
@@ -118,14 +128,17 @@ pub fn checklist(text: Str) -> Checklist {
       dog = number(split(rest, ", born ").0)
     } else if line.strip_prefix("  Doesn't count: ") is some(rest) {
       found.rejected.push(Rejected { item: record(dog, rest), reason: details[0] })
+    } else if line.strip_prefix("  Booking not used: ") is some(rest) {
+      found.unused.push(record(dog, rest))
     } else if line.strip_prefix("  [x] ") is some(rest) {
       found.items.push((item(dog, split(rest, "  ").1, day_at(rest), is_past: true), details))
     } else if line.strip_prefix("  [ ] ") is some(rest) {
-      (title, place) = split(split(rest, "  ").1, "), ")
+      (title, place) = split(split(rest.trim_suffix(mark), "  ").1, "), ")
       booked = Item {
         ..item(dog, title, day_at(rest), is_past: false),
         place,
         window: window(details[0]),
+        is_booked: line.ends_with(mark),
       }
 
       found.items.push((booked, details[1..]))

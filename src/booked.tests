@@ -1,0 +1,49 @@
+// Compares the answer for each small trip with the answer for the same trip without its bookings.
+import ./booked_model
+import ./cover_model
+import ./helpers { trip_of }
+import ./model { World }
+import ./needs { expand }
+import ./plan { Plan }
+import ./refusal_report
+
+type Answer = planned(Plan) | refused(Text)
+
+fn answer(world: World) -> Answer {
+  parsed = trip_of(world.rules_text(), world.trip_text())
+  needed = expand(parsed)
+  match plan.make(parsed, needed, 2) {
+    :planned(made) => :planned(made)
+    :refused(refusal) => :refused(refusal_report.write(parsed, needed, refusal))
+  }
+}
+
+test "bookings change no window, record, booster or refusal, and unused ones change no date" {
+  set_time_limit(120s)
+  seed = each(700..704)
+  worlds =
+    model.worlds(seed, plain: 100, of_borders: 100, of_hops: 50) + cover_model.worlds(seed, 200)
+  var moved = 0, unused = 0, refused = 0
+  for index, world in booked_model.with_bookings(seed, worlds) {
+    (with_bookings, without) = (answer(world), answer(worlds[index]))
+    (:planned(made), :planned(free)) = (with_bookings, without) else {
+      expect with_bookings == without
+      refused += 1
+      continue
+    }
+
+    for at, pet in made.pets {
+      expect pet.needs == free.pets[at].needs and pet.rejections == free.pets[at].rejections
+      expect pet.entries.map(it => it.window) == free.pets[at].entries.map(it => it.window)
+    }
+
+    if made.pets.all(pet => pet.kept.all(it => it is none)) {
+      expect made.appointments == free.appointments and made.delay() == free.delay()
+      unused += 1
+    } else if made.appointments != free.appointments {
+      moved += 1
+    }
+  }
+
+  expect moved > 30 and unused > 30 and refused > 30
+}
