@@ -25,6 +25,10 @@ pub fn Choices.close_bookings(edit self) {
 // Leaves only this day, if it's allowed. It doesn't become settled, since a delay can still close
 // it.
 pub fn Choices.narrow_to(edit self, day: Day) {
+  claim every other: Day {
+    @allows(other) == ((old self).allows(other) and other == day)
+  }
+
   @settled.retain(it => it == day)
   @opens = max(@opens, day)
   @closes = min(@closes, day)
