@@ -80,6 +80,18 @@ expect_exit 0 trip rules --today 2020-10-01
 [ "$(grep -c '^  \[ \].*booster' out)" = 2000 ] || { echo "expected 4 boosters each"; exit 1; }
 [ "$(grep -c 'Vet, at home' out)" = 4 ] || { echo "expected 4 visits for boosters"; exit 1; }
 
+# One dog's booking brings the whole shelter to its day.
+sed '/^pet Dog 500 /a booked rabies 2021-09-20' trip > booked
+expect_exit 0 booked rules --today 2020-10-01
+[ "$(grep -c '^  \[ \] Mon 2021-09-20' out)" = 500 ] || { echo "the day isn't shared"; exit 1; }
+[ "$(grep -c '(booked)$' out)" = 2 ] || { echo "expected one mark in each list"; exit 1; }
+
+# Each dog has a booking of its own, and those on a Saturday aren't used.
+awk '{ print } /^pet/ { print "booked rabies 2021-09-" 21 + $3 % 5 }' trip > booked
+expect_exit 0 booked rules --today 2020-10-01
+[ "$(grep -c '(booked)$' out)" = 800 ] || { echo "expected 400 marks in each list"; exit 1; }
+[ "$(grep -c 'Booking not used' out)" = 200 ] || { echo "expected 100 unused in each"; exit 1; }
+
 write_trip 9999-12-31 1 | sed '/^pet/a done rabies 2020-09-30' > trip
 expect_exit 0 trip rules --today 2020-10-01
 [ "$(grep -c '^  \[ \].*booster' out)" -gt 7980 ] || { echo "too few boosters"; exit 1; }
