@@ -65,8 +65,8 @@
   leave room for the wanted delay, not to repeat a step for several borders, to share appointments,
   and to be early. So a step doesn't move to the day of a flight to make room for a delay. That room
   may cost a second dose of a step `at each border`, but never a booster.
-- Room for a delay is left for the whole trip or not at all, so a booking that leaves less lets the
-  other steps and pets leave less too.
+- Every step and pet aims at the same room for a delay, so a booking that leaves less lets the
+  others leave less too.
 - A booking is only tried for the step's next doing, and never for a later booster or border. If
   that doing serves other borders too, its one line is marked.
 - A booking never changes which steps are done or which records can count. It can change which of

@@ -3,8 +3,8 @@
 Turns countries' entry requirements, an itinerary and each pet's records into an owner's calendar,
 a vet's checklist and the flight delay that the plan can absorb. Every step gets its earliest and
 latest date, steps share appointments where they can, and boosters keep a vaccination's cover
-unbroken. If the trip is too soon, it shows the chain of requirements that prevents it, and the
-first departure that would work.
+unbroken. An appointment that's already booked keeps its date. If the trip is too soon, it shows the
+chain of requirements that prevents it, and the first departure that would work.
 
     stet release -o out/petdates
     out/petdates examples/trip.txt examples/rules.txt --today 2027-01-08
@@ -17,7 +17,7 @@ illustration: the program knows none of its own.
 | Option | |
 |-|-|
 | `--only calendar`, `checklist` or `delay` | Print one part, to hand to the owner or the vet. |
-| `--delay DAYS` | The flight delay to leave room for, as far as the rules allow without moving a step to a day of travel, redoing one whose record counts or adding a booster. A step `at each border` may be done twice to make room. It's 3 by default. |
+| `--delay DAYS` | The flight delay to leave room for, as far as the rules allow without moving a booking, moving a step to a day of travel, redoing one whose record counts or adding a booster. A step `at each border` may be done twice to make room. It's 3 by default. |
 | `--today DATE` | Plan as of this date, and not today's local date. |
 
 It exits with 0 for a plan, 1 if there's none, 2 for a mistake in the input, and 3 if the output
@@ -73,9 +73,36 @@ Give one or more. A line that begins with `#` is a comment, and indenting is opt
       done microchip 2026-11-16
       done rabies 2026-10-05
       done rabies 2026-12-07 until 2029-12-07
+      booked tapeworm 2027-04-29
 
 Flights are listed in order, with local dates. A step may have several `done` lines. `closed` lines
 are optional, and name the weekdays and dates on which a provider can't be booked.
+
+## Appointments that are already booked
+Under a pet, `booked rabies 2027-02-01` says that its next doing of that step is booked for that
+day. For a step that lasts, that's the next dose, which may be a booster. For a step `at each
+border`, it's the doing for the first border that still needs one.
+
+    Rex so far
+      Done: Implant an ISO microchip, Mon 2026-11-16
+      Booking not used: Implant an ISO microchip, Mon 2027-01-18
+
+    Mon 2027-02-01  Vet, at home
+      Rex: Rabies vaccination (booked)
+          earliest Fri 2027-01-08, latest Tue 2027-03-09
+
+- The plan keeps that day ahead of every other preference, even on a day of travel or with less room
+  for a delay. Other steps and pets get their dates around it, and may share its appointment. The
+  stated delay is for the dates shown.
+- Windows are worked out as if nothing were booked, so they show how far an appointment could move.
+  So are the records that count, the number of boosters and a refusal.
+- A booking isn't used if its step is done or isn't needed. Nor is one that can't be kept, because
+  it's in the past, on a closed day, on the way or outside its window, or because it doesn't fit with
+  the pet's bookings that are kept above it. The step then gets a suggested date.
+- Bookings that aren't used are listed after the pet's records that don't count, in the file's
+  order. The checklist has just the vet's.
+- These are refused: `booked` above the first pet, an unknown step, and a second booking of one step
+  for one pet.
 
 ## Cover and boosters
 With `lasts 365 days`, a dose gives cover from its date through 365 days later. A record's `until`
@@ -111,10 +138,10 @@ her blood test.
   gives a pet.
 
 Splitting a line into words, telling a heading from a rule, what the words mean, reading steps,
-records and closed days, that `nothing required` is alone in its section, and that good files are
-accepted are only tested. A slip that makes other good input isn't noticed, such as a wrong number,
-a heading that's left out for a country that isn't visited, a rule on the end of a comment or a
-step's title, or a second section under a misspelled country.
+records, bookings and closed days, that `nothing required` is alone in its section, and that good
+files are accepted are only tested. A slip that makes other good input isn't noticed, such as a
+wrong number, a heading that's left out for a country that isn't visited, a rule on the end of a
+comment or a step's title, a second section under a misspelled country, or `booked` for `done`.
 
 **Proved about one step's cover,** given the days on which a booster can be booked and what each
 border asks of the latest dose. Collecting those is only tested.
@@ -145,20 +172,30 @@ line the translation can close a day that would really do, as NOTES.md explains.
   breaks the limit that's named. Collecting those limits, and taking the least over the pets, are
   only tested.
 
+**Proved about one pet's bookings,** given its steps and the dates that work for it. That a step's
+doses are listed in order, and that the other dates are then chosen from what's left, are only
+tested.
+- Keeping bookings leaves just the dates that worked before and have each kept booking on its day.
+  Some are always left.
+- A booking is only kept by the first listed doing of its step, for the first border that still
+  needs one.
+- It's only left unused if there's no such doing, or no dates that work have it on that day along
+  with the bookings that are kept above it.
+
 The proofs stop before anything is put into words, and don't show that the program always finishes.
 
 **Checked on every run,** by separate code that reads the rules as they were parsed: the suggested
 dates meet every order, wait and expiry of every country, and each counted record exists. Cover is
 unbroken on those dates, from the first dose to each border that asks for it. Every other step, and
 each planned booster, is in just one appointment, on its date, with its provider and after the steps
-that it must follow. None is in the past, on a closed day or on the way. The calendar and the
-checklist both print those appointments. If that check ever failed, the program would stop without
-printing a plan.
+that it must follow. None is in the past, on a closed day or on the way. Each booking is either
+unused, or kept by a planned doing of its step on its date. The calendar and the checklist both
+print those appointments. If that check ever failed, the program would stop without printing a plan.
 
 **Only tested:**
 - Random files in every layout are read back as they were meant. In one pair of files, each small
   slip, such as a lost or stray word or two lines run together, is refused or loses no rule, flight,
-  pet or record.
+  pet, record or booking. The exception is `booked` for `done`, which makes a booking in the past.
 - Every arrangement of up to six headings, rules, `nothing required` and other lines is accepted
   just if it should be. A refusal gives a wrong line of the first section that has one.
 - The printed calendar, checklist and delay are read back, and compared with a model that tries
@@ -168,11 +205,15 @@ printing a plan.
   checks which doses are shown, their number and windows, which records have lapsed, and that
   cover survives the stated delay. Their refusals' chains are checked too, and a later departure up
   to three days on.
+- Trips of both kinds are also given random bookings, and compared with the model's plans that keep
+  them. Each booking is marked on its own date or listed as not used, and nothing else is marked.
+  Without its bookings, a trip has the same windows, steps done, records that don't count, number of
+  boosters and refusal.
 - In hundreds of printed refusals, each link of the chain is checked against the model, and so is
   the first departure that works, or that none ever does, or that the steps fit no flight at all.
 - In the small trips with no step that lasts, no two visits to a provider, and no two doings of a
-  step, could be brought to one date without splitting another, losing room for `--delay` or using
-  another day of travel. They're gathered by a rule of thumb, so their number still isn't always the
-  least possible.
+  step, could be brought to one date without splitting another, moving a booking, losing room for
+  `--delay` or using another day of travel. They're gathered by a rule of thumb, so their number
+  still isn't always the least possible.
 - In hundreds of trips whose countries order the steps differently, a step is only done twice in a
   day if another has to come between.
