@@ -97,8 +97,8 @@ border`, it's the doing for the first border that still needs one.
 - Windows are worked out as if nothing were booked, so they show how far an appointment could move.
   So are the records that count, the number of boosters and a refusal.
 - A booking isn't used if its step is done or isn't needed. Nor is one that can't be kept, because
-  it's in the past, on a closed day, on the way or outside its window, or because it doesn't fit with
-  the pet's bookings that are kept above it. The step then gets a suggested date.
+  it's in the past, on a closed day, on the way or outside its window, or because it doesn't fit
+  with the pet's bookings that are kept above it. The step then gets a suggested date.
 - Bookings that aren't used are listed after the pet's records that don't count, in the file's
   order. The checklist has just the vet's.
 - These are refused: `booked` above the first pet, an unknown step, and a second booking of one step
