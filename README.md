@@ -129,6 +129,10 @@ her blood test.
   `lasts` or before its record's date, and two records of one dose with different last days.
 
 ## What's proved, checked and tested
+The proofs are about the working, and stop before anything is put into words. They don't show that
+the program always finishes, or that it never stops with an internal error. The suggested dates
+aren't proved, but they're checked before any plan is printed.
+
 **Proved about reading the files,** whenever they're accepted:
 - Only blank lines and comments are passed over, and the other lines are read in order.
 - Every rule is in the section of the last heading above it in its file, and in no other. So
@@ -137,60 +141,67 @@ her blood test.
 - Every `leave` line gives a flight, which has the rules of its own section, and every `pet` line
   gives a pet.
 
-Splitting a line into words, telling a heading from a rule, what the words mean, reading steps,
-records, bookings and closed days, that `nothing required` is alone in its section, and that good
-files are accepted are only tested. A slip that makes other good input isn't noticed, such as a
-wrong number, a heading that's left out for a country that isn't visited, a rule on the end of a
-comment or a step's title, a second section under a misspelled country, or `booked` for `done`.
+The rest of reading is only tested: splitting a line into words, telling a heading from a rule, what
+the words mean, and the `step`, `done`, `booked` and `closed` lines. So is accepting every good
+file, and refusing `nothing required` beside a rule.
 
-**Proved about one step's cover,** given the days on which a booster can be booked and what each
-border asks of the latest dose. Collecting those is only tested.
-- Boosters are found for a dose whenever any would keep it alive, and no fewer would do. With them,
-  the pet isn't without cover for a single day up to the last border.
-- A record is found to be lost just if cover lapsed after it, or no boosters can keep it up.
-- A day before the pet sets off is found to be too early for a first dose just if no boosters could
-  keep that dose alive.
+A slip that still makes good input isn't noticed. Examples are a wrong number, a heading that's left
+out for a country that isn't visited, a rule on the end of a comment or a step's title, a second
+section under a misspelled country, and `booked` for `done`.
 
-**Proved about the dates.** The requirements are first turned into allowed days for each step, and
-limits on the days between them. That translation is only tested, including how it leaves out the
-first doses that can't be kept alive and then adds each pet's boosters. Below, dates *work* if they
-keep to it and count no record while a step that it must follow is still to be done. At the date
-line the translation can close a day that would really do, as NOTES.md explains.
+**Proved about one step's cover.** These take as given the days on which a booster can be booked,
+and what each border asks of the latest dose. Collecting those is only tested.
+- If any boosters would keep a dose's cover unbroken up to the last border, the fewest that do are
+  found. The plan takes only their number from this, and chooses their dates later.
+- A record is ruled out for its cover if that lapsed after it, or no boosters can keep it up, and
+  not otherwise.
+- An open day before the pet sets off is ruled out for a first dose if no boosters could keep up its
+  cover, and not otherwise.
+
+**Proved about windows, records, refusals and the delay.** The requirements are first turned into
+allowed days for each step, and limits on the days between steps and flights. That translation is
+only tested, including how it allows for cover and adds each pet's boosters. At the date line it can
+close a day that would really do, as NOTES.md explains. Below, dates *work* if they keep to those
+days and limits, and count no record while a step that it must follow is still to be done.
 - A trip is refused if some pet has no dates that work, and not otherwise.
-- A step is taken as done just if some dates that work use a record of it. In a plan, no dates
-  that work could use a record that "doesn't count".
+- A step is taken as done if some dates that work use a record of it, and not otherwise.
+- In a plan, no dates that work could use a record that "doesn't count". Not every record that can't
+  count is listed: one that's too late, after another that counts, is left out.
 - With those steps done, each other step's window is exact: some dates that work have it on the
-  first day, some on the last, and none outside. So is the window that's worked out for one doing
-  that serves several borders. Copying windows into appointments is only tested.
-- If a step lasts, which steps are done and the windows, a booster's too, are proved for the number
-  of boosters that the pet was given. That this number loses no record, and is the least over all
-  its plans, is only tested.
-- The later departure that's given works for every pet, and no sooner one does. If the search finds
-  none, none in the five years works. The decision not to search, which is reported as "even with no
-  flight to catch", is only tested.
-- The limits survive any delay of the flights up to the one that's worked out, and one day more
-  breaks the limit that's named. Collecting those limits, and taking the least over the pets, are
-  only tested.
+  first day, some on the last, and none outside. So is the window of one doing that serves several
+  borders. Copying windows into appointments is only tested.
+- If a step lasts, the steps done and the windows, a booster's too, are proved only for the number
+  of boosters that the pet was given. It's only tested that no plan has fewer, and that keeping to
+  that number loses no record.
+- The later departure that's given works for every pet, and none between it and the planned one
+  does. If the search finds none, none in the five years after the planned one works. Leaving sooner
+  than planned is never tried, and may work. The decision not to search, which is reported as "even
+  with no flight to catch", is only tested.
+- A pet's dates keep to its limits with any delay up to the one that's worked out, and one day more
+  breaks the limit that's named. Collecting those limits, and taking the least delay over the pets,
+  are only tested. For a step `at each border`, a doing only counts for the borders that it's listed
+  for, so the stated delay can be less than the real one.
 
-**Proved about one pet's bookings,** given its steps and the dates that work for it. That a step's
-doses are listed in order, and that the other dates are then chosen from what's left, are only
-tested.
-- Keeping bookings leaves just the dates that worked before and have each kept booking on its day.
-  Some are always left.
-- A booking is only kept by the first listed doing of its step, for the first border that still
-  needs one.
+**Proved about one pet's bookings.** Here the dates that work are only those that redo no step whose
+record counts, and add no booster. So a booking can go unused though the countries' rules allow it.
+- Some dates that work are always left: all those that have each kept booking on its day, and no
+  others.
+- A booking is only kept by its step's next doing, for the first border that still needs one.
 - It's only left unused if there's no such doing, or no dates that work have it on that day along
   with the bookings that are kept above it.
 
-The proofs stop before anything is put into words, and don't show that the program always finishes.
+It's only tested that the next doing of a step that lasts is its earliest dose still to come.
 
-**Checked on every run,** by separate code that reads the rules as they were parsed: the suggested
-dates meet every order, wait and expiry of every country, and each counted record exists. Cover is
-unbroken on those dates, from the first dose to each border that asks for it. Every other step, and
-each planned booster, is in just one appointment, on its date, with its provider and after the steps
-that it must follow. None is in the past, on a closed day or on the way. Each booking is either
-unused, or kept by a planned doing of its step on its date. The calendar and the checklist both
-print those appointments. If that check ever failed, the program would stop without printing a plan.
+**Checked on every plan,** by separate code that reads the rules as they were parsed. If this check
+ever failed, the program would stop without printing the plan.
+- The suggested dates meet every order, wait and expiry of every country, and each record that's
+  counted exists.
+- Cover is unbroken on those dates, from the first dose to each border that asks for it.
+- Each step or booster that's still to be done is in just one appointment, on its date, with its
+  provider and after the steps that it must follow. The calendar and the checklist are both written
+  from those appointments.
+- No appointment is in the past, on a closed day or on the way.
+- Each booking is either unused, or kept by a planned doing of its step on its date.
 
 **Only tested:**
 - Random files in every layout are read back as they were meant. In one pair of files, each small
