@@ -79,3 +79,77 @@ arrive 2027-09-10 enter Finland`, unless they say otherwise.
    flies on to land in B on 05-10, and leaves for C that day. If C wants an exam on the day of
    departure and a stamp after it, the trip "can't be made", and the chain doesn't say why the 10th
    is closed.
+
+## 2027-01-09, a second look at the same code
+One more small bug was found, again a delay that's understated. No plan was seen to claim too much.
+
+### What was tried
+- 130,000 random trips, with up to ten flights, eight steps and six pets, and countries that are
+  visited twice. Each was run again with its lines shuffled, and each plan with another `--delay`,
+  a rule less, a record more and one pet alone. A fifth were moved to the end of the year 9999.
+  Nothing panicked, and the answers agreed, except that a short dose can replace longer cover, as
+  README.md says.
+- In 30,000 of them, the checklist matched the calendar, and neither doubling the pets nor planning
+  them together cost an extra visit.
+- By hand: several records of one step, how close together doses get, what a refusal leaves unsaid,
+  running it again on the way, the largest numbers, UTF-16, odd dates and repeated options.
+- 190 countries took 1 s, and 500 pets with fifteen years of records 2 s. The slowest was 27 s, for
+  those pets and a first departure that was over four years away.
+
+### Bug: the delay ignores a newer record that becomes good as the old one expires
+rules.txt:
+
+    step titre by vet: Blood test
+    enter Japan
+      titre 180 to 730 days before arrival
+
+trip.txt, run with `--today 2027-01-09`:
+
+    leave 2027-03-02 arrive 2027-03-02 enter Japan
+    pet Rex born 2020-01-01
+      done titre 2025-03-02
+      done titre 2026-09-04
+
+- **It printed** `The plan can absorb no delay`, because one day would break `titre 180 to 730 days
+  before arrival`.
+- **The right answer** is 551 days. On the day, the first test is 730 days old, and a day later the
+  second is 180, so no delay leaves a gap. With the flight on 03-03, the program itself needs
+  nothing done, and says 550 days. NOTES.md's rule 5 says "and not one day more".
+- **It costs real room, too.** Add `step exam by vet: Examination` and the rule `exam at most 10
+  days before departure`. The exam is put on 02-20, where a day's delay does spoil it. On 02-23 it
+  would leave the 3 days that `--delay` asks for, with no step redone.
+- Unlike the bug above, it has no step `at each border` and nothing to book. README.md only warns
+  of an understated delay for those steps.
+
+### For the owner to decide
+Each of these was seen, and looks deliberate or isn't ruled out. The worst are first. They use
+`--today 2027-01-09` and a grown dog. `flea` is a vet's step that `lasts 30 days`, with the one rule
+`flea before arrival`.
+
+1. **A booster can be suggested days after the last dose.** With `done flea 2027-01-09` and `leave
+   2027-02-08 arrive 2027-02-09`, the next dose is on 01-13, or on 01-10 with `--delay 0`, though
+   02-08 would do. A one-year rabies dose from 01-08 gets its booster on 01-12, for a landing on
+   2028-01-09. That could overdose a pet, and the agent can't ask for a spacing: `flea at least 21
+   days after flea` is refused as a circle.
+2. **`cover only until` can give a date months after the dog's cover ends.** With `done flea
+   2027-01-05`, `closed vet 2027-08-01 to 2027-08-31` and a flight on 09-09, owner and vet both read
+   `flea cover only until Mon 2027-08-30`. That dose runs out on 02-04, and the plan has no other
+   until 09-01. The date is what boosters could have reached, as the ticket for boosters asked, but
+   neither the output nor README.md says so.
+3. **Running it again on the way drops the rules of the country that the pet is in.** A flight that
+   has left must be deleted, and its section goes with it. A dog is held in transit until 01-11,
+   under `cert at most 10 days before exit`, with a certificate from 12-30. With only the onward
+   flight left, it gets a plan and no warning. Any appointment there is said to be "at home".
+4. **The days just after "the first departure that works" may not work.** Take examples/rules.txt,
+   a microchip, `done rabies 2024-06-01 until 2027-06-01`, a titre on 2025-02-19 and an overnight
+   flight to Japan on 01-20. It offers 02-17. The 18th works too, but an agent who takes the 19th is
+   told to wait another 138 days.
+5. **A later departure can be far beyond what the chain explains.** For the same flight on 03-01,
+   one dog with a titre on 2026-09-10 is "7 days too early", but the departure is "128 days later".
+   The cause is a second dog, whose titre of 2025-03-07 would expire meanwhile. That dog is never
+   named, so the agent can't see that the first could go alone on 03-08.
+6. **A repeat that's booked to make room for a delay is dropped.** With the bug's rules, a titre on
+   2025-09-09 and a landing on 2027-09-09, `booked titre 2027-02-01` is "not used" and the plan
+   absorbs no delay. A client who cancels it loses months of room.
+7. **Two visits to one country can't be told apart.** Entering Finland on 01-11 and 01-17, a
+   treatment on 01-08 is listed as both `Done` and `Doesn't count`, each time "for Finland".
