@@ -791,3 +791,94 @@ test "a second booking of a step, or a booking of an unknown one, is refused" wi
     expect run_on(unknown, booking_rules) == refused("trip.txt:3: no step is named `rabis`")
   })
 }
+
+// The tests from here on plan as of Saturday 2027-01-09.
+fn expect_printed(trip: Str, rules: Str, printed: Str, options: Str = "") {
+  with_examples(() => {
+    write_file("trip.txt", trip)
+    write_file("rules.txt", rules)
+    expect run_command("trip.txt rules.txt --today 2027-01-09{options}")
+      == CommandResult { stdout: "{printed}\n" }
+  })
+}
+
+test "a booster waits until halfway through the last dose" with scenarios {
+  trip = """
+    leave 2027-02-08 arrive 2027-02-09 enter Finland
+    pet Rex born 2020-01-01
+      done flea 2027-01-09
+    """
+  rules = """
+    step flea by vet lasts 30 days: Flea treatment
+    enter Finland
+      flea before arrival
+    """
+  printed = """
+    OWNER'S CALENDAR, as of Sat 2027-01-09
+    Each window is as wide as the rules allow. Moving a step within it may move others too.
+
+    Rex so far
+      Done: Flea treatment, Sat 2027-01-09
+
+    Sun 2027-01-24  Vet, at home
+      Rex: Flea treatment, booster
+          earliest Sun 2027-01-10, latest Mon 2027-02-08
+
+    Mon 2027-02-08  Fly to Finland (entry), arriving Tue 2027-02-09
+
+
+    VET'S CHECKLIST, as of Sat 2027-01-09
+    Each window is as wide as the rules allow. Moving a step within it may move others too.
+
+    Rex, born Wed 2020-01-01
+      [x] Sat 2027-01-09  Flea treatment (flea)
+      [ ] Sun 2027-01-24  Flea treatment, booster (flea), at home
+          earliest Sun 2027-01-10, latest Mon 2027-02-08
+          flea cover only until Mon 2027-02-08
+
+
+    FLIGHT DELAY
+    The plan can absorb a delay of up to 14 days. One day more would break:
+      For Rex, Finland (entry): flea cover only until Tue 2027-02-23
+    """
+  expect_printed(trip, rules, printed)
+}
+
+test "a booster that can't wait until halfway waits as long as it can, unless it's booked"
+    with scenarios {
+  trip = """
+    leave 2027-02-08 arrive 2027-02-09 enter Finland
+    closed vet 2027-01-20 to 2027-02-28
+    pet Rex born 2020-01-01
+      done flea 2027-01-09
+    pet Bo born 2020-01-01
+      done flea 2027-01-09
+      booked flea 2027-01-14
+    """
+  rules = """
+    step flea by vet lasts 30 days: Flea treatment
+    enter Finland
+      flea before arrival
+    """
+  printed = """
+    OWNER'S CALENDAR, as of Sat 2027-01-09
+    Each window is as wide as the rules allow. Moving a step within it may move others too.
+
+    Rex so far
+      Done: Flea treatment, Sat 2027-01-09
+
+    Bo so far
+      Done: Flea treatment, Sat 2027-01-09
+
+    Thu 2027-01-14  Vet, at home
+      Bo: Flea treatment, booster (booked)
+          earliest Sun 2027-01-10, latest Tue 2027-01-19
+
+    Tue 2027-01-19  Vet, at home
+      Rex: Flea treatment, booster
+          earliest Sun 2027-01-10, latest Tue 2027-01-19
+
+    Mon 2027-02-08  Fly to Finland (entry), arriving Tue 2027-02-09
+    """
+  expect_printed(trip, rules, printed, " --only calendar")
+}
