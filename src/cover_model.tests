@@ -167,6 +167,25 @@ pub fn plans(world: World, dog: Dog) -> List<Plan> {
   found
 }
 
+// Returns how long each slot's planned boosters come after the dose before them. Halfway through
+// what the step lasts is long enough, so more counts for nothing.
+pub fn waits(world: World, dog: Dog, plan: Plan) -> List<List<Int>> {
+  var found = List<List<Int>>()
+  for at, (step, _) in world.slots() {
+    lasts = world.lasts[step] else continue
+    given = doses(world, dog, step, plan.dates[at], plan.boosters[at]).map(it => it.when)
+    var own = List<Int>()
+    for next in 1..given.size {
+      if given[next].is_past { continue }
+      own.push(min(given[next].day - given[next - 1].day, lasts - lasts / 2))
+    }
+
+    found.push(own)
+  }
+
+  found
+}
+
 // Whether the plan still works if every flight is this many days late.
 pub fn survives(world: World, dog: Dog, plan: Plan, delay: Int) -> Bool {
   for at, (step, _) in world.slots() {

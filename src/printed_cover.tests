@@ -147,6 +147,32 @@ fn keeps_off_travel_days(world: World, of: Plan) -> Bool {
   not days.any(day => world.is_travel_day(day))
 }
 
+// Whether a plan is only on a day of travel where the suggested one is too.
+fn is_no_more_rushed(world: World, other: Plan, suggested: Plan) -> Bool {
+  for at, first in other.dates {
+    if not first.is_past and world.is_travel_day(first.day) and first != suggested.dates[at] {
+      return false
+    }
+
+    for number, day in other.boosters[at] {
+      if world.is_travel_day(day) and day != suggested.boosters[at][number] { return false }
+    }
+  }
+
+  true
+}
+
+// Of the plans that keep the bookings, rush no more and leave the same room for a delay, none has a
+// step's boosters wait longer, taking the earlier ones first, unless another step's wait less.
+fn expect_spaced(world: World, dog: model.Dog, suggested: Plan, keeping: [Plan], room: Int) {
+  own = cover_model.waits(world, dog, suggested)
+  for other in keeping.filter(it => is_no_more_rushed(world, it, suggested)) {
+    waits = cover_model.waits(world, dog, other)
+    if waits == own or longest_delay(world, dog, other, room) < room { continue }
+    expect List.filled_by(own.size, at => waits[at] < own[at]).has(true)
+  }
+}
+
 // Returns the number of boosters, or none if the world has no plan.
 fn expect_right_text(world: World, wanted_delay: Size) -> Int? {
   parsed = trip_of(world.rules_text(), world.trip_text())
@@ -173,6 +199,7 @@ fn expect_right_text(world: World, wanted_delay: Size) -> Int? {
     expect_right_doses(world, dog, checklist, suggested, best)
     expect_right_rejections(world, dog, calendar, all_plans[dog])
     expect_right_culprit(world, dog, suggested, stated, delay_text)
+    expect_spaced(world, pet, suggested, keeping, min(stated, wanted_delay))
     boosters += booster_count(suggested)
     survived = longest_delay(world, pet, suggested, survived)
 
