@@ -30,7 +30,7 @@
 12. I'm never told to redo a step, or to put off the trip, where boosters given on time would do.
 13. In a plan, no booking vanishes: each is either marked on its own date or listed as not used.
 14. Only what I booked is marked as booked.
-15. A trip file without `booked` lines gives the answers that it gave before there were any.
+15. No booster comes before halfway just to share an appointment or to be early.
 
 ## Other rules
 - One country's order binds the others, so a record that breaks it counts for none of them. Only a
@@ -55,6 +55,7 @@
 - Cover has to last through the day of takeoff, even if the flight lands on the day before. A
   booster is on time if its own local date is.
 - A dose that the plan books may be the first, even while a record that doesn't count gives cover.
+  It's no booster, so it doesn't wait until halfway through that record.
 - A record that has lapsed gets that as its reason, even if it breaks a rule too. One that doesn't
   count is never called a booster.
 - If one more day of delay would both end the cover and break a rule, the cover is named.
@@ -62,9 +63,11 @@
   it has entered, and never in transit. That goes for a rule that counts to `exit` too. On a date
   when it's in two places, a step is in the first.
 - Suggested dates prefer, in this order: to keep what's `booked`, not to be on a day of travel, to
-  leave room for the wanted delay, not to repeat a step for several borders, to share appointments,
-  and to be early. So a step doesn't move to the day of a flight to make room for a delay. That room
-  may cost a second dose of a step `at each border`, but never a booster.
+  leave room for the wanted delay, to have each booster wait until halfway, not to repeat a step for
+  several borders, to share appointments, and to be early. So a step doesn't move to the day of a
+  flight to make room for a delay. That room may cost a second dose of a step `at each border`, but
+  never a booster.
+- If boosters of two steps can't both wait, the one that could be given sooner counts as earlier.
 - Every step and pet aims at the same room for a delay, so a booking that leaves less lets the
   others leave less too.
 - A booking is only tried for the step's next doing, and never for a later booster or border. If

@@ -121,6 +121,10 @@ her blood test.
 - The plan books the boosters, at home or in a country that the pet has entered. A record counts
   whenever boosters can keep it alive, even if starting afresh would take fewer doses. Given that,
   each pet gets the fewest boosters, and windows are exact among the plans with that many.
+- A booster is suggested at least half of its step's `lasts`, rounded up, after the dose before it,
+  whatever that dose's `until`. Failing that, it waits as long as it can, earlier boosters first.
+  **That's a rule of thumb, which the vet has to check.** It gives way to a booking, to keeping off
+  days of travel and to room for `--delay`, and a booster's window may open sooner.
 - A booster is listed like its step, with `, booster` after the title. The first dose that's shown
   is the latest record that fits the plan, and every later record is shown too.
 - Words such as `rabies cover only until Mon 2027-12-20` say why a lapsed record doesn't count, when
@@ -213,9 +217,9 @@ ever failed, the program would stop without printing the plan.
   every possible plan, on thousands of small trips. That includes leaving as much room for `--delay`
   as any plan could that counts the same records and does no more on days of travel.
 - Thousands more have steps that last, and the model tries every set of days for the boosters. That
-  checks which doses are shown, their number and windows, which records have lapsed, and that
-  cover survives the stated delay. Their refusals' chains are checked too, and a later departure up
-  to three days on.
+  checks which doses are shown, their number and windows, which records have lapsed, that cover
+  survives the stated delay, and that no booster before halfway could wait longer. Their refusals'
+  chains are checked too, and a later departure up to three days on.
 - Trips of both kinds are also given random bookings, and compared with the model's plans that keep
   them. Each booking is marked on its own date or listed as not used, and nothing else is marked.
   Without its bookings, a trip has the same windows, steps done, records that don't count, number of

@@ -364,7 +364,7 @@ test "a record is kept alive, and a pet with none gets no booster" with scenario
       Rex: Rabies vaccination, booster
           earliest Fri 2027-01-08, latest Tue 2027-03-02
 
-    Mon 2027-06-07  Vet, at home
+    Mon 2027-07-12  Vet, at home
       Rex: Rabies vaccination, booster
           earliest Wed 2027-06-02, latest Wed 2028-03-01
       Mochi: Rabies vaccination
@@ -381,20 +381,20 @@ test "a record is kept alive, and a pet with none gets no booster" with scenario
       [ ] Fri 2027-01-08  Rabies vaccination, booster (rabies), at home
           earliest Fri 2027-01-08, latest Tue 2027-03-02
           rabies cover only until Tue 2027-03-02
-      [ ] Mon 2027-06-07  Rabies vaccination, booster (rabies), at home
+      [ ] Mon 2027-07-12  Rabies vaccination, booster (rabies), at home
           earliest Wed 2027-06-02, latest Wed 2028-03-01
           rabies cover only until Sat 2028-01-08
 
     Mochi, born Tue 2026-10-20
-      [ ] Mon 2027-06-07  Rabies vaccination (rabies), at home
+      [ ] Mon 2027-07-12  Rabies vaccination (rabies), at home
           earliest Wed 2027-06-02, latest Thu 2028-05-11
           France (entry): rabies at least 21 days before arrival
 
 
     FLIGHT DELAY
-    The plan can absorb a delay of up to 5 days. One day more would break:
-      For Rex, France (entry): rabies cover only until Tue 2028-06-06
-      For Mochi, France (entry): rabies cover only until Tue 2028-06-06
+    The plan can absorb a delay of up to 40 days. One day more would break:
+      For Rex, France (entry): rabies cover only until Tue 2028-07-11
+      For Mochi, France (entry): rabies cover only until Tue 2028-07-11
     """
   with_examples(() => {
     expect run_on(trip, rules) == CommandResult { stdout: "{printed}\n" }

@@ -1,8 +1,9 @@
 // Chooses one date from each window.
 //
 // Each preference narrows the networks, and is kept only if a schedule still exists. In order: keep
-// off the days of flights, leave room for a delay, don't repeat a step, share appointments, and be
-// early. The days that the owner has booked are already fixed, so they come before all of these.
+// off the days of flights, leave room for a delay, space boosters out, don't repeat a step, share
+// appointments, and be early. The days that the owner has booked are already fixed, so they come
+// before all of these.
 import graph
 import ./choices
 import ./days { Day, Span }
@@ -10,6 +11,7 @@ import ./delay
 import ./needs { Needs }
 import ./network { Condition, Limit, Network }
 import ./rules { Step }
+import ./spacing
 import ./windows { Outlook }
 
 // Given each pet's needs and outlook, returns a schedule for each pet's network.
@@ -33,7 +35,11 @@ fn choose(
   wanted_delay: Size,
 ) -> List<List<Day>> {
   room = reservable_delay(needs, calm, wanted_delay)
-  var joint = joined(List.filled_by(calm.size, pet => delay.reserved(needs[pet], calm[pet], room)))
+  var joint = joined(List.filled_by(calm.size, pet => {
+    var network = delay.reserved(needs[pet], calm[pet], room)
+    spacing.spread(needs[pet], edit network)
+    network
+  }))
 
   // A pet's part of the joint network runs from its start to the next pet's.
   var due = List<Due>(), starts: List<Size> = [0]
