@@ -1,12 +1,7 @@
 # Notes
 
 ## Open questions
-- **What should become of a booking that can't be kept?** The ticket puts a booked step on its day,
-  but rules 1, 6 and 10 come first. So a booking is listed as not used, and its step gets a
-  suggested date, if it's in the past, on a closed day, on the way or outside its window. That
-  includes a date that would lose a record or need another booster. The line gives no reason.
-- **Which of a pet's bookings gives way, if they can't all be kept?** Here each is kept if it fits
-  with those kept above it in the file, even where giving it up would save two below.
+None.
 
 ## Rules that must always hold
 1. If I keep to the suggested dates, every waiting period and expiry is met, in every country that
@@ -70,6 +65,10 @@
 - If boosters of two steps can't both wait, the one that could be given sooner counts as earlier.
 - Every step and pet aims at the same room for a delay, so a booking that leaves less lets the
   others leave less too.
+- A booking that would lose a record or need another booster is outside its window, and isn't used.
+  The line gives no reason.
+- A booking that fits with those kept above it is kept, even where giving it up would save two
+  below.
 - A booking is only tried for the step's next doing, and never for a later booster or border. If
   that doing serves other borders too, its one line is marked.
 - A booking never changes which steps are done or which records can count. It can change which of
