@@ -882,3 +882,49 @@ test "a booster that can't wait until halfway waits as long as it can, unless it
     """
   expect_printed(trip, rules, printed, " --only calendar")
 }
+
+test "a record that doesn't count is given its own cover, and then what boosters would add"
+    with scenarios {
+  trip = """
+    leave 2027-09-09 arrive 2027-09-10 enter Finland
+    closed vet 2027-08-01 to 2027-08-31
+    pet Rex born 2020-01-01
+      done flea 2027-01-05
+    """
+  rules = """
+    step flea by vet lasts 30 days: Flea treatment
+    enter Finland
+      flea before arrival
+    """
+  printed = """
+    OWNER'S CALENDAR, as of Sat 2027-01-09
+    Each window is as wide as the rules allow. Moving a step within it may move others too.
+
+    Rex so far
+      Doesn't count: Flea treatment, Tue 2027-01-05
+          flea cover only until Thu 2027-02-04, or Mon 2027-08-30 with boosters
+
+    Wed 2027-09-01  Vet, at home
+      Rex: Flea treatment
+          earliest Wed 2027-09-01, latest Thu 2027-09-09
+
+    Thu 2027-09-09  Fly to Finland (entry), arriving Fri 2027-09-10
+
+
+    VET'S CHECKLIST, as of Sat 2027-01-09
+    Each window is as wide as the rules allow. Moving a step within it may move others too.
+
+    Rex, born Wed 2020-01-01
+      Doesn't count: Flea treatment, Tue 2027-01-05
+          flea cover only until Thu 2027-02-04, or Mon 2027-08-30 with boosters
+      [ ] Wed 2027-09-01  Flea treatment (flea), at home
+          earliest Wed 2027-09-01, latest Thu 2027-09-09
+          Finland (entry): flea before arrival
+
+
+    FLIGHT DELAY
+    The plan can absorb a delay of up to 21 days. One day more would break:
+      For Rex, Finland (entry): flea cover only until Fri 2027-10-01
+    """
+  expect_printed(trip, rules, printed)
+}
