@@ -2,6 +2,7 @@
 // from the owner's rules, and shares nothing with the program.
 import random { Rng }
 import ./model { Anchor, Dates, Demand, Dog, When, World }
+import ./printout { Item, shown }
 
 // The dates of the first doses and other steps, and the days of each slot's planned boosters.
 pub data Plan { dates: Dates, boosters: List<List<Int>> }
@@ -72,6 +73,15 @@ fn is_unbroken(given: [Dose]) -> Bool {
   true
 }
 
+// Checks the reason that's given for a record whose cover fails. It has to begin with the cover
+// that the dog really has, and any other date has to be called one with boosters.
+pub fn expect_real_cover(world: World, dog: Dog, item: Item, reason: Str) {
+  words = reason.strip_prefix("{model.step_names[item.step]} cover only until ") else return
+  own = shown(recorded_reach(world, dog, item.step, item.when))
+  expect words == own or words.starts_with("{own}, or ") and words.ends_with(" with boosters")
+  expect words.count(own) == 1
+}
+
 pub fn latest_before(world: World, leg: Size, given: [Dose]) -> Dose? {
   copy try given.last_where(it => {
     it.when.is_past or world.legs_flown(it.when.day) is some(flown) and flown <= leg
@@ -126,11 +136,22 @@ pub fn fewest_boosters(world: World, dog: Dog, step: Size, first: When) -> List<
   }
 }
 
+// Returns the last day of a record's cover if the dog is never given another dose. It goes a day at
+// a time, by the latest dose that the dog had had before that day.
+pub fn recorded_reach(world: World, dog: Dog, step: Size, record: When) -> Int {
+  recorded = doses(world, dog, step, record, [])
+  var day = record.day
+  while recorded.last_where(it => it.when.day <= day) is some(dose) and day < dose.until {
+    day += 1
+  }
+
+  day
+}
+
 // Returns the last day that a record's cover can reach, if boosters are given just for that.
 pub fn reach(world: World, dog: Dog, step: Size, record: When) -> Int {
-  recorded = doses(world, dog, step, record, [])
-  for at in 1..recorded.size {
-    if not is_unbroken(recorded[..at + 1]) { return recorded[at - 1].until }
+  if not is_unbroken(doses(world, dog, step, record, [])) {
+    return recorded_reach(world, dog, step, record)
   }
 
   var ways: List<List<Int>> = [[]], most = Int.min_value()

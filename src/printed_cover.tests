@@ -99,7 +99,8 @@ fn expect_right_doses(
 fn expect_right_rejections(world: World, dog: Size, calendar: Calendar, all_plans: [Plan]) {
   pet = world.dogs[dog]
   rejected = calendar.rejected.filter(it => it.item.dog == dog)
-  for Rejected { item, .. } in rejected {
+  for Rejected { item, reason } in rejected {
+    cover_model.expect_real_cover(world, pet, item, reason)
     expect not all_plans.any(it => it.dates[slots_served(world, item)[0]] == item.when)
   }
 
@@ -112,7 +113,10 @@ fn expect_right_rejections(world: World, dog: Size, calendar: Calendar, all_plan
     if not cover_model.fewest_boosters(world, pet, step, record).is_empty() {
       expect not reasons.any(it => it.contains("cover only"))
     } else if demands.all(it => it.high is none or it.later is :step(_)) {
-      expect reasons == [cover_words(step, cover_model.reach(world, pet, step, record))]
+      own = cover_model.recorded_reach(world, pet, step, record)
+      boosted = cover_model.reach(world, pet, step, record)
+      more = if boosted == own { "" } else { ", or {shown(boosted)} with boosters" }
+      expect reasons == [cover_words(step, own) + more]
     } else {
       expect reasons.size == 1 and reasons[0].contains("cover only")
     }

@@ -101,6 +101,11 @@ fn expect_sound_chain(world: World, dog: Size, lines: [Str]) {
   opening = lines.first_where(it => it.starts_with("  1. ")) else panic("there's no chain")
   var previous: Subject? = none, reached: Int? = last_day(opening)
   for at, line in lines {
+    if line.strip_prefix("  Doesn't count: ") is some(record) {
+      item = printout.record(dog, record)
+      cover_model.expect_real_cover(world, world.dogs[dog], item, lines[at + 1].trim())
+    }
+
     if line.starts_with("     So ") and lines[at - 1].starts_with("     That's with a dose") {
       (step, day) = expect_real_lapse(world, world.dogs[dog], lines[at - 2..])
       previous = step
