@@ -53,6 +53,8 @@ None.
   It's no booster, so it doesn't wait until halfway through that record.
 - A record that has lapsed gets that as its reason, even if it breaks a rule too. One that doesn't
   count is never called a booster.
+- A record that doesn't count gets just one date for its cover if boosters would reach the same day.
+  The date with boosters is the sooner if a maximum calls for one that replaces longer cover.
 - If one more day of delay would both end the cover and break a rule, the cover is named.
 - A country's steps are done by the day that the pet sets off for it, at home or in a country that
   it has entered, and never in transit. That goes for a rule that counts to `exit` too. On a date

@@ -128,7 +128,9 @@ her blood test.
 - A booster is listed like its step, with `, booster` after the title. The first dose that's shown
   is the latest record that fits the plan, and every later record is shown too.
 - Words such as `rabies cover only until Mon 2027-12-20` say why a lapsed record doesn't count, when
-  the dose before a booster runs out, and where cover limits the delay or prevents the trip.
+  the dose before a booster runs out, and where cover limits the delay or prevents the trip. Under
+  `Doesn't count`, that's the last day that the records alone cover. If boosters would reach another
+  day, it goes on `, or Mon 2028-08-28 with boosters`. The plan doesn't book those.
 - These are refused: lasting 0 days, `lasts` with `at each border`, `until` for a step without
   `lasts` or before its record's date, and two records of one dose with different last days.
 

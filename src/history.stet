@@ -7,8 +7,9 @@ import ./needs { Constraint, Needs, recorded_doses }
 import ./network { Network, Push, holds, is_kept, is_nowhere_later }
 import ./trip { Pet, Trip }
 
-// A record that can't count, and the constraint that rules it out.
-pub data Rejection { task: Size, day: Day, constraint: Constraint }
+// A record that can't count, and the constraint that rules it out. If it takes boosters to get as
+// far as that constraint, `recorded_until` is the last day that the records alone cover.
+pub data Rejection { task: Size, day: Day, constraint: Constraint, recorded_until: Int? = none }
 
 pub data Review {
   network: Network,  // It lacks today's records that were out of order.
@@ -67,7 +68,9 @@ pub fn not_kept_alive(trip: Trip, needs: Needs, pet: Pet) -> List<Rejection> {
     records = recorded_doses(pet, needs.tasks[task].step)
     for at, setback in course.record_setbacks(records) {
       constraint = needs.broken_by(trip, task, setback)
-      rejections.push(Rejection { task, day: records[at].day, constraint })
+      last = records[records.size - 1]
+      recorded_until: Int? = if setback.dose.day > last.day { last.until } else { none }
+      rejections.push(Rejection { task, day: records[at].day, constraint, recorded_until })
     }
   }
 

@@ -185,9 +185,8 @@ test "a record that boosters can't keep alive is given the last day that they co
       done jab 2026-03-01
       """,
   )
-  expect text.contains(
-    "count: Vaccination, Sun 2026-03-01\n      jab cover only until Tue 2028-02-01\n"
-  )
+  reason = "jab cover only until Mon 2027-03-01, or Tue 2028-02-01 with boosters"
+  expect text.contains("count: Vaccination, Sun 2026-03-01\n      {reason}\n")
   expect text.contains("Rex: Vaccination\n      earliest Wed 2028-02-02, latest Thu 2028-06-01\n")
 }
 

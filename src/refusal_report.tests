@@ -128,7 +128,7 @@ test "cover that no booster can keep up to the border" {
 
     What prevents it for Rex
       Doesn't count: Flu, Fri 2027-01-01
-          flu cover only until Fri 2027-01-29
+          flu cover only until Mon 2027-01-11, or Fri 2027-01-29 with boosters
       1. The date of the arrival in A is Tue 2027-02-02.
       2. A (entry): flu cover only until Fri 2027-01-29
          That's with a dose on Tue 2027-01-19, which no booster can follow in time.

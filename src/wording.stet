@@ -9,9 +9,11 @@ pub fn day_count(count: Int) -> Text { count.with_noun("day", "days") }
 // As in "Japan (entry)".
 pub fn visit(flight: Flight) -> Text { "{flight.country} ({flight.visit.noun})" }
 
-pub fn cover(step: Str, until: Int) -> Text {
-  "{step} cover only until {Day.of(until).map(day => days.show(day)) else "after the year 9999"}"
+fn cover_end(until: Int) -> Text {
+  Day.of(until).map(day => days.show(day)) else "after the year 9999"
 }
+
+pub fn cover(step: Str, until: Int) -> Text { "{step} cover only until {cover_end(until)}" }
 
 // What a constraint asks, who asks it, and where the agent wrote it.
 pub fn requirement(trip: Trip, constraint: Constraint) -> Text {
@@ -40,14 +42,17 @@ pub fn rejections(trip: Trip, needs: Needs, rejected: [Rejection]) -> Text {
   var text = ""
   for it in rejected.sorted_by(it => (it.task, it.day)) {
     text.add("  Doesn't count: {title(trip, [needs.tasks[it.task]])}, {days.show(it.day)}\n")
-    reason = if it.constraint.cause is :lapse(step, until) {
-      cover(step, until)
-    } else {
-      requirement(trip, it.constraint)
-    }
-
-    text.add("      {reason}\n")
+    text.add("      {reason(trip, it)}\n")
   }
 
   text
+}
+
+fn reason(trip: Trip, rejected: Rejection) -> Text {
+  :lapse(step, until) = rejected.constraint.cause else return requirement(trip, rejected.constraint)
+  if rejected.recorded_until is some(own) and own != until {
+    return "{cover(step, own)}, or {cover_end(until)} with boosters"
+  }
+
+  cover(step, until)
 }
