@@ -26,6 +26,7 @@ None.
 13. In a plan, no booking vanishes: each is either marked on its own date or listed as not used.
 14. Only what I booked is marked as booked.
 15. No booster comes before halfway just to share an appointment or to be early.
+16. Two landings never go by the same name.
 
 ## Other rules
 - One country's order binds the others, so a record that breaks it counts for none of them. Only a
@@ -92,5 +93,7 @@ None.
 - Country names match whatever their case. Step names have to match exactly. Any kind of space,
   such as a no-break space, separates words. Two sections count as one country's, and are refused,
   if their names differ only in accents, punctuation, spaces or invisible characters.
+- A landing is numbered along with any other whose country differs only in those ways, or in case.
+  Each keeps the spelling of its own `leave` line.
 - So that a mistyped line can't pass for something else, a country's name can't have `:`, `#` or the
   words `before`, `after`, `enter` or `transit`, and a pet's name can't have a date.

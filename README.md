@@ -78,6 +78,9 @@ Give one or more. A line that begins with `#` is a comment, and indenting is opt
 Flights are listed in order, with local dates. A step may have several `done` lines. `closed` lines
 are optional, and name the weekdays and dates on which a provider can't be booked.
 
+If the trip lands in a country more than once, even in transit, plans and refusals number those
+landings in flight order, as `Ireland #1` and `Ireland #2`.
+
 ## Appointments that are already booked
 Under a pet, `booked rabies 2027-02-01` says that its next doing of that step is booked for that
 day. For a step that lasts, that's the next dose, which may be a booster. For a step `at each
@@ -234,3 +237,4 @@ ever failed, the program would stop without printing the plan.
   still isn't always the least possible.
 - In hundreds of trips whose countries order the steps differently, a step is only done twice in a
   day if another has to come between.
+- In hundreds of trips that return to a country, each landing goes by its own name throughout.

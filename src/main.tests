@@ -118,11 +118,11 @@ test "a country that says `nothing required` adds no steps" with scenarios {
         Rex: Rabies vaccination
             earliest Fri 2027-01-08, latest Tue 2027-02-09
 
-      Mon 2027-03-01  Fly to France (transit), arriving Mon 2027-03-01
+      Mon 2027-03-01  Fly to France #1 (transit), arriving Mon 2027-03-01
 
       Mon 2027-03-01  Fly to Germany (entry), arriving Tue 2027-03-02
 
-      Tue 2027-03-09  Fly to France (entry), arriving Tue 2027-03-09
+      Tue 2027-03-09  Fly to France #2 (entry), arriving Tue 2027-03-09
       """
     expect run_on(trip, both, options: " --only calendar")
       == CommandResult { stdout: "{calendar}\n" }

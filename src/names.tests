@@ -71,3 +71,15 @@ test "each landing goes by a name of its own, wherever a plan or a refusal names
 
   expect numbered > 50
 }
+
+test "landings are numbered together if their sections would count as one country's" {
+  text = printed(
+    "transit México\nnothing required\nenter Mexico\nnothing required",
+    """
+      leave 2027-03-01 arrive 2027-03-01 transit México
+      leave 2027-03-01 arrive 2027-03-01 enter Mexico
+      pet Rex born 2020-01-01
+      """,
+  )
+  expect text.contains("Fly to México #1 (transit)") and text.contains("Fly to Mexico #2 (entry)")
+}

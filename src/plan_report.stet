@@ -33,7 +33,7 @@ fn past_doings(pet: Pet, planned: PetPlan) -> List<(List<Task>, Day)> {
 
 fn place(trip: Trip, needs: Needs, day: Day) -> Text {
   journey = itinerary.journey_to_place_of(needs.journeys, day) else return "at home"
-  "in {trip.flights[journey.last_flight].country}"
+  "in {trip.flights[journey.last_flight].name()}"
 }
 
 fn limits(window: Window) -> Text {

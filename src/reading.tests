@@ -2,6 +2,7 @@
 // exactly what was meant. The audit only sees what was read, so it can't notice a lost line.
 import random { Rng }
 import time
+import unicode
 import ./days { Day, Span, Weekday }
 import ./helpers { day }
 import ./rules { DayCount, Point, Provider, Rule, Step, Visit }
@@ -212,5 +213,11 @@ test "every line is read as it was meant, and every flight gets its own country'
   }
 
   write_flight(edit rng, edit file, edit meant, written.sections.filter(it => it.visit is :enter))
+  landed = meant.flights.map(it => unicode.lower(it.country))
+  for at, country in landed {
+    number = 1 + landed[..at].count(it => it == country)
+    if number > 1 or landed[at + 1..].has(country) { meant.flights[at].number = number }
+  }
+
   expect trip.parse(file, book, meant.today) == meant
 }

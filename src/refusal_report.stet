@@ -88,8 +88,8 @@ fn Narrator.name(self, event: Event) -> Text {
   match event {
     :task(task) => @needs.tasks[task].step.name
     :birth => "the birth"
-    :takeoff(flight) => "the departure for {@trip.flights[flight].country}"
-    :landing(flight) => "the arrival in {@trip.flights[flight].country}"
+    :takeoff(flight) => "the departure for {@trip.flights[flight].name()}"
+    :landing(flight) => "the arrival in {@trip.flights[flight].name()}"
   }
 }
 

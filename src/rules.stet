@@ -300,7 +300,7 @@ fn Rulebook.begin_sections(edit self, heading: Heading, place: Place) {
 }
 
 // Leaves out what a reader would overlook, so that a second section can't pass for another country.
-fn bare_name(country: Str) -> Text {
+pub fn bare_name(country: Str) -> Text {
   var bare = ""
   for c in text_search.fold(country).chars {
     is_punctuation = unicode.category(c).label.starts_with("P")

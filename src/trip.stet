@@ -1,10 +1,24 @@
 // The itinerary, the pets and what they've had done, as read from the agent's trip file.
+import unicode
 import ./days { Day, Span, Weekday }
 import ./rules { Provider, Rule, Rulebook, Step, Visit }
 import ./source { File, Line, Mistake, Place }
 
 // Each date is local, and `rules` is what the country requires for this kind of visit.
-pub data Flight { leaves: Day, arrives: Day, visit: Visit, country: Text, rules: List<Rule> }
+pub data Flight {
+  leaves: Day,
+  arrives: Day,
+  visit: Visit,
+  country: Text,
+  rules: List<Rule>,
+  number: Size? = none,  // Which landing in its country this is, if the trip has several.
+}
+
+// What plans and refusals call the landing. A country's own name can't have a `#`.
+pub fn Flight.name(self) -> Text {
+  number = @number else return copy @country
+  "{@country} #{number}"
+}
 
 // `until` is the last day of its cover, if its step gives any. That may be past the calendar's end.
 pub data Record { step: Text, day: Day, until: Int? = none }
@@ -79,7 +93,17 @@ pub fn parse(file: File, book: Rulebook, today: Day) -> Trip {
     fail Mistake { message: "{file.name}: the trip has no pets" }
   }
 
+  number_landings(edit trip.flights)
   trip
+}
+
+fn number_landings(edit flights: List<Flight>) {
+  countries = flights.map(it => rules.bare_name(unicode.name_key(it.country)))
+  for at in 0..flights.size {
+    if countries.count(it => it == countries[at]) > 1 {
+      flights[at].number = countries[..at + 1].count(it => it == countries[at])
+    }
+  }
 }
 
 fn parse_day(text: Str, place: Place) -> Day {

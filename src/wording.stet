@@ -7,7 +7,7 @@ import ./trip { Flight, Trip }
 pub fn day_count(count: Int) -> Text { count.with_noun("day", "days") }
 
 // As in "Japan (entry)".
-pub fn visit(flight: Flight) -> Text { "{flight.country} ({flight.visit.noun})" }
+pub fn visit(flight: Flight) -> Text { "{flight.name()} ({flight.visit.noun})" }
 
 fn cover_end(until: Int) -> Text {
   Day.of(until).map(day => days.show(day)) else "after the year 9999"
@@ -33,7 +33,7 @@ pub fn title(trip: Trip, tasks: [Task]) -> Text {
   step = tasks[0].step
   if tasks[0].role is not :first { return "{step.title}, booster" }
   if not step.is_per_border { return step.title }
-  countries = tasks.flat_map(task => task.flights).map(flight => trip.flights[flight].country)
+  countries = tasks.flat_map(task => task.flights).map(flight => trip.flights[flight].name())
   "{step.title} for {countries.join(" and ")}"
 }
 
