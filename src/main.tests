@@ -993,3 +993,92 @@ test "two landings in one country are numbered" with scenarios {
     """
   expect_printed(trip, rules, printed)
 }
+
+test "under a delay, a newer record takes over as an older one expires" with scenarios {
+  trip = """
+    leave 2027-03-02 arrive 2027-03-02 enter Japan
+    pet Rex born 2020-01-01
+      done titre 2025-03-02
+      done titre 2026-09-04
+    """
+  rules = """
+    step titre by vet: Blood test
+    enter Japan
+      titre 180 to 730 days before arrival
+    """
+  printed = """
+    FLIGHT DELAY
+    The plan can absorb a delay of up to 551 days. One day more would break:
+      For Rex, Japan (entry): titre 180 to 730 days before arrival [rules.txt:3]
+    """
+  expect_printed(trip, rules, printed, " --only delay")
+}
+
+test "room for a delay allows for a record that takes over" with scenarios {
+  trip = """
+    leave 2027-03-02 arrive 2027-03-02 enter Japan
+    pet Rex born 2020-01-01
+      done titre 2025-03-02
+      done titre 2026-09-04
+    """
+  rules = """
+    step exam by vet: Examination
+    step titre by vet: Blood test
+    enter Japan
+      titre 180 to 730 days before arrival
+      exam at most 10 days before departure
+    """
+  printed = """
+    OWNER'S CALENDAR, as of Sat 2027-01-09
+    Each window is as wide as the rules allow. Moving a step within it may move others too.
+
+    Rex so far
+      Done: Blood test, Sun 2025-03-02
+
+    Tue 2027-02-23  Vet, at home
+      Rex: Examination
+          earliest Sat 2027-02-20, latest Tue 2027-03-02
+
+    Tue 2027-03-02  Fly to Japan (entry), arriving Tue 2027-03-02
+
+
+    VET'S CHECKLIST, as of Sat 2027-01-09
+    Each window is as wide as the rules allow. Moving a step within it may move others too.
+
+    Rex, born Wed 2020-01-01
+      [x] Sun 2025-03-02  Blood test (titre)
+      [ ] Tue 2027-02-23  Examination (exam), at home
+          earliest Sat 2027-02-20, latest Tue 2027-03-02
+          Japan (entry): exam at most 10 days before departure
+
+
+    FLIGHT DELAY
+    The plan can absorb a delay of up to 3 days. One day more would break:
+      For Rex, Japan (entry): exam at most 10 days before departure [rules.txt:5]
+    """
+  expect_printed(trip, rules, printed)
+}
+
+test "a record only takes over if it suits every country, whichever flights are late"
+    with scenarios {
+  trip = """
+    leave 2027-03-02 arrive 2027-03-02 enter Japan
+    leave 2027-03-10 arrive 2027-03-10 enter Taiwan
+    pet Rex born 2020-01-01
+      done titre 2025-03-10
+      done titre 2026-09-04
+    """
+  rules = """
+    step titre by vet: Blood test
+    enter Japan
+      titre at least 180 days before arrival
+    enter Taiwan
+      titre at most 730 days before arrival
+    """
+  printed = """
+    FLIGHT DELAY
+    The plan can absorb no delay. One day more would break:
+      For Rex, Taiwan (entry): titre at most 730 days before arrival [rules.txt:5]
+    """
+  expect_printed(trip, rules, printed, " --only delay")
+}
