@@ -52,6 +52,21 @@ pub fn worlds(seed: Int, count: Size) -> List<World> {
   found.filter(world => world.slots().size <= 3 and world.legs.all(leg => leg.leaves <= 11))
 }
 
+// Worlds in which the first step lasts, and the dogs have several records of each step.
+pub fn worlds_of_repeats(seed: Int, count: Size) -> List<World> {
+  var rng = random.new(seed)
+  var found = model.worlds(seed, 0, 0, 0, of_repeats: count)
+  for edit world in found {
+    world.lasts[0] = 3 + rng.below(9)
+    if rng.chance(0.5) {
+      high = 1 + rng.below(3)
+      world.legs[0].demands.push(Demand { earlier: :step(0), later: :step(1), low: 0, high })
+    }
+  }
+
+  found.filter(it => it.slots().size <= 3)
+}
+
 // Returns a first dose, the records after it, and then the planned boosters.
 pub fn doses(world: World, dog: Dog, step: Size, first: When, boosters: [Int]) -> List<Dose> {
   lasts = world.lasts[step] else panic("the step lasts")

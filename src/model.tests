@@ -141,6 +141,38 @@ fn world_of_records(edit rng: Rng) -> World {
   world
 }
 
+// A world in which the dog has had steps done on most of the last days, and each is only good for a
+// short while, so that a delay ends one record as it lets in the next.
+fn world_of_repeats(edit rng: Rng) -> World {
+  var world = random_world(edit rng)
+  world.vet_rests_on = []
+  for index in 0..world.legs.size {
+    (step, later) = (Anchor.step(rng.below(3)), [Anchor.departure, :arrival, :exit][rng.below(3)])
+    low = max(world.day_of(index, later) + rng.between(-1, 3), 0)
+    edit demands = world.legs[index].demands
+    demands.truncate(rng.below(2))
+    demands.push(Demand { earlier: step, later, low, high: low + rng.below(4) })
+    if step != :step(per_border) and rng.chance(0.5) {
+      gap = rng.below(4)
+      high: Int? = if rng.chance(0.5) { gap + rng.below(4) } else { none }
+      demands.push(Demand { earlier: step, later: :step(per_border), low: gap, high })
+    }
+  }
+
+  for edit dog in world.dogs {
+    dog.born = -6
+    dog.records = []
+    for step in 0..3 {
+      if step == per_border and rng.chance(0.5) { continue }
+      for day in rng.sample([-5, -4, -3, -2, -1, 0], 2 + rng.below(3)) {
+        dog.records.push((step, day))
+      }
+    }
+  }
+
+  world
+}
+
 // Returns worlds of each kind, without those in which it would take too long to try every plan.
 pub fn worlds(
   seed: Int,
@@ -149,6 +181,7 @@ pub fn worlds(
   of_hops: Size,
   slow: Size = 0,
   of_records: Size = 0,
+  of_repeats: Size = 0,
 ) -> List<World> {
   var rng = random.new(seed), found = List<World>()
   for _ in 0..plain { found.push(random_world(edit rng)) }
@@ -160,6 +193,8 @@ pub fn worlds(
   for _ in 0..slow { found.push(slow_world(edit rng)) }
 
   for _ in 0..of_records { found.push(world_of_records(edit rng)) }
+
+  for _ in 0..of_repeats { found.push(world_of_repeats(edit rng)) }
 
   found.filter(world => world.slots().size <= 4)
 }
@@ -372,9 +407,12 @@ pub fn World.can_book(self, step: Size, day: Int, is_followed: Bool) -> Bool {
 pub fn World.plans(self, dog: Dog) -> List<Dates> { @plans_for(dog, @slots()) }
 
 fn World.plans_for(self, dog: Dog, slots: [Slot]) -> List<Dates> {
+  @plans_among(dog, slots, slots.map(it => @options(dog, it)))
+}
+
+fn World.plans_among(self, dog: Dog, slots: [Slot], choices: [List<When>]) -> List<Dates> {
   var plans: List<Dates> = [[]]
-  for index, next in slots {
-    options = @options(dog, next)
+  for index, options in choices {
     plans = plans
       .flat_map(plan => options.map(option => plan + [option]))
       .filter(plan => @meets_demands(dog, slots[..index + 1], plan))
@@ -420,9 +458,51 @@ pub fn World.misses_appointment(self, dates: Dates, delay: Int) -> Bool {
   })
 }
 
-// Whether the dates still work if every flight is this many days late.
+// Returns what each slot could have under a delay: its own date, or any record of its step. A dose
+// from before the first that counts may have lapsed.
+fn World.stand_ins(self, dog: Dog, dates: Dates) -> List<List<When>> {
+  var found = List<List<When>>()
+  for at, (step, _) in @slots() {
+    own = dates[at]
+    records = dog.records.filter(it => {
+      it.0 == step and it.1 != own.day and (@lasts[step] is none or it.1 > own.day)
+    })
+
+    found.push([own] + records.map(it => When { day: it.1, is_past: true }))
+  }
+
+  found
+}
+
+// Whether some choice of stand-ins meets every demand, if each leg is late by its own days.
+fn World.is_met_when_late(self, dog: Dog, stand_ins: [List<When>], delays: [Int]) -> Bool {
+  var late = copy self
+  for at, delay in delays {
+    late.legs[at].leaves += delay
+    late.legs[at].arrives += delay
+  }
+
+  not late.plans_among(dog, @slots(), stand_ins).is_empty()
+}
+
+// Whether the dates still work whichever flights are late, each by up to this many days.
 pub fn World.survives(self, dog: Dog, dates: Dates, delay: Int) -> Bool {
-  not @misses_appointment(dates, delay) and @put_off(delay).meets_demands(dog, @slots(), dates)
+  not @misses_appointment(dates, delay) and @meets_demands_when_late(dog, dates, delay)
+}
+
+pub fn World.meets_demands_when_late(self, dog: Dog, dates: Dates, delay: Int) -> Bool {
+  // Dates that work on time and with the whole delay work with any less.
+  if @put_off(delay).meets_demands(dog, @slots(), dates) { return true }
+
+  stand_ins = @stand_ins(dog, dates)
+  if not @is_met_when_late(dog, stand_ins, @legs.map(_ => delay)) { return false }
+
+  var ways: List<List<Int>> = [[]]
+  for _ in @legs {
+    ways = ways.flat_map(way => List.filled_by(delay + 1, days => way + [Int(days)]))
+  }
+
+  ways.all(delays => @is_met_when_late(dog, stand_ins, delays))
 }
 
 // Whether the dog sets off, is in the air or in transit, or arrives on this date.

@@ -234,6 +234,16 @@ test "the printed doses, windows, reasons and delay agree with the model" {
   expect counts.count(it => it is none) > 30 and counts.count(it => it is some(2..=99)) > 30
 }
 
+test "where records take over from each other, the doses and the delay agree with the model" {
+  set_time_limit(120s)
+  var planned = 0
+  for index, world in cover_model.worlds_of_repeats(each(920..928), 200) {
+    if expect_right_text(world, index % 4) is not none { planned += 1 }
+  }
+
+  expect planned > 30
+}
+
 test "with bookings, the printed doses, windows, reasons and delay agree with the model" {
   set_time_limit(120s)
   seed = each(600..612)

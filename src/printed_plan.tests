@@ -202,6 +202,30 @@ fn on_travel_days(world: World, dates: Dates) -> List<Size> {
     .filter(it => not dates[it].is_past and world.is_travel_day(dates[it].day))
 }
 
+// A dog is named just if one more day is too much for it, and so is a rule that would do that
+// alone.
+fn expect_right_culprit(world: World, dog: Size, dates: Dates, delay: Int, text: Str) {
+  named = text.lines().filter_map(line => line.strip_prefix("  For Dog {dog}, "))
+  expect named.size == if world.survives(world.dogs[dog], dates, delay) { 0 } else { 1 }
+  reason = named.first() else return
+  if reason.ends_with("has to land before its appointment there") {
+    expect world.misses_appointment(dates, delay)
+    return
+  }
+
+  var alone = copy world
+  for index, leg in world.legs {
+    for at, demand in leg.demands {
+      if demand.later is not :step(_)
+          and not reason.starts_with("{leg.visit(index)}: {demand.line()} [") {
+        alone.legs[index].demands[at].high = none
+      }
+    }
+  }
+
+  expect not alone.meets_demands_when_late(world.dogs[dog], dates, delay)
+}
+
 // Returns false if the world has no plan.
 fn expect_right_text(world: World, wanted_delay: Size) -> Bool {
   parsed = trip_of(world.rules_text(), world.trip_text())
@@ -217,10 +241,15 @@ fn expect_right_text(world: World, wanted_delay: Size) -> Bool {
     world.dogs.size,
     dog => (world.dogs[dog], expect_right_dates(world, dog, calendar)),
   )
-  stated = printout.delay(plan_report.delay(parsed, made))
+  delay_text = plan_report.delay(parsed, made)
+  stated = printout.delay(delay_text)
   for delay in 0..20 {
     expect suggested.all(((dog, dates)) => world.survives(dog, dates, delay))
       == (delay <= (stated else 20))
+  }
+
+  for dog, (_, dates) in suggested {
+    expect_right_culprit(world, dog, dates, (stated else 20) + 1, delay_text)
   }
 
   room = suggested.map(((dog, dates)) => room_for_delay(world, dog, dates, wanted_delay)).min()
@@ -242,6 +271,16 @@ test "the printed calendar, checklist and delay agree with the model" {
   }
 
   expect planned > 100
+}
+
+test "where records take over from each other, the dates and the delay agree with the model" {
+  set_time_limit(120s)
+  var planned = 0
+  for index, world in model.worlds(each(900..912), 0, 0, 0, of_repeats: 300) {
+    if expect_right_text(world, index % 4) { planned += 1 }
+  }
+
+  expect planned > 50
 }
 
 test "with bookings, the printed calendar, checklist and delay agree with the model" {
