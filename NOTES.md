@@ -1,7 +1,9 @@
 # Notes
 
 ## Open questions
-None.
+- **Can a flight take off on time and still land a day late?** Here a late flight's takeoff and
+  landing move together. That only matters where a record stands in, and has to wait for one of the
+  two while the older record expires by the other. The stated delay then counts on both moving.
 
 ## Rules that must always hold
 1. If I keep to the suggested dates, every waiting period and expiry is met, in every country that

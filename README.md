@@ -137,6 +137,16 @@ her blood test.
 - These are refused: lasting 0 days, `lasts` with `at each border`, `until` for a step without
   `lasts` or before its record's date, and two records of one dose with different last days.
 
+## Flight delay
+The stated delay holds whichever flights are late, each by up to that many days, with every
+appointment kept on its date. One day more on some flight would break the requirement that's named.
+
+- Under a delay, any of the pet's records may stand in for another of its step, if every rule is
+  then met. So a newer blood test can take over as an older one expires. A step that's done once
+  still needs one date that suits every country.
+- Room for `--delay` allows for records that stand in.
+- The records that are shown are those that count if the flights are on time.
+
 ## What's proved, checked and tested
 The proofs are about the working, and stop before anything is put into words. They don't show that
 the program always finishes, or that it never stops with an internal error. The suggested dates
@@ -186,9 +196,10 @@ days and limits, and count no record while a step that it must follow is still t
   does. If the search finds none, none in the five years after the planned one works. Leaving sooner
   than planned is never tried, and may work. The decision not to search, which is reported as "even
   with no flight to catch", is only tested.
-- A pet's dates keep to its limits with any delay up to the one that's worked out, and one day more
-  breaks the limit that's named. Collecting those limits, and taking the least delay over the pets,
-  are only tested. For a step `at each border`, a doing only counts for the borders that it's listed
+- Whichever flights are late, each by up to the delay that's worked out, some choice of stand-ins
+  keeps to the pet's limits. With one day more on its flight, no choice keeps to the limit that's
+  named. Collecting those limits and stand-ins, taking the least delay over the pets, and leaving
+  room for `--delay` are only tested. For a step `at each border`, a doing only counts for the borders that it's listed
   for, so the stated delay can be less than the real one.
 
 **Proved about one pet's bookings.** Here the dates that work are only those that redo no step whose

@@ -1,14 +1,18 @@
-// How late the flights can be while every step keeps its date.
+// How late the flights can be while every appointment keeps its date.
+import ./choices
 import ./days { Day }
+import ./history
 import ./itinerary
+import ./lateness { Timetable }
 import ./needs { Constraint, Needs }
-import ./network { Limit, Network, is_kept }
+import ./network { Network }
+import ./trip { Record }
 
 // The days of delay that a pet's schedule can absorb, and the constraint that one more would break.
 pub data Margin { days: Int, constraint: Constraint }
 
 // Returns none if no delay can spoil the schedule, which has a day for each event of the network.
-pub fn margin(needs: Needs, schedule: [Day], is_booked: [Bool]) -> Margin? {
+pub fn margin(needs: Needs, records: [Record], schedule: [Day], is_booked: [Bool]) -> Margin? {
   // If cover runs out on the same day that a rule is broken, it's the cover that's named.
   var constraints = needs.in_force(schedule).sorted_by(it => it.cause is not :cover)
   for task, booked in is_booked {
@@ -24,8 +28,16 @@ pub fn margin(needs: Needs, schedule: [Day], is_booked: [Bool]) -> Margin? {
     }
   }
 
+  // A delay never calls for an earlier record.
+  var events = schedule.map(day => choices.only(day))
+  for at, task in needs.tasks {
+    if task.role is not :first { continue }
+    later = records.filter(it => it.step == task.step.name and it.day > schedule[at])
+    events[at].settled.extend(later.map(it => it.day))
+  }
+
   limits = constraints.map(constraint => needs.limit(constraint))
-  (index, days) = try tightest(limits, schedule, needs.position(:takeoff(0)))
+  (index, days) = try timetable(needs, Network { events, limits }).tightest(schedule)
   var constraint = constraints[index]
   if (constraint.cause, constraint.target) is (:cover, :task(dose)) {
     constraint.cause = :lapse(needs.tasks[dose].step.name, schedule[dose] - constraint.gap)
@@ -34,52 +46,39 @@ pub fn margin(needs: Needs, schedule: [Day], is_booked: [Bool]) -> Margin? {
   Margin { days, constraint }
 }
 
-// Whether a limit holds when its source and target are late by these numbers of days.
-spec fn survives(limit: Limit, schedule: [Day], source_delay: Int, target_delay: Int) -> Bool {
-  limit.source < schedule.size
-    and limit.target < schedule.size
-    and (schedule[limit.target] + target_delay) - (schedule[limit.source] + source_delay)
-      >= limit.gap
-}
-
-// Returns the limit that a delay breaks first, and the longest delay that it survives. The events
-// from `first_flight` on are the takeoffs and landings.
-fn tightest(limits: [Limit], schedule: [Day], first_flight: Size) -> (Size, Int)? {
-  // Each takeoff and landing may be late by its own amount, up to the answer.
-  claim every limit in limits {
-    every source_delay: Int, target_delay: Int {
-      if is_kept(limit, schedule)
-          and target_delay >= 0
-          and (limit.source >= first_flight or source_delay == 0)
-          and (result is none or result is some((_, most)) and source_delay <= most)
-          and source_delay >= 0 {
-        survives(limit, schedule, source_delay, target_delay)
-      }
+fn timetable(needs: Needs, take network: Network) -> Timetable {
+  var flight_of: List<Size?> = List.filled(network.events.size, none)
+  for journey in needs.journeys {
+    for flight in journey.first_flight..=journey.last_flight {
+      flight_of[needs.position(:takeoff(flight))] = flight
+      flight_of[needs.position(:landing(flight))] = flight
     }
   }
 
-  // One more day breaks the limit that's named.
-  claim if result is some((index, most)) {
-    index < limits.size
-      and limits[index].source >= first_flight
-      and not survives(limits[index], schedule, most + 1, 0)
-  }
-
-  var best: (Size, Int)? = none
-  for index, limit in limits {
-    if limit.source < first_flight { continue }
-    slack = schedule[limit.target] - schedule[limit.source] - limit.gap
-    if best is none or best is some((_, least)) and slack < least { best = (index, slack) }
-  }
-
-  best
+  Timetable { network, flight_of }
 }
 
-// Returns a pet's network, narrowed to the schedules that can absorb this delay.
-pub fn reserved(needs: Needs, take network: Network, delay: Int) -> Network {
-  var narrowed = network
-  for edit limit in narrowed.limits {
-    if limit.source >= needs.position(:takeoff(0)) { limit.gap += delay }
+// Returns a pet's network, narrowed to the schedules that can absorb this delay, or none if its
+// records can't. One record may stand in for another, but what's still to be done has to last.
+pub fn reserved(needs: Needs, network: Network, delay: Int) -> Network? {
+  earliest = try network.earliest()
+  on_time = timetable(needs, network)
+  var narrowed = copy network
+  for index, limit in network.limits {
+    if not on_time.is_expiry(limit) { continue }
+    if not history.is_done(network, earliest, limit.target) {
+      narrowed.limits[index].gap += delay
+      continue
+    }
+
+    reach = on_time.reach(index, earliest, delay)
+    if reach.days < delay { return none }
+
+    // What's still to be done has to wait for the records that take over.
+    for task in 0..needs.tasks.size {
+      edit event = narrowed.events[task]
+      event.opens = max(event.opens, reach.schedule[task])
+    }
   }
 
   for edit condition in narrowed.conditions { condition.not_before += delay }

@@ -12,10 +12,10 @@ const itinerary_text = """
 fn outcome(rules_text: Str, delay: Int) -> Text {
   parsed = trip_of(rules_text, itinerary_text)
   needed = expand(parsed)
-  schedule = reserved(needed, needed.network(parsed, parsed.pets[0]), delay).earliest()
+  schedule = reserved(needed, needed.network(parsed, parsed.pets[0]), delay)?.earliest()
     else return "impossible"
   date = days.show(schedule[0])
-  found = margin(needed, schedule, [true]) else return "{date[9..]} any delay"
+  found = margin(needed, [], schedule, [true]) else return "{date[9..]} any delay"
   cause = if found.constraint.cause is :abroad { "abroad" } else { "expiry" }
   "{date[9..]} {found.days} {cause} {parsed.flights[found.constraint.flight].country}"
 }

@@ -148,7 +148,8 @@ fn assemble(trip: Trip, own_needs: [Needs], outlooks: [Outlook], wanted_delay: S
       bookings.push(Booking { day, pet, tasks, window })
     }
 
-    margin = delay.margin(needs, schedule, outlook.windows.map(window => window is not none))
+    is_booked = outlook.windows.map(window => window is not none)
+    margin = delay.margin(needs, trip.pets[pet].records, schedule, is_booked)
     pets.push(PetPlan { needs, entries, rejections: outlook.rejections, margin, kept: kept[pet] })
   }
 

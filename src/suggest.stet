@@ -36,7 +36,7 @@ fn choose(
 ) -> List<List<Day>> {
   room = reservable_delay(needs, calm, wanted_delay)
   var joint = joined(List.filled_by(calm.size, pet => {
-    var network = delay.reserved(needs[pet], calm[pet], room)
+    var network = delay.reserved(needs[pet], calm[pet], room) else panic("every pet has that room")
     spacing.spread(needs[pet], edit network)
     network
   }))
@@ -135,7 +135,7 @@ fn reservable_delay(needs: [Needs], networks: [Network], wanted: Size) -> Size {
   var low: Size = 0, high = wanted
   while low < high {
     middle = high - (high - low) / 2
-    if pets.all(pet => delay.reserved(needs[pet], networks[pet], middle).earliest() is not none) {
+    if pets.all(pet => delay.reserved(needs[pet], networks[pet], middle)?.earliest() is not none) {
       low = middle
     } else {
       high = middle - 1
