@@ -1082,3 +1082,29 @@ test "a record only takes over if it suits every country, whichever flights are 
     """
   expect_printed(trip, rules, printed, " --only delay")
 }
+
+test "under a delay, the treatment for a later border stands in for an earlier one's"
+    with scenarios {
+  trip = """
+    leave 2027-05-06 arrive 2027-05-06 transit Finland
+    leave 2027-05-07 arrive 2027-05-07 enter Ireland
+    pet Rex born 2020-01-01
+      booked tapeworm 2027-05-01
+      booked exam 2027-05-05
+    """
+  rules = """
+    step tapeworm by vet at each border: Tapeworm treatment
+    step exam by vet: Examination
+    transit Finland
+      tapeworm 1 to 5 days before arrival
+    enter Ireland
+      tapeworm 1 to 5 days before arrival
+      exam at most 2 days before departure
+    """
+  printed = """
+    FLIGHT DELAY
+    The plan can absorb a delay of up to 1 day. One day more would break:
+      For Rex, Ireland (entry): exam at most 2 days before departure [rules.txt:7]
+    """
+  expect_printed(trip, rules, printed, " --only delay")
+}
