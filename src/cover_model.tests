@@ -1,7 +1,7 @@
 // Adds cover and boosters to the model, by trying every set of days for the boosters. It's written
 // from the owner's rules, and shares nothing with the program.
 import random { Rng }
-import ./model { Anchor, Dates, Demand, Dog, When, World }
+import ./model { Anchor, Dates, Demand, Dog, Listed, When, World }
 import ./printout { Item, shown }
 
 // The dates of the first doses and other steps, and the days of each slot's planned boosters.
@@ -222,8 +222,9 @@ pub fn waits(world: World, dog: Dog, plan: Plan) -> List<List<Int>> {
   found
 }
 
-// Whether the plan still works if every flight is this many days late.
-pub fn survives(world: World, dog: Dog, plan: Plan, delay: Int) -> Bool {
+// Whether the plan still works whichever flights are late, each by up to this many days. Cover
+// comes from the latest dose, whichever stands in as the first.
+pub fn survives(world: World, dog: Dog, plan: Plan, delay: Int, listed: Listed) -> Bool {
   for at, (step, _) in world.slots() {
     if world.lasts[step] is none { continue }
     given = doses(world, dog, step, plan.dates[at], plan.boosters[at])
@@ -231,5 +232,5 @@ pub fn survives(world: World, dog: Dog, plan: Plan, delay: Int) -> Bool {
     if world.misses_appointment(given.map(it => it.when), delay) { return false }
   }
 
-  world.survives(dog, plan.dates, delay)
+  world.survives(dog, plan.dates, delay, listed)
 }

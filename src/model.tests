@@ -173,6 +173,28 @@ fn world_of_repeats(edit rng: Rng) -> World {
   world
 }
 
+// A world in which each border wants the last step at another time, mostly before the dog leaves
+// home, so that one border's doing may come to suit another.
+fn world_of_transits(edit rng: Rng) -> World {
+  var world = world_of_borders(edit rng).put_off(2)
+  for index in 0..world.legs.size {
+    if index + 1 < world.legs.size and rng.chance(0.7) { world.legs[index].stays = false }
+    low = max(world.legs[index].arrives - rng.below(world.legs[0].leaves + 1), 0)
+    edit demands = world.legs[index].demands
+    demands.retain(it => it.later is :step(_) and rng.chance(0.6))
+    for edit demand in demands { demand = Demand { ..demand, low: 0, high: none } }
+
+    demands.push(Demand {
+      earlier: :step(per_border),
+      later: :arrival,
+      low,
+      high: low + rng.below(3),
+    })
+  }
+
+  world
+}
+
 // Returns worlds of each kind, without those in which it would take too long to try every plan.
 pub fn worlds(
   seed: Int,
@@ -182,6 +204,7 @@ pub fn worlds(
   slow: Size = 0,
   of_records: Size = 0,
   of_repeats: Size = 0,
+  of_transits: Size = 0,
 ) -> List<World> {
   var rng = random.new(seed), found = List<World>()
   for _ in 0..plain { found.push(random_world(edit rng)) }
@@ -195,6 +218,8 @@ pub fn worlds(
   for _ in 0..of_records { found.push(world_of_records(edit rng)) }
 
   for _ in 0..of_repeats { found.push(world_of_repeats(edit rng)) }
+
+  for _ in 0..of_transits { found.push(world_of_transits(edit rng)) }
 
   found.filter(world => world.slots().size <= 4)
 }
@@ -458,51 +483,82 @@ pub fn World.misses_appointment(self, dates: Dates, delay: Int) -> Bool {
   })
 }
 
-// Returns what each slot could have under a delay: its own date, or any record of its step. A dose
-// from before the first that counts may have lapsed.
-fn World.stand_ins(self, dog: Dog, dates: Dates) -> List<List<When>> {
+// The steps and days of a dog's planned doings, in the order that it has them.
+pub type Listed = List<(Size, Int)>
+
+// Returns what each slot could have under a delay: its own date, any record of its step, or a
+// listed doing that it could have been booked for. A dose from before the first that counts may
+// have lapsed.
+fn World.stand_ins(self, dog: Dog, dates: Dates, listed: Listed) -> List<List<When>> {
   var found = List<List<When>>()
-  for at, (step, _) in @slots() {
-    own = dates[at]
-    records = dog.records.filter(it => {
-      it.0 == step and it.1 != own.day and (@lasts[step] is none or it.1 > own.day)
+  for at, slot in @slots() {
+    (step, own) = (slot.0, dates[at])
+    others = @options(dog, slot).filter(it => {
+      it != own
+        and (it.is_past or listed.has((step, it.day)))
+        and (@lasts[step] is none or it.day > own.day)
     })
 
-    found.push([own] + records.map(it => When { day: it.1, is_past: true }))
+    found.push([own] + others)
   }
 
   found
 }
 
-// Whether some choice of stand-ins meets every demand, if each leg is late by its own days.
-fn World.is_met_when_late(self, dog: Dog, stand_ins: [List<When>], delays: [Int]) -> Bool {
-  var late = copy self
-  for at, delay in delays {
-    late.legs[at].leaves += delay
-    late.legs[at].arrives += delay
+// Whether no date has to follow a doing that's listed after its own.
+fn World.keeps_turns(self, dates: Dates, listed: Listed) -> Bool {
+  slots = @slots()
+  for index, leg in @legs {
+    for demand in leg.demands {
+      (:step(earlier), :step(later)) = (demand.earlier, demand.later) else continue
+      turns = [earlier, later].map(step => {
+        when = dates[slots.find(slot(step, index)) else panic("it has a slot")]
+        if when.is_past { -1 } else { listed.find((step, when.day)) else -1 }
+      })
+
+      if turns[0] > turns[1] { return false }
+    }
   }
 
-  not late.plans_among(dog, @slots(), stand_ins).is_empty()
+  true
 }
 
-// Whether the dates still work whichever flights are late, each by up to this many days.
-pub fn World.survives(self, dog: Dog, dates: Dates, delay: Int) -> Bool {
-  not @misses_appointment(dates, delay) and @meets_demands_when_late(dog, dates, delay)
+// Whether the dates still work whichever flights are late, each by up to this many days. Records
+// may stand in, and so may the doings that are listed.
+pub fn World.survives(self, dog: Dog, dates: Dates, delay: Int, listed: Listed = []) -> Bool {
+  not @misses_appointment(dates, delay) and @meets_demands_when_late(dog, dates, delay, listed)
 }
 
-pub fn World.meets_demands_when_late(self, dog: Dog, dates: Dates, delay: Int) -> Bool {
+pub fn World.meets_demands_when_late(
+  self,
+  dog: Dog,
+  dates: Dates,
+  delay: Int,
+  listed: Listed,
+) -> Bool {
   // Dates that work on time and with the whole delay work with any less.
   if @put_off(delay).meets_demands(dog, @slots(), dates) { return true }
 
-  stand_ins = @stand_ins(dog, dates)
-  if not @is_met_when_late(dog, stand_ins, @legs.map(_ => delay)) { return false }
+  stand_ins = @stand_ins(dog, dates, listed)
+  if not @put_off(delay).is_met_among(dog, stand_ins, listed) { return false }
 
-  var ways: List<List<Int>> = [[]]
-  for _ in @legs {
-    ways = ways.flat_map(way => List.filled_by(delay + 1, days => way + [Int(days)]))
+  var ways: List<World> = [self]
+  for at in 0..@legs.size {
+    ways = ways.flat_map(way => List.filled_by(delay + 1, days => way.with_late_leg(at, days)))
   }
 
-  ways.all(delays => @is_met_when_late(dog, stand_ins, delays))
+  ways.all(late => late.is_met_among(dog, stand_ins, listed))
+}
+
+fn World.with_late_leg(self, leg: Size, days: Int) -> World {
+  var late = copy self
+  late.legs[leg].leaves += days
+  late.legs[leg].arrives += days
+  late
+}
+
+fn World.is_met_among(self, dog: Dog, stand_ins: [List<When>], listed: Listed) -> Bool {
+  @plans_among(dog, @slots(), stand_ins).any(dates => @keeps_turns(dates, listed))
 }
 
 // Whether the dog sets off, is in the air or in transit, or arrives on this date.

@@ -1,5 +1,5 @@
 import ./helpers { day, trip_of }
-import ./model { Dates, Dog, Slot, When, World }
+import ./model { Dates, Dog, Listed, Slot, When, World }
 import ./needs { Task, expand }
 
 const rules_text = """
@@ -77,13 +77,17 @@ fn expect_exact_windows(world: World, dog: Dog, needed: Needs, pet: PetPlan) -> 
 }
 
 fn expect_right_plan(world: World, needed: Needs, made: Plan) {
-  var suggested = List<(Dog, Dates)>()
+  var suggested = List<(Dog, Dates, Listed)>()
   for index, dog in world.dogs {
-    suggested.push((dog, expect_exact_windows(world, dog, needed, made.pets[index])))
+    listed = made.appointments
+      .flat_map(it => it.bookings)
+      .filter(it => it.pet == index)
+      .map(it => (slot_of(needed.tasks[it.tasks[0]]).0, from_today(it.day)))
+    suggested.push((dog, expect_exact_windows(world, dog, needed, made.pets[index]), listed))
   }
 
   for delay in 0..20 {
-    expect suggested.all(((dog, dates)) => world.survives(dog, dates, delay))
+    expect suggested.all(((dog, dates, listed)) => world.survives(dog, dates, delay, listed))
       == (delay <= (made.delay() else 20))
   }
 
@@ -100,7 +104,7 @@ fn expect_right_plan(world: World, needed: Needs, made: Plan) {
     }
   }
 
-  expect kept.size == suggested.sum(((_, dates)) => dates.count(it => not it.is_past))
+  expect kept.size == suggested.sum(((_, dates, _)) => dates.count(it => not it.is_past))
 }
 
 fn expect_right_refusal(world: World, parsed: Trip, needed: Needs, refused: Refusal) {

@@ -2,7 +2,7 @@
 import ./booked_model
 import ./cover_model { Plan, doses }
 import ./helpers { trip_of }
-import ./model { When, World }
+import ./model { Listed, When, World }
 import ./needs { expand }
 import ./plan
 import ./plan_report
@@ -193,9 +193,15 @@ fn expect_right_text(world: World, wanted_delay: Size) -> Int? {
   delay_text = plan_report.delay(parsed, made)
   stated = printout.delay(delay_text) else 30
   var boosters = 0, survived = 30, room: Int? = wanted_delay
+
+  // The room that's left doesn't count on a planned doing to stand in.
+  printed = List.filled_by(world.dogs.size, dog => printed_plan(world, items_of(dog, calendar)))
+  var left = Int(wanted_delay)
+  for dog, pet in world.dogs { left = longest_delay(world, pet, printed[dog], left) }
+
   for dog, pet in world.dogs {
     items = items_of(dog, calendar)
-    suggested = printed_plan(world, items)
+    suggested = printed[dog]
     best = best_plans(all_plans[dog])
     keeping = booked_model.sift(pet, best, (it, step) => next_day(world, it, step))
     expect keeping.has(suggested)
@@ -203,9 +209,9 @@ fn expect_right_text(world: World, wanted_delay: Size) -> Int? {
     expect_right_doses(world, dog, checklist, suggested, best)
     expect_right_rejections(world, dog, calendar, all_plans[dog])
     expect_right_culprit(world, dog, suggested, stated, delay_text)
-    expect_spaced(world, pet, suggested, keeping, min(stated, wanted_delay))
+    expect_spaced(world, pet, suggested, keeping, left)
     boosters += booster_count(suggested)
-    survived = longest_delay(world, pet, suggested, survived)
+    survived = longest_delay(world, pet, suggested, survived, calendar.listed(dog))
 
     calm = keeping.filter(it => keeps_off_travel_days(world, it))
     expect calm.is_empty() or calm.has(suggested)
@@ -213,13 +219,13 @@ fn expect_right_text(world: World, wanted_delay: Size) -> Int? {
   }
 
   expect stated == survived
-  if room is some(most) { expect min(stated, wanted_delay) == most }
+  if room is some(most) { expect left == most }
   boosters
 }
 
-fn longest_delay(world: World, dog: model.Dog, of: Plan, limit: Int) -> Int {
+fn longest_delay(world: World, dog: model.Dog, of: Plan, limit: Int, listed: Listed = []) -> Int {
   var most = 0
-  while most < limit and cover_model.survives(world, dog, of, most + 1) { most += 1 }
+  while most < limit and cover_model.survives(world, dog, of, most + 1, listed) { most += 1 }
 
   most
 }

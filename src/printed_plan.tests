@@ -1,7 +1,7 @@
 // Compares the text that the owner and the vet get with the model. It looks at nothing else.
 import ./booked_model { next_slot }
 import ./helpers { trip_of }
-import ./model { Dates, Dog, Slot, World }
+import ./model { Dates, Dog, Listed, Slot, World }
 import ./needs { expand }
 import ./plan
 import ./plan_report
@@ -204,9 +204,16 @@ fn on_travel_days(world: World, dates: Dates) -> List<Size> {
 
 // A dog is named just if one more day is too much for it, and so is a rule that would do that
 // alone.
-fn expect_right_culprit(world: World, dog: Size, dates: Dates, delay: Int, text: Str) {
+fn expect_right_culprit(
+  world: World,
+  dog: Size,
+  dates: Dates,
+  listed: Listed,
+  delay: Int,
+  text: Str,
+) {
   named = text.lines().filter_map(line => line.strip_prefix("  For Dog {dog}, "))
-  expect named.size == if world.survives(world.dogs[dog], dates, delay) { 0 } else { 1 }
+  expect named.size == if world.survives(world.dogs[dog], dates, delay, listed) { 0 } else { 1 }
   reason = named.first() else return
   if reason.ends_with("has to land before its appointment there") {
     expect world.misses_appointment(dates, delay)
@@ -223,7 +230,7 @@ fn expect_right_culprit(world: World, dog: Size, dates: Dates, delay: Int, text:
     }
   }
 
-  expect not alone.meets_demands_when_late(world.dogs[dog], dates, delay)
+  expect not alone.meets_demands_when_late(world.dogs[dog], dates, delay, listed)
 }
 
 // Returns false if the world has no plan.
@@ -244,17 +251,23 @@ fn expect_right_text(world: World, wanted_delay: Size) -> Bool {
   delay_text = plan_report.delay(parsed, made)
   stated = printout.delay(delay_text)
   for delay in 0..20 {
-    expect suggested.all(((dog, dates)) => world.survives(dog, dates, delay))
-      == (delay <= (stated else 20))
+    survivals = List.filled_by(world.dogs.size, dog => {
+      world.survives(world.dogs[dog], suggested[dog].1, delay, calendar.listed(dog))
+    })
+
+    expect survivals.all(it => it) == (delay <= (stated else 20))
   }
 
   for dog, (_, dates) in suggested {
-    expect_right_culprit(world, dog, dates, (stated else 20) + 1, delay_text)
+    expect_right_culprit(world, dog, dates, calendar.listed(dog), (stated else 20) + 1, delay_text)
   }
 
+  // The room that's left doesn't count on a planned doing to stand in.
   room = suggested.map(((dog, dates)) => room_for_delay(world, dog, dates, wanted_delay)).min()
     else panic("there's a dog")
-  expect min(stated else wanted_delay, wanted_delay) == room
+  for delay in 0..=wanted_delay {
+    expect suggested.all(((dog, dates)) => world.survives(dog, dates, delay)) == (delay <= room)
+  }
 
   // No dose could be spared, and no visit.
   for own in suggested { expect_none_could_merge(world, [own], room, [0, 1, 2]) }
@@ -281,6 +294,16 @@ test "where records take over from each other, the dates and the delay agree wit
   }
 
   expect planned > 50
+}
+
+test "where one border's doing may suit another, the dates and the delay agree with the model" {
+  set_time_limit(120s)
+  var planned = 0
+  for index, world in model.worlds(each(940..952), 0, 0, 0, of_transits: 150) {
+    if expect_right_text(world, index % 4) { planned += 1 }
+  }
+
+  expect planned > 30
 }
 
 test "with bookings, the printed calendar, checklist and delay agree with the model" {

@@ -1,7 +1,7 @@
 // Reads back what's printed for one of the model's worlds, as its owner or its vet would. A line
 // that it doesn't know fails the test.
 import time
-import ./model { When }
+import ./model { Listed, When }
 
 // One doing of a step. `borders` has the legs that its title names.
 pub data Item {
@@ -119,6 +119,10 @@ pub fn calendar(text: Str) -> Calendar {
   }
 
   found
+}
+
+pub fn Calendar.listed(self, dog: Size) -> Listed {
+  @visits.filter(it => it.item.dog == dog).map(it => (it.item.step, it.item.when.day))
 }
 
 pub fn checklist(text: Str) -> Checklist {
