@@ -2,8 +2,8 @@
 
 ## Open questions
 - **Can a flight take off on time and still land a day late?** Here a late flight's takeoff and
-  landing move together. That only matters where a record stands in, and has to wait for one of the
-  two while the older record expires by the other. The stated delay then counts on both moving.
+  landing move together. That only matters where a stand-in has to wait for one of the two, while
+  the doing that it replaces expires by the other. The stated delay then counts on both moving.
 
 ## Rules that must always hold
 1. If I keep to the suggested dates, every waiting period and expiry is met, in every country that
@@ -11,7 +11,7 @@
 2. A past step that was done out of the required order never counts.
 3. A step's window is exact: some plan does it on the first day, some plan on the last, and none
    outside them. That's among the plans with the fewest boosters, and goes for a booster too. Rules
-   3, 4 and 12 have one exception, at the date line, which is described below.
+   3, 4, 5 and 12 have one exception, at the date line, which is described below.
 4. I'm only told that the trip can't be made if no dates would work, and then I'm shown the chain of
    requirements that prevents it.
 5. The plan survives any flight delay up to the one that it states, and not one day more.
@@ -38,7 +38,7 @@
 - If a pet is in one country on the 11th and then crosses the date line to reach the next on the
   10th, a step that another must follow isn't booked there on the 10th, even if the other could
   wait. Nor is any dose of a step that `lasts`. That errs on the safe side: windows leave the day
-  out, and a trip that needs it is refused.
+  out, a trip that needs it is refused, and a doing on it doesn't stand in for such a step.
 - A section that the trip doesn't use isn't reported, so that one file can serve many trips.
 - Everything is in whole days. A rule in hours or months has to be rounded to the safe side.
 - Two records with the same date count as being in order. A record from today doesn't count if a
@@ -83,7 +83,11 @@
   can serve them all. One that has to be on a day of travel serves the other borders too, if it can.
 - Not every day inside a window works, since a provider may be closed or the pet on its way.
 - A delay is measured with every appointment kept on its date. Landing too late for an appointment
-  abroad breaks the plan, as an expiry does. Missed connections aren't considered.
+  abroad breaks the plan, as an expiry does, even if another doing could stand in for it. Missed
+  connections aren't considered, so one flight may be late while the next is on time.
+- A planned doing only stands in for a border that it comes before. Within a day, doings are in the
+  order that the calendar lists them, and one that's on the wrong side of another step can't stand
+  in. A booster can stand in as the first dose, but cover always comes from the latest.
 - A provider's closed days apply in every country.
 - All pets travel together under the same requirements. If one has no plan, none is printed.
 - A later departure moves the whole itinerary, and is looked for up to five years ahead. It isn't

@@ -141,10 +141,12 @@ her blood test.
 The stated delay holds whichever flights are late, each by up to that many days, with every
 appointment kept on its date. One day more on some flight would break the requirement that's named.
 
-- Under a delay, any of the pet's records may stand in for another of its step, if every rule is
-  then met. So a newer blood test can take over as an older one expires. A step that's done once
-  still needs one date that suits every country.
-- Room for `--delay` allows for records that stand in.
+- Under a delay, any of the pet's records, or any doing in its plan, may stand in for another of
+  that step, if every rule is then met. So a newer blood test can take over as an older one expires,
+  and the next border's treatment can serve this one too. A step that's done once still needs one
+  date that suits every country.
+- Room for `--delay` allows for records that stand in. Dates aren't chosen so that a planned doing
+  can.
 - The records that are shown are those that count if the flights are on time.
 
 ## What's proved, checked and tested
@@ -199,8 +201,7 @@ days and limits, and count no record while a step that it must follow is still t
 - Whichever flights are late, each by up to the delay that's worked out, some choice of stand-ins
   keeps to the pet's limits. With one day more on its flight, no choice keeps to the limit that's
   named. Collecting those limits and stand-ins, taking the least delay over the pets, and leaving
-  room for `--delay` are only tested. For a step `at each border`, a doing only counts for the borders that it's listed
-  for, so the stated delay can be less than the real one.
+  room for `--delay` are only tested.
 
 **Proved about one pet's bookings.** Here the dates that work are only those that redo no step whose
 record counts, and add no booster. So a booking can go unused though the countries' rules allow it.
@@ -231,7 +232,8 @@ ever failed, the program would stop without printing the plan.
   just if it should be. A refusal gives a wrong line of the first section that has one.
 - The printed calendar, checklist and delay are read back, and compared with a model that tries
   every possible plan, on thousands of small trips. That includes leaving as much room for `--delay`
-  as any plan could that counts the same records and does no more on days of travel.
+  as any plan could that counts the same records and does no more on days of travel. For the delay,
+  the model tries each way for the flights to be late, with each choice of stand-ins.
 - Thousands more have steps that last, and the model tries every set of days for the boosters. That
   checks which doses are shown, their number and windows, which records have lapsed, that cover
   survives the stated delay, and that no booster before halfway could wait longer. Their refusals'

@@ -1,4 +1,5 @@
 // How late the flights can be while every appointment keeps its date.
+import ./appointments { Booking }
 import ./choices
 import ./days { Day }
 import ./history
@@ -6,17 +7,19 @@ import ./itinerary
 import ./lateness { Timetable }
 import ./needs { Constraint, Needs }
 import ./network { Network }
+import ./stand_ins
 import ./trip { Record }
 
 // The days of delay that a pet's schedule can absorb, and the constraint that one more would break.
 pub data Margin { days: Int, constraint: Constraint }
 
 // Returns none if no delay can spoil the schedule, which has a day for each event of the network.
-pub fn margin(needs: Needs, records: [Record], schedule: [Day], is_booked: [Bool]) -> Margin? {
+// `bookings` has the pet's own, in the order that they're kept.
+pub fn margin(needs: Needs, records: [Record], bookings: [Booking], schedule: [Day]) -> Margin? {
   // If cover runs out on the same day that a rule is broken, it's the cover that's named.
   var constraints = needs.in_force(schedule).sorted_by(it => it.cause is not :cover)
-  for task, booked in is_booked {
-    if booked and itinerary.journey_to_place_of(needs.journeys, schedule[task]) is some(journey) {
+  for task in bookings.flat_map(it => it.tasks).sorted() {
+    if itinerary.journey_to_place_of(needs.journeys, schedule[task]) is some(journey) {
       flight = journey.last_flight
       constraints.push(Constraint {
         source: :landing(flight),
@@ -28,22 +31,35 @@ pub fn margin(needs: Needs, records: [Record], schedule: [Day], is_booked: [Bool
     }
   }
 
-  // A delay never calls for an earlier record.
-  var events = schedule.map(day => choices.only(day))
-  for at, task in needs.tasks {
-    if task.role is not :first { continue }
-    later = records.filter(it => it.step == task.step.name and it.day > schedule[at])
-    events[at].settled.extend(later.map(it => it.day))
+  // Each task gets a second event that keeps its day, for what no stand-in can help with.
+  var network = stand_ins.network(needs, records, bookings, schedule)
+  own_days = schedule[..needs.tasks.size]
+  network.events.extend(own_days.map(day => choices.only(day)))
+  for constraint in constraints {
+    var limit = needs.limit(constraint)
+    if is_about_own_day(needs, constraint) {
+      if constraint.source is :task(_) { limit.source += schedule.size }
+      limit.target += schedule.size
+    }
+
+    network.limits.push(limit)
   }
 
-  limits = constraints.map(constraint => needs.limit(constraint))
-  (index, days) = try timetable(needs, Network { events, limits }).tightest(schedule)
+  (index, days) = try timetable(needs, network).tightest(schedule + own_days)
   var constraint = constraints[index]
   if (constraint.cause, constraint.target) is (:cover, :task(dose)) {
     constraint.cause = :lapse(needs.tasks[dose].step.name, schedule[dose] - constraint.gap)
   }
 
   Margin { days, constraint }
+}
+
+// An appointment abroad has to be kept, and it's the latest dose that gives cover and meets a
+// maximum before a flight, whichever stands in as the first.
+fn is_about_own_day(needs: Needs, constraint: Constraint) -> Bool {
+  :task(task) = constraint.target else return false
+  constraint.cause is :abroad | :cover
+    or constraint.source.is_flight() and needs.tasks[task].step.lasts is not none
 }
 
 fn timetable(needs: Needs, take network: Network) -> Timetable {

@@ -1,5 +1,6 @@
 import ./helpers { asking_nothing, trip_of }
 import ./needs { expand }
+import ./windows { Window }
 
 const itinerary_text = """
   leave 2027-03-01 arrive 2027-03-02 transit A
@@ -15,7 +16,9 @@ fn outcome(rules_text: Str, delay: Int) -> Text {
   schedule = reserved(needed, needed.network(parsed, parsed.pets[0]), delay)?.earliest()
     else return "impossible"
   date = days.show(schedule[0])
-  found = margin(needed, [], schedule, [true]) else return "{date[9..]} any delay"
+  window = Window { first: schedule[0], last: schedule[0] }
+  booking = Booking { day: schedule[0], pet: 0, tasks: [0], window }
+  found = margin(needed, [], [booking], schedule) else return "{date[9..]} any delay"
   cause = if found.constraint.cause is :abroad { "abroad" } else { "expiry" }
   "{date[9..]} {found.days} {cause} {parsed.flights[found.constraint.flight].country}"
 }

@@ -68,3 +68,8 @@ pub fn journey_to_place_of(journeys: [Journey], day: Day) -> Journey? {
 
   panic("a step is only booked during a stay")
 }
+
+// Returns how many flights come before a step on this day.
+pub fn flights_taken(journeys: [Journey], day: Day) -> Size {
+  journey_to_place_of(journeys, day).map(it => it.last_flight + 1) else 0
+}

@@ -192,6 +192,21 @@ fn world_of_transits(edit rng: Rng) -> World {
     })
   }
 
+  // Another step may share a day with the last border's doing, and have to follow the first's.
+  if rng.chance(0.5) {
+    age = 3 + rng.below(world.legs[0].leaves + 1)
+    world.legs[world.legs.size - 1].demands = [Anchor.step(1), :step(per_border)].map(step => {
+      Demand { earlier: :birth, later: step, low: age, high: none }
+    })
+
+    world.legs[0].demands.push(Demand {
+      earlier: :step(per_border),
+      later: :step(1),
+      low: 0,
+      high: none,
+    })
+  }
+
   world
 }
 

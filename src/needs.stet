@@ -22,7 +22,7 @@ pub type Role = first | recorded(Dose) | booster
 
 pub type Event = task(Size) | birth | takeoff(Size) | landing(Size)
 
-fn Event.is_flight(self) -> Bool { self is :takeoff(_) | :landing(_) }
+pub fn Event.is_flight(self) -> Bool { self is :takeoff(_) | :landing(_) }
 
 // Why a constraint exists. Whatever its rules say, a country's steps have to be done by the time
 // that the pet sets off for it, and a step that's booked abroad needs the pet to have landed.

@@ -13,7 +13,7 @@ pub data Limit { source: Size, target: Size, gap: Int }
 
 // If the source's day is after `after`, the target's can't be before `not_before`. As with a limit,
 // a later source never allows an earlier target.
-pub data Condition { source: Size, after: Day, target: Size, not_before: Int }
+pub data Condition { source: Size, after: Int, target: Size, not_before: Int }
 
 pub data Network { events: List<Choices>, limits: List<Limit>, conditions: List<Condition> = [] }
 

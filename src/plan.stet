@@ -129,7 +129,8 @@ fn assemble(trip: Trip, own_needs: [Needs], outlooks: [Outlook], wanted_delay: S
   }
 
   var pets = List<PetPlan>(), bookings = List<Booking>()
-  for pet, schedule in suggest.schedules(own_needs, fixed, wanted_delay) {
+  schedules = suggest.schedules(own_needs, fixed, wanted_delay)
+  for pet, schedule in schedules {
     needs = own_needs[pet]
     outlook = outlooks[pet]
     entries = List.filled_by(outlook.windows.size, task => Entry {
@@ -148,12 +149,24 @@ fn assemble(trip: Trip, own_needs: [Needs], outlooks: [Outlook], wanted_delay: S
       bookings.push(Booking { day, pet, tasks, window })
     }
 
-    is_booked = outlook.windows.map(window => window is not none)
-    margin = delay.margin(needs, trip.pets[pet].records, schedule, is_booked)
-    pets.push(PetPlan { needs, entries, rejections: outlook.rejections, margin, kept: kept[pet] })
+    pets.push(PetPlan {
+      needs,
+      entries,
+      rejections: outlook.rejections,
+      margin: none,
+      kept: kept[pet],
+    })
   }
 
-  Plan { pets, appointments: appointments.arrange(own_needs.map(it => it.tasks), bookings) }
+  // Whether a doing can stand in for another depends on its place among the appointments.
+  arranged = appointments.arrange(own_needs.map(it => it.tasks), bookings)
+  in_order = arranged.flat_map(it => it.bookings).group_by(it => it.pet)
+  for pet, schedule in schedules {
+    own = in_order.get(pet) else []
+    pets[pet].margin = delay.margin(own_needs[pet], trip.pets[pet].records, own, schedule)
+  }
+
+  Plan { pets, appointments: arranged }
 }
 
 // Returns a pet's tasks from first to last, grouped where one doing of a step serves several

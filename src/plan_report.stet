@@ -72,10 +72,7 @@ pub fn calendar(trip: Trip, needs: Needs, plan: Plan) -> Text {
 
   for journey in needs.journeys {
     for appointment in plan.appointments {
-      flights_taken = itinerary.journey_to_place_of(needs.journeys, appointment.day)
-          .map(it => it.last_flight + 1)
-        else 0
-      if flights_taken == journey.first_flight {
+      if itinerary.flights_taken(needs.journeys, appointment.day) == journey.first_flight {
         text.add(appointment_text(trip, needs, plan, appointment))
       }
     }

@@ -299,7 +299,7 @@ test "where records take over from each other, the dates and the delay agree wit
 test "where one border's doing may suit another, the dates and the delay agree with the model" {
   set_time_limit(120s)
   var planned = 0
-  for index, world in model.worlds(each(940..952), 0, 0, 0, of_transits: 150) {
+  for index, world in model.worlds(each(940..952), 0, 0, 0, of_transits: 300) {
     if expect_right_text(world, index % 4) { planned += 1 }
   }
 
