@@ -95,3 +95,15 @@ expect_exit 0 booked rules --today 2020-10-01
 write_trip 9999-12-31 1 | sed '/^pet/a done rabies 2020-09-30' > trip
 expect_exit 0 trip rules --today 2020-10-01
 [ "$(grep -c '^  \[ \].*booster' out)" -gt 7980 ] || { echo "too few boosters"; exit 1; }
+
+# A shelter has had a blood test every month for years. Each is only good for a month, and the next
+# takes over, up to the last.
+cat > rules <<'END'
+step titre by vet: Blood test
+enter A
+  titre 3000 to 3030 days before arrival
+END
+for year in $(seq 2010 2019); do seq -f "done titre $year-%02g-01" 12; done > records
+write_trip 2020-11-01 500 | sed 's/born 2020/born 2009/; /^pet/r records' > trip
+expect_exit 0 trip rules --today 2020-10-01 --only delay --delay 3000000
+expect_text 'a delay of up to 2,694 days.'
