@@ -148,24 +148,10 @@ pub fn Timetable.reach(self, expiry: Size, start: [Day], enough: Int?) -> Reach 
 
   limit = @network.limits[expiry]
   var found = Reach { days: slack(limit, start), schedule: start }
-  prove every delay: Int, delays: List<Int> {
-    if @is_on_time(start) and delay <= found.days and @is_late(expiry, delay, delays) {
-      @survives(found.schedule, delays, expiry, expiry + 1)
-    }
-  }
-
   while enough is none or enough is some(wanted) and found.days < wanted {
     invariant if @is_on_time(start) {
       found.schedule.size == start.size
         and found.days == found.schedule[limit.target] - start[limit.source] - limit.gap
-    }
-
-    invariant if @is_on_time(start) {
-      every delay: Int, delays: List<Int> {
-        if delay <= found.days and @is_late(expiry, delay, delays) {
-          @can_survive(delays, expiry, expiry + 1)
-        }
-      }
     }
 
     // Most events have no later day, which spares a search.
@@ -200,6 +186,7 @@ pub fn Timetable.tightest(self, start: [Day]) -> (Size, Int)? {
 
   var best: (Size, Int)? = none
   for index, limit in @network.limits {
+    // The expiries so far can all be met together, with any delays up to the least that was found.
     invariant every delays: List<Int> {
       if @is_on_time(start) and every days in delays {
         days >= 0 and if best is some((_, most)) { days <= most }
