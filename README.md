@@ -144,7 +144,7 @@ appointment kept on its date. One day more on some flight would break the requir
 - Under a delay, any of the pet's records, or any doing in its plan, may stand in for another of
   that step, if every rule is then met. So a newer blood test can take over as an older one expires,
   and the next border's treatment can serve this one too. A step that's done once still needs one
-  date that suits every country.
+  date that suits every country, and landing too late for an appointment still breaks the plan.
 - Room for `--delay` allows for records that stand in. Dates aren't chosen so that a planned doing
   can.
 - The records that are shown are those that count if the flights are on time.
@@ -198,10 +198,10 @@ days and limits, and count no record while a step that it must follow is still t
   does. If the search finds none, none in the five years after the planned one works. Leaving sooner
   than planned is never tried, and may work. The decision not to search, which is reported as "even
   with no flight to catch", is only tested.
-- Whichever flights are late, each by up to the delay that's worked out, some choice of stand-ins
-  keeps to the pet's limits. With one day more on its flight, no choice keeps to the limit that's
-  named. Collecting those limits and stand-ins, taking the least delay over the pets, and leaving
-  room for `--delay` are only tested.
+- Given dates that keep to a pet's limits on time, some choice of stand-ins keeps to them whichever
+  flights are late, each by up to the delay that's worked out. With one day more on its flight, no
+  choice keeps to the limit that's named. Collecting those limits and stand-ins, taking the least
+  delay over the pets, and leaving room for `--delay` are only tested.
 
 **Proved about one pet's bookings.** Here the dates that work are only those that redo no step whose
 record counts, and add no booster. So a booking can go unused though the countries' rules allow it.
