@@ -1,10 +1,5 @@
 # Notes
 
-## Open questions
-- **Can a flight take off on time and still land a day late?** Here a late flight's takeoff and
-  landing move together. That only matters where a stand-in has to wait for one of the two, while
-  the doing that it replaces expires by the other. The stated delay then counts on both moving.
-
 ## Rules that must always hold
 1. If I keep to the suggested dates, every waiting period and expiry is met, in every country that
    my pet lands in, even in transit.
@@ -85,6 +80,8 @@
 - A delay is measured with every appointment kept on its date. Landing too late for an appointment
   abroad breaks the plan, as an expiry does, even if another doing could stand in for it. Missed
   connections aren't considered, so one flight may be late while the next is on time.
+- Where a record or a doing stands in, a late flight's takeoff and landing move together. In a plan
+  where nothing does, each may be late by its own amount.
 - A planned doing only stands in for a border that it comes before. Within a day, doings are in the
   order that the calendar lists them, and one that's on the wrong side of another step can't stand
   in. A booster can stand in as the first dose, but cover always comes from the latest.
