@@ -83,3 +83,33 @@ test "a planned booster stands in as the first dose, but gives no more cover for
     "{trip_text}\nbooked jab 2027-05-01",
   ) == 2
 }
+
+test "a doing on a date that's out of turn doesn't stand in for a step that another must follow" {
+  // Rex lands in A on 01-15, and only then reaches 01-14 in B, where he's wormed for D. That would
+  // otherwise take over from C's worming on 01-10, which is as old as it can be.
+  trip_text = """
+    leave 2027-01-12 arrive 2027-01-15 enter A
+    leave 2027-01-15 arrive 2027-01-14 enter B
+    leave 2027-01-15 arrive 2027-01-16 enter C
+    leave 2027-01-17 arrive 2027-01-17 enter D
+    pet Rex born 2020-01-01
+    """
+  rules = """
+    enter A
+    nothing required
+    enter B
+    nothing required
+    enter C
+    exam 2 to 3 days before arrival
+    exam after worm
+    worm 2 to 5 days before departure
+    enter D
+    worm at most 3 days before arrival
+    """
+  parsed = trip_of(rules, trip_text)
+  :planned(made) = plan.make(parsed, expand(parsed), 0) else panic("it has a plan")
+  some(margin) = made.pets[0].margin else panic("the worming expires")
+  expect margin.days == 0
+  expect margin.constraint.cause is :expiry(rule)
+    and rule.line.text == "worm 2 to 5 days before departure"
+}
