@@ -4,14 +4,14 @@ fn task(provider: Provider, take after: List<Size>) -> Task {
   Task { step: Step { name: "", title: "", provider, is_per_border: false }, after }
 }
 
-fn booking_of(day: Day, pet: Size, tasks: [Size]) -> Booking {
-  Booking { day, pet, tasks, window: Window { first: day, last: day } }
+fn doing_of(day: Day, pet: Size, tasks: [Size]) -> Doing {
+  Doing { day, pet, tasks, window: Window { first: day, last: day } }
 }
 
-fn arranged(tasks: [Task], bookings: [(Day, Size, Size)]) -> List<Text> {
+fn arranged(tasks: [Task], doings: [(Day, Size, Size)]) -> List<Text> {
   each_pets = List.filled(2, copy tasks)
-  arrange(each_pets, bookings.map(((day, pet, index)) => booking_of(day, pet, [index]))).map(it => {
-    "{it.day} {it.provider.name} {it.bookings.map(booking => (booking.pet, booking.tasks[0]))}"
+  arrange(each_pets, doings.map(((day, pet, index)) => doing_of(day, pet, [index]))).map(it => {
+    "{it.day} {it.provider.name} {it.doings.map(doing => (doing.pet, doing.tasks[0]))}"
   })
 }
 
@@ -32,15 +32,15 @@ test "a provider is visited twice if another's step has to come between" {
     == ["5 vet [(0, 0)]", "5 authority [(0, 1)]", "5 vet [(0, 2)]"]
 }
 
-test "a booking for several borders waits for what any of them needs" {
+test "a doing for several borders waits for what any of them needs" {
   tasks: List<Task> = [task(:owner, []), task(:vet, []), task(:vet, [0])]
-  found = arrange([tasks], [booking_of(5, 0, [0]), booking_of(5, 0, [1, 2])])
+  found = arrange([tasks], [doing_of(5, 0, [0]), doing_of(5, 0, [1, 2])])
   expect found.map(it => it.provider) == [:owner, :vet]
 }
 
 type Few = Int where 0 <= it <= 4
 
-test "each booking is kept once, with its provider, after those that it follows" (
+test "each doing is kept once, with its provider, after those that it follows" (
   providers: [Provider; 5],
   follows: List<(Few, Few)>,
 ) {
@@ -50,11 +50,11 @@ test "each booking is kept once, with its provider, after those that it follows"
   }
 
   var kept = List<Size>()
-  for appointment in arrange([tasks], List.filled_by(5, i => booking_of(0, 0, [i]))) {
-    for booking in appointment.bookings {
-      expect providers[booking.tasks[0]] == appointment.provider
-      expect tasks[booking.tasks[0]].after.all(earlier => kept.has(earlier))
-      kept.push(booking.tasks[0])
+  for appointment in arrange([tasks], List.filled_by(5, i => doing_of(0, 0, [i]))) {
+    for doing in appointment.doings {
+      expect providers[doing.tasks[0]] == appointment.provider
+      expect tasks[doing.tasks[0]].after.all(earlier => kept.has(earlier))
+      kept.push(doing.tasks[0])
     }
   }
 

@@ -12,7 +12,7 @@ import ./trip { Flight, Pet, Trip }
 pub fn passes(trip: Trip, required: [Task], plan: Plan) -> Bool {
   if plan.pets.size != trip.pets.size { return false }
   if plan.pets.any(pet => pet.entries.size != pet.needs.tasks.size) { return false }
-  turns = booked_turns(plan) else return false
+  turns = doing_turns(plan) else return false
   for index, pet in trip.pets {
     (tasks, entries) = (plan.pets[index].needs.tasks[..], plan.pets[index].entries[..])
     if tasks.first_items(required.size) != required { return false }
@@ -46,26 +46,26 @@ pub fn passes(trip: Trip, required: [Task], plan: Plan) -> Bool {
   true
 }
 
-// Returns where each pet's tasks come among all the bookings. It's none if one is booked twice, or
+// Returns where each pet's tasks come among all the doings. It's none if one is planned twice, or
 // as another step, or in an appointment that has the wrong day or provider.
-fn booked_turns(plan: Plan) -> List<List<Size?>>? {
-  unbooked: Size? = none
-  var turns = plan.pets.map(pet => List.filled(pet.entries.size, unbooked)), turn: Size = 0
+fn doing_turns(plan: Plan) -> List<List<Size?>>? {
+  unplanned: Size? = none
+  var turns = plan.pets.map(pet => List.filled(pet.entries.size, unplanned)), turn: Size = 0
   for appointment in plan.appointments {
-    for booking in appointment.bookings {
-      if not (booking.window.first <= appointment.day <= booking.window.last) { return none }
-      pet = try plan.pets.get(booking.pet)
+    for doing in appointment.doings {
+      if not (doing.window.first <= appointment.day <= doing.window.last) { return none }
+      pet = try plan.pets.get(doing.pet)
       tasks = pet.needs.tasks
-      for task in booking.tasks {
+      for task in doing.tasks {
         entry = try pet.entries.get(task)
         if appointment.day != entry.day
             or appointment.provider != tasks[task].step.provider
-            or tasks[task].step != tasks[booking.tasks[0]].step
-            or turns[booking.pet][task] is not none {
+            or tasks[task].step != tasks[doing.tasks[0]].step
+            or turns[doing.pet][task] is not none {
           return none
         }
 
-        turns[booking.pet][task] = turn
+        turns[doing.pet][task] = turn
       }
 
       turn += 1
@@ -127,7 +127,7 @@ type Crossing {
 }
 
 // When a point of a rule falls. Whatever their dates, what has happened comes first, then the
-// bookings, by the flights before them and by their turns, and last the flights that they're for.
+// doings, by the flights before them and by their turns, and last the flights that they're for.
 data When { day: Day, order: (Int, Int) }
 
 fn past(day: Day) -> When { When { day, order: (-1, 0) } }

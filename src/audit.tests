@@ -1,4 +1,4 @@
-import ./appointments { Appointment, Booking }
+import ./appointments { Appointment, Doing }
 import ./helpers { asking_nothing, day, trip_of }
 import ./needs { expand }
 import ./plan { PetPlan }
@@ -27,16 +27,16 @@ const trip_text = """
 
 fn done(date: Str) -> Entry { Entry { day: day(date), window: none } }
 
-fn booked(date: Str) -> Entry {
+fn planned(date: Str) -> Entry {
   Entry { day: day(date), window: Window { first: day(date), last: day(date) } }
 }
 
-fn booking(on: Day, tasks: [Size]) -> Booking {
-  Booking { day: on, pet: 0, tasks, window: Window { first: on, last: on } }
+fn doing(on: Day, tasks: [Size]) -> Doing {
+  Doing { day: on, pet: 0, tasks, window: Window { first: on, last: on } }
 }
 
 fn vet_visit(on: Day, tasks: [Size]) -> Appointment {
-  Appointment { day: on, provider: :vet, bookings: tasks.map(task => booking(on, [task])) }
+  Appointment { day: on, provider: :vet, doings: tasks.map(task => doing(on, [task])) }
 }
 
 fn accepts_with(entries: [Entry], appointments: [Appointment]) -> Bool {
@@ -59,24 +59,25 @@ fn accepts(chip: Entry, rabies: Entry, exam: Entry) -> Bool {
 test "good plans pass" {
   expect accepts(
     done("2026-05-01"),
-    each(done("2027-01-08"), booked("2027-02-09")),
-    booked(each("2027-03-01", "2027-03-04", "2027-03-20")),
+    each(done("2027-01-08"), planned("2027-02-09")),
+    planned(each("2027-03-01", "2027-03-04", "2027-03-20")),
   )
 }
 
 test "a wait that's a day short, or a record that's out of order or made up, doesn't pass" {
-  rabies = each(booked("2027-02-10"), done("2026-04-01"), done("2026-06-01"), booked("2027-01-07"))
-  expect not accepts(done("2026-05-01"), rabies, booked("2027-03-01"))
-  expect not accepts(booked("2027-01-08"), done("2027-01-08"), booked("2027-03-01"))
+  rabies =
+    each(planned("2027-02-10"), done("2026-04-01"), done("2026-06-01"), planned("2027-01-07"))
+  expect not accepts(done("2026-05-01"), rabies, planned("2027-03-01"))
+  expect not accepts(planned("2027-01-08"), done("2027-01-08"), planned("2027-03-01"))
 }
 
 test "a date that has expired, is closed, is on the way or is too late doesn't pass" {
-  exam = booked(each("2027-02-27", "2027-02-28", "2027-03-10", "2027-03-03", "2027-03-22"))
+  exam = planned(each("2027-02-27", "2027-02-28", "2027-03-10", "2027-03-03", "2027-03-22"))
   expect not accepts(done("2026-05-01"), done("2027-01-08"), exam)
 }
 
 test "good dates only pass with appointments that keep them" {
-  entries = [booked("2027-02-01"), booked("2027-02-01"), booked("2027-03-01")]
+  entries = [planned("2027-02-01"), planned("2027-02-01"), planned("2027-03-01")]
   first = day("2027-02-01")
   exam = vet_visit(day("2027-03-01"), [2])
   expect accepts_with(entries, [vet_visit(first, [0, 1]), exam])
@@ -90,13 +91,13 @@ test "good dates only pass with appointments that keep them" {
     Appointment { ..vet_visit(first, [0, 1]), provider: :owner },
     vet_visit(first + 1, [0, 1]),
     Appointment { ..vet_visit(first + 1, [0, 1]), day: first },
-    Appointment { day: first, provider: :vet, bookings: [booking(first, [0, 1])] },
+    Appointment { day: first, provider: :vet, doings: [doing(first, [0, 1])] },
   )
   expect not accepts_with(entries, [wrong, exam])
 }
 
 test "an appointment for a step that's done doesn't pass" {
-  entries = [done("2026-05-01"), done("2027-01-08"), booked("2027-03-01")]
+  entries = [done("2026-05-01"), done("2027-01-08"), planned("2027-03-01")]
   expect not accepts_with(entries, [vet_visit(entries[1].day, [1]), vet_visit(entries[2].day, [2])])
 }
 
@@ -110,7 +111,7 @@ test "dates in order don't pass if the date line puts their places out of order"
   (second, is_in_order) = each(("2027-03-11", false), ("2027-03-12", true))
   pet = PetPlan {
     needs: expand(parsed),
-    entries: [booked("2027-03-10"), booked(second)],
+    entries: [planned("2027-03-10"), planned(second)],
     rejections: [],
     margin: none,
   }
@@ -136,7 +137,7 @@ fn accepts_doses(first: Entry, boosters: [Str], rule: Str = "jab before arrival"
 
   // This has tasks for the first dose, the last record and two boosters.
   needs = expand(parsed).with_boosters(parsed, parsed.pets[0], [none])
-  entries = [first, done("2026-03-01")] + boosters.map(date => booked(date))
+  entries = [first, done("2026-03-01")] + boosters.map(date => planned(date))
   visits = [2, 3].map(task => vet_visit(entries[task].day, [Size(task)]))
   pet = PetPlan { needs, entries, rejections: [], margin: none }
   passes(parsed, expand(parsed).tasks, Plan { pets: [pet], appointments: visits })
@@ -163,7 +164,7 @@ test "a maximum counts from the latest dose before setting off, and a minimum fr
 // Whether a good plan, with the exam on 2027-03-01, passes if it says this of these bookings.
 fn accepts_kept(lines: Str, kept: [Size?]) -> Bool {
   parsed = trip_of(rules_text, "{trip_text}\n{lines}")
-  entries = [done("2026-05-01"), done("2027-01-08"), booked("2027-03-01")]
+  entries = [done("2026-05-01"), done("2027-01-08"), planned("2027-03-01")]
   pet = PetPlan { needs: expand(parsed), entries, rejections: [], margin: none, kept }
   visits = [vet_visit(day("2027-03-01"), [2])]
   passes(parsed, expand(parsed).tasks, Plan { pets: [pet], appointments: visits })

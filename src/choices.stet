@@ -5,7 +5,7 @@ pub data Choices {
   // Days that are allowed whatever the other fields say, such as those of a step's past records.
   settled: List<Day> = [],
 
-  // It can also be booked from `opens` to `closes`, during a stay, unless it's closed or blocked.
+  // The open days are from `opens` to `closes`, during a stay, and neither closed nor blocked.
   opens: Day = days.last_day,
   closes: Day = days.first_day,
   stays: List<Span> = [Span { first: days.first_day, last: days.last_day }],
@@ -16,8 +16,7 @@ pub data Choices {
 // The choices for an event whose day is already known, such as a flight.
 pub fn only(day: Day) -> Choices { Choices { settled: [day] } }
 
-// Leaves only the settled days.
-pub fn Choices.close_bookings(edit self) {
+pub fn Choices.keep_only_settled(edit self) {
   @opens = days.last_day
   @closes = days.first_day
 }
@@ -34,14 +33,14 @@ pub fn Choices.narrow_to(edit self, day: Day) {
   @closes = min(@closes, day)
 }
 
-pub fn Choices.can_book(self, day: Day) -> Bool {
+pub fn Choices.is_open(self, day: Day) -> Bool {
   @opens <= day <= @closes
     and @stays.any(span => span.has(day))
     and not @closed_weekdays.has(days.weekday(day))
     and not @blocked.any(span => span.has(day))
 }
 
-pub fn Choices.allows(self, day: Day) -> Bool { @settled.has(day) or @can_book(day) }
+pub fn Choices.allows(self, day: Day) -> Bool { @settled.has(day) or @is_open(day) }
 
 // Returns the first allowed day that isn't before `bound`.
 pub fn Choices.first_from(self, bound: Int) -> Day? {
@@ -50,7 +49,7 @@ pub fn Choices.first_from(self, bound: Int) -> Day? {
     if day >= bound and @allows(day) { result is some(found) and found <= day }
   }
 
-  var best = @first_bookable(bound)
+  var best = @first_open(bound)
   for day in @settled {
     if day >= bound and (best is none or best is some(found) and day < found) { best = day }
   }
@@ -65,7 +64,7 @@ pub fn Choices.last_until(self, bound: Int) -> Day? {
     if day <= bound and @allows(day) { result is some(found) and found >= day }
   }
 
-  var best = @last_bookable(bound)
+  var best = @last_open(bound)
   for day in @settled {
     if day <= bound and (best is none or best is some(found) and day > found) { best = day }
   }
@@ -73,41 +72,41 @@ pub fn Choices.last_until(self, bound: Int) -> Day? {
   best
 }
 
-fn Choices.first_bookable(self, bound: Int) -> Day? {
-  claim if result is some(found) { found >= bound and @can_book(found) }
+fn Choices.first_open(self, bound: Int) -> Day? {
+  claim if result is some(found) { found >= bound and @is_open(found) }
   claim every day: Day {
-    if day >= bound and @can_book(day) { result is some(found) and found <= day }
+    if day >= bound and @is_open(day) { result is some(found) and found <= day }
   }
 
   var next = max(bound, @opens)
   while next <= @closes {
-    if @can_book(next) { return next }
+    if @is_open(next) { return next }
     next = @closure_around(next).last + 1
   }
 
   none
 }
 
-fn Choices.last_bookable(self, bound: Int) -> Day? {
-  claim if result is some(found) { found <= bound and @can_book(found) }
+fn Choices.last_open(self, bound: Int) -> Day? {
+  claim if result is some(found) { found <= bound and @is_open(found) }
   claim every day: Day {
-    if day <= bound and @can_book(day) { result is some(found) and found >= day }
+    if day <= bound and @is_open(day) { result is some(found) and found >= day }
   }
 
   var next = min(bound, @closes)
   while next >= @opens {
-    if @can_book(next) { return next }
+    if @is_open(next) { return next }
     next = @closure_around(next).first - 1
   }
 
   none
 }
 
-// Given a day that can't be booked, returns a run of such days that has it. One may last for years.
+// Given a day that isn't open, returns a run of such days that has it. One may last for years.
 fn Choices.closure_around(self, day: Day) -> Span {
   claim result.has(day)
   claim every other: Day {
-    if result.has(other) and @can_book(other) { other == day }
+    if result.has(other) and @is_open(other) { other == day }
   }
 
   if @blocked.first_where(span => span.has(day)) is some(span) { return span }

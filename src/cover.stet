@@ -1,8 +1,8 @@
 // Keeps one step's cover alive for one pet, with the fewest boosters.
 //
 // A booster starts no wait and no other step depends on it, so each step's boosters can be worked
-// out alone. Of two booked doses, the later is never the harder to keep alive. So it's best to give
-// each booster on the last day that it can have.
+// out alone. Of two planned doses, the later is never the harder to keep alive. So it's best to
+// give each booster on the last day that it can have.
 import ./choices { Choices }
 import ./days { Day }
 import ./rules { DayCount }
@@ -21,7 +21,7 @@ fn Border.accepts(self, dose: Dose) -> Bool {
   }
 }
 
-// `openings` has the days on which a booster can be booked.
+// `openings` has the days on which a booster can be given.
 pub data Course { lasts: DayCount, borders: List<Border>, openings: Choices }
 
 // The dose that no booster can follow in time. Its cover runs out, unless it's too old for a border
@@ -234,11 +234,11 @@ fn Course.setback_after(self, last_record: Dose) -> Setback? {
   setback
 }
 
-// A first dose that's booked by `last_day` can't be kept alive, and `setback` is as far as any
+// A first dose that's given by `last_day` can't be kept alive, and `setback` is as far as any
 // gets.
 pub data TooEarly { last_day: Day, setback: Setback }
 
-// Returns none if any first dose that's booked before the pet first sets off can be kept alive.
+// Returns none if any first dose that's given before the pet first sets off can be kept alive.
 pub fn Course.too_early(self) -> TooEarly? {
   claim every day: Day {
     if @openings.allows(day) and every border in @borders { day <= border.sets_off } {

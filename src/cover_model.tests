@@ -132,7 +132,7 @@ fn extended(world: World, dog: Dog, step: Size, first: When, ways: [List<Int>]) 
   for boosters in ways {
     last = doses(world, dog, step, first, boosters).last() else panic("there's a first dose")
     for day in max(last.when.day + 1, 0)..=last.until {
-      if world.can_book(step, day, is_followed: true) { longer.push(boosters + [day]) }
+      if world.is_open(step, day, is_followed: true) { longer.push(boosters + [day]) }
     }
   }
 

@@ -1,5 +1,5 @@
 // How late the flights can be while every appointment keeps its date.
-import ./appointments { Booking }
+import ./appointments { Doing }
 import ./choices
 import ./days { Day }
 import ./history
@@ -14,11 +14,11 @@ import ./trip { Record }
 pub data Margin { days: Int, constraint: Constraint }
 
 // Returns none if no delay can spoil the schedule, which has a day for each event of the network.
-// `bookings` has the pet's own, in the order that they're kept.
-pub fn margin(needs: Needs, records: [Record], bookings: [Booking], schedule: [Day]) -> Margin? {
+// `doings` has the pet's own, in the order that they're kept.
+pub fn margin(needs: Needs, records: [Record], doings: [Doing], schedule: [Day]) -> Margin? {
   // If cover runs out on the same day that a rule is broken, it's the cover that's named.
   var constraints = needs.in_force(schedule).sorted_by(it => it.cause is not :cover)
-  for task in bookings.flat_map(it => it.tasks).sorted() {
+  for task in doings.flat_map(it => it.tasks).sorted() {
     if itinerary.journey_to_place_of(needs.journeys, schedule[task]) is some(journey) {
       flight = journey.last_flight
       constraints.push(Constraint {
@@ -32,7 +32,7 @@ pub fn margin(needs: Needs, records: [Record], bookings: [Booking], schedule: [D
   }
 
   // Each task gets a second event that keeps its day, for what no stand-in can help with.
-  var network = stand_ins.network(needs, records, bookings, schedule)
+  var network = stand_ins.network(needs, records, doings, schedule)
   own_days = schedule[..needs.tasks.size]
   network.events.extend(own_days.map(day => choices.only(day)))
   for constraint in constraints {

@@ -17,8 +17,8 @@ fn outcome(rules_text: Str, delay: Int) -> Text {
     else return "impossible"
   date = days.show(schedule[0])
   window = Window { first: schedule[0], last: schedule[0] }
-  booking = Booking { day: schedule[0], pet: 0, tasks: [0], window }
-  found = margin(needed, [], [booking], schedule) else return "{date[9..]} any delay"
+  doing = Doing { day: schedule[0], pet: 0, tasks: [0], window }
+  found = margin(needed, [], [doing], schedule) else return "{date[9..]} any delay"
   cause = if found.constraint.cause is :abroad { "abroad" } else { "expiry" }
   "{date[9..]} {found.days} {cause} {parsed.flights[found.constraint.flight].country}"
 }

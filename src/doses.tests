@@ -2,7 +2,7 @@
 // worlds never do, and looks at how often a pet is given each.
 import graph
 import random { Rng }
-import ./appointments { Booking }
+import ./appointments { Doing }
 import ./helpers { trip_of }
 import ./needs { Task, expand }
 import ./plan
@@ -41,12 +41,12 @@ fn random_rules(edit rng: Rng) -> Text {
   text
 }
 
-// The positions of the bookings that this one has to follow directly.
-fn followed(tasks: [Task], bookings: [Booking], at: Int) -> List<Int> {
-  earlier = bookings[at].tasks.flat_map(task => tasks[task].after)
+// The positions of the doings that this one has to follow directly.
+fn followed(tasks: [Task], doings: [Doing], at: Int) -> List<Int> {
+  earlier = doings[at].tasks.flat_map(task => tasks[task].after)
   List
-    .filled_by(bookings.size, it => Int(it))
-    .filter(it => { bookings[it].tasks.any(task => earlier.has(task)) })
+    .filled_by(doings.size, it => Int(it))
+    .filter(it => { doings[it].tasks.any(task => earlier.has(task)) })
 }
 
 test "a step is only done twice in a day if another has to come between" {
@@ -55,10 +55,10 @@ test "a step is only done twice in a day if another has to come between" {
     parsed = trip_of(random_rules(edit rng), trip_text)
     needed = expand(parsed)
     :planned(made) = plan.make(parsed, needed, 0) else panic("there's time for every order")
-    bookings = made.appointments.flat_map(it => it.bookings)
-    for at, second in bookings {
-      before = graph.reachable([Int(at)], it => followed(needed.tasks, bookings, it))
-      for earlier, first in bookings[..at] {
+    doings = made.appointments.flat_map(it => it.doings)
+    for at, second in doings {
+      before = graph.reachable([Int(at)], it => followed(needed.tasks, doings, it))
+      for earlier, first in doings[..at] {
         is_same_step = needed.tasks[first.tasks[0]].step == needed.tasks[second.tasks[0]].step
         if is_same_step and first.day == second.day {
           expect before.has(earlier)

@@ -18,7 +18,7 @@ pub data Review {
   rejections: List<Rejection>,
 }
 
-// Any way of dating a pet's events, where each is either on a settled day or still to be booked.
+// Any way of dating a pet's events, where each is either on a settled day or still to be done.
 // The claims compare the program's answers with all of these.
 pub data Attempt { days: List<Day>, is_settled: List<Bool> }
 
@@ -29,7 +29,7 @@ pub spec fn Attempt.works(self, needs: Needs, network: Network) -> Bool {
       if @is_settled[event] {
         network.events[event].settled.has(@days[event])
       } else {
-        network.events[event].can_book(@days[event])
+        network.events[event].is_open(@days[event])
       }
     })
     and (every limit in network.limits { is_kept(limit, @days) })

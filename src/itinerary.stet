@@ -66,7 +66,7 @@ pub fn journey_to_place_of(journeys: [Journey], day: Day) -> Journey? {
     if journeys[next - 1].arrives <= day <= journeys[next].leaves { return journeys[next - 1] }
   }
 
-  panic("a step is only booked during a stay")
+  panic("a step is only planned during a stay")
 }
 
 // Returns how many flights come before a step on this day.

@@ -414,7 +414,7 @@ pub fn World.meets_demands(self, dog: Dog, slots: [Slot], dates: Dates) -> Bool 
   true
 }
 
-// Returns the dog's records of a step, and then the days on which it could be booked.
+// Returns the dog's records of a step, and then the days on which it could be done.
 pub fn World.options(self, dog: Dog, wanted: Slot) -> List<When> {
   (step, border) = wanted
   first_leg = border
@@ -425,7 +425,7 @@ pub fn World.options(self, dog: Dog, wanted: Slot) -> List<When> {
     asking.any(leg => leg.demands.any(it => it.earlier == :step(step) and it.later is :step(_)))
   var options = dog.records.filter(it => it.0 == step).map(it => When { day: it.1, is_past: true })
   for day in 0..=@legs[first_leg].leaves + 2 {
-    if @can_book(step, day, is_followed or @lasts[step] is not none)
+    if @is_open(step, day, is_followed or @lasts[step] is not none)
         and @legs_flown(day) is some(flown)
         and flown <= first_leg {
       options.push(When { day, is_past: false })
@@ -435,7 +435,7 @@ pub fn World.options(self, dog: Dog, wanted: Slot) -> List<When> {
   options
 }
 
-pub fn World.can_book(self, step: Size, day: Int, is_followed: Bool) -> Bool {
+pub fn World.is_open(self, step: Size, day: Int, is_followed: Bool) -> Bool {
   is_closed =
     @holidays.has((@doers[step], day)) or (@doers[step] is :vet and @vet_rests_on.has(day % 7))
   flown = @legs_flown(day) else return false
@@ -502,7 +502,7 @@ pub fn World.misses_appointment(self, dates: Dates, delay: Int) -> Bool {
 pub type Listed = List<(Size, Int)>
 
 // Returns what each slot could have under a delay: its own date, any record of its step, or a
-// listed doing that it could have been booked for. A dose from before the first that counts may
+// listed doing that it could have been planned for. A dose from before the first that counts may
 // have lapsed.
 fn World.stand_ins(self, dog: Dog, dates: Dates, listed: Listed) -> List<List<When>> {
   var found = List<List<When>>()

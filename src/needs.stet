@@ -12,12 +12,13 @@ import ./rules { Point, Rule, Step }
 import ./source { Mistake }
 import ./trip { Closure, Pet, Trip }
 
-// One doing of a step. `flights` go to the countries that ask for it, and `after` has the tasks
-// that must come before it.
+// A step that needs a date: for the whole trip, for one border or as one dose. Either a record or a
+// doing gives it one. `flights` go to the countries that ask for it, and `after` has the tasks that
+// must come before it.
 pub data Task { step: Step, flights: List<Size> = [], after: List<Size> = [], role: Role = :first }
 
-// The rules' orders and waits are about the first doing of a step. If that's a record of a step
-// that lasts, the last record has a task too, since the boosters go on from there.
+// The rules' orders and waits are about a step's first task. If that has a record and the step
+// lasts, the last record has a task too, since the boosters go on from there.
 pub type Role = first | recorded(Dose) | booster
 
 pub type Event = task(Size) | birth | takeoff(Size) | landing(Size)
@@ -25,7 +26,7 @@ pub type Event = task(Size) | birth | takeoff(Size) | landing(Size)
 pub fn Event.is_flight(self) -> Bool { self is :takeoff(_) | :landing(_) }
 
 // Why a constraint exists. Whatever its rules say, a country's steps have to be done by the time
-// that the pet sets off for it, and a step that's booked abroad needs the pet to have landed.
+// that the pet sets off for it, and a step that's planned abroad needs the pet to have landed.
 pub type Cause =
   | wait(Rule)
   | expiry(Rule)
@@ -234,7 +235,7 @@ pub fn Needs.network(self, trip: Trip, pet: Pet) -> Network {
   }
 }
 
-// Whether the network has a limit for each constraint, and only its tasks can be booked.
+// Whether the network has a limit for each constraint, and only its tasks have open days.
 pub spec fn Needs.lines_up_with(self, network: Network) -> Bool {
   network.events.size >= @tasks.size
     and (every event in @tasks.size..network.events.size {
@@ -275,7 +276,7 @@ fn Needs.choices_for(self, task: Size, trip: Trip, pet: Pet) -> Choices {
   found
 }
 
-// Returns the days on which a step can be booked for a flight, with no deadline.
+// Returns the days on which a step can be done for a flight, with no deadline.
 pub fn Needs.openings(self, trip: Trip, step: Step, flight: Size) -> Choices {
   closure = trip.closures.get(step.provider) else Closure {}
   var found = Choices {

@@ -100,7 +100,7 @@ test "a date spent in the air is free if the date line brings it back during a s
   expect expand(parsed).network(parsed, parsed.pets[0]).earliest()?.first() == day("2027-03-10")
 }
 
-test "a step isn't booked on a date that the pet reaches after that of a step that follows it" {
+test "a step isn't planned on a date that the pet reaches after that of a step that follows it" {
   // An exam on 03-10 would be in B, and its stamp on 03-11 in A, before the flight to B.
   parsed = trip_of(
     asking_nothing(["enter A", "enter B"])

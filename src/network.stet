@@ -46,7 +46,7 @@ pub spec fn is_kept(limit: Limit, schedule: [Day]) -> Bool {
     and schedule[limit.target] - schedule[limit.source] >= limit.gap
 }
 
-// Whether nothing can be booked before a day that's settled.
+// Whether no event has an open day before one that's settled.
 pub spec fn Network.has_only_past_records(self) -> Bool {
   every event in @events {
     every day in event.settled { day <= event.opens }

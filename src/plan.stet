@@ -1,6 +1,6 @@
 // Makes the plan for a whole trip, or says what prevents one.
 import graph
-import ./appointments { Appointment, Booking }
+import ./appointments { Appointment, Doing }
 import ./audit
 import ./days { Day }
 import ./delay { Margin }
@@ -128,7 +128,7 @@ fn assemble(trip: Trip, own_needs: [Needs], outlooks: [Outlook], wanted_delay: S
     kept.push(diary.keep(edit fixed[pet], own_needs[pet].tasks, trip.pets[pet].booked))
   }
 
-  var pets = List<PetPlan>(), bookings = List<Booking>()
+  var pets = List<PetPlan>(), planned = List<Doing>()
   schedules = suggest.schedules(own_needs, fixed, wanted_delay)
   for pet, schedule in schedules {
     needs = own_needs[pet]
@@ -146,7 +146,7 @@ fn assemble(trip: Trip, own_needs: [Needs], outlooks: [Outlook], wanted_delay: S
         outlook.shared_window(tasks) else panic("they share the suggested day")
       }
 
-      bookings.push(Booking { day, pet, tasks, window })
+      planned.push(Doing { day, pet, tasks, window })
     }
 
     pets.push(PetPlan {
@@ -159,8 +159,8 @@ fn assemble(trip: Trip, own_needs: [Needs], outlooks: [Outlook], wanted_delay: S
   }
 
   // Whether a doing can stand in for another depends on its place among the appointments.
-  arranged = appointments.arrange(own_needs.map(it => it.tasks), bookings)
-  in_order = arranged.flat_map(it => it.bookings).group_by(it => it.pet)
+  arranged = appointments.arrange(own_needs.map(it => it.tasks), planned)
+  in_order = arranged.flat_map(it => it.doings).group_by(it => it.pet)
   for pet, schedule in schedules {
     own = in_order.get(pet) else []
     pets[pet].margin = delay.margin(own_needs[pet], trip.pets[pet].records, own, schedule)
@@ -179,11 +179,12 @@ pub fn doings(needs: Needs, entries: [Entry]) -> List<List<Size>> {
     .flat_map(same_day => doings_of_day(needs.tasks, same_day))
 }
 
-data Doing { step: Text, tasks: List<Size> = [], follows: List<Int> = [] }
+// The tasks that are gathered so far for one record or doing.
+data Group { step: Text, tasks: List<Size> = [], follows: List<Int> = [] }
 
 // A task joins the first doing of its step, unless it has to follow that one by way of other steps.
 fn doings_of_day(tasks: [Task], same_day: [Size]) -> List<List<Size>> {
-  var found = List<Doing>(), doing_of = Map<Size, Int>()
+  var found = List<Group>(), doing_of = Map<Size, Int>()
   for task in same_day {
     step = tasks[task].step.name
     follows = tasks[task].after.filter_map(it => copy try doing_of.get(it))
@@ -191,7 +192,7 @@ fn doings_of_day(tasks: [Task], same_day: [Size]) -> List<List<Size>> {
     var at = 0
     while at < found.size and (found[at].step != step or before.has(at)) { at += 1 }
 
-    if at == found.size { found.push(Doing { step }) }
+    if at == found.size { found.push(Group { step }) }
     found[at].tasks.push(task)
     for earlier in follows { found[at].follows.push_unique(earlier) }
 

@@ -22,7 +22,7 @@ fn outcome(date: Str, more_rules: Str = "") -> Outcome {
 test "a plan absorbs only the delay that its tightest pet can" {
   :planned(made) = outcome("2027-02-01") else panic("there's time")
   expect made.delay() == 1
-  expect made.appointments.map(it => (it.day, it.bookings.size))
+  expect made.appointments.map(it => (it.day, it.doings.size))
     == [(day("2027-01-08"), 1), (day("2027-01-23"), 2)]
 }
 
@@ -80,7 +80,7 @@ fn expect_right_plan(world: World, needed: Needs, made: Plan) {
   var suggested = List<(Dog, Dates, Listed)>()
   for index, dog in world.dogs {
     listed = made.appointments
-      .flat_map(it => it.bookings)
+      .flat_map(it => it.doings)
       .filter(it => it.pet == index)
       .map(it => (slot_of(needed.tasks[it.tasks[0]]).0, from_today(it.day)))
     suggested.push((dog, expect_exact_windows(world, dog, needed, made.pets[index]), listed))
@@ -92,15 +92,15 @@ fn expect_right_plan(world: World, needed: Needs, made: Plan) {
   }
 
   var kept = List<(Size, Size)>()
-  for booking in made.appointments.flat_map(it => it.bookings) {
-    entries = made.pets[booking.pet].entries
-    for task in booking.tasks {
-      expect booking.day == entries[task].day and not kept.has((booking.pet, task))
+  for doing in made.appointments.flat_map(it => it.doings) {
+    entries = made.pets[doing.pet].entries
+    for task in doing.tasks {
+      expect doing.day == entries[task].day and not kept.has((doing.pet, task))
       expect needed.tasks[task].after.all(it => {
-        entries[it].window is none or kept.has((booking.pet, it))
+        entries[it].window is none or kept.has((doing.pet, it))
       })
 
-      kept.push((booking.pet, task))
+      kept.push((doing.pet, task))
     }
   }
 

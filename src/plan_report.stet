@@ -1,5 +1,5 @@
 // Writes a plan out for the people who will follow it.
-import ./appointments { Appointment, Booking }
+import ./appointments { Appointment, Doing }
 import ./days { Day }
 import ./itinerary
 import ./needs { Needs, Task, recorded_doses }
@@ -40,8 +40,8 @@ fn limits(window: Window) -> Text {
   "earliest {days.show(window.first)}, latest {days.show(window.last)}"
 }
 
-fn mark(pet: PetPlan, booking: Booking) -> Str {
-  if pet.is_booked(booking.tasks) { " (booked)" } else { "" }
+fn mark(pet: PetPlan, doing: Doing) -> Str {
+  if pet.is_booked(doing.tasks) { " (booked)" } else { "" }
 }
 
 // Lists a pet's bookings that the plan doesn't use, for the steps that are wanted.
@@ -89,11 +89,11 @@ pub fn calendar(trip: Trip, needs: Needs, plan: Plan) -> Text {
 fn appointment_text(trip: Trip, needs: Needs, plan: Plan, appointment: Appointment) -> Text {
   day = appointment.day
   var text = "\n{days.show(day)}  {appointment.provider.title}, {place(trip, needs, day)}\n"
-  for booking in appointment.bookings {
-    pet = plan.pets[booking.pet]
-    title = wording.title(trip, booking.tasks.map(task => pet.needs.tasks[task]))
-    text.add("  {trip.pets[booking.pet].name}: {title}{mark(pet, booking)}\n")
-    text.add("      {limits(booking.window)}\n")
+  for doing in appointment.doings {
+    pet = plan.pets[doing.pet]
+    title = wording.title(trip, doing.tasks.map(task => pet.needs.tasks[task]))
+    text.add("  {trip.pets[doing.pet].name}: {title}{mark(pet, doing)}\n")
+    text.add("      {limits(doing.window)}\n")
   }
 
   text
@@ -103,8 +103,8 @@ pub fn checklist(trip: Trip, needs: Needs, plan: Plan) -> Text {
   var to_do: List<Text> = List.filled(plan.pets.size, "")
   for appointment in plan.appointments {
     if appointment.provider is not :vet { continue }
-    for booking in appointment.bookings {
-      to_do[booking.pet].add(checklist_item(trip, plan.pets[booking.pet], booking))
+    for doing in appointment.doings {
+      to_do[doing.pet].add(checklist_item(trip, plan.pets[doing.pet], doing))
     }
   }
 
@@ -131,12 +131,12 @@ fn checklist_heading(trip: Trip, tasks: [Task], day: Day) -> Text {
   "{days.show(day)}  {wording.title(trip, tasks)} ({tasks[0].step.name})"
 }
 
-fn checklist_item(trip: Trip, pet: PetPlan, booking: Booking) -> Text {
-  day = pet.entries[booking.tasks[0]].day
-  tasks = booking.tasks.map(task => pet.needs.tasks[task])
+fn checklist_item(trip: Trip, pet: PetPlan, doing: Doing) -> Text {
+  day = pet.entries[doing.tasks[0]].day
+  tasks = doing.tasks.map(task => pet.needs.tasks[task])
   name = tasks[0].step.name
   var text = "  [ ] {checklist_heading(trip, tasks, day)}, {place(trip, pet.needs, day)}"
-  text.add("{mark(pet, booking)}\n      {limits(booking.window)}\n")
+  text.add("{mark(pet, doing)}\n      {limits(doing.window)}\n")
   if tasks[0] is Task { role: :booster, after: [previous], .. } {
     until = pet.entries[previous].day + pet.needs.tasks[previous].cover_days()
     return "{text}      {wording.cover(name, until)}\n"

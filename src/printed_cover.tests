@@ -89,8 +89,8 @@ fn expect_right_doses(
       expect listed[number].1 == [cover_words(step, given[number - 1].until)]
     }
 
-    booked = suggested.dates.filter(it => not it.is_past)
-    for other in best.filter(it => it.dates.filter(when => not when.is_past) == booked) {
+    planned = suggested.dates.filter(it => not it.is_past)
+    for other in best.filter(it => it.dates.filter(when => not when.is_past) == planned) {
       expect other.dates[at].day <= suggested.dates[at].day
     }
   }

@@ -182,9 +182,9 @@ fn expect_none_could_merge(world: World, suggested: [(Dog, Dates)], room: Int, k
   slots = world.slots()
   var ways: List<List<Move>> = [[]]
   for (dog, dates) in suggested {
-    booked = List.filled_by(dates.size, it => Size(it)).filter(it => not dates[it].is_past)
+    planned = List.filled_by(dates.size, it => Size(it)).filter(it => not dates[it].is_past)
     own = rivals(world, dog, dates).filter(plan => world.survives(dog, plan, room)).map(plan => {
-      booked.map(it => Move { kind: kinds[slots[it].0], from: dates[it].day, to: plan[it].day })
+      planned.map(it => Move { kind: kinds[slots[it].0], from: dates[it].day, to: plan[it].day })
     })
 
     ways = own.flat_map(moves => ways.map(it => it + moves).filter(it => splits_nothing(it)))

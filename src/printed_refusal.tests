@@ -81,7 +81,7 @@ fn expect_real_lapse(world: World, dog: Dog, lines: [Str]) -> (Subject, Int?) {
   step = model.step_names.find(name) else panic("{name} isn't a step")
   dose = When { day: day_at(split(lines[1], "with a dose on ").1), is_past: false }
   expect world.legs[leg].demands.any(it => it.names(step))
-  expect world.can_book(step, dose.day, is_followed: true) and world.lasts[step] == until - dose.day
+  expect world.is_open(step, dose.day, is_followed: true) and world.lasts[step] == until - dose.day
   expect not cover_model.is_covered(world, leg, cover_model.Dose { when: dose, until }, 0)
 
   reached: Int? = if lines[2].contains("no day is left") { none } else { last_day(lines[2]) }

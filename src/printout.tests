@@ -3,7 +3,7 @@
 import time
 import ./model { Listed, When }
 
-// One doing of a step. `borders` has the legs that its title names.
+// A record or a doing. `borders` has the legs that its title names.
 pub data Item {
   dog: Size,
   step: Size,
@@ -18,7 +18,7 @@ pub data Item {
 // A record that doesn't count, and the requirement that's given as the reason.
 pub data Rejected { item: Item, reason: Text }
 
-// A booked item of the calendar, and the number of flights that are listed above it.
+// A doing of the calendar, and the number of flights that are listed above it.
 pub data Visit { item: Item, provider: Text, flights_above: Size }
 
 pub data Calendar {
@@ -107,14 +107,14 @@ pub fn calendar(text: Str) -> Calendar {
     } else {
       (dog, title) = split(line.trim_prefix("  Dog "), ": ")
       (provider, place) = split(split(heading, "  ").1, ", ")
-      booked = Item {
+      doing = Item {
         ..item(number(dog), title, day_at(heading), is_past: false),
         place,
         window: window(details[0]),
         is_booked: line.ends_with(mark),
       }
 
-      found.visits.push(Visit { item: booked, provider, flights_above: found.flights.size })
+      found.visits.push(Visit { item: doing, provider, flights_above: found.flights.size })
     }
   }
 
@@ -138,14 +138,14 @@ pub fn checklist(text: Str) -> Checklist {
       found.items.push((item(dog, split(rest, "  ").1, day_at(rest), is_past: true), details))
     } else if line.strip_prefix("  [ ] ") is some(rest) {
       (title, place) = split(split(rest.trim_suffix(mark), "  ").1, "), ")
-      booked = Item {
+      doing = Item {
         ..item(dog, title, day_at(rest), is_past: false),
         place,
         window: window(details[0]),
         is_booked: line.ends_with(mark),
       }
 
-      found.items.push((booked, details[1..]))
+      found.items.push((doing, details[1..]))
     } else {
       expect line == "  Nothing is needed from the vet."
     }

@@ -1,6 +1,5 @@
-// Finds the records and planned doings that could stand in for each of a pet's tasks, under a
-// delay.
-import ./appointments { Booking }
+// Finds the records and doings that could stand in for each of a pet's tasks, under a delay.
+import ./appointments { Doing }
 import ./choices { Choices }
 import ./days { Day }
 import ./itinerary
@@ -8,27 +7,28 @@ import ./needs { Needs }
 import ./network { Condition, Network }
 import ./trip { Record }
 
-// One doing of a step. Every record has turn 0, and the planned doings follow in their order.
-data Occasion { step: Text, day: Day, turn: Size = 0, flights_taken: Size = 0 }
+// A record or a doing, as a day that a task could have. Every record has turn 0, and the doings
+// follow in their order.
+data StandIn { step: Text, day: Day, turn: Size = 0, flights_taken: Size = 0 }
 
 // Returns a network that has the schedule's events, and no limits yet. Each task may move to a
-// later doing of its step. `bookings` has the pet's own, in the order that they're kept.
-pub fn network(needs: Needs, records: [Record], bookings: [Booking], schedule: [Day]) -> Network {
-  occasions = records.map(it => Occasion { step: it.step, day: it.day })
-    + List.filled_by(bookings.size, at => {
-      Booking { day, tasks, .. } = bookings[at]
+// later record or doing of its step. `doings` has the pet's own, in the order that they're kept.
+pub fn network(needs: Needs, records: [Record], doings: [Doing], schedule: [Day]) -> Network {
+  candidates = records.map(it => StandIn { step: it.step, day: it.day })
+    + List.filled_by(doings.size, at => {
+      Doing { day, tasks, .. } = doings[at]
       flights_taken = itinerary.flights_taken(needs.journeys, day)
-      Occasion { step: needs.tasks[tasks[0]].step.name, day, turn: at + 1, flights_taken }
+      StandIn { step: needs.tasks[tasks[0]].step.name, day, turn: at + 1, flights_taken }
     })
 
   // Boosters are listed last, and no rule names them.
   named = needs.tasks[..needs.tasks.partition_point(it => it.role is :first)]
-  planned = Set.of(bookings.flat_map(it => it.tasks))
+  planned = Set.of(doings.flat_map(it => it.tasks))
   followed = Set.of(named.flat_map(it => it.after))
   out_of_turn = itinerary.dates_out_of_turn(needs.journeys)
   options = List.filled_by(named.size, task => {
-    occasions.filter(it => {
-      // A delay never calls for an earlier doing.
+    candidates.filter(it => {
+      // A delay never calls for an earlier one.
       is_too_early = it.day < schedule[task] or it.turn == 0 and planned.has(task)
       is_out_of_turn =
         it.turn > 0 and followed.has(task) and out_of_turn.any(span => span.has(it.day))
@@ -54,7 +54,7 @@ pub fn network(needs: Needs, records: [Record], bookings: [Booking], schedule: [
 // puts off to a later day each task that has to follow it and has no turn left.
 fn put_off(
   needs: Needs,
-  options: [List<Occasion>],
+  options: [List<StandIn>],
   source: Size,
   day: Day,
   turn: Size,

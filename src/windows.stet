@@ -8,7 +8,7 @@ import ./trip { Pet, Trip }
 pub data Window { first: Day, last: Day }
 
 pub data Outlook {
-  network: Network,        // In this one, a task that's done can't be booked again.
+  network: Network,        // In this one, a task that's done has no open days.
   windows: List<Window?>,  // For each task. It's none for one that's done.
   rejections: List<Rejection>,
 }
@@ -85,7 +85,7 @@ pub fn narrow(trip: Trip, needs: Needs, pet: Pet) -> Outlook? {
     if is_done[task] { none } else { Window { first: earliest[task], last: latest[task] } }
   })
 
-  // Records come before bookings, so the earliest schedule is on a record wherever any dates are.
+  // Records come before open days, so the earliest schedule is on a record wherever any dates are.
   prove every attempt: Attempt {
     if attempt.works(needs, whole) {
       is_nowhere_later(earliest, attempt.days) and every task in 0..is_done.size {
@@ -121,7 +121,7 @@ fn close_done(edit network: Network, is_done: [Bool]) {
   }
 
   for task in 0..is_done.size {
-    if is_done[task] { network.events[task].close_bookings() }
+    if is_done[task] { network.events[task].keep_only_settled() }
   }
 }
 
