@@ -75,16 +75,16 @@ fn doing_turns(plan: Plan) -> List<List<Size?>>? {
   turns
 }
 
-// Whether each `booked` line is either not used, or kept by a doing of its step that's planned for
+// Whether each booking is either not used, or kept by a doing of its step that's planned for
 // its day, and nothing else is said to be kept.
 fn keeps_bookings(pet: Pet, planned: PetPlan) -> Bool {
-  if planned.kept.size != pet.booked.size { return false }
-  for at, booked in pet.booked {
+  if planned.kept.size != pet.bookings.size { return false }
+  for at, booking in pet.bookings {
     task = planned.kept[at] else continue
     entry = planned.entries.get(task) else return false
     if entry.window is none
-        or entry.day != booked.day
-        or planned.needs.tasks[task].step.name != booked.step {
+        or entry.day != booking.day
+        or planned.needs.tasks[task].step.name != booking.step {
       return false
     }
   }

@@ -1,5 +1,5 @@
 // Compares the answer for each small trip with the answer for the same trip without its bookings.
-import ./booked_model
+import ./booking_model
 import ./cover_model
 import ./helpers { trip_of }
 import ./model { World }
@@ -24,7 +24,7 @@ test "bookings change no window, record, booster or refusal, and unused ones cha
   worlds =
     model.worlds(seed, plain: 100, of_borders: 100, of_hops: 50) + cover_model.worlds(seed, 200)
   var moved = 0, unused = 0, refused = 0
-  for index, world in booked_model.with_bookings(seed, worlds) {
+  for index, world in booking_model.with_bookings(seed, worlds) {
     (with_bookings, without) = (answer(world), answer(worlds[index]))
     (:planned(made), :planned(free)) = (with_bookings, without) else {
       expect with_bookings == without

@@ -19,7 +19,7 @@ pub data Dog {
   born: Int,
   records: List<(Size, Int)>,
   untils: Map<(Size, Int), Int> = Map(),  // For the records that have their own last day of cover.
-  booked: List<(Size, Int)> = [],         // booked_model has the rules for these.
+  bookings: List<(Size, Int)> = [],       // booking_model has the rules for these.
 }
 
 pub type Doer = vet | authority | owner
@@ -310,7 +310,7 @@ pub fn World.trip_text(self) -> Text {
       text.add("done {step_names[step]} {date(day)}{until}\n")
     }
 
-    for (step, day) in dog.booked { text.add("booked {step_names[step]} {date(day)}\n") }
+    for (step, day) in dog.bookings { text.add("booked {step_names[step]} {date(day)}\n") }
   }
 
   text

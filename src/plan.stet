@@ -4,12 +4,12 @@ import ./appointments { Appointment, Doing }
 import ./audit
 import ./days { Day }
 import ./delay { Margin }
-import ./diary
+import ./bookings
 import ./history { Attempt, Rejection }
 import ./needs { Needs, Task }
 import ./obstacle { Obstacle }
 import ./suggest
-import ./trip { Booked, Pet, Trip }
+import ./trip { Booking, Pet, Trip }
 import ./windows { Outlook, Window }
 
 // A task's suggested day and its window, or with no window, the day of the record that counts.
@@ -21,7 +21,7 @@ pub data PetPlan {
   entries: List<Entry>,
   rejections: List<Rejection>,
   margin: Margin?,
-  kept: List<Size?> = [],  // The task that keeps each of the pet's `booked` lines, if it's used.
+  kept: List<Size?> = [],  // The task that keeps each of the pet's bookings, if it's used.
 }
 
 pub data Plan { pets: List<PetPlan>, appointments: List<Appointment> }
@@ -125,7 +125,7 @@ fn assemble(trip: Trip, own_needs: [Needs], outlooks: [Outlook], wanted_delay: S
   // Only the suggested dates come from these. Windows are as if nothing were booked.
   var fixed = copy outlooks, kept = List<List<Size?>>()
   for pet in 0..fixed.size {
-    kept.push(diary.keep(edit fixed[pet], own_needs[pet].tasks, trip.pets[pet].booked))
+    kept.push(bookings.keep(edit fixed[pet], own_needs[pet].tasks, trip.pets[pet].bookings))
   }
 
   var pets = List<PetPlan>(), planned = List<Doing>()
@@ -234,10 +234,10 @@ fn refusal(trip: Trip, needs: Needs, outlooks: [Outlook?]) -> Refusal {
 pub fn PetPlan.is_booked(self, tasks: [Size]) -> Bool { tasks.any(task => @kept.has(task)) }
 
 // Returns the pet's bookings that no doing keeps, in the file's order.
-pub fn PetPlan.unused(self, pet: Pet) -> List<Booked> {
-  var found = List<Booked>()
-  for at, booked in pet.booked {
-    if @kept[at] is none { found.push(booked) }
+pub fn PetPlan.unused(self, pet: Pet) -> List<Booking> {
+  var found = List<Booking>()
+  for at, booking in pet.bookings {
+    if @kept[at] is none { found.push(booking) }
   }
 
   found

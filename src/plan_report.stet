@@ -47,10 +47,10 @@ fn mark(pet: PetPlan, doing: Doing) -> Str {
 // Lists a pet's bookings that the plan doesn't use, for the steps that are wanted.
 fn unused_text(trip: Trip, pet: Pet, planned: PetPlan, is_wanted: fn(Step) -> Bool) -> Text {
   var text = ""
-  for booked in planned.unused(pet) {
-    step = trip.steps.get(booked.step) else panic("only a step that was declared can be booked")
+  for booking in planned.unused(pet) {
+    step = trip.steps.get(booking.step) else panic("only a step that was declared can be booked")
     if is_wanted(step) {
-      text.add("  Booking not used: {step.title}, {days.show(booked.day)}\n")
+      text.add("  Booking not used: {step.title}, {days.show(booking.day)}\n")
     }
   }
 

@@ -1,5 +1,5 @@
 // Compares what's printed with the model, for trips with steps that last.
-import ./booked_model
+import ./booking_model
 import ./cover_model { Plan, doses }
 import ./helpers { trip_of }
 import ./model { Listed, When, World }
@@ -48,7 +48,7 @@ fn best_plans(all_plans: [Plan]) -> List<Plan> {
 
 // Returns the day of a step's next doing, which is a booster if its first dose is past.
 fn next_day(world: World, of: Plan, step: Size) -> Int? {
-  if booked_model.next_slot(world, of.dates, step) is some(at) { return of.dates[at].day }
+  if booking_model.next_slot(world, of.dates, step) is some(at) { return of.dates[at].day }
   copy try of.boosters[try world.slots().find_where(it => it.0 == step)].first()
 }
 
@@ -189,7 +189,7 @@ fn expect_right_text(world: World, wanted_delay: Size) -> Int? {
 
   calendar = printout.calendar(plan_report.calendar(parsed, needed, made))
   checklist = printout.checklist(plan_report.checklist(parsed, needed, made))
-  booked_model.expect_right_marks(world, calendar, checklist)
+  booking_model.expect_right_marks(world, calendar, checklist)
   delay_text = plan_report.delay(parsed, made)
   stated = printout.delay(delay_text) else 30
   var boosters = 0, survived = 30, room: Int? = wanted_delay
@@ -203,7 +203,7 @@ fn expect_right_text(world: World, wanted_delay: Size) -> Int? {
     items = items_of(dog, calendar)
     suggested = printed[dog]
     best = best_plans(all_plans[dog])
-    keeping = booked_model.sift(pet, best, (it, step) => next_day(world, it, step))
+    keeping = booking_model.sift(pet, best, (it, step) => next_day(world, it, step))
     expect keeping.has(suggested)
     expect_exact_windows(world, items, suggested, best)
     expect_right_doses(world, dog, checklist, suggested, best)
@@ -254,7 +254,7 @@ test "with bookings, the printed doses, windows, reasons and delay agree with th
   set_time_limit(120s)
   seed = each(600..612)
   var counts = List<Int?>()
-  for index, world in booked_model.with_bookings(seed, cover_model.worlds(seed, 250)) {
+  for index, world in booking_model.with_bookings(seed, cover_model.worlds(seed, 250)) {
     counts.push(expect_right_text(world, index % 4))
   }
 

@@ -1,5 +1,5 @@
 // Compares the text that the owner and the vet get with the model. It looks at nothing else.
-import ./booked_model { next_slot }
+import ./booking_model { next_slot }
 import ./helpers { trip_of }
 import ./model { Dates, Dog, Listed, Slot, World }
 import ./needs { expand }
@@ -119,7 +119,7 @@ fn expect_right_checklist(world: World, calendar: Calendar, checklist: Checklist
 // Returns the plans that count the same records as these dates, and keep the bookings that can be.
 fn alternatives(world: World, dog: Dog, dates: Dates) -> List<Dates> {
   plans = world.plans(dog).filter(plan => plan.map(it => it.is_past) == dates.map(it => it.is_past))
-  booked_model.sift(
+  booking_model.sift(
     dog,
     plans,
     (plan, step) => next_slot(world, plan, step).map(it => plan[it].day),
@@ -242,7 +242,7 @@ fn expect_right_text(world: World, wanted_delay: Size) -> Bool {
   expect_right_places(world, calendar)
   checklist = printout.checklist(plan_report.checklist(parsed, needed, made))
   expect_right_checklist(world, calendar, checklist)
-  booked_model.expect_right_marks(world, calendar, checklist)
+  booking_model.expect_right_marks(world, calendar, checklist)
 
   suggested = List.filled_by(
     world.dogs.size,
@@ -311,7 +311,7 @@ test "with bookings, the printed calendar, checklist and delay agree with the mo
   seed = each(500..512)
   unbooked = model.worlds(seed, plain: 100, of_borders: 200, of_hops: 100)
   var planned = 0
-  for index, world in booked_model.with_bookings(seed, unbooked) {
+  for index, world in booking_model.with_bookings(seed, unbooked) {
     if expect_right_text(world, index % 4) { planned += 1 }
   }
 

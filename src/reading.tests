@@ -7,7 +7,7 @@ import ./days { Day, Span, Weekday }
 import ./helpers { day }
 import ./rules { DayCount, Point, Provider, Rule, Step, Visit }
 import ./source { File, Line, Place }
-import ./trip { Booked, Closure, Flight, Pet, Record, Trip }
+import ./trip { Booking, Closure, Flight, Pet, Record, Trip }
 
 // Some of these begin like a keyword, or like each other.
 const step_names: [Str] = ["chip", "Chip", "steps", "entering", "transit-permit", "after", "pet"]
@@ -162,12 +162,12 @@ fn write_record(edit rng: Rng, edit file: File, edit meant: Trip) {
   meant.pets[meant.pets.size - 1].records.push_unique(record)
 }
 
-fn write_booked(edit rng: Rng, edit file: File, edit meant: Trip) {
-  booked = Booked { step: pick(edit rng, step_names), day: meant.today + rng.between(-9, 99) }
+fn write_booking(edit rng: Rng, edit file: File, edit meant: Trip) {
+  booking = Booking { step: pick(edit rng, step_names), day: meant.today + rng.between(-9, 99) }
   edit pet = meant.pets[meant.pets.size - 1]
-  if pet.booked.any(it => it.step == booked.step) { return }  // A second one would be refused.
-  _ = write_line(edit rng, edit file, "booked {booked.step} {date(booked.day)}")
-  pet.booked.push(booked)
+  if pet.bookings.any(it => it.step == booking.step) { return }  // A second one would be refused.
+  _ = write_line(edit rng, edit file, "booked {booking.step} {date(booking.day)}")
+  pet.bookings.push(booking)
 }
 
 fn write_closure(edit rng: Rng, edit file: File, edit meant: Trip) {
@@ -207,7 +207,7 @@ test "every line is read as it was meant, and every flight gets its own country'
       0 => write_flight(edit rng, edit file, edit meant, written.sections)
       1 => write_pet(edit rng, edit file, edit meant)
       2 => write_closure(edit rng, edit file, edit meant)
-      3 | 4 => write_booked(edit rng, edit file, edit meant)
+      3 | 4 => write_booking(edit rng, edit file, edit meant)
       else => write_record(edit rng, edit file, edit meant)
     }
   }

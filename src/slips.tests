@@ -83,7 +83,7 @@ fn mistyped(text: Str, at: Size) -> List<Text> {
 // What no slip may change. One can still turn a rule into another, such as with a wrong number.
 fn outline(trip: Trip) -> Text {
   required = trip.flights.map(flight => flight.rules.map(rule => rule.line.place.line))
-  pets = trip.pets.map(pet => (pet.records.size, pet.booked.size))
+  pets = trip.pets.map(pet => (pet.records.size, pet.bookings.size))
   "rules {required}, pets {pets}, {trip.closures.size} closed"
 }
 

@@ -24,9 +24,9 @@ pub fn Flight.name(self) -> Text {
 pub data Record { step: Text, day: Day, until: Int? = none }
 
 // The day that the owner has agreed for the pet's next doing of a step.
-pub data Booked { step: Text, day: Day }
+pub data Booking { step: Text, day: Day }
 
-pub data Pet { name: Text, born: Day, records: List<Record> = [], booked: List<Booked> = [] }
+pub data Pet { name: Text, born: Day, records: List<Record> = [], bookings: List<Booking> = [] }
 pub data Closure { weekdays: List<Weekday> = [], spans: List<Span> = [] }
 
 pub data Trip {
@@ -77,7 +77,7 @@ pub fn parse(file: File, book: Rulebook, today: Day) -> Trip {
         trip.add_record(step, parse_day(date, place), parse_day(last, place), place)
       ["done", _, _, "until", ..] => fail place.mistake("expected `done STEP DATE until DATE`")
       ["done", ..] => fail place.mistake("expected `done STEP DATE`")
-      ["booked", step, date] => trip.add_booked(step, parse_day(date, place), place)
+      ["booked", step, date] => trip.add_booking(step, parse_day(date, place), place)
       ["booked", ..] => fail place.mistake("expected `booked STEP DATE`")
       ["closed", ..] => trip.add_closure(line)
       else => fail place.mistake("expected `leave`, `pet`, `done`, `booked` or `closed`")
@@ -179,15 +179,15 @@ fn Trip.add_record(edit self, step: Str, day: Day, own_until: Day?, place: Place
   }
 }
 
-fn Trip.add_booked(edit self, step: Str, day: Day, place: Place) {
+fn Trip.add_booking(edit self, step: Str, day: Day, place: Place) {
   if not @steps.has(step) { fail place.mistake("no step is named `{step}`") }
 
   edit pet = @pets.last() else fail place.mistake("`booked` has to follow a `pet` line")
-  if pet.booked.any(it => it.step == step) {
+  if pet.bookings.any(it => it.step == step) {
     fail place.mistake("`{step}` is already booked for {pet.name}")
   }
 
-  pet.booked.push(Booked { step, day })
+  pet.bookings.push(Booking { step, day })
 }
 
 fn Trip.add_closure(edit self, line: Line) {

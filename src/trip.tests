@@ -122,9 +122,9 @@ test "each pet has its own bookings, in the file's order, whatever their dates" 
     pet Fay born 2025-01-01
     booked jab 2027-02-01
     """)
-  jab = Booked { step: "jab", day: day("2027-02-01") }
-  expect parsed.pets[0].booked == [jab, Booked { step: "chip", day: day("2020-01-01") }]
-  expect parsed.pets[1].booked == [jab]
+  jab = Booking { step: "jab", day: day("2027-02-01") }
+  expect parsed.pets[0].bookings == [jab, Booking { step: "chip", day: day("2020-01-01") }]
+  expect parsed.pets[1].bookings == [jab]
 }
 
 test "mistakes in bookings" {

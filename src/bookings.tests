@@ -12,7 +12,7 @@ fn kept_by(rules_text: Str, trip_text: Str) -> List<Text> {
   first = windows.narrow(parsed, shared, pet) else panic("it has a plan")
   own = shared.with_boosters(parsed, pet, first.windows.map(it => it?.last))
   var outlook = windows.narrow(parsed, own, pet) else panic("it has a plan")
-  kept = keep(edit outlook, own.tasks, pet.booked)
+  kept = keep(edit outlook, own.tasks, pet.bookings)
   (some(earliest), some(latest)) =
     (outlook.network.earliest(), outlook.network.latest()) else panic("a schedule is left")
   kept.map(found => {

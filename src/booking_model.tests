@@ -11,7 +11,7 @@ pub fn with_bookings(seed: Int, worlds: [World]) -> List<World> {
     for edit dog in world.dogs {
       for step in rng.sample([Size(0), 1, 2], 1 + rng.below(3)) {
         leg = world.legs[rng.below(world.legs.size)]
-        dog.booked.push((step, rng.between(-1, max(leg.leaves, 0) + 1)))
+        dog.bookings.push((step, rng.between(-1, max(leg.leaves, 0) + 1)))
       }
     }
   }
@@ -32,7 +32,7 @@ pub fn next_slot(world: World, dates: Dates, step: Size) -> Size? {
 // of a step's next doing in a plan.
 pub fn sift<P: Copy>(dog: Dog, plans: [P], next_day: fn(P, Size) -> Int?) -> List<P> {
   var left = copy plans
-  for (step, day) in dog.booked {
+  for (step, day) in dog.bookings {
     keeping = left.filter(it => next_day(it, step) == day)
     if not keeping.is_empty() { left = keeping }
   }
@@ -49,7 +49,7 @@ fn next_item(items: [Item], dog: Size, step: Size) -> Item? {
 fn expect_right_list(world: World, items: [Item], unused: [Item], is_wanted: fn(Size) -> Bool) {
   var marked = List<Item>(), listed = List<(Size, Size, Int)>()
   for index, dog in world.dogs {
-    for (step, day) in dog.booked.filter(it => is_wanted(it.0)) {
+    for (step, day) in dog.bookings.filter(it => is_wanted(it.0)) {
       if next_item(items, index, step) is some(next) and next.when.day == day {
         marked.push(next)
       } else {

@@ -5,7 +5,7 @@
 import ./days { Day }
 import ./needs { Task }
 import ./network { Network }
-import ./trip { Booked }
+import ./trip { Booking }
 import ./windows { Outlook, Window }
 
 // Whether the task is the step's first that's still to be done, by border and then by position.
@@ -28,22 +28,22 @@ spec fn is_to_do(task: Size, tasks: [Task], windows: [Window?], step: Str) -> Bo
 }
 
 // Whether the schedule has each task that keeps a booking on that booking's day.
-spec fn honors(schedule: [Day], kept: [Size?], booked: [Booked]) -> Bool {
-  kept.size <= booked.size and every at in 0..kept.size {
-    if kept[at] is some(task) { schedule.get(task) == booked[at].day }
+spec fn honors(schedule: [Day], kept: [Size?], bookings: [Booking]) -> Bool {
+  kept.size <= bookings.size and every at in 0..kept.size {
+    if kept[at] is some(task) { schedule.get(task) == bookings[at].day }
   }
 }
 
 // Narrows the outlook's network to each booking that fits with those kept above it. Returns the
 // task that keeps each booking, or none for one that isn't used.
-pub fn keep(edit outlook: Outlook, tasks: [Task], booked: [Booked]) -> List<Size?> {
-  claim result.size == booked.size
+pub fn keep(edit outlook: Outlook, tasks: [Task], bookings: [Booking]) -> List<Size?> {
+  claim result.size == bookings.size
   claim outlook.windows == (old outlook).windows
 
   // The schedules that are left met every requirement before, and are all those that keep these.
   claim every schedule: List<Day> {
     outlook.network.is_met_by(schedule)
-      == ((old outlook).network.is_met_by(schedule) and honors(schedule, result, booked))
+      == ((old outlook).network.is_met_by(schedule) and honors(schedule, result, bookings))
   }
 
   // No booking costs a pet its plan.
@@ -52,25 +52,25 @@ pub fn keep(edit outlook: Outlook, tasks: [Task], booked: [Booked]) -> List<Size
   }
 
   claim every at in 0..result.size {
-    if result[at] is some(task) { is_next(task, tasks, outlook.windows, booked[at].step) }
+    if result[at] is some(task) { is_next(task, tasks, outlook.windows, bookings[at].step) }
   }
 
   // A booking is only given up if no schedule has it along with those that are kept above it.
   claim every at in 0..result.size {
     every task: Size, schedule: List<Day> {
       if result[at] is none
-          and is_next(task, tasks, outlook.windows, booked[at].step)
+          and is_next(task, tasks, outlook.windows, bookings[at].step)
           and (old outlook).network.is_met_by(schedule)
-          and honors(schedule, result[..at], booked) {
-        schedule.get(task) != booked[at].day
+          and honors(schedule, result[..at], bookings) {
+        schedule.get(task) != bookings[at].day
       }
     }
   }
 
   var kept = List<Size?>()
-  for wanted in booked {
-    if next_doing(tasks, outlook.windows, wanted.step) is some(task)
-        and fix(edit outlook.network, task, wanted.day) {
+  for booking in bookings {
+    if next_task(tasks, outlook.windows, booking.step) is some(task)
+        and fix(edit outlook.network, task, booking.day) {
       kept.push(task)
     } else {
       kept.push(none)
@@ -82,7 +82,7 @@ pub fn keep(edit outlook: Outlook, tasks: [Task], booked: [Booked]) -> List<Size
 
 // Of a step's tasks that are still to be done, returns the one for the first border. Boosters are
 // for the last flight, and are listed in order after their first dose.
-fn next_doing(tasks: [Task], windows: [Window?], step: Str) -> Size? {
+fn next_task(tasks: [Task], windows: [Window?], step: Str) -> Size? {
   claim if result is some(task) { is_next(task, tasks, windows, step) }
   claim if result is none {
     every task in 0..tasks.size { not is_to_do(task, tasks, windows, step) }
