@@ -1,12 +1,8 @@
-// Turns the tasks that share a day into appointments, in the order that they have to be kept.
+// Turns the doings that share a day into appointments, in the order that they have to be kept.
 import ./days { Day }
+import ./doings { Doing }
 import ./needs { Task }
 import ./rules { Provider }
-import ./windows { Window }
-
-// One time that the plan has a step done for a pet. It has several tasks if it serves several
-// borders, and its window is then the one in which it can serve them all.
-pub data Doing { day: Day, pet: Size, tasks: List<Size>, window: Window }
 
 pub data Appointment { day: Day, provider: Provider, doings: List<Doing> }
 

@@ -1,4 +1,5 @@
 import ./rules { Step }
+import ./windows { Window }
 
 fn task(provider: Provider, take after: List<Size>) -> Task {
   Task { step: Step { name: "", title: "", provider, is_per_border: false }, after }

@@ -1,4 +1,5 @@
-import ./appointments { Appointment, Doing }
+import ./appointments { Appointment }
+import ./doings { Doing }
 import ./helpers { asking_nothing, day, trip_of }
 import ./needs { expand }
 import ./plan { PetPlan }

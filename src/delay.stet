@@ -1,5 +1,5 @@
 // How late the flights can be while every appointment keeps its date.
-import ./appointments { Doing }
+import ./doings { Doing }
 import ./choices
 import ./days { Day }
 import ./history

@@ -2,7 +2,7 @@
 // worlds never do, and looks at how often a pet is given each.
 import graph
 import random { Rng }
-import ./appointments { Doing }
+import ./doings { Doing }
 import ./helpers { trip_of }
 import ./needs { Task, expand }
 import ./plan

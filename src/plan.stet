@@ -1,12 +1,12 @@
 // Makes the plan for a whole trip, or says what prevents one.
-import graph
-import ./appointments { Appointment, Doing }
+import ./appointments { Appointment }
+import ./doings { Counted, Doing }
 import ./audit
 import ./days { Day }
 import ./delay { Margin }
 import ./bookings
 import ./history { Attempt, Rejection }
-import ./needs { Needs, Task }
+import ./needs { Needs }
 import ./obstacle { Obstacle }
 import ./suggest
 import ./trip { Booking, Pet, Trip }
@@ -15,10 +15,10 @@ import ./windows { Outlook, Window }
 // A task's suggested day and its window, or with no window, the day of the record that counts.
 pub data Entry { day: Day, window: Window? }
 
-// It has an entry for each task of the pet's own needs.
 pub data PetPlan {
-  needs: Needs,
-  entries: List<Entry>,
+  needs: Needs,  // Those that the pets share, with the tasks for this one's boosters added last.
+  entries: List<Entry>,  // For each task.
+  counted: List<Counted> = [],
   rejections: List<Rejection>,
   margin: Margin?,
   kept: List<Size?> = [],  // The task that keeps each of the pet's bookings, if it's used.
@@ -114,6 +114,7 @@ fn with_cover(trip: Trip, needs: Needs, pet: Pet, outlook: Outlook) -> (Needs, O
   (own, Outlook { ..boosted, rejections })
 }
 
+// Chooses the dates, given each pet's own needs and outlook.
 fn assemble(trip: Trip, own_needs: [Needs], outlooks: [Outlook], wanted_delay: Size) -> Plan {
   claim result.pets.size <= outlooks.size
   claim every index, pet in result.pets {
@@ -122,90 +123,60 @@ fn assemble(trip: Trip, own_needs: [Needs], outlooks: [Outlook], wanted_delay: S
       and pet.needs == own_needs[index]
   }
 
-  // Only the suggested dates come from these. Windows are as if nothing were booked.
-  var fixed = copy outlooks, kept = List<List<Size?>>()
-  for pet in 0..fixed.size {
-    kept.push(bookings.keep(edit fixed[pet], own_needs[pet].tasks, trip.pets[pet].bookings))
-  }
-
-  var pets = List<PetPlan>(), planned = List<Doing>()
-  schedules = suggest.schedules(own_needs, fixed, wanted_delay)
-  for pet, schedule in schedules {
-    needs = own_needs[pet]
-    outlook = outlooks[pet]
-    entries = List.filled_by(outlook.windows.size, task => Entry {
-      day: schedule[task],
-      window: outlook.windows[task],
-    })
-
-    for tasks in doings(needs, entries) {
-      Entry { day, window: some(own) } = entries[tasks[0]] else continue
-      window = if tasks.size == 1 {
-        own
-      } else {
-        outlook.shared_window(tasks) else panic("they share the suggested day")
-      }
-
-      planned.push(Doing { day, pet, tasks, window })
-    }
-
-    pets.push(PetPlan {
-      needs,
-      entries,
-      rejections: outlook.rejections,
-      margin: none,
-      kept: kept[pet],
-    })
-  }
+  (narrowed, kept) = with_bookings(trip, own_needs, outlooks)
+  schedules = suggest.schedules(own_needs, narrowed, wanted_delay)
+  arranged = appointments_for(own_needs, outlooks, schedules)
 
   // Whether a doing can stand in for another depends on its place among the appointments.
-  arranged = appointments.arrange(own_needs.map(it => it.tasks), planned)
   in_order = arranged.flat_map(it => it.doings).group_by(it => it.pet)
-  for pet, schedule in schedules {
-    own = in_order.get(pet) else []
-    pets[pet].margin = delay.margin(own_needs[pet], trip.pets[pet].records, own, schedule)
-  }
+  pets = List.filled_by(schedules.size, pet => {
+    (needs, outlook, schedule) = (own_needs[pet], outlooks[pet], schedules[pet])
+    PetPlan {
+      needs,
+      entries: entries_of(outlook, schedule),
+      counted: doings.counted(needs.tasks, outlook, schedule),
+      rejections: outlook.rejections,
+      margin: delay.margin(needs, trip.pets[pet].records, in_order.get(pet) else [], schedule),
+      kept: kept[pet],
+    }
+  })
 
   Plan { pets, appointments: arranged }
 }
 
-// Returns a pet's tasks from first to last, grouped where one doing of a step serves several
-// borders.
-pub fn doings(needs: Needs, entries: [Entry]) -> List<List<Size>> {
-  List
-    .filled_by(entries.size, task => Size(task))
-    .sorted_by(it => (entries[it].day, entries[it].window is not none))
-    .chunks_by(it => (entries[it].day, entries[it].window is not none))
-    .flat_map(same_day => doings_of_day(needs.tasks, same_day))
+// Returns each pet's outlook narrowed to its bookings, and the task that keeps each booking. Only
+// the suggested dates come from those outlooks, since windows are as if nothing were booked.
+fn with_bookings(
+  trip: Trip,
+  own_needs: [Needs],
+  outlooks: [Outlook],
+) -> (List<Outlook>, List<List<Size?>>) {
+  var narrowed = copy outlooks, kept = List<List<Size?>>()
+  for pet in 0..narrowed.size {
+    kept.push(bookings.keep(edit narrowed[pet], own_needs[pet].tasks, trip.pets[pet].bookings))
+  }
+
+  (narrowed, kept)
 }
 
-// The tasks that are gathered so far for one record or doing.
-data Group { step: Text, tasks: List<Size> = [], follows: List<Int> = [] }
-
-// A task joins the first doing of its step, unless it has to follow that one by way of other steps.
-fn doings_of_day(tasks: [Task], same_day: [Size]) -> List<List<Size>> {
-  var found = List<Group>(), doing_of = Map<Size, Int>()
-  for task in same_day {
-    step = tasks[task].step.name
-    follows = tasks[task].after.filter_map(it => copy try doing_of.get(it))
-    before = graph.reachable(follows, it => copy found[it].follows)
-    var at = 0
-    while at < found.size and (found[at].step != step or before.has(at)) { at += 1 }
-
-    if at == found.size { found.push(Group { step }) }
-    found[at].tasks.push(task)
-    for earlier in follows { found[at].follows.push_unique(earlier) }
-
-    doing_of[task] = at
+fn appointments_for(
+  own_needs: [Needs],
+  outlooks: [Outlook],
+  schedules: [List<Day>],
+) -> List<Appointment> {
+  var planned = List<Doing>()
+  for pet, schedule in schedules {
+    planned.append(doings.planned(pet, own_needs[pet].tasks, outlooks[pet], schedule))
   }
 
-  order = graph.Graph
-      .of(found, (edges, doing) => edges.add_all(doing.follows))
-      .reverse_toposort() catch _ {
-    panic("no task joins a doing that it has to follow")
-  }
+  appointments.arrange(own_needs.map(it => it.tasks), planned)
+}
 
-  order.map(at => copy found[at].tasks)
+fn entries_of(outlook: Outlook, schedule: [Day]) -> List<Entry> {
+  List.filled_by(outlook.windows.size, task => Entry {
+    day: schedule[task],
+    window: outlook.windows[task],
+  })
 }
 
 fn refusal(trip: Trip, needs: Needs, outlooks: [Outlook?]) -> Refusal {
@@ -230,8 +201,7 @@ fn refusal(trip: Trip, needs: Needs, outlooks: [Outlook?]) -> Refusal {
   Refusal { obstacles, postponement }
 }
 
-// Whether the owner booked the doing that has these tasks.
-pub fn PetPlan.is_booked(self, tasks: [Size]) -> Bool { tasks.any(task => @kept.has(task)) }
+pub fn PetPlan.is_booked(self, doing: Doing) -> Bool { doing.tasks.any(task => @kept.has(task)) }
 
 // Returns the pet's bookings that no doing keeps, in the file's order.
 pub fn PetPlan.unused(self, pet: Pet) -> List<Booking> {

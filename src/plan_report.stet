@@ -1,9 +1,10 @@
 // Writes a plan out for the people who will follow it.
-import ./appointments { Appointment, Doing }
+import ./appointments { Appointment }
+import ./doings { Doing }
 import ./days { Day }
 import ./itinerary
 import ./needs { Needs, Task, recorded_doses }
-import ./plan { PetPlan, Plan, doings }
+import ./plan { PetPlan, Plan }
 import ./rules { Step }
 import ./trip { Pet, Trip }
 import ./windows { Window }
@@ -12,19 +13,15 @@ import ./wording
 const window_note =
   "Each window is as wide as the rules allow. Moving a step within it may move others too.\n"
 
-// The doings that a pet's records stand for, each with its tasks and its day. Every record after a
-// first dose is a booster.
-fn past_doings(pet: Pet, planned: PetPlan) -> List<(List<Task>, Day)> {
-  tasks = planned.needs.tasks
-  firsts = doings(planned.needs, planned.entries)
-    .filter(doing => planned.entries[doing[0]].window is none and tasks[doing[0]].role is :first)
-    .map(doing => (doing.map(task => tasks[task]), planned.entries[doing[0]].day))
-
+// The records that count, each with its tasks and its day. Every record after a first dose is a
+// booster.
+fn shown_records(pet: Pet, planned: PetPlan) -> List<(List<Task>, Day)> {
+  firsts = planned.counted.map(it => (it.tasks.map(task => planned.needs.tasks[task]), it.day))
   var found = copy firsts
-  for (doing, first_day) in firsts {
-    if doing[0].step.lasts is none { continue }
-    for dose in recorded_doses(pet, doing[0].step).filter(it => it.day > first_day) {
-      found.push(([Task { ..doing[0], role: :recorded(dose) }], dose.day))
+  for (tasks, first_day) in firsts {
+    if tasks[0].step.lasts is none { continue }
+    for dose in recorded_doses(pet, tasks[0].step).filter(it => it.day > first_day) {
+      found.push(([Task { ..tasks[0], role: :recorded(dose) }], dose.day))
     }
   }
 
@@ -41,7 +38,7 @@ fn limits(window: Window) -> Text {
 }
 
 fn mark(pet: PetPlan, doing: Doing) -> Str {
-  if pet.is_booked(doing.tasks) { " (booked)" } else { "" }
+  if pet.is_booked(doing) { " (booked)" } else { "" }
 }
 
 // Lists a pet's bookings that the plan doesn't use, for the steps that are wanted.
@@ -61,7 +58,7 @@ pub fn calendar(trip: Trip, needs: Needs, plan: Plan) -> Text {
   var text = "OWNER'S CALENDAR, as of {days.show(trip.today)}\n{window_note}"
   for index, pet in plan.pets {
     var past = ""
-    for (tasks, day) in past_doings(trip.pets[index], pet) {
+    for (tasks, day) in shown_records(trip.pets[index], pet) {
       past.add("  Done: {wording.title(trip, tasks)}, {days.show(day)}\n")
     }
 
@@ -115,7 +112,8 @@ pub fn checklist(trip: Trip, needs: Needs, plan: Plan) -> Text {
     text.add(wording.rejections(trip, needs, rejected))
     text.add(unused_text(trip, trip.pets[index], pet, step => step.provider is :vet))
 
-    done = past_doings(trip.pets[index], pet).filter(((tasks, _)) => tasks[0].step.provider is :vet)
+    done =
+      shown_records(trip.pets[index], pet).filter(((tasks, _)) => tasks[0].step.provider is :vet)
     for (tasks, day) in done { text.add("  [x] {checklist_heading(trip, tasks, day)}\n") }
 
     text.add(to_do[index])

@@ -1,5 +1,5 @@
 // Finds the records and doings that could stand in for each of a pet's tasks, under a delay.
-import ./appointments { Doing }
+import ./doings { Doing }
 import ./choices { Choices }
 import ./days { Day }
 import ./itinerary
