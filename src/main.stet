@@ -5,7 +5,7 @@ import system
 import time
 import zone
 import ./days { Day }
-import ./needs { Needs, expand }
+import ./needs { expand }
 import ./plan { Plan }
 import ./plan_report
 import ./refusal_report
@@ -45,10 +45,10 @@ fn local_today() -> Day {
   local.to_local(Clock.now()).date.day_number()
 }
 
-fn report_text(report: Report, trip: Trip, needs: Needs, plan: Plan) -> Text {
+fn report_text(report: Report, trip: Trip, plan: Plan) -> Text {
   match report {
-    :calendar => plan_report.calendar(trip, needs, plan)
-    :checklist => plan_report.checklist(trip, needs, plan)
+    :calendar => plan_report.calendar(trip, plan)
+    :checklist => plan_report.checklist(trip, plan)
     :delay => plan_report.delay(trip, plan)
   }
 }
@@ -64,7 +64,7 @@ fn run(options: Options) -> (Text, u8) {
   match plan.make(parsed, needs, options.delay) {
     :planned(made) => {
       reports = Report.all.filter(report => options.only is none or options.only == report)
-      (reports.map(report => report_text(report, parsed, needs, made)).join("\n\n"), 0)
+      (reports.map(report => report_text(report, parsed, made)).join("\n\n"), 0)
     }
     :refused(refusal) => (refusal_report.write(parsed, needs, refusal), 1)
   }

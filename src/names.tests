@@ -16,8 +16,8 @@ fn printed(rules_text: Str, trip_text: Str) -> Text {
   parsed = trip_of(rules_text, trip_text)
   needed = expand(parsed)
   text = match plan.make(parsed, needed, 1) {
-    :planned(made) => plan_report.calendar(parsed, needed, made)
-      + plan_report.checklist(parsed, needed, made)
+    :planned(made) => plan_report.calendar(parsed, made)
+      + plan_report.checklist(parsed, made)
       + plan_report.delay(parsed, made)
     :refused(refusal) => refusal_report.write(parsed, needed, refusal)
   }

@@ -1,9 +1,10 @@
-// Writes a plan out for the people who will follow it.
+// Writes a plan out for the people who will follow it. A task is always looked up in its own pet's
+// needs, since only those have that pet's boosters.
 import ./appointments { Appointment }
 import ./doings { Doing }
 import ./days { Day }
-import ./itinerary
-import ./needs { Needs, Task, recorded_doses }
+import ./itinerary { Journey }
+import ./needs { Task, recorded_doses }
 import ./plan { PetPlan, Plan }
 import ./rules { Step }
 import ./trip { Pet, Trip }
@@ -28,8 +29,8 @@ fn shown_records(pet: Pet, planned: PetPlan) -> List<(List<Task>, Day)> {
   found.sorted_by(((_, day)) => day)
 }
 
-fn place(trip: Trip, needs: Needs, day: Day) -> Text {
-  journey = itinerary.journey_to_place_of(needs.journeys, day) else return "at home"
+fn place(trip: Trip, journeys: [Journey], day: Day) -> Text {
+  journey = itinerary.journey_to_place_of(journeys, day) else return "at home"
   "in {trip.flights[journey.last_flight].name()}"
 }
 
@@ -54,7 +55,7 @@ fn unused_text(trip: Trip, pet: Pet, planned: PetPlan, is_wanted: fn(Step) -> Bo
   text
 }
 
-pub fn calendar(trip: Trip, needs: Needs, plan: Plan) -> Text {
+pub fn calendar(trip: Trip, plan: Plan) -> Text {
   var text = "OWNER'S CALENDAR, as of {days.show(trip.today)}\n{window_note}"
   for index, pet in plan.pets {
     var past = ""
@@ -62,15 +63,16 @@ pub fn calendar(trip: Trip, needs: Needs, plan: Plan) -> Text {
       past.add("  Done: {wording.title(trip, tasks)}, {days.show(day)}\n")
     }
 
-    past.add(wording.rejections(trip, needs, pet.rejections))
+    past.add(wording.rejections(trip, pet.needs, pet.rejections))
     past.add(unused_text(trip, trip.pets[index], pet, _ => true))
     if not past.is_empty() { text.add("\n{trip.pets[index].name} so far\n{past}") }
   }
 
-  for journey in needs.journeys {
+  journeys = itinerary.journeys(trip.flights)
+  for journey in journeys {
     for appointment in plan.appointments {
-      if itinerary.flights_taken(needs.journeys, appointment.day) == journey.first_flight {
-        text.add(appointment_text(trip, needs, plan, appointment))
+      if itinerary.flights_taken(journeys, appointment.day) == journey.first_flight {
+        text.add(appointment_text(trip, journeys, plan, appointment))
       }
     }
 
@@ -83,9 +85,9 @@ pub fn calendar(trip: Trip, needs: Needs, plan: Plan) -> Text {
   text
 }
 
-fn appointment_text(trip: Trip, needs: Needs, plan: Plan, appointment: Appointment) -> Text {
+fn appointment_text(trip: Trip, journeys: [Journey], plan: Plan, appointment: Appointment) -> Text {
   day = appointment.day
-  var text = "\n{days.show(day)}  {appointment.provider.title}, {place(trip, needs, day)}\n"
+  var text = "\n{days.show(day)}  {appointment.provider.title}, {place(trip, journeys, day)}\n"
   for doing in appointment.doings {
     pet = plan.pets[doing.pet]
     title = wording.title(trip, doing.tasks.map(task => pet.needs.tasks[task]))
@@ -96,7 +98,7 @@ fn appointment_text(trip: Trip, needs: Needs, plan: Plan, appointment: Appointme
   text
 }
 
-pub fn checklist(trip: Trip, needs: Needs, plan: Plan) -> Text {
+pub fn checklist(trip: Trip, plan: Plan) -> Text {
   var to_do: List<Text> = List.filled(plan.pets.size, "")
   for appointment in plan.appointments {
     if appointment.provider is not :vet { continue }
@@ -108,8 +110,8 @@ pub fn checklist(trip: Trip, needs: Needs, plan: Plan) -> Text {
   var text = "VET'S CHECKLIST, as of {days.show(trip.today)}\n{window_note}"
   for index, pet in plan.pets {
     text.add("\n{trip.pets[index].name}, born {days.show(trip.pets[index].born)}\n")
-    rejected = pet.rejections.filter(it => needs.tasks[it.task].step.provider is :vet)
-    text.add(wording.rejections(trip, needs, rejected))
+    rejected = pet.rejections.filter(it => pet.needs.tasks[it.task].step.provider is :vet)
+    text.add(wording.rejections(trip, pet.needs, rejected))
     text.add(unused_text(trip, trip.pets[index], pet, step => step.provider is :vet))
 
     done =
@@ -130,10 +132,10 @@ fn checklist_heading(trip: Trip, tasks: [Task], day: Day) -> Text {
 }
 
 fn checklist_item(trip: Trip, pet: PetPlan, doing: Doing) -> Text {
-  day = pet.entries[doing.tasks[0]].day
+  day = doing.day
   tasks = doing.tasks.map(task => pet.needs.tasks[task])
   name = tasks[0].step.name
-  var text = "  [ ] {checklist_heading(trip, tasks, day)}, {place(trip, pet.needs, day)}"
+  var text = "  [ ] {checklist_heading(trip, tasks, day)}, {place(trip, pet.needs.journeys, day)}"
   text.add("{mark(pet, doing)}\n      {limits(doing.window)}\n")
   if tasks[0] is Task { role: :booster, after: [previous], .. } {
     until = pet.entries[previous].day + pet.needs.tasks[previous].cover_days()

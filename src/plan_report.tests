@@ -22,11 +22,11 @@ const trip_text = """
   done chip 2026-05-01
   """
 
-fn written(write: fn(Trip, Needs, Plan) -> Text, rules: Str = rules_text, more: Str = "") -> Text {
+fn written(write: fn(Trip, Plan) -> Text, rules: Str = rules_text, more: Str = "") -> Text {
   parsed = trip_of(rules, "{trip_text}\n{more}")
   needed = expand(parsed)
   :planned(made) = plan.make(parsed, needed, 1) else panic("it has a plan")
-  write(parsed, needed, made).trim_end()
+  write(parsed, made).trim_end()
 }
 
 test "the calendar has the records, and then appointments and flights in order" {
@@ -86,9 +86,7 @@ test "the checklist has the vet's steps, each with its window and its rules" {
 
 const up_to_c = "transit A\nnothing required\nenter B\nnothing required\nenter C"
 
-fn delay_text(rules: Str, more: Str = "") -> Text {
-  written((parsed, _, made) => delay(parsed, made), rules, more)
-}
+fn delay_text(rules: Str, more: Str = "") -> Text { written(delay, rules, more) }
 
 test "the delay comes with what limits it" {
   expect delay_text(rules_text) == """
@@ -113,7 +111,7 @@ fn calendar_of(rules: Str, trip: Str) -> Text {
   parsed = trip_of(rules, trip)
   needed = expand(parsed)
   :planned(made) = plan.make(parsed, needed, 0) else panic("it has a plan")
-  calendar(parsed, needed, made)
+  calendar(parsed, made)
 }
 
 const two_borders = """

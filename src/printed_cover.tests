@@ -187,8 +187,8 @@ fn expect_right_text(world: World, wanted_delay: Size) -> Int? {
     return none
   }
 
-  calendar = printout.calendar(plan_report.calendar(parsed, needed, made))
-  checklist = printout.checklist(plan_report.checklist(parsed, needed, made))
+  calendar = printout.calendar(plan_report.calendar(parsed, made))
+  checklist = printout.checklist(plan_report.checklist(parsed, made))
   booking_model.expect_right_marks(world, calendar, checklist)
   delay_text = plan_report.delay(parsed, made)
   stated = printout.delay(delay_text) else 30

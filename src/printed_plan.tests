@@ -238,9 +238,9 @@ fn expect_right_text(world: World, wanted_delay: Size) -> Bool {
   parsed = trip_of(world.rules_text(), world.trip_text())
   needed = expand(parsed)
   :planned(made) = plan.make(parsed, needed, wanted_delay) else return false
-  calendar = printout.calendar(plan_report.calendar(parsed, needed, made))
+  calendar = printout.calendar(plan_report.calendar(parsed, made))
   expect_right_places(world, calendar)
-  checklist = printout.checklist(plan_report.checklist(parsed, needed, made))
+  checklist = printout.checklist(plan_report.checklist(parsed, made))
   expect_right_checklist(world, calendar, checklist)
   booking_model.expect_right_marks(world, calendar, checklist)
 
