@@ -37,23 +37,18 @@ pub fn Needs.latest_start(self, flight: Size) -> Journey {
     else panic("the first journey has the first flight")
 }
 
-// Returns none unless the task is the first dose of a step that lasts. There's a border for each of
-// its renewals.
+// It has a border for each of the task's renewals. Returns none if there aren't any, as for a
+// booster or a step that doesn't last.
 pub fn Needs.course(self, trip: Trip, task: Size) -> Course? {
   Task { step, role: :first, .. } = @tasks[task] else return none
   lasts = step.lasts else return none
-  var borders = @renewals_of(task).map(it => {
+  borders = @renewals_of(task).map(it => {
     day = flight_day(trip, it.source)
     ask: Ask = if it.cause is :cover { :cover_through(day) } else { :dose_since(day + it.gap) }
     Border { sets_off: @latest_start(it.flight).leaves, ask }
   })
 
-  // Even with no flight to catch, cover that has run out by today is no use.
-  if borders.is_empty() {
-    borders.push(Border { sets_off: trip.today, ask: :cover_through(trip.today) })
-  }
-
-  closes = borders[borders.size - 1].sets_off
+  closes = (try borders.last()).sets_off
   Course { lasts, borders, openings: Choices { ..@openings(trip, step, @last_flight()), closes } }
 }
 
@@ -85,6 +80,20 @@ fn keep_alive(edit choices: Choices, course: Course, records: [Dose]) {
   if course.too_early() is some(early) {
     choices.blocked.push(Span { first: days.first_day, last: early.last_day })
   }
+}
+
+// Returns the pet without the records whose cover has lapsed by today.
+pub fn Needs.without_lapsed_records(self, pet: Pet, today: Day) -> Pet {
+  var left = copy pet
+  for Task { step, .. } in @tasks {
+    lasts = step.lasts else continue
+    records = recorded_doses(pet, step)
+    lapsed = records[..cover.until_today(today, lasts).record_setbacks(records).size]
+    last = lapsed.last() else continue
+    left.records.retain(it => it.step != step.name or it.day > last.day)
+  }
+
+  left
 }
 
 // Returns the renewal that a setback breaks.

@@ -24,6 +24,15 @@ fn Border.accepts(self, dose: Dose) -> Bool {
 // `openings` has the days on which a booster can be given.
 pub data Course { lasts: DayCount, borders: List<Border>, openings: Choices }
 
+// The course that only asks for cover today, and so has no time for a booster.
+pub fn until_today(today: Day, lasts: DayCount) -> Course {
+  Course {
+    lasts,
+    borders: [Border { sets_off: today, ask: :cover_through(today) }],
+    openings: Choices {},
+  }
+}
+
 // The dose that no booster can follow in time. Its cover runs out, unless it's too old for a border
 // before that.
 pub data Setback { dose: Dose, too_old_for: Size? = none }

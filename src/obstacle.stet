@@ -178,7 +178,11 @@ pub fn Obstacle.is_endless(self) -> Bool {
 // Whether the steps wouldn't fit even with no flight to catch. An endless obstacle isn't enough for
 // that, since a record may expire before the flight, or a task's only day be on the way to a stop.
 pub fn Obstacle.is_hopeless(self, trip: Trip, needs: Needs, pet: Pet) -> Bool {
-  @is_endless() and review_to_horizon(trip, needs.without_flights(), pet).earliest is none
+  if not @is_endless() { return false }
+
+  // No flight asks for cover then, but cover that has already run out is still no use.
+  current = needs.without_lapsed_records(pet, trip.today)
+  review_to_horizon(trip, needs.without_flights(), current).earliest is none
 }
 
 // Returns the trip with all of its flights this many days later, or none if the calendar ends
