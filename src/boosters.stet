@@ -2,30 +2,36 @@
 // dose, and once those are known, it adds a task for each booster.
 part of needs
 
+// What one country asks of the latest dose that the pet has had when it sets off. `task` is the
+// step's first dose, and `end` is the takeoff or landing that the latest has to be good for.
+pub data Renewal { task: Size, flight: Size, end: Event, term: Term }
+pub type Term = covered | maximum(rule: Rule, days: Int)
+
+// One pet's tasks for a step that lasts, from the dose that the boosters go on from to the last.
+data Series { doses: List<Size>, renewals: List<Renewal> }
+
 fn Needs.require_cover(edit self, task: Size, trip: Trip, flight: Size) {
-  lasts = @tasks[task].step.lasts else return
+  if @tasks[task].step.lasts is none { return }
   is_transit = trip.flights[flight].visit is :transit
-  var source: Event = if is_transit { :takeoff(flight + 1) } else { :landing(flight) }
+  var end: Event = if is_transit { :takeoff(flight + 1) } else { :landing(flight) }
 
   // Across the date line, the pet may have been on a later date before then.
   for earlier in 0..flight + 1 {
     for event in [Event.takeoff(earlier), :landing(earlier)] {
-      if flight_day(trip, event) > flight_day(trip, source) { source = event }
+      if flight_day(trip, event) > flight_day(trip, end) { end = event }
     }
   }
 
-  @renewals.push(Constraint { source, target: :task(task), gap: -lasts, flight, cause: :cover })
+  @renewals.push(Renewal { task, flight, end, term: :covered })
 }
 
-fn Needs.renewals_of(self, task: Size) -> List<Constraint> {
-  @renewals.filter(it => it.target == :task(task))
-}
+fn Needs.renewals_of(self, task: Size) -> List<Renewal> { @renewals.filter(it => it.task == task) }
 
 pub fn flight_day(trip: Trip, event: Event) -> Day {
   match event {
     :takeoff(flight) => trip.flights[flight].leaves
     :landing(flight) => trip.flights[flight].arrives
-    :task(_) | :birth => panic("a renewal counts back from a flight")
+    :task(_) | :birth => panic("only a takeoff or a landing has a flight's day")
   }
 }
 
@@ -43,8 +49,12 @@ pub fn Needs.course(self, trip: Trip, task: Size) -> Course? {
   Task { step, role: :first, .. } = @tasks[task] else return none
   lasts = step.lasts else return none
   borders = @renewals_of(task).map(it => {
-    day = flight_day(trip, it.source)
-    ask: Ask = if it.cause is :cover { :cover_through(day) } else { :dose_since(day + it.gap) }
+    day = flight_day(trip, it.end)
+    ask: Ask = match it.term {
+      :covered => :cover_through(day)
+      :maximum(_, most) => :dose_since(day - most)
+    }
+
     Border { sets_off: @latest_start(it.flight).leaves, ask }
   })
 
@@ -96,15 +106,24 @@ pub fn Needs.without_lapsed_records(self, pet: Pet, today: Day) -> Pet {
   left
 }
 
-// Returns the renewal that a setback breaks.
+// Returns what a renewal asks of one dose, which is that of the task `given`.
+fn Needs.asked_of(self, renewal: Renewal, given: Size, dose: Dose) -> Constraint {
+  (gap, cause): (Int, Cause) = match renewal.term {
+    :covered => (dose.day - dose.until, :cover(@tasks[given].step.name, dose))
+    :maximum(rule, most) => (-most, :expiry(rule))
+  }
+
+  Constraint { source: renewal.end, target: :task(given), gap, flight: renewal.flight, cause }
+}
+
+// Returns the constraint that a setback's dose breaks.
 pub fn Needs.broken_by(self, trip: Trip, task: Size, setback: Setback) -> Constraint {
   asked = @renewals_of(task)
-  if setback.too_old_for is some(border) { return asked[border] }
+  if setback.too_old_for is some(border) { return @asked_of(asked[border], task, setback.dose) }
 
-  until = setback.dose.until
-  covers = asked.filter(it => it.cause is :cover)
-  broken = covers.first_where(it => flight_day(trip, it.source) > until) else covers[0]
-  Constraint { ..broken, cause: :lapse(@tasks[task].step.name, until) }
+  covers = asked.filter(it => it.term is :covered)
+  broken = covers.first_where(it => flight_day(trip, it.end) > setback.dose.until) else covers[0]
+  @asked_of(broken, task, setback.dose)
 }
 
 // Returns the days from this dose through the last day of its cover. Its step has to last.
@@ -132,7 +151,7 @@ pub fn Needs.with_boosters(self, trip: Trip, pet: Pet, latest: [Day?]) -> Needs 
       doses.push(own.add_dose(task, :booster, doses[doses.size - 1]))
     }
 
-    own.link_doses(doses, @renewals_of(task))
+    own.series.push(Series { doses, renewals: @renewals_of(task) })
   }
 
   own
@@ -144,49 +163,79 @@ fn Needs.add_dose(edit self, first: Size, role: Role, previous: Size) -> Size {
   @tasks.size - 1
 }
 
-// The constraints are in the order that lets one pass of a search go along the whole row of doses.
-fn Needs.link_doses(edit self, doses: [Size], renewals: [Constraint]) {
-  last = doses[doses.size - 1]
-  flight = @latest_start(renewals[renewals.size - 1].flight).last_flight
-  for at in 1..doses.size {
-    (source, target) = (Event.task(doses[at - 1]), Event.task(doses[at]))
-    @constraints.push(Constraint { source, target, gap: 1, flight, cause: :cover })
-  }
+// Returns the most days that a renewal allows from this dose to its end.
+fn Renewal.days_from(self, dose: Task) -> Int {
+  if @term is :maximum(_, most) { most } else { dose.cover_days() }
+}
 
-  for at in reverse 1..doses.size {
-    (source, target) = (Event.task(doses[at]), Event.task(doses[at - 1]))
-    gap = -@tasks[doses[at - 1]].cover_days()
-    @constraints.push(Constraint { source, target, gap, flight, cause: :cover })
-  }
-
-  if @tasks[last].role is :booster { @constraints.push(@setting_off(last, flight)) }
-
-  // Which dose is the latest at a border can differ from plan to plan.
-  for renewal in renewals {
-    @constraints.push(@applied_to(last, renewal))
+// Returns the limits that keep each booster after the dose before it and within its cover, and have
+// the last dose meet every renewal. Their order lets one pass of a search go along a whole series.
+fn Needs.dose_limits(self) -> List<Limit> {
+  var limits = List<Limit>()
+  for Series { doses, renewals } in @series {
     for at in 1..doses.size {
-      @provisos.push(Proviso { constraint: @applied_to(doses[at - 1], renewal), next: doses[at] })
+      limits.push(Limit { source: doses[at - 1], target: doses[at], gap: 1 })
+    }
+
+    for at in reverse 1..doses.size {
+      gap = -@tasks[doses[at - 1]].cover_days()
+      limits.push(Limit { source: doses[at], target: doses[at - 1], gap })
+    }
+
+    last = doses[doses.size - 1]
+    if @tasks[last].role is :booster {
+      flight = @latest_start(renewals[renewals.size - 1].flight).last_flight
+      limits.push(@limit(@setting_off(last, flight)))
+    }
+
+    for renewal in renewals {
+      gap = -renewal.days_from(@tasks[last])
+      limits.push(Limit { source: @position(renewal.end), target: last, gap })
     }
   }
+
+  limits
 }
 
-fn Needs.applied_to(self, dose: Size, renewal: Constraint) -> Constraint {
-  gap = if renewal.cause is :cover { -@tasks[dose].cover_days() } else { renewal.gap }
-  Constraint { ..renewal, target: :task(dose), gap }
-}
-
-fn Needs.condition(self, trip: Trip, proviso: Proviso) -> Condition {
-  Constraint { source, target, gap, flight, .. } = proviso.constraint
-  Condition {
-    source: proviso.next,
-    after: @latest_start(flight).leaves,
-    target: @position(target),
-    not_before: flight_day(trip, source) + gap,
+// Which dose is the latest at a border can differ from plan to plan. So an earlier dose has to meet
+// a renewal too, if the next is after the pet sets off for that country.
+fn Needs.dose_conditions(self, trip: Trip) -> List<Condition> {
+  var conditions = List<Condition>()
+  for Series { doses, renewals } in @series {
+    for renewal in renewals {
+      (sets_off, end) = (@latest_start(renewal.flight).leaves, flight_day(trip, renewal.end))
+      for at in 1..doses.size {
+        conditions.push(Condition {
+          source: doses[at],
+          after: sets_off,
+          target: doses[at - 1],
+          not_before: end - renewal.days_from(@tasks[doses[at - 1]]),
+        })
+      }
+    }
   }
+
+  conditions
 }
 
-// Returns the constraints that apply to a schedule.
-pub fn Needs.in_force(self, schedule: [Day]) -> List<Constraint> {
-  provided = @provisos.filter(it => schedule[it.next] > @latest_start(it.constraint.flight).leaves)
-  @constraints + provided.map(it => it.constraint)
+// Returns what the renewals ask of a schedule's doses: of each step's last, and then of the earlier
+// ones whose conditions apply.
+pub fn Needs.asked_of_doses(self, schedule: [Day]) -> List<Constraint> {
+  var of_last = List<Constraint>(), of_earlier = List<Constraint>()
+  for Series { doses, renewals } in @series {
+    given =
+      doses.map(it => Dose { day: schedule[it], until: schedule[it] + @tasks[it].cover_days() })
+    last = doses.size - 1
+    for renewal in renewals {
+      of_last.push(@asked_of(renewal, doses[last], given[last]))
+      sets_off = @latest_start(renewal.flight).leaves
+      for at in 0..last {
+        if given[at + 1].day > sets_off {
+          of_earlier.push(@asked_of(renewal, doses[at], given[at]))
+        }
+      }
+    }
+  }
+
+  of_last + of_earlier
 }

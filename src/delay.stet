@@ -17,7 +17,8 @@ pub data Margin { days: Int, constraint: Constraint }
 // `doings` has the pet's own, in the order that they're kept.
 pub fn margin(needs: Needs, records: [Record], doings: [Doing], schedule: [Day]) -> Margin? {
   // If cover runs out on the same day that a rule is broken, it's the cover that's named.
-  var constraints = needs.in_force(schedule).sorted_by(it => it.cause is not :cover)
+  var constraints = needs.constraints + needs.asked_of_doses(schedule)
+  constraints.sort_by(it => it.cause is not :cover(_, _))
   for task in doings.flat_map(it => it.tasks).sorted() {
     if itinerary.journey_to_place_of(needs.journeys, schedule[task]) is some(journey) {
       flight = journey.last_flight
@@ -37,28 +38,20 @@ pub fn margin(needs: Needs, records: [Record], doings: [Doing], schedule: [Day])
   network.events.extend(own_days.map(day => choices.only(day)))
   for constraint in constraints {
     var limit = needs.limit(constraint)
-    if is_about_own_day(needs, constraint) {
-      if constraint.source is :task(_) { limit.source += schedule.size }
-      limit.target += schedule.size
-    }
+    if is_about_own_day(needs, constraint) { limit.target += schedule.size }
 
     network.limits.push(limit)
   }
 
   (index, days) = try timetable(needs, network).tightest(schedule + own_days)
-  var constraint = constraints[index]
-  if (constraint.cause, constraint.target) is (:cover, :task(dose)) {
-    constraint.cause = :lapse(needs.tasks[dose].step.name, schedule[dose] - constraint.gap)
-  }
-
-  Margin { days, constraint }
+  Margin { days, constraint: constraints[index] }
 }
 
 // An appointment abroad has to be kept, and it's the latest dose that gives cover and meets a
 // maximum before a flight, whichever stands in as the first.
 fn is_about_own_day(needs: Needs, constraint: Constraint) -> Bool {
   :task(task) = constraint.target else return false
-  constraint.cause is :abroad | :cover
+  constraint.cause is :abroad | :cover(_, _)
     or constraint.source.is_flight() and needs.tasks[task].step.lasts is not none
 }
 

@@ -217,7 +217,8 @@ fn passed_records(needs: Needs, network: Network, pushes: [Push]) -> List<Reject
 
   var passed = List<Rejection>(), seen = Set<(Size, Day)>()
   for push in pushes {
-    constraint = needs.constraints[push.limit]
+    // The limits on a pet's own doses come after the constraints, and its records are judged first.
+    constraint = needs.constraints.get(push.limit) else continue
     :task(task) = constraint.target else continue
     for day in network.events[task].settled {
       if day < push.source_day + constraint.gap and not seen.has((task, day)) {

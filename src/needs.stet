@@ -32,8 +32,7 @@ pub type Cause =
   | expiry(Rule)
   | setting_off
   | abroad
-  | cover                          // A step's cover has to be unbroken.
-  | lapse(step: Text, until: Int)  // The same, once it's known when the cover runs out.
+  | cover(step: Text, dose: Dose)  // The dose's cover has to reach the country.
 
 // The target is at least `gap` days after the source, for the country that `flight` goes to.
 pub data Constraint { source: Event, target: Event, gap: Int, flight: Size, cause: Cause }
@@ -41,18 +40,14 @@ pub data Constraint { source: Event, target: Event, gap: Int, flight: Size, caus
 // Whether it says that a task has to be done in time for a flight.
 pub fn Constraint.is_deadline(self) -> Bool { @target.is_flight() }
 
-// A constraint that only applies if the task `next` is after the pet sets off for its country.
-pub data Proviso { constraint: Constraint, next: Size }
-
 pub type Needs {
   pub readonly tasks: List<Task>,  // Each comes after the tasks that it has to follow.
   pub readonly journeys: List<Journey>,
   pub readonly constraints: List<Constraint>,
 
-  // These bind a step that lasts, but not its first dose. Each is about the latest dose that the
-  // pet has had when it sets off for the country.
-  pub readonly renewals: List<Constraint> = [],
-  pub readonly provisos: List<Proviso> = [],
+  // These bind a step that lasts. They aren't constraints until it's known which dose they fall on.
+  pub readonly renewals: List<Renewal> = [],
+  series: List<Series> = [],  // Only a pet's own needs have these.
 }
 
 // A step's name, and its flight if it's done for each border.
@@ -142,18 +137,16 @@ fn Needs.add_rule(edit self, rule: Rule, earlier: Event, later: Event, flight: S
   })
 
   if rule.max_days is some(max_days) {
-    expiry = Constraint {
-      source: later,
-      target: earlier,
-      gap: -max_days,
-      flight,
-      cause: :expiry(rule),
-    }
-
     if later.is_flight() and earlier is :task(task) and @tasks[task].step.lasts is not none {
-      @renewals.push(expiry)
+      @renewals.push(Renewal { task, flight, end: later, term: :maximum(rule, max_days) })
     } else {
-      @constraints.push(expiry)
+      @constraints.push(Constraint {
+        source: later,
+        target: earlier,
+        gap: -max_days,
+        flight,
+        cause: :expiry(rule),
+      })
     }
   }
 
@@ -202,9 +195,11 @@ pub fn Needs.without_flights(self) -> Needs {
   Needs { ..self, constraints, renewals: [], journeys: @journeys.last_items(1) }
 }
 
-// Returns one pet's network, which has a limit for each constraint, in the same order.
+// Returns one pet's network. It has a limit for each constraint, in the same order, and then those
+// for the pet's own doses.
 pub fn Needs.network(self, trip: Trip, pet: Pet) -> Network {
   claim @lines_up_with(result)
+  claim if @series.is_empty() { result.limits.size == @constraints.size }
   claim every task in 0..@tasks.size {
     if @course(trip, task) is some(course) {
       lacks_lost_records(result.events[task], course, recorded_doses(pet, @tasks[task].step))
@@ -228,20 +223,18 @@ pub fn Needs.network(self, trip: Trip, pet: Pet) -> Network {
     events.push(choices.only(flight.arrives))
   }
 
-  Network {
-    events,
-    limits: @constraints.map(constraint => @limit(constraint)),
-    conditions: @provisos.map(proviso => @condition(trip, proviso)),
-  }
+  var limits = @constraints.map(constraint => @limit(constraint))
+  limits.append(@dose_limits())
+  Network { events, limits, conditions: @dose_conditions(trip) }
 }
 
-// Whether the network has a limit for each constraint, and only its tasks have open days.
+// Whether the network begins with a limit for each constraint, and only its tasks have open days.
 pub spec fn Needs.lines_up_with(self, network: Network) -> Bool {
   network.events.size >= @tasks.size
     and (every event in @tasks.size..network.events.size {
       network.events[event].opens > network.events[event].closes
     })
-    and network.limits.size == @constraints.size
+    and network.limits.size >= @constraints.size
     and every index, constraint in @constraints {
       network.limits[index].gap == constraint.gap
         and (if constraint.source is :task(task) { network.limits[index].source == task })

@@ -2,7 +2,7 @@
 import ./choices { Choices }
 import ./days { Day }
 import ./history { Attempt, Rejection, Review }
-import ./needs { Constraint, Event, Needs, flight_day }
+import ./needs { Constraint, Event, Needs, Renewal, flight_day }
 import ./network { Push }
 import ./trip { Flight, Pet, Trip }
 import ./windows
@@ -15,6 +15,12 @@ const search_days = search_years * 366
 // in the last link, where the target has no day left. If the chain goes around a loop, `skipped`
 // links are left out before this one.
 pub data Link { constraint: Constraint, source_day: Day, target_day: Day?, skipped: Size = 0 }
+
+// Returns the day that the target can't be before, whichever days are open to it. A link about
+// cover has the last first dose that can't be kept alive, so the target has to be after that one.
+pub fn Link.bound(self) -> Int {
+  if @constraint.cause is :cover(_, dose) { dose.day + 1 } else { @source_day + @constraint.gap }
+}
 
 pub data Obstacle {
   start: Event,
@@ -74,18 +80,23 @@ fn explain_by_rules(trip: Trip, needs: Needs, pet: Pet) -> Obstacle {
 
 // Returns the chain for a maximum that no dose can meet, whether it's a first dose or a booster.
 fn unmet_maximum(trip: Trip, needs: Needs, pet: Pet) -> List<Link>? {
-  for expiry in needs.renewals {
-    Constraint { source, target: :task(task), gap, flight, cause: :expiry(_) } =
-      expiry else continue
+  for renewal in needs.renewals {
+    Renewal { task, flight, end, term: :maximum(rule, most) } = renewal else continue
     step = needs.tasks[task].step
-    source_day = flight_day(trip, source)
-    if pet.records.any(it => it.step == step.name and it.day >= source_day + gap) { continue }
+    source_day = flight_day(trip, end)
+    if pet.records.any(it => it.step == step.name and it.day >= source_day - most) { continue }
 
     openings = Choices { ..needs.openings(trip, step, flight), closes: horizon(trip) }
     link = Link {
-      constraint: expiry,
+      constraint: Constraint {
+        source: end,
+        target: :task(task),
+        gap: -most,
+        flight,
+        cause: :expiry(rule),
+      },
       source_day,
-      target_day: openings.first_from(source_day + gap),
+      target_day: openings.first_from(source_day - most),
     }
 
     day = link.target_day else return [link]
@@ -105,7 +116,7 @@ fn unmet_maximum(trip: Trip, needs: Needs, pet: Pet) -> List<Link>? {
 fn chain_from_cover(trip: Trip, needs: Needs, found: Obstacle) -> List<Link>? {
   for at in reverse 0..found.chain.size + 1 {
     (event, bound, day): (Event, Int, Day?) = if found.chain.get(at - 1) is some(link) {
-      (link.constraint.target, link.source_day + link.constraint.gap, link.target_day)
+      (link.constraint.target, link.bound(), link.target_day)
     } else {
       (found.start, days.first_day, found.start_day)
     }
@@ -114,9 +125,8 @@ fn chain_from_cover(trip: Trip, needs: Needs, found: Obstacle) -> List<Link>? {
     early = (needs.course(trip, task) else continue).too_early() else continue
     if bound > early.last_day or found.events[task].settled.any(it => it == day) { continue }
 
-    var constraint = needs.broken_by(trip, task, early.setback)
+    constraint = needs.broken_by(trip, task, early.setback)
     source_day = flight_day(trip, constraint.source)
-    if constraint.cause is :lapse(_, _) { constraint.gap = early.setback.dose.day + 1 - source_day }
     return [Link { constraint, source_day, target_day: day }] + found.chain[at..]
   }
 

@@ -43,8 +43,8 @@ fn Narrator.chain(self) -> Text {
     }
 
     text.add("  {index + 2}. {wording.requirement(@trip, link.constraint)}\n")
-    if link.constraint.cause is :lapse(_, _) {
-      last_dose = days.show(link.source_day + link.constraint.gap - 1)
+    if link.constraint.cause is :cover(_, dose) {
+      last_dose = days.show(dose.day)
       text.add("     That's with a dose on {last_dose}, which no booster can follow in time.\n")
     }
 
@@ -67,11 +67,11 @@ fn Narrator.opening(self, event: Event, start_day: Day?) -> Text {
 
 fn Narrator.consequence(self, link: Link) -> Text {
   target = link.constraint.target
-  if link.constraint.cause is :lapse(_, _) and link.target_day is none {
+  if link.constraint.cause is :cover(_, _) and link.target_day is none {
     return "So no day is left for {@name(target)}."
   }
 
-  bound = link.source_day + link.constraint.gap
+  bound = link.bound()
   date = Day.of(bound).map(day => days.show(day)) else "the year 10000"
   so = "So {@name(target)} can't be before {date}"
   if @known_day(target) is some(known) {

@@ -21,14 +21,13 @@ pub fn requirement(trip: Trip, constraint: Constraint) -> Text {
     :wait(rule) | :expiry(rule) => "{rule.line.text} [{rule.line.place}]"
     :setting_off => "its steps have to be done before the pet sets off"
     :abroad => "the pet has to land before its appointment there"
-    :cover => "the pet's cover has to be unbroken"
-    :lapse(step, until) => cover(step, until)
+    :cover(step, dose) => cover(step, dose.until)
   }
 
   "{visit(trip.flights[constraint.flight])}: {asked}"
 }
 
-// The title of one doing of a step, which may serve the tasks of several borders.
+// The title of a record or a doing, which may serve the tasks of several borders.
 pub fn title(trip: Trip, tasks: [Task]) -> Text {
   step = tasks[0].step
   if tasks[0].role is not :first { return "{step.title}, booster" }
@@ -49,10 +48,10 @@ pub fn rejections(trip: Trip, needs: Needs, rejected: [Rejection]) -> Text {
 }
 
 fn reason(trip: Trip, rejected: Rejection) -> Text {
-  :lapse(step, until) = rejected.constraint.cause else return requirement(trip, rejected.constraint)
-  if rejected.recorded_until is some(own) and own != until {
-    return "{cover(step, own)}, or {cover_end(until)} with boosters"
+  :cover(step, dose) = rejected.constraint.cause else return requirement(trip, rejected.constraint)
+  if rejected.recorded_until is some(own) and own != dose.until {
+    return "{cover(step, own)}, or {cover_end(dose.until)} with boosters"
   }
 
-  cover(step, until)
+  cover(step, dose.until)
 }
