@@ -6,7 +6,7 @@ import ./history
 import ./itinerary
 import ./lateness { Timetable }
 import ./needs { Constraint, Needs }
-import ./network { Network }
+import ./network { Limit, Network }
 import ./stand_ins
 import ./trip { Record }
 
@@ -16,43 +16,58 @@ pub data Margin { days: Int, constraint: Constraint }
 // Returns none if no delay can spoil the schedule, which has a day for each event of the network.
 // `doings` has the pet's own, in the order that they're kept.
 pub fn margin(needs: Needs, records: [Record], doings: [Doing], schedule: [Day]) -> Margin? {
-  // If cover runs out on the same day that a rule is broken, it's the cover that's named.
-  var constraints = needs.constraints + needs.asked_of_doses(schedule)
-  constraints.sort_by(it => it.cause is not :cover(_, _))
-  for task in doings.flat_map(it => it.tasks).sorted() {
-    if itinerary.journey_to_place_of(needs.journeys, schedule[task]) is some(journey) {
-      flight = journey.last_flight
-      constraints.push(Constraint {
-        source: :landing(flight),
-        target: :task(task),
-        gap: 0,
-        flight,
-        cause: :abroad,
-      })
-    }
+  var trial = Trial {
+    network: stand_ins.network(needs, records, doings, schedule),
+    start: schedule,
   }
 
-  // Each task gets a second event that keeps its day, for what no stand-in can help with.
-  var network = stand_ins.network(needs, records, doings, schedule)
-  own_days = schedule[..needs.tasks.size]
-  network.events.extend(own_days.map(day => choices.only(day)))
-  for constraint in constraints {
-    var limit = needs.limit(constraint)
-    if is_about_own_day(needs, constraint) { limit.target += schedule.size }
+  // Of those that the same day breaks, the first is named, so cover comes first. It's the latest
+  // dose that gives cover and meets a maximum, whichever stands in as the first. And an appointment
+  // abroad has to be kept, even if another could stand in for it.
+  asked = needs.asked_of_doses(schedule)
+  for cover in asked.filter(it => it.cause is :cover(_, _)) { trial.add_on_own_day(needs, cover) }
 
-    network.limits.push(limit)
-  }
+  for constraint in needs.constraints { trial.add(constraint, needs.limit(constraint)) }
 
-  (index, days) = try timetable(needs, network).tightest(schedule + own_days)
-  Margin { days, constraint: constraints[index] }
+  for maximum in asked.filter(it => it.cause is :expiry(_)) { trial.add_on_own_day(needs, maximum) }
+
+  for landing in landings_in_time(needs, doings, schedule) { trial.add_on_own_day(needs, landing) }
+
+  (limit, days) = try timetable(needs, trial.network).tightest(trial.start)
+  Margin { days, constraint: trial.constraints[limit] }
 }
 
-// An appointment abroad has to be kept, and it's the latest dose that gives cover and meets a
-// maximum before a flight, whichever stands in as the first.
-fn is_about_own_day(needs: Needs, constraint: Constraint) -> Bool {
-  :task(task) = constraint.target else return false
-  constraint.cause is :abroad | :cover(_, _)
-    or constraint.source.is_flight() and needs.tasks[task].step.lasts is not none
+// Says that the pet has to land before each doing that's abroad.
+fn landings_in_time(needs: Needs, doings: [Doing], schedule: [Day]) -> List<Constraint> {
+  doings.flat_map(it => it.tasks).sorted().filter_map(task => {
+    flight = (try itinerary.journey_to_place_of(needs.journeys, schedule[task])).last_flight
+    Constraint { source: :landing(flight), target: :task(task), gap: 0, flight, cause: :abroad }
+  })
+}
+
+// The network that a delay is tried on, in which each task may move to a stand-in. `start` has each
+// event's day when no flight is late, and `constraints` has the one behind each limit.
+type Trial { network: Network, start: List<Day>, constraints: List<Constraint> = [] }
+
+fn Trial.add(edit self, take constraint: Constraint, limit: Limit) {
+  @network.limits.push(limit)
+  @constraints.push(constraint)
+}
+
+// Adds a constraint that its target has to meet on its own day, whatever stands in for it.
+fn Trial.add_on_own_day(edit self, needs: Needs, take constraint: Constraint) {
+  limit = needs.limit(constraint)
+  target = @fixed(limit.target)
+  @add(constraint, Limit { ..limit, target })
+}
+
+// Returns an event that stays on this one's own day. It adds one if this one could move.
+fn Trial.fixed(edit self, event: Size) -> Size {
+  day = @start[event]
+  if @network.events[event].first_from(day + 1) is none { return event }
+  @network.events.push(choices.only(day))
+  @start.push(day)
+  @start.size - 1
 }
 
 fn timetable(needs: Needs, take network: Network) -> Timetable {
