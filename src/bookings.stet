@@ -4,7 +4,6 @@
 // can't change those, or break a requirement.
 import ./days { Day }
 import ./needs { Task }
-import ./network { Network }
 import ./trip { Booking }
 import ./windows { Outlook, Window }
 
@@ -70,7 +69,7 @@ pub fn keep(edit outlook: Outlook, tasks: [Task], bookings: [Booking]) -> List<S
   var kept = List<Size?>()
   for booking in bookings {
     if next_task(tasks, outlook.windows, booking.step) is some(task)
-        and fix(edit outlook.network, task, booking.day) {
+        and outlook.network.narrow_if_possible(:on_day(task, booking.day)) is not none {
       kept.push(task)
     } else {
       kept.push(none)
@@ -96,22 +95,4 @@ fn next_task(tasks: [Task], windows: [Window?], step: Str) -> Size? {
   }
 
   next
-}
-
-// Puts a task on a day, unless that would leave no schedule.
-fn fix(edit network: Network, task: Size, day: Day) -> Bool {
-  claim result == any schedule: List<Day> {
-    (old network).is_met_by(schedule) and schedule.get(task) == day
-  }
-
-  claim every schedule: List<Day> {
-    network.is_met_by(schedule)
-      == ((old network).is_met_by(schedule) and if result { schedule.get(task) == day })
-  }
-
-  before = copy network.events[task]
-  network.events[task].narrow_to(day)
-  if network.earliest() is not none { return true }
-  network.events[task] = before
-  false
 }

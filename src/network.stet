@@ -4,8 +4,10 @@
 // for each event, and likewise the later. That holds whatever gaps the events' choices have. So
 // there's one earliest schedule and one latest, and pushing dates along the limits finds them with
 // no backtracking.
+part narrowing
+
 import ./choices { Choices }
-import ./days { Day }
+import ./days { Day, Span }
 
 // The target's day is at least `gap` days after the source's. An expiry has a negative gap: "at
 // most 10 days before arrival" is "at least -10 days after arrival".

@@ -66,3 +66,23 @@ test "agrees with trying every schedule" (
   expect network.earliest() == valid.first()
   expect network.latest() == valid.last()
 }
+
+test "a narrowing is kept if it leaves a schedule, and otherwise changes nothing" {
+  (fitting, too_much): (Narrowing, Narrowing) = each(
+    (Narrowing.on_day(0, 79), Narrowing.on_day(0, 80)),
+    (
+      Narrowing.off_days([0, 1], [Span { first: 0, last: 78 }, Span { first: 100, last: 100 }]),
+      Narrowing.off_days([0, 1], [Span { first: 0, last: 79 }]),
+    ),
+    (
+      Narrowing.limited([Limit { source: 1, target: 0, gap: -21 }]),
+      Narrowing.limited([Limit { source: 1, target: 0, gap: -20 }]),
+    ),
+  )
+  var network = vaccination_before(100)
+  expect network.narrow_if_possible(too_much) is none
+  expect network.earliest_with(fitting) is some([79, 100])
+  expect network == vaccination_before(100)
+  expect network.narrow_if_possible(fitting) is some([79, 100])
+  expect network.earliest() is some([79, 100])
+}

@@ -1,6 +1,6 @@
 // Writes the chains of requirements that prevent a trip.
 import ./days { Day }
-import ./needs { Event, Needs }
+import ./needs { Event, Needs, flight_day }
 import ./obstacle { Link, Obstacle }
 import ./plan { Refusal }
 import ./trip { Pet, Trip }
@@ -97,8 +97,7 @@ fn Narrator.known_day(self, event: Event) -> Day? {
   match event {
     :task(_) => none
     :birth => @pet.born
-    :takeoff(flight) => @trip.flights[flight].leaves
-    :landing(flight) => @trip.flights[flight].arrives
+    :takeoff(_) | :landing(_) => flight_day(@trip, event)
   }
 }
 

@@ -29,27 +29,20 @@ pub fn spread(needs: Needs, edit network: Network) {
 // Adds each wait in turn, cut short as far as it has to be. There may be thousands, and most fit,
 // so it tries many at once.
 fn add_longest(edit network: Network, waits: [Limit]) {
-  if add_if_possible(edit network, waits) { return }
+  if network.narrow_if_possible(:limited(waits)) is not none { return }
   if waits is [wait] {
-    var low = 1, high = wait.gap - 1
-    while low < high {
-      gap = high - (high - low) / 2
-      if add_if_possible(edit network, [Limit { ..wait, gap }]) {
-        low = gap
-      } else {
-        high = gap - 1
-      }
-    }
+    gap = longest_gap(edit network, wait)
+    network.narrow(:limited([Limit { ..wait, gap }]))
   } else {
     add_longest(edit network, waits[..waits.size / 2])
     add_longest(edit network, waits[waits.size / 2..])
   }
 }
 
-fn add_if_possible(edit network: Network, limits: [Limit]) -> Bool {
-  before = network.limits.size
-  network.limits.extend(limits)
-  if network.earliest() is not none { return true }
-  network.limits.truncate(before)
-  false
+// Returns the longest gap that fits, given a wait that doesn't. One day always does, so only the
+// gaps between the two are tried. It leaves the network as it was.
+fn longest_gap(edit network: Network, wait: Limit) -> Int {
+  1 + (wait.gap - 2).partition_point(more => {
+    network.earliest_with(:limited([Limit { ..wait, gap: 2 + more }])) is not none
+  })
 }

@@ -9,7 +9,7 @@ import ./choices
 import ./days { Day, Span }
 import ./delay
 import ./needs { Needs }
-import ./network { Condition, Limit, Network }
+import ./network { Condition, Limit, Narrowing, Network }
 import ./rules { Step }
 import ./spacing
 import ./windows { Outlook }
@@ -73,20 +73,11 @@ fn flight_days(needs: Needs) -> List<Span> {
 
 fn off_flight_days(needs: Needs, outlook: Outlook) -> Network {
   var network = copy outlook.network
-  for task in 0..needs.tasks.size { avoid(edit network, [task], flight_days(needs)) }
+  for task in 0..needs.tasks.size {
+    _ = network.narrow_if_possible(:off_days([task], flight_days(needs)))
+  }
 
   network
-}
-
-// Keeps all these tasks off the days, unless that would leave no schedule.
-fn avoid(edit network: Network, tasks: [Size], avoided: [Span]) {
-  for task in tasks { network.events[task].blocked.extend(avoided) }
-
-  if network.earliest() is not none { return }
-  for task in tasks {
-    edit blocked = network.events[task].blocked
-    blocked.truncate(blocked.size - avoided.size)
-  }
 }
 
 // Lets all the tasks of a step use just those days of flights that the draft has one of them on.
@@ -117,7 +108,7 @@ fn with_drafted_flight_days(
   }
 
   // That may have freed another step from the day of a flight.
-  for tasks in rushed_steps { avoid(edit network, tasks, flying) }
+  for tasks in rushed_steps { _ = network.narrow_if_possible(:off_days(tasks, flying)) }
 
   network
 }
@@ -132,17 +123,9 @@ fn can_be_one_doing(needs: Needs, tasks: [Size]) -> Bool {
 // Returns the longest delay, up to the wanted one, that every pet can leave room for.
 fn reservable_delay(needs: [Needs], networks: [Network], wanted: Size) -> Size {
   pets = List.filled_by(networks.size, it => Size(it))
-  var low: Size = 0, high = wanted
-  while low < high {
-    middle = high - (high - low) / 2
-    if pets.all(pet => delay.reserved(needs[pet], networks[pet], middle)?.earliest() is not none) {
-      low = middle
-    } else {
-      high = middle - 1
-    }
-  }
-
-  low
+  wanted.partition_point(days => {
+    pets.all(pet => delay.reserved(needs[pet], networks[pet], days + 1)?.earliest() is not none)
+  })
 }
 
 fn joined(networks: [Network]) -> Network {
@@ -201,22 +184,19 @@ fn tie(edit network: Network, edit earliest: List<Day>, a: Size, b: Size) -> Boo
     if (old network).is_met_by(schedule) and schedule.get(a) == schedule.get(b) { result }
   }
 
-  // Tied across a wait, they would push each other a few days at a time all the way to the flight.
-  is_together = earliest[a] == earliest[b]
-  if not is_together and network.has_wait_between(a, b) { return false }
-
-  before = network.limits.size
-  network.limits.push(Limit { source: a, target: b, gap: 0 })
-  network.limits.push(Limit { source: b, target: a, gap: 0 })
-  if is_together { return true }
-
-  if network.earliest() is some(schedule) {
-    earliest = schedule
+  together = Narrowing.limited([
+    Limit { source: a, target: b, gap: 0 },
+    Limit { source: b, target: a, gap: 0 },
+  ])
+  if earliest[a] == earliest[b] {
+    network.narrow(together)
     return true
   }
 
-  network.limits.truncate(before)
-  false
+  // Tied across a wait, they would push each other a few days at a time all the way to the flight.
+  if network.has_wait_between(a, b) { return false }
+  earliest = network.narrow_if_possible(together) else return false
+  true
 }
 
 // Where several records could count for a task, this picks the latest, which expires last.
