@@ -87,6 +87,61 @@ proof fn Timetable.one_more(self, start: [Day], delays: [Int], at: Int) {
   }
 }
 
+// Whether the flights are numbered from 0, as far as that's needed for a list to give each a delay.
+spec fn Timetable.numbers_flights(self) -> Bool {
+  every number in @flight_of {
+    if number is some(flight) { flight < @flight_of.size }
+  }
+}
+
+// Whether no flight is early, or later than `most` if there's such a limit.
+spec fn are_within(delays: [Int], most: Int?) -> Bool {
+  every days in delays {
+    days >= 0 and if most is some(limit) { days <= limit }
+  }
+}
+
+// Whether, under some delays that `start` doesn't survive, a later day takes over for this event.
+spec fn Timetable.uses_stand_in(self, event: Size, start: [Day], most: Int?) -> Bool {
+  any delays: List<Int>, schedule: List<Day> {
+    are_within(delays, most)
+      and not @survives(start, delays, 0, @network.limits.size)
+      and @survives(schedule, delays, 0, @network.limits.size)
+      and event < start.size
+      and schedule.get(event) is some(day)
+      and day > start[event]
+  }
+}
+
+// Whether a limit holds when its source and target are late by these numbers of days.
+spec fn is_kept_late(limit: Limit, schedule: [Day], source_delay: Int, target_delay: Int) -> Bool {
+  limit.source < schedule.size
+    and limit.target < schedule.size
+    and (schedule[limit.target] + target_delay) - (schedule[limit.source] + source_delay)
+      >= limit.gap
+}
+
+// If an expiry's own target is too early for a delay that can be survived, a later day takes over.
+proof fn Timetable.kept_or_taken_over(self, start: [Day], most: Int?, at: Int, delay: Int) {
+  require @numbers_flights(), @flight_of.size <= Size.max_items()
+  require @is_on_time(start), 0 <= at < @network.limits.size, are_within([delay], most)
+  require every delays: List<Int> {
+    if are_within(delays, most) { @can_survive(delays, 0, @network.limits.size) }
+  }
+
+  spec limit = @network.limits[at]
+  claim if @flight_of[limit.source] is not none {
+    is_kept_late(limit, start, delay, 0) or @uses_stand_in(limit.target, start, most)
+  }
+
+  if @flight_of[limit.source] is some(flight) {
+    delays = range_list(0, flight + 1).map(_ => delay)
+    prove are_within(delays, most)
+    prove @lateness(delays, limit.source) == delay and @lateness(delays, limit.target) == 0
+    prove @can_survive(delays, 0, @network.limits.size)
+  }
+}
+
 fn slack(limit: Limit, schedule: [Day]) -> Int {
   schedule[limit.target] - schedule[limit.source] - limit.gap
 }
@@ -146,6 +201,8 @@ pub fn Timetable.reach(self, expiry: Size, start: [Day], enough: Int?) -> Reach 
     }
   }
 
+  claim if @is_on_time(start) { result.days >= slack(@network.limits[expiry], start) }
+
   limit = @network.limits[expiry]
   var found = Reach { days: slack(limit, start), schedule: start }
   while enough is none or enough is some(wanted) and found.days < wanted {
@@ -184,6 +241,25 @@ pub fn Timetable.tightest(self, start: [Day]) -> (Size, Int)? {
       }
   }
 
+  // Where nothing stands in, each takeoff and landing may be late by its own amount too.
+  claim every limit in @network.limits {
+    every source_delay: Int, target_delay: Int {
+      if @is_on_time(start)
+          and @numbers_flights()
+          and not @uses_stand_in(limit.target, start, result?.1)
+          and are_within([source_delay], result?.1)
+          and (@is_expiry(limit) or source_delay == 0)
+          and target_delay >= 0 {
+        is_kept_late(limit, start, source_delay, target_delay)
+      }
+    }
+  }
+
+  // One more day on just its own takeoff or landing breaks the expiry that's named.
+  claim if @is_on_time(start) and result is some((index, most)) {
+    not is_kept_late(@network.limits[index], start, most + 1, 0)
+  }
+
   var best: (Size, Int)? = none
   for index, limit in @network.limits {
     // The expiries so far can all be met together, with any delays up to the least that was found.
@@ -219,6 +295,24 @@ pub fn Timetable.tightest(self, start: [Day]) -> (Size, Int)? {
     }
 
     if best is none or best is some((_, least)) and days < least { best = (index, days) }
+  }
+
+  prove every at: Int, delay: Int {
+    if @is_on_time(start)
+        and @numbers_flights()
+        and 0 <= at < @network.limits.size
+        and are_within([delay], best?.1)
+        and @is_expiry(@network.limits[at]) {
+      is_kept_late(@network.limits[at], start, delay, 0)
+        or @uses_stand_in(@network.limits[at].target, start, best?.1)
+    }
+  } by {
+    if @is_on_time(start)
+        and @numbers_flights()
+        and 0 <= at < @network.limits.size
+        and are_within([delay], best?.1) {
+      @kept_or_taken_over(start, best?.1, at, delay)
+    }
   }
 
   best
