@@ -1,22 +1,8 @@
 // Compares the answer for each small trip with the answer for the same trip without its bookings.
 import ./booking_model
 import ./cover_model
-import ./helpers { trip_of }
-import ./model { World }
-import ./needs { expand }
-import ./plan { Plan }
-import ./refusal_report
-
-type Answer = planned(Plan) | refused(Text)
-
-fn answer(world: World) -> Answer {
-  parsed = trip_of(world.rules_text(), world.trip_text())
-  needed = expand(parsed)
-  match plan.make(parsed, needed, 2) {
-    :planned(made) => :planned(made)
-    :refused(refusal) => :refused(refusal_report.write(parsed, needed, refusal))
-  }
-}
+import ./helpers { answer_to }
+import ./model
 
 test "bookings change no window, record, booster or refusal, and unused ones change no date" {
   set_time_limit(120s)
@@ -25,9 +11,12 @@ test "bookings change no window, record, booster or refusal, and unused ones cha
     model.worlds(seed, plain: 100, of_borders: 100, of_hops: 50) + cover_model.worlds(seed, 200)
   var moved = 0, unused = 0, refused = 0
   for index, world in booking_model.with_bookings(seed, worlds) {
-    (with_bookings, without) = (answer(world), answer(worlds[index]))
-    (:planned(made), :planned(free)) = (with_bookings, without) else {
-      expect with_bookings == without
+    (with_bookings, without) = (
+      answer_to(world.rules_text(), world.trip_text(), 2),
+      answer_to(worlds[index].rules_text(), worlds[index].trip_text(), 2),
+    )
+    (:planned(made), :planned(free)) = (with_bookings.outcome, without.outcome) else {
+      expect with_bookings.refusal_text() == without.refusal_text()
       refused += 1
       continue
     }

@@ -3,9 +3,8 @@
 import graph
 import random { Rng }
 import ./doings { Doing }
-import ./helpers { trip_of }
-import ./needs { Task, expand }
-import ./plan
+import ./helpers { answer_to }
+import ./needs { Task }
 
 const border_steps = """
   step flea by vet at each border: Flea treatment
@@ -42,24 +41,23 @@ fn random_rules(edit rng: Rng) -> Text {
 }
 
 // The positions of the doings that this one has to follow directly.
-fn followed(tasks: [Task], doings: [Doing], at: Int) -> List<Int> {
-  earlier = doings[at].tasks.flat_map(task => tasks[task].after)
+fn followed(tasks: [Task], listed: [Doing], at: Int) -> List<Int> {
+  earlier = listed[at].tasks.flat_map(task => tasks[task].after)
   List
-    .filled_by(doings.size, it => Int(it))
-    .filter(it => { doings[it].tasks.any(task => earlier.has(task)) })
+    .filled_by(listed.size, it => Int(it))
+    .filter(it => { listed[it].tasks.any(task => earlier.has(task)) })
 }
 
 test "a step is only done twice in a day if another has to come between" {
   var rng = random.new(each(0..4)), repeats = 0
   for _ in 0..100 {
-    parsed = trip_of(random_rules(edit rng), trip_text)
-    needed = expand(parsed)
-    :planned(made) = plan.make(parsed, needed, 0) else panic("there's time for every order")
-    doings = made.appointments.flat_map(it => it.doings)
-    for at, second in doings {
-      before = graph.reachable([Int(at)], it => followed(needed.tasks, doings, it))
-      for earlier, first in doings[..at] {
-        is_same_step = needed.tasks[first.tasks[0]].step == needed.tasks[second.tasks[0]].step
+    made = answer_to(random_rules(edit rng), trip_text).plan()
+    tasks = made.pets[0].needs.tasks
+    listed = made.appointments.flat_map(it => it.doings)
+    for at, second in listed {
+      before = graph.reachable([Int(at)], it => followed(tasks, listed, it))
+      for earlier, first in listed[..at] {
+        is_same_step = tasks[first.tasks[0]].step == tasks[second.tasks[0]].step
         if is_same_step and first.day == second.day {
           expect before.has(earlier)
           repeats += 1

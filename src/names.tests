@@ -2,24 +2,18 @@
 // of its own for each landing, but for the names.
 import random { Rng }
 import ./cover_model
-import ./helpers { trip_of }
+import ./helpers { answer_to }
 import ./model { World }
-import ./needs { expand }
-import ./plan
-import ./plan_report
-import ./refusal_report
 
 const spellings = [["Åland", "ÅLAND", "åland"], ["New Zealand", "new zealand", "NEW ZEALAND"]]
 
 // All that's printed, without the rules' line numbers.
 fn printed(rules_text: Str, trip_text: Str) -> Text {
-  parsed = trip_of(rules_text, trip_text)
-  needed = expand(parsed)
-  text = match plan.make(parsed, needed, 1) {
-    :planned(made) => plan_report.calendar(parsed, made)
-      + plan_report.checklist(parsed, made)
-      + plan_report.delay(parsed, made)
-    :refused(refusal) => refusal_report.write(parsed, needed, refusal)
+  answer = answer_to(rules_text, trip_text, 1)
+  text = if answer.is_planned() {
+    answer.calendar_text() + answer.checklist_text() + answer.delay_text()
+  } else {
+    answer.refusal_text()
   }
 
   text.lines().map(line => line.cut_text(" [rules:").0).join("\n")

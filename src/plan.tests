@@ -1,6 +1,6 @@
-import ./helpers { day, trip_of }
+import ./helpers { answer_to, day }
 import ./model { Dates, Dog, Listed, Slot, When, World }
-import ./needs { Task, expand }
+import ./needs { Task }
 
 const rules_text = """
   enter A
@@ -15,8 +15,7 @@ const pets = """
   """
 
 fn outcome(date: Str, more_rules: Str = "") -> Outcome {
-  parsed = trip_of("{rules_text}\n{more_rules}", "leave {date} arrive {date} enter A\n{pets}")
-  make(parsed, expand(parsed), 3)
+  answer_to("{rules_text}\n{more_rules}", "leave {date} arrive {date} enter A\n{pets}", 3).outcome
 }
 
 test "a plan absorbs only the delay that its tightest pet can" {
@@ -146,15 +145,14 @@ test "plans and refusals agree with the model" {
   set_time_limit(120s)
   var planned = 0, refused = 0
   for index, world in model.worlds(each(0..12), plain: 250, of_borders: 50, of_hops: 50) {
-    parsed = trip_of(world.rules_text(), world.trip_text())
-    needed = expand(parsed)
-    match make(parsed, needed, index % 4) {
+    answer = answer_to(world.rules_text(), world.trip_text(), index % 4)
+    match answer.outcome {
       :planned(made) => {
-        expect_right_plan(world, needed, made)
+        expect_right_plan(world, answer.needs, made)
         planned += 1
       }
       :refused(refusal) => {
-        expect_right_refusal(world, parsed, needed, refusal)
+        expect_right_refusal(world, answer.trip, answer.needs, refusal)
         refused += 1
       }
     }

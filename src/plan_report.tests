@@ -1,6 +1,4 @@
-import ./helpers { trip_of }
-import ./needs { expand }
-import ./plan
+import ./helpers { Answer, answer_to }
 
 const rules_text = """
   transit A
@@ -22,15 +20,12 @@ const trip_text = """
   done chip 2026-05-01
   """
 
-fn written(write: fn(Trip, Plan) -> Text, rules: Str = rules_text, more: Str = "") -> Text {
-  parsed = trip_of(rules, "{trip_text}\n{more}")
-  needed = expand(parsed)
-  :planned(made) = plan.make(parsed, needed, 1) else panic("it has a plan")
-  write(parsed, made).trim_end()
+fn answer(rules: Str = rules_text, more: Str = "") -> Answer {
+  answer_to(rules, "{trip_text}\n{more}", 1)
 }
 
 test "the calendar has the records, and then appointments and flights in order" {
-  expect written(calendar) == """
+  expect answer().calendar_text().trim_end() == """
     OWNER'S CALENDAR, as of Fri 2027-01-08
     Each window is as wide as the rules allow. Moving a step within it may move others too.
 
@@ -62,7 +57,7 @@ test "the calendar has the records, and then appointments and flights in order" 
 }
 
 test "the checklist has the vet's steps, each with its window and its rules" {
-  expect written(checklist) == """
+  expect answer().checklist_text().trim_end() == """
     VET'S CHECKLIST, as of Fri 2027-01-08
     Each window is as wide as the rules allow. Moving a step within it may move others too.
 
@@ -86,7 +81,7 @@ test "the checklist has the vet's steps, each with its window and its rules" {
 
 const up_to_c = "transit A\nnothing required\nenter B\nnothing required\nenter C"
 
-fn delay_text(rules: Str, more: Str = "") -> Text { written(delay, rules, more) }
+fn delay_text(rules: Str, more: Str = "") -> Text { answer(rules, more).delay_text().trim_end() }
 
 test "the delay comes with what limits it" {
   expect delay_text(rules_text) == """
@@ -103,16 +98,11 @@ test "the delay comes with what limits it" {
 
 test "a trip that needs nothing" {
   no_rules = "{up_to_c}\nnothing required"
-  expect written(checklist, no_rules).ends_with("Nothing is needed from the vet.")
+  expect answer(no_rules).checklist_text().trim_end().ends_with("Nothing is needed from the vet.")
   expect delay_text(no_rules) == "FLIGHT DELAY\nThe plan can absorb any delay."
 }
 
-fn calendar_of(rules: Str, trip: Str) -> Text {
-  parsed = trip_of(rules, trip)
-  needed = expand(parsed)
-  :planned(made) = plan.make(parsed, needed, 0) else panic("it has a plan")
-  calendar(parsed, made)
-}
+fn calendar_of(rules: Str, trip: Str) -> Text { answer_to(rules, trip).calendar_text() }
 
 const two_borders = """
   leave 2027-01-11 arrive 2027-01-11 enter A

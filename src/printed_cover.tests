@@ -1,11 +1,8 @@
 // Compares what's printed with the model, for trips with steps that last.
 import ./booking_model
 import ./cover_model { Plan, doses }
-import ./helpers { trip_of }
+import ./helpers { answer_to }
 import ./model { Listed, When, World }
-import ./needs { expand }
-import ./plan
-import ./plan_report
 import ./printout { Calendar, Checklist, Item, Rejected, shown }
 
 fn slots_served(world: World, item: Item) -> List<Size> {
@@ -179,18 +176,17 @@ fn expect_spaced(world: World, dog: model.Dog, suggested: Plan, keeping: [Plan],
 
 // Returns the number of boosters, or none if the world has no plan.
 fn expect_right_text(world: World, wanted_delay: Size) -> Int? {
-  parsed = trip_of(world.rules_text(), world.trip_text())
-  needed = expand(parsed)
+  answer = answer_to(world.rules_text(), world.trip_text(), wanted_delay)
   all_plans = world.dogs.map(dog => cover_model.plans(world, dog))
-  :planned(made) = plan.make(parsed, needed, wanted_delay) else {
+  if not answer.is_planned() {
     expect all_plans.any(it => it.is_empty())
     return none
   }
 
-  calendar = printout.calendar(plan_report.calendar(parsed, made))
-  checklist = printout.checklist(plan_report.checklist(parsed, made))
+  calendar = printout.calendar(answer.calendar_text())
+  checklist = printout.checklist(answer.checklist_text())
   booking_model.expect_right_marks(world, calendar, checklist)
-  delay_text = plan_report.delay(parsed, made)
+  delay_text = answer.delay_text()
   stated = printout.delay(delay_text) else 30
   var boosters = 0, survived = 30, room: Int? = wanted_delay
 

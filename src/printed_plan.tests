@@ -1,10 +1,7 @@
 // Compares the text that the owner and the vet get with the model. It looks at nothing else.
 import ./booking_model { next_slot }
-import ./helpers { trip_of }
+import ./helpers { answer_to }
 import ./model { Dates, Dog, Listed, Slot, World }
-import ./needs { expand }
-import ./plan
-import ./plan_report
 import ./printout { Calendar, Checklist, Item, shown }
 
 // The positions of the slots that an item is done for.
@@ -235,12 +232,11 @@ fn expect_right_culprit(
 
 // Returns false if the world has no plan.
 fn expect_right_text(world: World, wanted_delay: Size) -> Bool {
-  parsed = trip_of(world.rules_text(), world.trip_text())
-  needed = expand(parsed)
-  :planned(made) = plan.make(parsed, needed, wanted_delay) else return false
-  calendar = printout.calendar(plan_report.calendar(parsed, made))
+  answer = answer_to(world.rules_text(), world.trip_text(), wanted_delay)
+  if not answer.is_planned() { return false }
+  calendar = printout.calendar(answer.calendar_text())
   expect_right_places(world, calendar)
-  checklist = printout.checklist(plan_report.checklist(parsed, made))
+  checklist = printout.checklist(answer.checklist_text())
   expect_right_checklist(world, calendar, checklist)
   booking_model.expect_right_marks(world, calendar, checklist)
 
@@ -248,7 +244,7 @@ fn expect_right_text(world: World, wanted_delay: Size) -> Bool {
     world.dogs.size,
     dog => (world.dogs[dog], expect_right_dates(world, dog, calendar)),
   )
-  delay_text = plan_report.delay(parsed, made)
+  delay_text = answer.delay_text()
   stated = printout.delay(delay_text)
   for delay in 0..20 {
     survivals = List.filled_by(world.dogs.size, dog => {

@@ -1,11 +1,8 @@
 // Compares the text of a refusal with the model, and follows its chain as a doubtful reader would.
 import ./cover_model
-import ./helpers { trip_of }
+import ./helpers { answer_to }
 import ./model { Anchor, Dog, Slot, When, World }
-import ./needs { expand }
-import ./plan
 import ./printout { Item, day_at, number, shown, split }
-import ./refusal_report
 
 // Something that a chain gives a date to, and all the dates that the model has for it.
 data Subject { name: Text, slot: Slot? = none, options: List<When> }
@@ -150,10 +147,8 @@ fn expect_sound_chain(world: World, dog: Size, lines: [Str]) {
 
 // Returns none if the world has a plan.
 fn refusal_text(world: World) -> Text? {
-  parsed = trip_of(world.rules_text(), world.trip_text())
-  needed = expand(parsed)
-  :refused(refusal) = plan.make(parsed, needed, 0) else return none
-  refusal_report.write(parsed, needed, refusal)
+  answer = answer_to(world.rules_text(), world.trip_text())
+  if answer.is_planned() { none } else { answer.refusal_text() }
 }
 
 test "the printed chains and the first departure that works agree with the model" {

@@ -1,15 +1,8 @@
-import ./helpers { trip_of }
-import ./needs { expand }
-import ./plan
+import ./helpers { answer_to }
 
 fn report(rules_text: Str, more: Str = "") -> Text {
-  parsed = trip_of(
-    rules_text,
-    "leave 2027-02-01 arrive 2027-02-02 enter A\npet Rex born 2020-01-01\n{more}",
-  )
-  needed = expand(parsed)
-  :refused(refusal) = plan.make(parsed, needed, 0) else panic("it has no plan")
-  write(parsed, needed, refusal).trim_end()
+  trip_text = "leave 2027-02-01 arrive 2027-02-02 enter A\npet Rex born 2020-01-01\n{more}"
+  answer_to(rules_text, trip_text).refusal_text().trim_end()
 }
 
 test "a trip that's too soon" {
@@ -78,9 +71,8 @@ test "a vet who never reopens" {
 }
 
 fn summary_of(rules_text: Str, trip_text: Str) -> Text {
-  parsed = trip_of(rules_text, "pet Rex born 2020-01-01\n{trip_text}")
-  :refused(refusal) = plan.make(parsed, expand(parsed), 0) else panic("it has no plan")
-  summary(parsed, refusal)
+  answer = answer_to(rules_text, "pet Rex born 2020-01-01\n{trip_text}")
+  summary(answer.trip, answer.refusal())
 }
 
 test "a later departure is found when a step's only day is one in the air" {

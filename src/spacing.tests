@@ -1,16 +1,13 @@
 import ./days
-import ./helpers { trip_of }
-import ./needs { expand }
-import ./plan
+import ./helpers { answer_to }
 
 // The suggested dates of Rex's doses.
 fn doses(lasts: Int, arrival: Str, lines: Str) -> List<Text> {
-  parsed = trip_of(
+  answer = answer_to(
     "step flu by vet lasts {lasts} days: Flu\nenter A\nflu before arrival",
     "leave {arrival} arrive {arrival} enter A\npet Rex born 2020-01-01\n{lines}",
   )
-  :planned(made) = plan.make(parsed, expand(parsed), 0) else panic("it has a plan")
-  made.appointments.map(it => copy days.show(it.day)[9..])
+  answer.plan().appointments.map(it => copy days.show(it.day)[9..])
 }
 
 test "half is rounded up" {
@@ -39,7 +36,8 @@ test "a booster after a booked one waits from its day" {
 
 test "room for a delay comes first" {
   // To wait until halfway, the booster has to be on the day after Rex lands in A.
-  parsed = trip_of(
+  (wanted_delay, date) = each((Size(1), "Sat 2027-01-23"), (Size(2), "Wed 2027-01-20"))
+  answer = answer_to(
     "step flu by vet lasts 30 days: Flu\nenter A\nnothing required\nenter B\nflu before arrival",
     """
       leave 2027-01-21 arrive 2027-01-22 enter A
@@ -48,8 +46,7 @@ test "room for a delay comes first" {
       pet Rex born 2020-01-01
       done flu 2027-01-08
       """,
+    wanted_delay,
   )
-  (wanted_delay, date) = each((Size(1), "Sat 2027-01-23"), (Size(2), "Wed 2027-01-20"))
-  :planned(made) = plan.make(parsed, expand(parsed), wanted_delay) else panic("it has a plan")
-  expect made.appointments.map(it => days.show(it.day)) == [date]
+  expect answer.plan().appointments.map(it => days.show(it.day)) == [date]
 }

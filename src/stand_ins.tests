@@ -1,11 +1,7 @@
-import ./helpers { trip_of }
-import ./needs { expand }
-import ./plan
+import ./helpers { answer_to }
 
 fn stated_delay(rules_text: Str, trip_text: Str) -> Int? {
-  parsed = trip_of(rules_text, trip_text)
-  :planned(made) = plan.make(parsed, expand(parsed), 0) else panic("it has a plan")
-  made.delay()
+  answer_to(rules_text, trip_text).plan().delay()
 }
 
 // Rex's worming for A is as old as it can be. B's is on 05-05, and so is his examination.
@@ -60,8 +56,7 @@ test "a doing abroad never stands in for a border that comes before it" {
     pet Rex born 2020-01-01
     booked worm 2027-05-01
     """
-  parsed = trip_of(rules, trip_text)
-  :planned(made) = plan.make(parsed, expand(parsed), 0) else panic("it has a plan")
+  made = answer_to(rules, trip_text).plan()
   expect made.pets[0].margin?.constraint.flight == 0 and made.delay() == 0
 }
 
@@ -106,8 +101,7 @@ test "a doing on a date that's out of turn doesn't stand in for a step that anot
     enter D
     worm at most 3 days before arrival
     """
-  parsed = trip_of(rules, trip_text)
-  :planned(made) = plan.make(parsed, expand(parsed), 0) else panic("it has a plan")
+  made = answer_to(rules, trip_text).plan()
   some(margin) = made.pets[0].margin else panic("the worming expires")
   expect margin.days == 0
   expect margin.constraint.cause is :expiry(rule)
