@@ -1,20 +1,17 @@
 // Compares the answer for each small trip with the answer for the same trip without its bookings.
+import ./answers { answer_in }
 import ./booking_model
 import ./cover_model
-import ./helpers { answer_to }
 import ./model
 
 test "bookings change no window, record, booster or refusal, and unused ones change no date" {
   set_time_limit(120s)
   seed = each(700..704)
-  worlds =
-    model.worlds(seed, plain: 100, of_borders: 100, of_hops: 50) + cover_model.worlds(seed, 200)
+  worlds = model.worlds(seed, [(:plain, 100), (:borders, 100), (:hops, 50)])
+    + cover_model.worlds(seed, 200)
   var moved = 0, unused = 0, refused = 0
   for index, world in booking_model.with_bookings(seed, worlds) {
-    (with_bookings, without) = (
-      answer_to(world.rules_text(), world.trip_text(), 2),
-      answer_to(worlds[index].rules_text(), worlds[index].trip_text(), 2),
-    )
+    (with_bookings, without) = (answer_in(world, 2), answer_in(worlds[index], 2))
     (:planned(made), :planned(free)) = (with_bookings.outcome, without.outcome) else {
       expect with_bookings.refusal_text() == without.refusal_text()
       refused += 1

@@ -55,7 +55,7 @@ pub fn worlds(seed: Int, count: Size) -> List<World> {
 // Worlds in which the first step lasts, and the dogs have several records of each step.
 pub fn worlds_of_repeats(seed: Int, count: Size) -> List<World> {
   var rng = random.new(seed)
-  var found = model.worlds(seed, 0, 0, 0, of_repeats: count)
+  var found = model.worlds(seed, [(:repeats, count)])
   for edit world in found {
     world.lasts[0] = 3 + rng.below(9)
     if rng.chance(0.5) {

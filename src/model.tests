@@ -210,31 +210,27 @@ fn world_of_transits(edit rng: Rng) -> World {
   world
 }
 
-// Returns worlds of each kind, without those in which it would take too long to try every plan.
-pub fn worlds(
-  seed: Int,
-  plain: Size,
-  of_borders: Size,
-  of_hops: Size,
-  slow: Size = 0,
-  of_records: Size = 0,
-  of_repeats: Size = 0,
-  of_transits: Size = 0,
-) -> List<World> {
+pub type Kind = plain | borders | hops | slow | records | repeats | transits
+
+fn world_of(kind: Kind, edit rng: Rng) -> World {
+  match kind {
+    :plain => random_world(edit rng)
+    :borders => world_of_borders(edit rng)
+    :hops => world_of_hops(edit rng)
+    :slow => slow_world(edit rng)
+    :records => world_of_records(edit rng)
+    :repeats => world_of_repeats(edit rng)
+    :transits => world_of_transits(edit rng)
+  }
+}
+
+// Draws this many worlds of each kind, and leaves out those in which it would take too long to try
+// every plan.
+pub fn worlds(seed: Int, counts: [(Kind, Size)]) -> List<World> {
   var rng = random.new(seed), found = List<World>()
-  for _ in 0..plain { found.push(random_world(edit rng)) }
-
-  for _ in 0..of_borders { found.push(world_of_borders(edit rng)) }
-
-  for _ in 0..of_hops { found.push(world_of_hops(edit rng)) }
-
-  for _ in 0..slow { found.push(slow_world(edit rng)) }
-
-  for _ in 0..of_records { found.push(world_of_records(edit rng)) }
-
-  for _ in 0..of_repeats { found.push(world_of_repeats(edit rng)) }
-
-  for _ in 0..of_transits { found.push(world_of_transits(edit rng)) }
+  for (kind, count) in counts {
+    for _ in 0..count { found.push(world_of(kind, edit rng)) }
+  }
 
   found.filter(world => world.slots().size <= 4)
 }

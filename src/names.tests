@@ -58,7 +58,7 @@ test "each landing goes by a name of its own, wherever a plan or a refusal names
   set_time_limit(120s)
   seed = each(800..803)
   var rng = random.new(seed), numbered = 0
-  for world in model.worlds(seed, plain: 40, of_borders: 40, of_hops: 20)
+  for world in model.worlds(seed, [(:plain, 40), (:borders, 40), (:hops, 20)])
       + cover_model.worlds(seed, 40) {
     numbered += expect_right_names(edit rng, world)
   }

@@ -1,3 +1,4 @@
+import ./answers { answer_in }
 import ./helpers { answer_to, day }
 import ./model { Dates, Dog, Listed, Slot, When, World }
 import ./needs { Task }
@@ -144,8 +145,8 @@ fn expect_right_refusal(world: World, parsed: Trip, needed: Needs, refused: Refu
 test "plans and refusals agree with the model" {
   set_time_limit(120s)
   var planned = 0, refused = 0
-  for index, world in model.worlds(each(0..12), plain: 250, of_borders: 50, of_hops: 50) {
-    answer = answer_to(world.rules_text(), world.trip_text(), index % 4)
+  for index, world in model.worlds(each(0..12), [(:plain, 250), (:borders, 50), (:hops, 50)]) {
+    answer = answer_in(world, index % 4)
     match answer.outcome {
       :planned(made) => {
         expect_right_plan(world, answer.needs, made)

@@ -1,26 +1,14 @@
 // Compares what's printed with the model, for trips with steps that last.
+import ./answers { Printed, printed_in }
 import ./booking_model
 import ./cover_model { Plan, doses }
-import ./helpers { answer_to }
 import ./model { Listed, When, World }
 import ./printout { Calendar, Checklist, Item, Rejected, shown }
-
-fn slots_served(world: World, item: Item) -> List<Size> {
-  slots = world.slots()
-  List.filled_by(slots.size, it => Size(it)).filter(at => {
-    slots[at].0 == item.step
-      and (slots[at].1 is none or item.borders.any(leg => slots[at].1 == leg))
-  })
-}
-
-fn items_of(dog: Size, calendar: Calendar) -> List<Item> {
-  (calendar.done + calendar.visits.map(it => it.item)).filter(it => it.dog == dog)
-}
 
 fn printed_plan(world: World, items: [Item]) -> Plan {
   var found = Plan { dates: [], boosters: [] }
   for at in 0..world.slots().size {
-    own = items.filter(it => slots_served(world, it).has(at))
+    own = items.filter(it => it.slots(world).has(at))
     expect not own[0].is_booster and own[1..].all(it => it.is_booster)
     found.dates.push(own[0].when)
     found.boosters.push(own[1..].filter(it => not it.when.is_past).map(it => it.when.day))
@@ -51,7 +39,7 @@ fn next_day(world: World, of: Plan, step: Size) -> Int? {
 
 fn expect_exact_windows(world: World, items: [Item], suggested: Plan, best: [Plan]) {
   for item in items.filter(it => not it.when.is_past) {
-    served = slots_served(world, item)
+    served = item.slots(world)
     at = served[0]
     days = if item.is_booster {
       number = suggested.boosters[at].find(item.when.day) else panic("it was read from the items")
@@ -98,7 +86,7 @@ fn expect_right_rejections(world: World, dog: Size, calendar: Calendar, all_plan
   rejected = calendar.rejected.filter(it => it.item.dog == dog)
   for Rejected { item, reason } in rejected {
     cover_model.expect_real_cover(world, pet, item, reason)
-    expect not all_plans.any(it => it.dates[slots_served(world, item)[0]] == item.when)
+    expect not all_plans.any(it => it.dates[item.slots(world)[0]] == item.when)
   }
 
   for (step, day) in pet.records {
@@ -135,7 +123,7 @@ fn expect_right_culprit(world: World, dog: Size, suggested: Plan, stated: Int, t
     }
   }
 
-  named = text.lines().filter_map(line => line.strip_prefix("  For Dog {dog}, "))
+  named = printout.culprits(text, dog)
   if lapses.is_empty() {
     expect not named.any(it => it.contains("cover"))
   } else {
@@ -176,27 +164,22 @@ fn expect_spaced(world: World, dog: model.Dog, suggested: Plan, keeping: [Plan],
 
 // Returns the number of boosters, or none if the world has no plan.
 fn expect_right_text(world: World, wanted_delay: Size) -> Int? {
-  answer = answer_to(world.rules_text(), world.trip_text(), wanted_delay)
   all_plans = world.dogs.map(dog => cover_model.plans(world, dog))
-  if not answer.is_planned() {
+  Printed { calendar, checklist, delay_text } = printed_in(world, wanted_delay) else {
     expect all_plans.any(it => it.is_empty())
     return none
   }
 
-  calendar = printout.calendar(answer.calendar_text())
-  checklist = printout.checklist(answer.checklist_text())
-  booking_model.expect_right_marks(world, calendar, checklist)
-  delay_text = answer.delay_text()
   stated = printout.delay(delay_text) else 30
   var boosters = 0, survived = 30, room: Int? = wanted_delay
 
   // The room that's left doesn't count on a planned doing to stand in.
-  printed = List.filled_by(world.dogs.size, dog => printed_plan(world, items_of(dog, calendar)))
+  printed = List.filled_by(world.dogs.size, dog => printed_plan(world, calendar.items_of(dog)))
   var left = Int(wanted_delay)
   for dog, pet in world.dogs { left = longest_delay(world, pet, printed[dog], left) }
 
   for dog, pet in world.dogs {
-    items = items_of(dog, calendar)
+    items = calendar.items_of(dog)
     suggested = printed[dog]
     best = best_plans(all_plans[dog])
     keeping = booking_model.sift(pet, best, (it, step) => next_day(world, it, step))

@@ -1,19 +1,8 @@
 // Compares the text that the owner and the vet get with the model. It looks at nothing else.
+import ./answers { Printed, printed_in }
 import ./booking_model { next_slot }
-import ./helpers { answer_to }
-import ./model { Dates, Dog, Listed, Slot, World }
+import ./model { Dates, Dog, Listed, World }
 import ./printout { Calendar, Checklist, Item, shown }
-
-// The positions of the slots that an item is done for.
-fn positions(world: World, item: Item) -> List<Size> {
-  slots: List<Slot> = if item.borders.is_empty() {
-    [(item.step, none)]
-  } else {
-    item.borders.map(leg => model.slot(item.step, leg))
-  }
-
-  slots.map(slot => world.slots().find(slot) else panic("nobody asks for {item.step}"))
-}
 
 // The rules that name an item's step, for the borders that it serves.
 fn rules_about(world: World, item: Item) -> List<Text> {
@@ -30,7 +19,7 @@ fn rules_about(world: World, item: Item) -> List<Text> {
 
 // Somebody who works down the list never does a step before one that it has to follow.
 fn expect_in_order(world: World, items: [Item]) {
-  listed = items.flat_map(item => positions(world, item).map(it => (item.dog, world.slots()[it])))
+  listed = items.flat_map(item => item.slots(world).map(it => (item.dog, world.slots()[it])))
   for index, leg in world.legs {
     for demand in leg.demands {
       (:step(earlier), :step(later)) = (demand.earlier, demand.later) else continue
@@ -45,15 +34,14 @@ fn expect_in_order(world: World, items: [Item]) {
 
 // Returns the dates that one dog's items give, where each slot has to get just one.
 fn dates_of(world: World, items: [Item]) -> Dates {
-  given =
-    items.flat_map(item => positions(world, item).map(it => (it, item.when))).sorted_by(it => it.0)
+  given = items.flat_map(item => item.slots(world).map(it => (it, item.when))).sorted_by(it => it.0)
   expect given.map(it => Int(it.0)) == List.filled_by(world.slots().size, it => Int(it))
   given.map(it => it.1)
 }
 
 // Returns the dog's dates.
 fn expect_right_dates(world: World, dog: Size, calendar: Calendar) -> Dates {
-  items = (calendar.done + calendar.visits.map(it => it.item)).filter(it => it.dog == dog)
+  items = calendar.items_of(dog)
   expect_in_order(world, items)
   dates = dates_of(world, items)
   all_plans = world.plans(world.dogs[dog])
@@ -62,7 +50,7 @@ fn expect_right_dates(world: World, dog: Size, calendar: Calendar) -> Dates {
 
   plans = all_plans.filter(plan => plan.map(it => it.is_past) == dates.map(it => it.is_past))
   for item in items.filter(it => not it.when.is_past) {
-    served = positions(world, item)
+    served = item.slots(world)
     expect not all_plans.any(plan => served.any(it => plan[it].is_past))
 
     // A doing for several borders has to serve them all on any day that's given for it.
@@ -74,7 +62,7 @@ fn expect_right_dates(world: World, dog: Size, calendar: Calendar) -> Dates {
   for rejected in calendar.rejected.filter(it => it.item.dog == dog) {
     item = rejected.item
     expect world.dogs[dog].records.has((item.step, item.when.day))
-    expect not all_plans.any(plan => plan[positions(world, item)[0]] == item.when)
+    expect not all_plans.any(plan => plan[item.slots(world)[0]] == item.when)
     expect rules_about(world, item).has(printout.split(rejected.reason, " [").0)
   }
 
@@ -102,8 +90,7 @@ fn expect_right_places(world: World, calendar: Calendar) {
 // The vet is told just what the owner is about the vet's steps.
 fn expect_right_checklist(world: World, calendar: Calendar, checklist: Checklist) {
   items = checklist.items.map(it => it.0)
-  for_vet =
-    (calendar.done + calendar.visits.map(it => it.item)).filter(it => world.doers[it.step] is :vet)
+  for_vet = calendar.items().filter(it => world.doers[it.step] is :vet)
   expect items.sorted_by(it => (it.dog, it.step, it.borders))
     == for_vet.sorted_by(it => (it.dog, it.step, it.borders))
   expect_in_order(world, items)
@@ -209,7 +196,7 @@ fn expect_right_culprit(
   delay: Int,
   text: Str,
 ) {
-  named = text.lines().filter_map(line => line.strip_prefix("  For Dog {dog}, "))
+  named = printout.culprits(text, dog)
   expect named.size == if world.survives(world.dogs[dog], dates, delay, listed) { 0 } else { 1 }
   reason = named.first() else return
   if reason.ends_with("has to land before its appointment there") {
@@ -232,19 +219,14 @@ fn expect_right_culprit(
 
 // Returns false if the world has no plan.
 fn expect_right_text(world: World, wanted_delay: Size) -> Bool {
-  answer = answer_to(world.rules_text(), world.trip_text(), wanted_delay)
-  if not answer.is_planned() { return false }
-  calendar = printout.calendar(answer.calendar_text())
+  Printed { calendar, checklist, delay_text } = printed_in(world, wanted_delay) else return false
   expect_right_places(world, calendar)
-  checklist = printout.checklist(answer.checklist_text())
   expect_right_checklist(world, calendar, checklist)
-  booking_model.expect_right_marks(world, calendar, checklist)
 
   suggested = List.filled_by(
     world.dogs.size,
     dog => (world.dogs[dog], expect_right_dates(world, dog, calendar)),
   )
-  delay_text = answer.delay_text()
   stated = printout.delay(delay_text)
   for delay in 0..20 {
     survivals = List.filled_by(world.dogs.size, dog => {
@@ -272,44 +254,39 @@ fn expect_right_text(world: World, wanted_delay: Size) -> Bool {
   true
 }
 
-test "the printed calendar, checklist and delay agree with the model" {
-  set_time_limit(120s)
+// Returns how many of the worlds have a plan.
+fn expect_right_texts(worlds: [World]) -> Int {
   var planned = 0
-  for index, world in model.worlds(each(100..112), plain: 100, of_borders: 250, of_hops: 150) {
+  for index, world in worlds {
     if expect_right_text(world, index % 4) { planned += 1 }
   }
 
+  planned
+}
+
+test "the printed calendar, checklist and delay agree with the model" {
+  set_time_limit(120s)
+  planned =
+    expect_right_texts(model.worlds(each(100..112), [(:plain, 100), (:borders, 250), (:hops, 150)]))
   expect planned > 100
 }
 
 test "where records take over from each other, the dates and the delay agree with the model" {
   set_time_limit(120s)
-  var planned = 0
-  for index, world in model.worlds(each(900..912), 0, 0, 0, of_repeats: 300) {
-    if expect_right_text(world, index % 4) { planned += 1 }
-  }
-
+  planned = expect_right_texts(model.worlds(each(900..912), [(:repeats, 300)]))
   expect planned > 50
 }
 
 test "where one border's doing may suit another, the dates and the delay agree with the model" {
   set_time_limit(120s)
-  var planned = 0
-  for index, world in model.worlds(each(940..952), 0, 0, 0, of_transits: 300) {
-    if expect_right_text(world, index % 4) { planned += 1 }
-  }
-
+  planned = expect_right_texts(model.worlds(each(940..952), [(:transits, 300)]))
   expect planned > 30
 }
 
 test "with bookings, the printed calendar, checklist and delay agree with the model" {
   set_time_limit(120s)
   seed = each(500..512)
-  unbooked = model.worlds(seed, plain: 100, of_borders: 200, of_hops: 100)
-  var planned = 0
-  for index, world in booking_model.with_bookings(seed, unbooked) {
-    if expect_right_text(world, index % 4) { planned += 1 }
-  }
-
+  unbooked = model.worlds(seed, [(:plain, 100), (:borders, 200), (:hops, 100)])
+  planned = expect_right_texts(booking_model.with_bookings(seed, unbooked))
   expect planned > 100
 }

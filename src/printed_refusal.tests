@@ -1,6 +1,6 @@
 // Compares the text of a refusal with the model, and follows its chain as a doubtful reader would.
+import ./answers { answer_in }
 import ./cover_model
-import ./helpers { answer_to }
 import ./model { Anchor, Dog, Slot, When, World }
 import ./printout { Item, day_at, number, shown, split }
 
@@ -147,21 +147,20 @@ fn expect_sound_chain(world: World, dog: Size, lines: [Str]) {
 
 // Returns none if the world has a plan.
 fn refusal_text(world: World) -> Text? {
-  answer = answer_to(world.rules_text(), world.trip_text())
+  answer = answer_in(world)
   if answer.is_planned() { none } else { answer.refusal_text() }
 }
 
 test "the printed chains and the first departure that works agree with the model" {
   set_time_limit(120s)
   var weeks_later = 0, hopeless = 0
-  for world in model.worlds(
-    each(200..212),
-    plain: 40,
-    of_borders: 20,
-    of_hops: 20,
-    slow: 40,
-    of_records: 20,
-  ) {
+  for world in model.worlds(each(200..212), [
+    (:plain, 40),
+    (:borders, 20),
+    (:hops, 20),
+    (:slow, 40),
+    (:records, 20),
+  ]) {
     text = refusal_text(world) else continue
     parts = text.split_text("\nWhat prevents it for Dog ").list()
     if world.first_working_shift() is some(shift) {

@@ -1,7 +1,7 @@
 // Reads back what's printed for one of the model's worlds, as its owner or its vet would. A line
 // that it doesn't know fails the test.
 import time
-import ./model { Listed, When }
+import ./model { Listed, Slot, When, World }
 
 // A record or a doing. `borders` has the legs that its title names.
 pub data Item {
@@ -13,6 +13,17 @@ pub data Item {
   window: (Int, Int)? = none,
   is_booster: Bool = false,
   is_booked: Bool = false,  // Whether its line is marked.
+}
+
+// Returns the positions of the world's slots that the item serves.
+pub fn Item.slots(self, world: World) -> List<Size> {
+  slots: List<Slot> = if @borders.is_empty() {
+    [(@step, none)]
+  } else {
+    @borders.map(leg => model.slot(@step, leg))
+  }
+
+  slots.map(slot => world.slots().find(slot) else panic("nobody asks for {@step}"))
 }
 
 // A record that doesn't count, and the requirement that's given as the reason.
@@ -121,6 +132,11 @@ pub fn calendar(text: Str) -> Calendar {
   found
 }
 
+// Returns the records that count, and then the doings.
+pub fn Calendar.items(self) -> List<Item> { @done + @visits.map(it => it.item) }
+
+pub fn Calendar.items_of(self, dog: Size) -> List<Item> { @items().filter(it => it.dog == dog) }
+
 pub fn Calendar.listed(self, dog: Size) -> Listed {
   @visits.filter(it => it.item.dog == dog).map(it => (it.item.step, it.item.when.day))
 }
@@ -160,4 +176,9 @@ pub fn delay(text: Str) -> Int? {
   if amount.starts_with("any delay.") { return none }
   if amount.starts_with("no delay.") { return 0 }
   number(split(split(amount, "a delay of up to ").1, " day").0)
+}
+
+// Returns each requirement that the report of the delay names for a dog.
+pub fn culprits(text: Str, dog: Size) -> List<Text> {
+  text.lines().filter_map(line => copy try line.strip_prefix("  For Dog {dog}, "))
 }
