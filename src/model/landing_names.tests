@@ -2,7 +2,7 @@
 // of its own for each landing, but for the names.
 import random { Rng }
 import ./cover_model
-import ./helpers { answer_to }
+import ../helpers { answer_to }
 import ./model { World }
 
 const spellings = [["Åland", "ÅLAND", "åland"], ["New Zealand", "new zealand", "NEW ZEALAND"]]

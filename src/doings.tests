@@ -1,10 +1,50 @@
-// Draws trips whose countries each put the same steps in an order of their own, which the model's
-// worlds never do, and looks at how often a pet is given each.
-import graph
 import random { Rng }
-import ./doings { Doing }
 import ./helpers { answer_to }
-import ./needs { Task }
+
+const two_borders = """
+  leave 2027-01-11 arrive 2027-01-11 enter A
+  leave 2027-01-12 arrive 2027-01-12 enter B
+  pet Rex born 2020-01-01
+  """
+
+test "the window of a doing for two borders ends on a day that can serve both" {
+  // For A it could be on Friday or Saturday, and for B on Friday, Monday or Tuesday.
+  rules = "enter A\nexam 2 to 3 days after worm\nenter B\nworm 0 to 0 days after stamp"
+  expect answer_to(rules, "{two_borders}\nclosed authority saturday sunday")
+    .calendar_text()
+    .contains("Worming for A and B\n      earliest Fri 2027-01-08, latest Fri 2027-01-08\n")
+}
+
+test "a doing for two borders isn't split between two visits on one day" {
+  rules = """
+    step form by authority: Form
+    enter A
+    worm before form
+    enter B
+    worm after stamp
+    """
+  pets = "{two_borders}\ndone stamp 2027-01-01\npet Fay born 2020-01-01"
+  expect answer_to(rules, pets).calendar_text().count("Fay: Worming") == 1
+}
+
+test "a treatment isn't given twice in a visit because two countries order other steps differently" {
+  rules = """
+    step flea by vet at each border: Flea treatment
+    step form by vet at each border: Form
+    enter A
+    flea before arrival
+    worm before form
+    enter B
+    flea before arrival
+    worm after form
+    """
+  text = answer_to(rules, two_borders).calendar_text()
+  expect text.count("Rex: Flea treatment") == 1
+  expect text.count("Rex: Worming") + text.count("Rex: Form") == 3
+}
+
+// The rest of this file draws trips whose countries each put the same steps in an order of their
+// own, which the model's worlds never do, and looks at how often a pet is given each.
 
 const border_steps = """
   step flea by vet at each border: Flea treatment
