@@ -1,0 +1,68 @@
+// What the command prints for a trip that crosses several borders.
+import server/scenarios
+import ./runner { petdates, planned }
+
+test "two landings in one country are numbered" with scenarios {
+  trip = """
+    leave 2027-01-11 arrive 2027-01-11 enter Ireland
+    leave 2027-02-08 arrive 2027-02-08 enter Malta
+    leave 2027-03-08 arrive 2027-03-08 enter Ireland
+    pet Rex born 2020-01-01
+      done tapeworm 2027-01-08
+    """
+  rules = """
+    step tapeworm by vet at each border: Tapeworm treatment
+    enter Ireland
+      tapeworm 1 to 5 days before arrival
+    enter Malta
+      tapeworm 1 to 5 days before arrival
+    """
+  printed = """
+    OWNER'S CALENDAR, as of Sat 2027-01-09
+    Each window is as wide as the rules allow. Moving a step within it may move others too.
+
+    Rex so far
+      Done: Tapeworm treatment for Ireland #1, Fri 2027-01-08
+      Doesn't count: Tapeworm treatment for Malta, Fri 2027-01-08
+          Malta (entry): tapeworm 1 to 5 days before arrival [rules.txt:5]
+      Doesn't count: Tapeworm treatment for Ireland #2, Fri 2027-01-08
+          Ireland #2 (entry): tapeworm 1 to 5 days before arrival [rules.txt:3]
+
+    Mon 2027-01-11  Fly to Ireland #1 (entry), arriving Mon 2027-01-11
+
+    Fri 2027-02-05  Vet, in Ireland #1
+      Rex: Tapeworm treatment for Malta
+          earliest Wed 2027-02-03, latest Sun 2027-02-07
+
+    Mon 2027-02-08  Fly to Malta (entry), arriving Mon 2027-02-08
+
+    Fri 2027-03-05  Vet, in Malta
+      Rex: Tapeworm treatment for Ireland #2
+          earliest Wed 2027-03-03, latest Sun 2027-03-07
+
+    Mon 2027-03-08  Fly to Ireland #2 (entry), arriving Mon 2027-03-08
+
+
+    VET'S CHECKLIST, as of Sat 2027-01-09
+    Each window is as wide as the rules allow. Moving a step within it may move others too.
+
+    Rex, born Wed 2020-01-01
+      Doesn't count: Tapeworm treatment for Malta, Fri 2027-01-08
+          Malta (entry): tapeworm 1 to 5 days before arrival [rules.txt:5]
+      Doesn't count: Tapeworm treatment for Ireland #2, Fri 2027-01-08
+          Ireland #2 (entry): tapeworm 1 to 5 days before arrival [rules.txt:3]
+      [x] Fri 2027-01-08  Tapeworm treatment for Ireland #1 (tapeworm)
+      [ ] Fri 2027-02-05  Tapeworm treatment for Malta (tapeworm), in Ireland #1
+          earliest Wed 2027-02-03, latest Sun 2027-02-07
+          Malta (entry): tapeworm 1 to 5 days before arrival
+      [ ] Fri 2027-03-05  Tapeworm treatment for Ireland #2 (tapeworm), in Malta
+          earliest Wed 2027-03-03, latest Sun 2027-03-07
+          Ireland #2 (entry): tapeworm 1 to 5 days before arrival
+
+
+    FLIGHT DELAY
+    The plan can absorb a delay of up to 2 days. One day more would break:
+      For Rex, Ireland #1 (entry): tapeworm 1 to 5 days before arrival [rules.txt:3]
+    """
+  expect petdates(trip, rules, "--today 2027-01-09") == planned(printed)
+}
