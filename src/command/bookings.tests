@@ -290,3 +290,47 @@ test "a second booking of a step, or a booking of an unknown one, is refused" wi
   expect petdates(unknown, booking_rules, "--today 2027-01-08")
     == mistake("trip.txt:3: no step is named `rabis`")
 }
+
+test "a booking that's too soon after another, or on a closed day, isn't used" with scenarios {
+  trip = """
+    leave 2027-06-01 arrive 2027-06-02 enter Japan
+    closed vet sunday
+    pet Rex born 2020-01-01
+      booked rabies 2027-02-01
+      booked titre 2027-02-15
+    pet Bo born 2020-01-01
+      booked rabies 2027-01-31
+    """
+  rules = """
+    step rabies by vet: Rabies vaccination
+    step titre by vet: Blood test
+    enter Japan
+      titre at least 30 days after rabies
+      titre at least 60 days before arrival
+    """
+  printed = """
+    OWNER'S CALENDAR, as of Sat 2027-01-09
+    Each window is as wide as the rules allow. Moving a step within it may move others too.
+
+    Rex so far
+      Booking not used: Blood test, Mon 2027-02-15
+
+    Bo so far
+      Booking not used: Rabies vaccination, Sun 2027-01-31
+
+    Mon 2027-02-01  Vet, at home
+      Rex: Rabies vaccination (booked)
+          earliest Sat 2027-01-09, latest Thu 2027-03-04
+      Bo: Rabies vaccination
+          earliest Sat 2027-01-09, latest Thu 2027-03-04
+
+    Wed 2027-03-03  Vet, at home
+      Rex: Blood test
+          earliest Mon 2027-02-08, latest Sat 2027-04-03
+      Bo: Blood test
+          earliest Mon 2027-02-08, latest Sat 2027-04-03
+
+    Tue 2027-06-01  Fly to Japan (entry), arriving Wed 2027-06-02
+    """
+  expect petdates(trip, rules, "--today 2027-01-09 --only calendar") == planned(printed)
+}

@@ -66,3 +66,46 @@ test "two landings in one country are numbered" with scenarios {
     """
   expect petdates(trip, rules, "--today 2027-01-09") == planned(printed)
 }
+
+test "one treatment serves two borders if that leaves room for the delay" with scenarios {
+  trip = """
+    leave 2027-05-06 arrive 2027-05-06 transit Finland
+    leave 2027-05-08 arrive 2027-05-08 enter Ireland
+    pet Rex born 2020-01-01
+    """
+  rules = """
+    step tapeworm by vet at each border: Tapeworm treatment
+    transit Finland
+      tapeworm 1 to 5 days before arrival
+    enter Ireland
+      tapeworm 1 to 5 days before arrival
+    """
+  printed = """
+    OWNER'S CALENDAR, as of Sat 2027-01-09
+    Each window is as wide as the rules allow. Moving a step within it may move others too.
+
+    Tue 2027-05-04  Vet, at home
+      Rex: Tapeworm treatment for Finland and Ireland
+          earliest Mon 2027-05-03, latest Wed 2027-05-05
+
+    Thu 2027-05-06  Fly to Finland (transit), arriving Thu 2027-05-06
+
+    Sat 2027-05-08  Fly to Ireland (entry), arriving Sat 2027-05-08
+
+
+    VET'S CHECKLIST, as of Sat 2027-01-09
+    Each window is as wide as the rules allow. Moving a step within it may move others too.
+
+    Rex, born Wed 2020-01-01
+      [ ] Tue 2027-05-04  Tapeworm treatment for Finland and Ireland (tapeworm), at home
+          earliest Mon 2027-05-03, latest Wed 2027-05-05
+          Finland (transit): tapeworm 1 to 5 days before arrival
+          Ireland (entry): tapeworm 1 to 5 days before arrival
+
+
+    FLIGHT DELAY
+    The plan can absorb a delay of up to 1 day. One day more would break:
+      For Rex, Ireland (entry): tapeworm 1 to 5 days before arrival [rules.txt:5]
+    """
+  expect petdates(trip, rules, "--today 2027-01-09 --delay 1") == planned(printed)
+}

@@ -116,3 +116,93 @@ test "under a delay, the treatment for a later border stands in for an earlier o
     """
   expect petdates(trip, rules, "--today 2027-01-09 --only delay") == planned(printed)
 }
+
+test "a booking abroad limits the delay" with scenarios {
+  trip = """
+    leave 2027-03-01 arrive 2027-03-02 enter France
+    leave 2027-03-20 arrive 2027-03-20 enter Chile
+    pet Rex born 2020-01-01
+      booked exam 2027-03-04
+    """
+  rules = """
+    step exam by vet: Examination
+    enter France
+      nothing required
+    enter Chile
+      exam at most 30 days before arrival
+    """
+  printed = """
+    FLIGHT DELAY
+    The plan can absorb a delay of up to 2 days. One day more would break:
+      For Rex, France (entry): the pet has to land before its appointment there
+    """
+  expect petdates(trip, rules, "--today 2027-01-09 --only delay") == planned(printed)
+}
+
+test "a plan with only waits absorbs any delay" with scenarios {
+  trip = """
+    leave 2027-03-01 arrive 2027-03-01 enter France
+    pet Mochi born 2026-11-02
+    """
+  rules = """
+    step rabies by vet: Rabies vaccination
+    enter France
+      rabies at least 12 weeks after birth
+      rabies at least 3 weeks before arrival
+    """
+  printed = """
+    OWNER'S CALENDAR, as of Sat 2027-01-09
+    Each window is as wide as the rules allow. Moving a step within it may move others too.
+
+    Mon 2027-01-25  Vet, at home
+      Mochi: Rabies vaccination
+          earliest Mon 2027-01-25, latest Mon 2027-02-08
+
+    Mon 2027-03-01  Fly to France (entry), arriving Mon 2027-03-01
+
+
+    VET'S CHECKLIST, as of Sat 2027-01-09
+    Each window is as wide as the rules allow. Moving a step within it may move others too.
+
+    Mochi, born Mon 2026-11-02
+      [ ] Mon 2027-01-25  Rabies vaccination (rabies), at home
+          earliest Mon 2027-01-25, latest Mon 2027-02-08
+          France (entry): rabies at least 12 weeks after birth
+          France (entry): rabies at least 3 weeks before arrival
+
+
+    FLIGHT DELAY
+    The plan can absorb any delay.
+    """
+  expect petdates(trip, rules, "--today 2027-01-09") == planned(printed)
+}
+
+test "a treatment on a date that the date line brings back doesn't stand in" with scenarios {
+  trip = """
+    leave 2027-01-12 arrive 2027-01-15 enter Fiji
+    leave 2027-01-15 arrive 2027-01-14 enter Hawaii
+    leave 2027-01-15 arrive 2027-01-16 enter Canada
+    leave 2027-01-17 arrive 2027-01-17 enter Ireland
+    pet Rex born 2020-01-01
+    """
+  rules = """
+    step tapeworm by vet at each border: Tapeworm treatment
+    step exam by vet: Examination
+    enter Fiji
+      nothing required
+    enter Hawaii
+      nothing required
+    enter Canada
+      exam 2 to 3 days before arrival
+      exam after tapeworm
+      tapeworm 2 to 5 days before departure
+    enter Ireland
+      tapeworm at most 3 days before arrival
+    """
+  printed = """
+    FLIGHT DELAY
+    The plan can absorb no delay. One day more would break:
+      For Rex, Canada (entry): tapeworm 2 to 5 days before departure [rules.txt:10]
+    """
+  expect petdates(trip, rules, "--today 2027-01-09 --only delay") == planned(printed)
+}
