@@ -1,7 +1,7 @@
 // How late the flights can be while every appointment keeps its date.
-import ./doings { Doing }
 import ./choices
 import ./days { Day }
+import ./doings { Doing }
 import ./history
 import ./itinerary
 import ./lateness { Timetable }
@@ -48,6 +48,7 @@ fn landings_in_time(needs: Needs, doings: [Doing], schedule: [Day]) -> List<Cons
 // The network that a delay is tried on, in which each task may move to a stand-in. `start` has each
 // event's day when no flight is late, and `constraints` has the one behind each limit.
 type Trial { network: Network, start: List<Day>, constraints: List<Constraint> = [] }
+  claim @network.limits.size == @constraints.size
 
 fn Trial.add(edit self, take constraint: Constraint, limit: Limit) {
   @network.limits.push(limit)

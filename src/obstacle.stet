@@ -16,8 +16,8 @@ const search_days = search_years * 366
 // links are left out before this one.
 pub data Link { constraint: Constraint, source_day: Day, target_day: Day?, skipped: Size = 0 }
 
-// Returns the day that the target can't be before, whichever days are open to it. A link about
-// cover has the last first dose that can't be kept alive, so the target has to be after that one.
+// Returns the day that the target can't be before, whether or not that day is open. A link about
+// cover names the latest dose that can't be kept alive, so the first dose has to be after it.
 pub fn Link.bound(self) -> Int {
   if @constraint.cause is :cover(_, dose) { dose.day + 1 } else { @source_day + @constraint.gap }
 }

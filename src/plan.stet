@@ -1,10 +1,10 @@
 // Makes the plan for a whole trip, or says what prevents one.
 import ./appointments { Appointment }
-import ./doings { Counted, Doing }
 import ./audit
+import ./bookings
 import ./days { Day }
 import ./delay { Margin }
-import ./bookings
+import ./doings { Counted, Doing }
 import ./history { Attempt, Rejection }
 import ./needs { Needs }
 import ./obstacle { Obstacle }

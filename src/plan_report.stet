@@ -1,8 +1,8 @@
 // Writes a plan out for the people who will follow it. A task is always looked up in its own pet's
 // needs, since only those have that pet's boosters.
 import ./appointments { Appointment }
-import ./doings { Doing }
 import ./days { Day }
+import ./doings { Doing }
 import ./itinerary { Journey }
 import ./needs { Task, recorded_doses }
 import ./plan { PetPlan, Plan }

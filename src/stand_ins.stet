@@ -1,7 +1,7 @@
 // Finds the records and doings that could stand in for each of a pet's tasks, under a delay.
-import ./doings { Doing }
 import ./choices { Choices }
 import ./days { Day }
+import ./doings { Doing }
 import ./itinerary
 import ./needs { Needs }
 import ./network { Condition, Network }

@@ -1,6 +1,6 @@
 // Gives one of the model's worlds to the program, which sees it only as text.
-import ./booking_model
 import ../helpers { Answer, answer_to }
+import ./booking_model
 import ./model { World }
 import ./printout { Calendar, Checklist }
 

@@ -1,8 +1,8 @@
 // Draws trips that land in a country again. Each has to read just like the same trip with a country
 // of its own for each landing, but for the names.
 import random { Rng }
-import ./cover_model
 import ../helpers { answer_to }
+import ./cover_model
 import ./model { World }
 
 const spellings = [["Åland", "ÅLAND", "åland"], ["New Zealand", "new zealand", "NEW ZEALAND"]]

@@ -1,10 +1,10 @@
 // Compares whole plans and refusals with the model's, before they're put into words.
-import ./answers { answer_in }
 import ../helpers { day }
-import ./model { Dates, Dog, Listed, Slot, When, World }
 import ../needs { Needs, Task }
 import ../plan { PetPlan, Plan, Refusal }
 import ../trip { Trip }
+import ./answers { answer_in }
+import ./model { Dates, Dog, Listed, Slot, When, World }
 
 fn from_today(number: Int) -> Int { number - day("2027-01-08") }
 
