@@ -61,3 +61,24 @@ test "bad input exits with 2, and prints no plan" with scenarios {
     expect run_command("{example} --delay -1").exit_code == 2
   })
 }
+
+const readme: Str = embed "../README.md"
+const small_rules: Str = embed "../examples/small/rules.txt"
+const small_trip: Str = embed "../examples/small/trip.txt"
+
+// Whether README.md has this text as a whole block of its own.
+fn is_in_readme(text: Str) -> Bool {
+  block = text.trim_end().lines().map(line => if line.is_empty() { "" } else { "    {line}" })
+  readme.contains("\n\n{block.join("\n")}\n\n")
+}
+
+test "README.md's first example runs as it's shown" with scenarios {
+  expect is_in_readme(small_rules) and is_in_readme(small_trip)
+  expect readme.contains("petdates {example}\n")
+
+  files: [(Str, [u8])] = [("rules.txt", small_rules), ("trip.txt", small_trip)]
+  scenarios.run(main, autostart: false, files: files, () => {
+    result = run_command(example)
+    expect result.exit_code == 0 and is_in_readme(result.stdout)
+  })
+}
